@@ -1,0 +1,68 @@
+// The state that all connections share: the rooms, and what each player has yet to be sent. A
+// change runs on a draft, so if it fails or panics, the state stays as it was.
+import shared_state { SharedState, Table, Tx, Visitor }
+import tasks
+import ./command { Name }
+import ./room { Message, Room }
+
+pub const max_outbox_size = 32 << 10  // A player who falls further behind is disconnected.
+const output_added = tasks.Notify.new()
+
+pub data Player { room: Name, name: Name }
+
+// This is woken when the player's outbox grows.
+pub fn Player.doorbell(self) -> tasks.Notify { output_added.derive_from_text("{@room} {@name}") }
+
+// If `is_last` is set, the connection ends once `text` has been sent.
+pub data Outbox { text: Text = "", is_last: Bool = false }
+
+pub shared port Shared = SharedState<State>
+
+// A room is removed with its last member, so the listener's limit on connections bounds both
+// tables.
+pub type State { rooms: Table<Name, Room> = Table(), outboxes: Table<Player, Outbox> = Table() }
+
+fn State.visit_tables(edit self, edit visitor: Visitor) {
+  @rooms.visit(edit visitor)
+  @outboxes.visit(edit visitor)
+}
+
+pub fn new() -> SharedState<State> { shared_state.new(State {}, State.visit_tables) }
+
+pub fn State.join(edit self, edit tx: Tx, player: Player) fails room.Refusal {
+  var mail = List<Message>()
+  @rooms.get_or_insert(player.room, room.new()).join(edit mail, player.name)
+  @outboxes.put(player, Outbox {})
+  @deliver(edit tx, player.room, mail)
+}
+
+pub fn State.leave(edit self, edit tx: Tx, player: Player) {
+  // A cleanup that was interrupted runs again, so the player may have left already.
+  if not @outboxes.has(player) { return }
+
+  var mail = List<Message>()
+  @outboxes.remove(player)
+  @rooms.at_to_edit(player.room).leave(edit mail, player.name)
+  if @rooms.at(player.room).is_empty() { @rooms.remove(player.room) }
+  @deliver(edit tx, player.room, mail)
+}
+
+pub fn State.has_output(self, player: Player) -> Bool { @outboxes.at(player).text != "" }
+
+pub fn State.take_outbox(edit self, player: Player) -> Outbox {
+  replace(edit @outboxes.at_to_edit(player), Outbox {})
+}
+
+fn State.deliver(edit self, edit tx: Tx, room_name: Name, mail: [Message]) {
+  for message in mail {
+    player = Player { room: room_name, name: message.to }
+    @outboxes.at_to_edit(player).add(message.line)
+    tx.wake_all(player.doorbell())
+  }
+}
+
+fn Outbox.add(edit self, line: Str) {
+  if @is_last { return }
+  @is_last = @text.size + line.size >= max_outbox_size
+  @text.add(if @is_last { "bye: you fell too far behind.\n" } else { "{line}\n" })
+}

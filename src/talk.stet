@@ -1,0 +1,114 @@
+// Handles one connection. Only this task writes to its socket, so a slow client delays nobody else.
+import net
+import shared_state
+import tasks
+import server/listener
+import ./command
+import ./state { Player, Shared }
+
+const max_line_size = 256
+const typing_timeout = 10m  // A person has this long to join a room, or to finish a line.
+
+pub const options: listener.Options = listener.Options {
+  idle_timeout: typing_timeout,
+  read_timeout: typing_timeout,
+  shutdown_timeout: 4s,
+  files_per_connection: 0,
+  memory_per_connection: 4 * state.max_outbox_size,
+  limits: tasks.Limits { cpu: :per_slice(10s), memory: 4 << 20 },
+}
+
+// However the connection ends, its Membership is dropped, and that takes the player out of the
+// room.
+unique type Membership { player: Player } cleanup leave(player)
+
+fn leave(player: Player) {
+  shared_state.change(Shared, (state, tx) => state.leave(edit tx, player))
+}
+
+pub fn handle_connection(edit connection: listener.Connection) {
+  connection.send("welcome: Meeting at the Gong. Type: join ROOM NAME\n")
+  membership = admit(edit connection) else return
+  connection.idle_timeout = forever  // A member may only listen. TCP keepalive drops a dead one.
+  serve_member(edit connection, membership.player)
+}
+
+// Reads lines until the client has joined a room. Returns none if the connection should end.
+fn admit(edit connection: listener.Connection) -> Membership? {
+  loop {
+    connection.mark_idle()
+    line = connection.read_line(max_line_size)
+    request = command.parse(line) catch e {
+      // A stranger whose line isn't a command may be speaking some other protocol.
+      :misused(usage) = e else {
+        connection.send("bye: that isn't a command. Connect again, and type: join ROOM NAME\n")
+        return none
+      }
+
+      connection.send("no: type {usage}.\n")
+      continue
+    }
+
+    match request {
+      :join(room, name) => {
+        player = Player { room, name }
+        shared_state.change(Shared, (state, tx) => state.join(edit tx, player)) catch refusal {
+          connection.send("no: {refusal.reason()}.\n")
+          continue
+        }
+
+        return Membership { player }
+      }
+      :quit => {
+        connection.send(farewell)
+        return none
+      }
+      :blank => {}
+    }
+  }
+}
+
+const farewell = "bye: thanks for playing.\n"
+
+fn serve_member(edit connection: listener.Connection, player: Player) {
+  loop {
+    outbox = shared_state.change(Shared, (state, _) => state.take_outbox(player))
+    connection.send(outbox.text)
+    if outbox.is_last { return }
+
+    connection.mark_idle()
+    line = connection.read_line_or(
+      max_line_size,
+      player.doorbell(),
+      () => shared_state.read(Shared, state => state.has_output(player)),
+    ) else continue
+
+    request = command.parse(line) catch e {
+      connection.send(match e {
+        :unknown => "no: that isn't a command.\n"
+        :misused(usage) => "no: type {usage}.\n"
+      })
+
+      continue
+    }
+
+    match request {
+      :join(_, _) => connection.send("no: you're in a room already.\n")
+      :quit => return connection.send(farewell)
+      :blank => {}
+    }
+  }
+}
+
+// The listener calls this whenever a connection ends, unless handle_connection returned normally.
+pub fn send_goodbye(socket: net.Conn, reason: listener.EndReason) {
+  why = match reason {
+    :full => "the server is full"
+    :draining => "the server is shutting down"
+    :idle => "you were silent for too long"
+    :too_long => "that line is too long"
+    :stopped(_) | :closed | :aborted => return
+  }
+
+  _ = Net.write(socket, "bye: {why}.\n")
+}
