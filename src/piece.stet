@@ -1,0 +1,184 @@
+// One game, from the deal to the last gong.
+//
+// A part's `deck` and `face_down` are the game's secrets. They're private to this module, and reach
+// the rest of the program only through `Part.hand` and `Piece.reveal`.
+import random
+import ./rhythm { Beat, Instrument, Pace, Pulse, Signal, gong_beat, is_due }
+import ./score { Note, Targets }
+
+pub const min_players = 3
+pub const max_players = 5
+pub const cycle_count = 6
+const deck_size = 15  // Three of each note.
+
+// One player's share of a piece.
+pub type Part {
+  pub readonly instrument: Instrument,
+  pub readonly line: [Note?; gong_beat] = [none; gong_beat],  // what this cycle has revealed so far
+  deck: List<Note>,  // The hand is the top of the deck, and a played card goes to the bottom.
+  face_down: Note? = none,
+}
+  claim @deck.size == deck_size
+
+pub fn Part.hand(self) -> List<Note> {
+  claim result.size == @instrument.hand_size
+  claim every note: Note { result.has(note) == @holds(note) }
+
+  @deck[..@instrument.hand_size].sorted()
+}
+
+spec fn Part.holds(self, note: Note) -> Bool { @deck[..@instrument.hand_size].has(note) }
+
+pub fn Part.has_played(self) -> Bool { @face_down is not none }
+
+// A seat is a position in `parts`.
+pub type Piece {
+  pub readonly pulse: Pulse,
+  pub readonly targets: List<Targets>,  // for each cycle
+  pub readonly parts: List<Part>,
+  pub readonly score: Int = 0,
+}
+  claim @targets.size == cycle_count and min_players <= @parts.size <= max_players
+  claim every seat, part in @parts { Int(part.instrument) == seat }
+  // No note is played out of turn.
+  claim every part in @parts {
+    if part.face_down is not none { is_due(part.instrument, @pulse.pace, @pulse.beat) }
+  }
+  // No turn is skipped or played early: a part has a note on just those past beats that were its
+  // own.
+  claim every part in @parts { has_kept_time(part, @pulse) }
+
+spec fn has_kept_time(part: Part, pulse: Pulse) -> Bool {
+  every beat: Beat {
+    (part.line[beat - 1] is not none)
+      == (beat < pulse.beat and is_due(part.instrument, pulse.pace, beat))
+  }
+}
+
+pub fn deal(player_count: Int, edit rng: random.Rng) -> Piece {
+  require min_players <= player_count <= max_players
+  claim result.parts.size == player_count and result.score == 0 and result.pulse.cycle == 1
+
+  var targets = List<Targets>(), parts = List<Part>()
+  for _ in 0..cycle_count {
+    pair = rng.sample(score.scale, 2).sorted()
+    targets.push(Targets { first: pair[0], second: pair[1] })
+  }
+
+  for seat in 0..player_count {
+    var deck = score.scale + score.scale + score.scale
+    rng.shuffle(edit deck)
+    parts.push(Part { instrument: Instrument.all[seat], deck })
+  }
+
+  Piece { pulse: rhythm.first_pulse(), targets, parts }
+}
+
+pub fn Piece.is_over(self) -> Bool { @pulse.cycle > cycle_count }
+
+// Whether the beat is still waiting for this seat's note.
+pub fn Piece.awaits(self, seat: Size) -> Bool {
+  require seat < @parts.size
+
+  part = @parts[seat]
+  not @is_over() and is_due(part.instrument, @pulse.pace, @pulse.beat) and not part.has_played()
+}
+
+pub type PlayRefusal = not_your_turn | already_played | not_in_hand
+
+// Lays a card face down, and draws the next.
+pub fn Piece.play(edit self, seat: Size, note: Note) fails PlayRefusal {
+  require seat < @parts.size
+  spec before = (old @parts)[seat]
+  claim succeeds
+    == (@pulse.cycle <= cycle_count
+      and is_due(before.instrument, @pulse.pace, @pulse.beat)
+      and before.face_down is none
+      and before.holds(note))
+  claim if fails { identical(self, old self) } else { @parts[seat].face_down == note }
+  claim is_permutation(@parts[seat].deck, before.deck)
+
+  // Nothing changes but this seat's secrets, so nothing else can give the note away.
+  claim identical(self, Piece { ..old self, parts: @parts }) and @parts.size == (old @parts).size
+  claim @parts[seat].line == before.line
+  claim every other, part in @parts {
+    if other != seat { part == (old @parts)[other] }
+  }
+
+  if @parts[seat].has_played() { fail PlayRefusal.already_played }
+  if not @awaits(seat) { fail PlayRefusal.not_your_turn }
+
+  edit part = @parts[seat]
+  at = part.deck[..part.instrument.hand_size].find(note) else fail PlayRefusal.not_in_hand
+  var deck = copy part.deck
+  deck.push(deck.remove(at))
+  part = Part { ..part, deck, face_down: note }
+}
+
+pub fn Piece.signal(edit self, signal: Signal) fails rhythm.SignalRefusal {
+  claim identical(self, Piece { ..old self, pulse: @pulse })
+  claim @pulse.cycle == old @pulse.cycle and @pulse.beat == old @pulse.beat
+  claim @pulse.pace == old @pulse.pace
+
+  @pulse.signal(signal)
+}
+
+// A finished beat. `notes` has an entry for each seat, which is none for those who rested.
+pub data Reveal { pulse: Pulse, targets: Targets, notes: List<Note?>, points: Int }
+
+pub fn Reveal.played(self) -> List<Note> { @notes.filter_map(note => note) }
+
+// Once all of the beat's notes are in, turns them up, scores them and moves to the next beat.
+pub fn Piece.reveal(edit self) -> Reveal? {
+  spec before = old self
+  claim (result is not none)
+    == (not before.is_over() and every part in before.parts {
+      if is_due(part.instrument, before.pulse.pace, before.pulse.beat) {
+        part.face_down is not none
+      }
+    })
+
+  claim if result is none { identical(self, before) }
+  claim @targets == before.targets and @parts.size == before.parts.size
+  claim every seat, part in @parts { part.deck == before.parts[seat].deck }
+  claim if result is some(shown) {
+    rhythm.follows(@pulse, before.pulse)
+      and every part in @parts { part.face_down is none }
+      and shown.pulse == before.pulse
+      and shown.targets == before.targets[before.pulse.cycle - 1]
+      and shown.notes == before.parts.map(part => part.face_down)
+  }
+
+  claim if result is some(shown) {
+    @score == before.score + shown.points
+      and shown.points == score.points(
+        shown.played(),
+        shown.targets,
+        shown.pulse.beat == gong_beat,
+        shown.pulse.pace,
+      )
+  }
+
+  if @is_over() { return none }
+  for seat in 0..@parts.size {
+    if @awaits(seat) { return none }
+  }
+
+  pulse = @pulse
+  targets = @targets[pulse.cycle - 1]
+  notes = @parts.map(part => part.face_down)
+  points =
+    score.points(notes.filter_map(note => note), targets, pulse.beat == gong_beat, pulse.pace)
+
+  @score += points
+  @parts = @parts.map(part => part.turned_up(pulse.beat))
+  @pulse.advance()
+  Reveal { pulse, targets, notes, points }
+}
+
+// The part once this beat has been revealed. The gong clears its line for the next cycle.
+fn Part.turned_up(self, beat: Beat) -> Part {
+  var line = @line
+  if beat == gong_beat { line = [none; gong_beat] } else { line[beat - 1] = @face_down }
+  Part { ..self, line, face_down: none }
+}
