@@ -1,4 +1,5 @@
 // The lines that a player can type.
+import ./score { Note }
 
 const max_name_size = 16
 
@@ -10,7 +11,10 @@ fn is_name(word: Str) -> Bool {
   1 <= word.size <= max_name_size and word.bytes.all(byte => byte is 'a'..='z' | '0'..='9' | '_')
 }
 
-pub type Command = join(room: Name, name: Name) | quit | blank
+// What a member of a room can do there.
+pub type Action = start | play(Note)
+
+pub type Command = join(room: Name, name: Name) | act(Action) | quit | blank
 
 pub type BadLine = unknown | misused(usage: Text)
 
@@ -22,11 +26,20 @@ pub fn parse(line: [u8]) -> Command fails BadLine {
     ["join", ..] => {
       fail BadLine.misused("join ROOM NAME, each of 1 to {max_name_size} letters, digits or _")
     }
+    ["start"] => :act(:start)
+    ["play", word] | [word] if parse_note(word) is some(note) => :act(:play(note))
+    ["play", ..] => fail BadLine.misused("play NOTE, which is one of 1 2 3 5 6")
     ["quit"] => :quit
     else => fail BadLine.unknown
   }
 }
 
+fn parse_note(word: Str) -> Note? { Note.of(try word.parse_digits(10)) }
+
+expect parse("play 5") == :act(:play(5))
+expect parse("5") == :act(:play(5))
+expect parse("play 4") fails :misused(_)
+expect parse("play 99999999999999999999999") fails :misused(_)
 expect parse("  JOIN Hall  ann_2 ") == :join("hall", "ann_2")
 expect parse("join hall abcdefghijklmnop") == :join("hall", "abcdefghijklmnop")
 expect parse("join hall abcdefghijklmnopq") fails :misused(_)

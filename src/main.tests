@@ -3,6 +3,7 @@ import tasks
 import server/scenarios { checkpoint, close, send_sigterm, wait, write_bytes }
 
 const welcome = "welcome: Meeting at the Gong. Type: join ROOM NAME\n"
+const too_few = "wait: a piece needs 3 to 5 players.\n"
 
 fn with_server(scenario: fn()) {
   scenarios.run(main, settings: ["--listen", "127.0.0.1:8090"], scenario)
@@ -19,10 +20,10 @@ fn join(name: Str) -> Text { send(name, "join hall {name}\n") }
 
 test "a room hears who comes and goes, and other rooms don't" with scenarios {
   with_server(() => {
-    expect join("ann") == "{welcome}room: ann joins. Here: ann.\n"
-    expect send("other", "join yard ann\r\n") == "{welcome}room: ann joins. Here: ann.\n"
+    expect join("ann") == "{welcome}room: ann joins. Here: ann.\n{too_few}"
+    expect send("other", "join yard ann\r\n") == "{welcome}room: ann joins. Here: ann.\n{too_few}"
     expect send("bob", "join hall ANN\n") == "{welcome}no: someone in that room has that name.\n"
-    expect join("bob") == "room: bob joins. Here: ann, bob.\n"
+    expect join("bob") == "room: bob joins. Here: ann, bob.\n{too_few}"
     expect join("bob") == "no: you're in a room already.\n"
 
     close("bob")
@@ -58,7 +59,7 @@ test "a silent stranger is dropped, and a member may wait for friends" with scen
     _ = join("ann")
     wait(11m)
     expect receive("stranger") == "bye: you were silent for too long.\n"
-    expect join("bob").ends_with("Here: ann, bob.\n")
+    expect join("bob").ends_with("Here: ann, bob.\n{too_few}")
   })
 }
 
@@ -69,5 +70,91 @@ test "a shutdown says goodbye, and doesn't wait for an idle player" with scenari
     send_sigterm()
     expect since.exit_codes() == [0]
     expect receive("ann") == "bye: the server is shutting down.\n"
+  })
+}
+
+// A client that remembers all that it has been told.
+type Client { name: Text, heard: Text = "" }
+
+fn Client.say(edit self, text: Str) -> Text {
+  reply = send(@name, text)
+  @heard.add(reply)
+  reply
+}
+
+fn Client.lines(self, tag: Str) -> List<Str> {
+  @heard.lines().filter(line => line.starts_with(tag))
+}
+
+// The command that plays the first card on offer, if the last thing it heard was its turn.
+fn Client.next_play(self) -> Text? {
+  cards = try (try @heard.lines().last()).strip_prefix("turn: play one of ")
+  "play {cards[..1]}\n"
+}
+
+// Ann is the drummer, Bob has the bonang and Cy has the gong.
+fn start_piece(player_count: Size = 3) -> List<Client> {
+  var clients = ["ann", "bob", "cy", "di", "ed"][..player_count].map(name => Client { name })
+  for client in clients { _ = join(client.name) }
+  _ = clients[0].say("start\n")
+  listen(edit clients)
+  clients
+}
+
+fn listen(edit clients: List<Client>) {
+  for edit client in clients { _ = client.say("") }
+}
+
+// Everyone whose turn it is plays at the same time.
+fn play_beat(edit clients: List<Client>) {
+  tasks.each(edit clients, (_, client) => {
+    if client.next_play() is some(play) { _ = client.say(play) }
+  })
+
+  listen(edit clients)
+}
+
+test "a whole piece calls each player's turns, and the next has a new drummer" with scenarios {
+  player_count = each(3, 4, 5)
+  with_server(() => {
+    var clients = start_piece(player_count)
+    for _ in 0..30 { play_beat(edit clients) }
+
+    for seat, client in clients {
+      expect client.lines("turn:").size == [18, 24, 6, 12, 12][seat]
+      expect client.lines("gong:").size == 6 and client.lines("end:").size == 1
+      expect client.lines("heard:") == clients[0].lines("heard:")
+      expect client.lines("no:").is_empty()
+    }
+
+    expect send("ann", "play 1\n") == "no: no piece is under way.\n"
+    expect send("ann", "start\n").starts_with("piece: bob on kendang, cy on bonang, ")
+  })
+}
+
+test "notes that arrive together are revealed once" with scenarios {
+  with_server(() => {
+    var clients = start_piece()
+    for _ in 0..4 { play_beat(edit clients) }
+    simulate(only: [], () => play_beat(edit clients))
+
+    for client in clients {
+      expect client.lines("gong:").size == 1 and client.lines("gong:") == clients[0].lines("gong:")
+      expect client.lines("cycle:").size == 2
+    }
+  })
+}
+
+test "commands out of place are refused" with scenarios {
+  with_server(() => {
+    expect send("ann", "start\n") == "{welcome}no: join a room first.\n"
+    _ = join("ann")
+    expect send("ann", "start\n") == "no: a piece needs at least 3 players.\n"
+    _ = start_piece()
+    expect send("cy", "start\n") == "no: a piece is under way.\n"
+    expect send("cy", "play 1\n") == "no: it isn't your turn.\n"
+    expect join("di")
+      .ends_with("wait: a piece is under way. You can listen, and play in the next.\n")
+    expect send("di", "play 1\n") == "no: you're only listening to this piece.\n"
   })
 }

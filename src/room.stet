@@ -1,39 +1,55 @@
-// A room of players. Its methods say who is told what, and leave the sending to their caller.
+// A room of up to five people, who play one piece after another.
+import random
 import ./command { Name }
+import ./mail { Mail }
+import ./performance { Performance }
+import ./piece { max_players, min_players }
+import ./score { Note }
 
-const max_members = 5
+pub type Refusal = room_full | name_taken | too_few | under_way | no_piece | only_listening
 
-pub data Message { to: Name, line: Text }
-
-pub type Refusal = room_full | name_taken
-
-pub table Refusal.reason(self) -> Str {
-  :room_full  => "that room is full"
-  :name_taken => "someone in that room has that name"
-}
-
-type Member { name: Name }
-
-pub type Room { members: List<Member> = [] }
+// `members` is in the order in which they'll take the instruments of the next piece.
+pub type Room { pub readonly members: List<Name> = [], performance: Performance? = none }
+  claim @members.size <= max_players
 
 pub fn new() -> Room { Room {} }
 
-pub fn Room.is_empty(self) -> Bool { @members.is_empty() }
-
-pub fn Room.join(edit self, edit mail: List<Message>, name: Name) fails Refusal {
-  if @members.any(member => member.name == name) { fail Refusal.name_taken }
-  if @members.size >= max_members { fail Refusal.room_full }
-  @members.push(Member { name })
-  @tell_everyone(edit mail, "room: {name} joins. {@roll_call()}")
+pub fn Room.join(edit self, edit mail: Mail, name: Name) fails Refusal {
+  if @members.has(name) { fail Refusal.name_taken }
+  if @members.size >= max_players { fail Refusal.room_full }
+  @members.push(name)
+  mail.announce("room: {name} joins. {@roll_call()}")
+  if @performance is not none {
+    mail.whisper(name, "wait: a piece is under way. You can listen, and play in the next.")
+  } else if @members.size >= min_players {
+    mail.announce("ready: type start when everyone is here.")
+  } else {
+    mail.whisper(name, "wait: a piece needs {min_players} to {max_players} players.")
+  }
 }
 
-pub fn Room.leave(edit self, edit mail: List<Message>, name: Name) {
-  @members.retain(member => member.name != name)
-  @tell_everyone(edit mail, "room: {name} leaves. {@roll_call()}")
+pub fn Room.leave(edit self, edit mail: Mail, name: Name) {
+  @members.retain(member => member != name)
+  mail.announce("room: {name} leaves. {@roll_call()}")
+  if @performance?.seat_of(name) is not none {
+    @performance = none
+    mail.announce("end: the piece is abandoned.")
+  }
 }
 
-fn Room.roll_call(self) -> Text { "Here: {@members.map(member => member.name).join(", ")}." }
+fn Room.roll_call(self) -> Text { "Here: {@members.join(", ")}." }
 
-fn Room.tell_everyone(self, edit mail: List<Message>, line: Str) {
-  for member in @members { mail.push(Message { to: member.name, line }) }
+pub fn Room.start(edit self, edit mail: Mail, edit rng: random.Rng) fails Refusal {
+  if @performance is not none { fail Refusal.under_way }
+  if @members.size < min_players { fail Refusal.too_few }
+  @performance = performance.begin(edit mail, @members, edit rng)
+
+  // Next time, everyone moves up an instrument, so that each has a turn at the drum.
+  @members = @members[1..] + @members[..1]
+}
+
+pub fn Room.play(edit self, edit mail: Mail, name: Name, note: Note) {
+  edit current = @performance else fail Refusal.no_piece
+  current.play(edit mail, current.seat_of(name) else fail Refusal.only_listening, note)
+  if current.piece.is_over() { @performance = none }
 }

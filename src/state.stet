@@ -1,9 +1,11 @@
 // The state that all connections share: the rooms, and what each player has yet to be sent. A
 // change runs on a draft, so if it fails or panics, the state stays as it was.
+import random
 import shared_state { SharedState, Table, Tx, Visitor }
 import tasks
-import ./command { Name }
-import ./room { Message, Room }
+import ./command { Action, Name }
+import ./mail { Mail }
+import ./room { Room }
 
 pub const max_outbox_size = 32 << 10  // A player who falls further behind is disconnected.
 const output_added = tasks.Notify.new()
@@ -30,7 +32,7 @@ fn State.visit_tables(edit self, edit visitor: Visitor) {
 pub fn new() -> SharedState<State> { shared_state.new(State {}, State.visit_tables) }
 
 pub fn State.join(edit self, edit tx: Tx, player: Player) fails room.Refusal {
-  var mail = List<Message>()
+  var mail = Mail()
   @rooms.get_or_insert(player.room, room.new()).join(edit mail, player.name)
   @outboxes.put(player, Outbox {})
   @deliver(edit tx, player.room, mail)
@@ -40,10 +42,24 @@ pub fn State.leave(edit self, edit tx: Tx, player: Player) {
   // A cleanup that was interrupted runs again, so the player may have left already.
   if not @outboxes.has(player) { return }
 
-  var mail = List<Message>()
+  var mail = Mail()
   @outboxes.remove(player)
   @rooms.at_to_edit(player.room).leave(edit mail, player.name)
-  if @rooms.at(player.room).is_empty() { @rooms.remove(player.room) }
+  @deliver(edit tx, player.room, mail)
+  if @rooms.at(player.room).members.is_empty() { @rooms.remove(player.room) }
+}
+
+pub fn State.act(edit self, edit tx: Tx, player: Player, action: Action) {
+  var mail = Mail()
+  edit room = @rooms.at_to_edit(player.room)
+  match action {
+    :start => {
+      var rng = random.new(Random.bytes(8).load_le64(0))
+      room.start(edit mail, edit rng)
+    }
+    :play(note) => room.play(edit mail, player.name, note)
+  }
+
   @deliver(edit tx, player.room, mail)
 }
 
@@ -53,10 +69,10 @@ pub fn State.take_outbox(edit self, player: Player) -> Outbox {
   replace(edit @outboxes.at_to_edit(player), Outbox {})
 }
 
-fn State.deliver(edit self, edit tx: Tx, room_name: Name, mail: [Message]) {
-  for message in mail {
-    player = Player { room: room_name, name: message.to }
-    @outboxes.at_to_edit(player).add(message.line)
+fn State.deliver(edit self, edit tx: Tx, room_name: Name, mail: Mail) {
+  for name in @rooms.at(room_name).members {
+    player = Player { room: room_name, name }
+    for line in mail.lines_for(name) { @outboxes.at_to_edit(player).add(line) }
     tx.wake_all(player.doorbell())
   }
 }

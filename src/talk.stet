@@ -3,7 +3,10 @@ import net
 import shared_state
 import tasks
 import server/listener
-import ./command
+import ./command { Action }
+import ./piece
+import ./refusals
+import ./room
 import ./state { Player, Shared }
 
 const max_line_size = 256
@@ -50,15 +53,16 @@ fn admit(edit connection: listener.Connection) -> Membership? {
     }
 
     match request {
-      :join(room, name) => {
-        player = Player { room, name }
+      :join(room_name, name) => {
+        player = Player { room: room_name, name }
         shared_state.change(Shared, (state, tx) => state.join(edit tx, player)) catch refusal {
-          connection.send("no: {refusal.reason()}.\n")
+          connection.send("no: {refusals.of_room(refusal)}.\n")
           continue
         }
 
         return Membership { player }
       }
+      :act(_) => connection.send("no: join a room first.\n")
       :quit => {
         connection.send(farewell)
         return none
@@ -94,9 +98,21 @@ fn serve_member(edit connection: listener.Connection, player: Player) {
 
     match request {
       :join(_, _) => connection.send("no: you're in a room already.\n")
+      :act(action) => act(edit connection, player, action)
       :quit => return connection.send(farewell)
       :blank => {}
     }
+  }
+}
+
+fn act(edit connection: listener.Connection, player: Player, action: Action) {
+  shared_state.change(Shared, (state, tx) => state.act(edit tx, player, action)) catch e {
+    reason = match e {
+      room.Refusal(refusal) => refusals.of_room(refusal)
+      piece.PlayRefusal(refusal) => refusals.of_play(refusal)
+    }
+
+    connection.send("no: {reason}.\n")
   }
 }
 

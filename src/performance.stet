@@ -1,0 +1,65 @@
+// A piece with people in its seats. This calls their turns, and decides who is told what.
+import random
+import ./command { Name }
+import ./mail { Mail }
+import ./piece { Piece }
+import ./rhythm { gong_beat }
+import ./score { Note }
+import ./wording
+
+pub type Performance { pub readonly piece: Piece, names: List<Name> }
+
+// The players take the instruments in order, so the first is the drummer.
+pub fn begin(edit mail: Mail, names: [Name], edit rng: random.Rng) -> Performance {
+  performance = Performance { piece: piece.deal(names.size, edit rng), names }
+  mail.announce(wording.lineup(performance.piece, names))
+  performance.open_cycle(edit mail)
+  performance.call_beat(edit mail)
+  performance
+}
+
+pub fn Performance.seat_of(self, name: Name) -> Size? { @names.find(name) }
+
+pub fn Performance.play(edit self, edit mail: Mail, seat: Size, note: Note)
+    fails piece.PlayRefusal {
+  @piece.play(seat, note)
+  @whisper(edit mail, seat, wording.own_hand(@piece.parts[seat]))
+
+  shown = @piece.reveal() else return mail.announce(
+    "in: {@names[seat]} has played. Waiting for {@awaited_names().join(", ")}."
+  )
+
+  mail.announce(wording.outcome(shown, @names, @piece.score))
+  if @piece.is_over() { return mail.announce(wording.ending(@piece)) }
+  if shown.pulse.beat == gong_beat { @open_cycle(edit mail) }
+  @call_beat(edit mail)
+}
+
+fn Performance.open_cycle(self, edit mail: Mail) {
+  mail.announce(wording.cycle(@piece))
+  for seat, part in @piece.parts {
+    @whisper(edit mail, seat, wording.own_part(part, @piece.pulse.pace))
+  }
+}
+
+fn Performance.call_beat(self, edit mail: Mail) {
+  mail.announce(wording.call(@piece, @awaited_names()))
+  for seat in @awaited_seats() {
+    @whisper(edit mail, seat, wording.own_turn(@piece, @piece.parts[seat]))
+  }
+}
+
+fn Performance.awaited_seats(self) -> List<Size> {
+  var seats = List<Size>()
+  for seat in 0..@names.size {
+    if @piece.awaits(seat) { seats.push(seat) }
+  }
+
+  seats
+}
+
+fn Performance.awaited_names(self) -> List<Name> { @awaited_seats().map(seat => @names[seat]) }
+
+fn Performance.whisper(self, edit mail: Mail, seat: Size, line: Str) {
+  mail.whisper(@names[seat], line)
+}

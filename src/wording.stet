@@ -1,0 +1,75 @@
+// The lines that tell of a piece. Each begins with a word and a colon, which a bot can go by.
+// `names` has the name in each seat.
+import ./command { Name }
+import ./piece { Part, Piece, Reveal, cycle_count }
+import ./rhythm { Pace, gong_beat }
+import ./score { Targets }
+
+pub fn lineup(piece: Piece, names: [Name]) -> Text {
+  players =
+    List.filled_by(names.size, seat => "{names[seat]} on {piece.parts[seat].instrument.name}")
+  "piece: {players.join(", ")}."
+}
+
+pub fn cycle(piece: Piece) -> Text {
+  pulse = piece.pulse
+  ahead = if piece.targets.get(pulse.cycle) is some(next) {
+    "After the gong, it's {either(next)}."
+  } else {
+    "This is the last."
+  }
+
+  "cycle: {pulse.cycle} of {cycle_count}, {pulse.pace.name} pace. Meet on {aim(piece)}. {ahead}"
+}
+
+pub fn call(piece: Piece, awaited: [Name]) -> Text {
+  gong = if piece.pulse.beat == gong_beat { ", the gong," } else { "" }
+  "beat: {piece.pulse.beat}{gong} waits for {awaited.join(", ")}."
+}
+
+pub fn outcome(shown: Reveal, names: [Name], total: Int) -> Text {
+  var plays = List<Text>()
+  for seat, entry in shown.notes {
+    if entry is some(note) { plays.push("{names[seat]} {note}") }
+  }
+
+  is_gong = shown.pulse.beat == gong_beat
+  heard = "{if is_gong { "gong" } else { "heard" }}: {plays.join(", ")}."
+  met = score.meeting(shown.played(), shown.targets) else {
+    return if is_gong { "{heard} Nobody meets. Score {total}." } else { heard }
+  }
+
+  who = if met.size == names.size { "Everyone meets" } else { "{met.size} players meet" }
+  "{heard} {who} on {met.note}, for {shown.points} points. Score {total}."
+}
+
+pub fn ending(piece: Piece) -> Text {
+  "end: {piece.score} points. {verdict(piece.score / piece.parts.size)} Type start to play again."
+}
+
+table verdict(points_per_player: Int) -> Str {
+  23..=999 => "Fit for the palace!"
+  16..=22  => "The whole village came to listen."
+  8..=15   => "A promising rehearsal."
+  else     => "The gong rang alone."
+}
+
+// The next three show a hand, so only its owner may be told them.
+
+pub fn own_part(part: Part, pace: Pace) -> Text {
+  beats = rhythm.turns(part.instrument, pace)
+  noun = if beats.size == 1 { "beat" } else { "beats" }
+  "part: you play the {part.instrument.name} on {noun} {spaced(beats)}. You hold {spaced(part.hand())}."
+}
+
+pub fn own_turn(piece: Piece, part: Part) -> Text {
+  "turn: play one of {spaced(part.hand())}. Meet on {aim(piece)}."
+}
+
+pub fn own_hand(part: Part) -> Text { "hand: {spaced(part.hand())}" }
+
+fn aim(piece: Piece) -> Text { either(piece.targets[piece.pulse.cycle - 1]) }
+
+fn either(targets: Targets) -> Text { "{targets.first} or {targets.second}" }
+
+fn spaced(numbers: [Int]) -> Text { numbers.map(number => "{number}").join(" ") }
