@@ -1,4 +1,5 @@
 // The lines that a player can type.
+import ./rhythm { Signal }
 import ./score { Note }
 
 const max_name_size = 16
@@ -12,7 +13,7 @@ fn is_name(word: Str) -> Bool {
 }
 
 // What a member of a room can do there.
-pub type Action = start | play(Note)
+pub type Action = start | play(Note) | signal(Signal)
 
 pub type Command = join(room: Name, name: Name) | act(Action) | quit | blank
 
@@ -29,6 +30,8 @@ pub fn parse(line: [u8]) -> Command fails BadLine {
     ["start"] => :act(:start)
     ["play", word] | [word] if parse_note(word) is some(note) => :act(:play(note))
     ["play", ..] => fail BadLine.misused("play NOTE, which is one of 1 2 3 5 6")
+    ["faster"] => :act(:signal(:faster))
+    ["slower"] => :act(:signal(:slower))
     ["quit"] => :quit
     else => fail BadLine.unknown
   }

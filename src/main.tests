@@ -158,3 +158,45 @@ test "commands out of place are refused" with scenarios {
     expect send("di", "play 1\n") == "no: you're only listening to this piece.\n"
   })
 }
+
+test "the drummer's signal doubles or halves turns, from the next gong on" with scenarios {
+  (signal, pace, bonang_turns, saron_turns) =
+    each(("slower", "slow", 8, 4), ("faster", "fast", 2, 1))
+  with_server(() => {
+    var clients = start_piece(5)
+    expect send("bob", "{signal}\n") == "no: only the drummer can change the pace.\n"
+    drum = "drum: after the gong, the pace goes from medium to {pace}.\n"
+    expect send("ann", "{signal}\n") == drum
+    expect send("ann", "faster\n") == "no: you've already signaled in this cycle.\n"
+    for name in ["bob", "cy", "di", "ed"] { expect receive(name) == drum }
+
+    while clients[0].lines("gong:").size < 5 { play_beat(edit clients) }
+    expect send("ann", "slower\n") == "no: the piece ends at the next gong.\n"
+    while clients[0].lines("end:").is_empty() { play_beat(edit clients) }
+
+    expect clients[0].lines("cycle:")[1].starts_with("cycle: 2 of 6, {pace} pace.")
+    expect clients.map(client => client.lines("turn:").size)
+      == [18, 4 + 5 * bonang_turns, 6, 12, 2 + 5 * saron_turns]
+  })
+}
+
+test "a signal that races the gong begins at the first gong after it's announced" with scenarios {
+  with_server(() => {
+    var clients = start_piece()
+    for _ in 0..4 { play_beat(edit clients) }
+    _ = clients[0].say(clients[0].next_play() else panic("everyone plays at the gong"))
+    plays = [1, 2].map(seat => clients[seat].next_play() else panic("everyone plays at the gong"))
+    simulate(only: [], () => {
+      tasks.each(edit clients, (seat, client) => {
+        _ = client.say(if seat == 0 { "slower\n" } else { plays[seat - 1] })
+      })
+    })
+
+    listen(edit clients)
+
+    (before_gong, _) = clients[1].heard.cut_text("gong:")
+    pace = if before_gong.contains("drum:") { "slow" } else { "medium" }
+    expect clients[1].lines("drum:").size == 1
+    expect clients[1].lines("cycle:")[1].starts_with("cycle: 2 of 6, {pace} pace.")
+  })
+}

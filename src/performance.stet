@@ -3,7 +3,7 @@ import random
 import ./command { Name }
 import ./mail { Mail }
 import ./piece { Piece }
-import ./rhythm { gong_beat }
+import ./rhythm { Signal, gong_beat }
 import ./score { Note }
 import ./wording
 
@@ -33,6 +33,11 @@ pub fn Performance.play(edit self, edit mail: Mail, seat: Size, note: Note)
   if @piece.is_over() { return mail.announce(wording.ending(@piece)) }
   if shown.pulse.beat == gong_beat { @open_cycle(edit mail) }
   @call_beat(edit mail)
+}
+
+pub fn Performance.signal(edit self, edit mail: Mail, seat: Size, signal: Signal) {
+  @piece.signal(seat, signal)
+  mail.announce(wording.signal(@piece.pulse))
 }
 
 fn Performance.open_cycle(self, edit mail: Mail) {

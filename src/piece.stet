@@ -115,11 +115,25 @@ pub fn Piece.play(edit self, seat: Size, note: Note) fails PlayRefusal {
   part = Part { ..part, deck, face_down: note }
 }
 
-pub fn Piece.signal(edit self, signal: Signal) fails rhythm.SignalRefusal {
-  claim identical(self, Piece { ..old self, pulse: @pulse })
-  claim @pulse.cycle == old @pulse.cycle and @pulse.beat == old @pulse.beat
-  claim @pulse.pace == old @pulse.pace
+pub type SignalRefusal = not_the_drummer | last_cycle
 
+pub fn Piece.signal(edit self, seat: Size, signal: Signal)
+    fails SignalRefusal | rhythm.PaceRefusal {
+  require seat < @parts.size
+  spec before = old @pulse
+  claim succeeds
+    == (@parts[seat].instrument == :kendang
+      and before.cycle < cycle_count
+      and before.next_pace == before.pace
+      and before.pace.after(signal) is not none)
+  claim if fails { @pulse == before } else { before.pace.after(signal) == @pulse.next_pace }
+
+  // Until the gong, everything goes on as it was.
+  claim identical(self, Piece { ..old self, pulse: @pulse })
+  claim @pulse.cycle == before.cycle and @pulse.beat == before.beat and @pulse.pace == before.pace
+
+  if @parts[seat].instrument != rhythm.drum { fail SignalRefusal.not_the_drummer }
+  if @pulse.cycle >= cycle_count { fail SignalRefusal.last_cycle }
   @pulse.signal(signal)
 }
 

@@ -39,7 +39,7 @@ test "a cycle with a meeting on the way and another at the gong" {
   expect piece.play_beat([(bonang, 2), (kendang, 2)]) == 2
   expect piece.parts[bonang].line == [none, 1, none, 3, none, 2, none, none]
 
-  piece.signal(:faster)  // This gong is still scored at the medium pace.
+  piece.signal(kendang, :faster)  // This gong is still scored at the medium pace.
   expect piece.play_beat([(gong, 5), (kendang, 5), (bonang, 5)]) == 12
   expect piece.score == 14
   expect (piece.pulse.cycle, piece.pulse.beat, piece.pulse.pace) == (2, 3, :fast)
@@ -61,7 +61,7 @@ test "each player has all their turns, whatever is signaled when" (
     if signals.get(step) is some(some(signal)) {
       wanted = if signal is :slower { level + 1 } else { level - 1 }
       if next_level == level and 0 <= wanted <= 2 { next_level = wanted }
-      piece.signal(signal) catch _ {}
+      piece.signal(kendang, signal) catch _ {}
     }
 
     for seat in 0..player_count {

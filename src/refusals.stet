@@ -1,5 +1,6 @@
 // What a player is told when a command is refused.
 import ./piece
+import ./rhythm
 import ./room
 
 pub table of_room(refusal: room.Refusal) -> Str {
@@ -15,4 +16,14 @@ pub table of_play(refusal: piece.PlayRefusal) -> Str {
   :not_your_turn  => "it isn't your turn"
   :already_played => "your note for this beat is already in"
   :not_in_hand    => "you don't hold that note"
+}
+
+pub table of_signal(refusal: piece.SignalRefusal) -> Str {
+  :not_the_drummer => "only the drummer can change the pace"
+  :last_cycle      => "the piece ends at the next gong"
+}
+
+pub table of_pace(refusal: rhythm.PaceRefusal) -> Str {
+  :already_signaled => "you've already signaled in this cycle"
+  :no_such_pace     => "the pace can't go any further that way"
 }

@@ -62,7 +62,7 @@ pub table Pace.after(self, signal: Signal) -> Pace? {
   :slow   | :slower => none
 }
 
-pub type SignalRefusal = already_signaled | no_such_pace
+pub type PaceRefusal = already_signaled | no_such_pace
 
 // Where a piece has got to. `next_pace` differs from `pace` once a change has been signaled.
 pub type Pulse {
@@ -83,13 +83,13 @@ pub fn first_pulse() -> Pulse {
 }
 
 // Sets the pace of the next cycle. It can't be taken back, since the others plan by it.
-pub fn Pulse.signal(edit self, signal: Signal) fails SignalRefusal {
+pub fn Pulse.signal(edit self, signal: Signal) fails PaceRefusal {
   claim @cycle == old @cycle and @beat == old @beat and @pace == old @pace
   claim succeeds == (old @next_pace == @pace and @pace.after(signal) is not none)
   claim if succeeds { @pace.after(signal) == @next_pace } else { @next_pace == old @next_pace }
 
-  if @next_pace != @pace { fail SignalRefusal.already_signaled }
-  @next_pace = @pace.after(signal) else fail SignalRefusal.no_such_pace
+  if @next_pace != @pace { fail PaceRefusal.already_signaled }
+  @next_pace = @pace.after(signal) else fail PaceRefusal.no_such_pace
 }
 
 // Moves to the next beat on which anyone plays.

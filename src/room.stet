@@ -4,6 +4,7 @@ import ./command { Name }
 import ./mail { Mail }
 import ./performance { Performance }
 import ./piece { max_players, min_players }
+import ./rhythm { Signal }
 import ./score { Note }
 
 pub type Refusal = room_full | name_taken | too_few | under_way | no_piece | only_listening
@@ -52,4 +53,9 @@ pub fn Room.play(edit self, edit mail: Mail, name: Name, note: Note) {
   edit current = @performance else fail Refusal.no_piece
   current.play(edit mail, current.seat_of(name) else fail Refusal.only_listening, note)
   if current.piece.is_over() { @performance = none }
+}
+
+pub fn Room.signal(edit self, edit mail: Mail, name: Name, signal: Signal) {
+  edit current = @performance else fail Refusal.no_piece
+  current.signal(edit mail, current.seat_of(name) else fail Refusal.only_listening, signal)
 }

@@ -58,6 +58,7 @@ pub fn State.act(edit self, edit tx: Tx, player: Player, action: Action) {
       room.start(edit mail, edit rng)
     }
     :play(note) => room.play(edit mail, player.name, note)
+    :signal(signal) => room.signal(edit mail, player.name, signal)
   }
 
   @deliver(edit tx, player.room, mail)

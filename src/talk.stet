@@ -6,6 +6,7 @@ import server/listener
 import ./command { Action }
 import ./piece
 import ./refusals
+import ./rhythm
 import ./room
 import ./state { Player, Shared }
 
@@ -110,6 +111,8 @@ fn act(edit connection: listener.Connection, player: Player, action: Action) {
     reason = match e {
       room.Refusal(refusal) => refusals.of_room(refusal)
       piece.PlayRefusal(refusal) => refusals.of_play(refusal)
+      piece.SignalRefusal(refusal) => refusals.of_signal(refusal)
+      rhythm.PaceRefusal(refusal) => refusals.of_pace(refusal)
     }
 
     connection.send("no: {reason}.\n")

@@ -2,7 +2,7 @@
 // `names` has the name in each seat.
 import ./command { Name }
 import ./piece { Part, Piece, Reveal, cycle_count }
-import ./rhythm { Pace, gong_beat }
+import ./rhythm { Pace, Pulse, gong_beat }
 import ./score { Targets }
 
 pub fn lineup(piece: Piece, names: [Name]) -> Text {
@@ -25,6 +25,10 @@ pub fn cycle(piece: Piece) -> Text {
 pub fn call(piece: Piece, awaited: [Name]) -> Text {
   gong = if piece.pulse.beat == gong_beat { ", the gong," } else { "" }
   "beat: {piece.pulse.beat}{gong} waits for {awaited.join(", ")}."
+}
+
+pub fn signal(pulse: Pulse) -> Text {
+  "drum: after the gong, the pace goes from {pulse.pace.name} to {pulse.next_pace.name}."
 }
 
 pub fn outcome(shown: Reveal, names: [Name], total: Int) -> Text {
