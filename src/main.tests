@@ -86,9 +86,11 @@ fn Client.lines(self, tag: Str) -> List<Str> {
   @heard.lines().filter(line => line.starts_with(tag))
 }
 
-// The command that plays the first card on offer, if the last thing it heard was its turn.
+// The command that plays the first card on offer, if it's this client's turn.
 fn Client.next_play(self) -> Text? {
-  cards = try (try @heard.lines().last()).strip_prefix("turn: play one of ")
+  latest =
+    try @heard.lines().last_where(line => line.starts_with("turn:") or line.starts_with("hand:"))
+  cards = try latest.strip_prefix("turn: play one of ")
   "play {cards[..1]}\n"
 }
 
@@ -112,6 +114,14 @@ fn play_beat(edit clients: List<Client>) {
   })
 
   listen(edit clients)
+}
+
+fn play_to_gong(edit clients: List<Client>, cycle: Int) {
+  for _ in 0..8 * cycle {
+    if clients[0].lines("gong:").size < cycle { play_beat(edit clients) }
+  }
+
+  expect clients[0].lines("gong:").size == cycle
 }
 
 test "a whole piece calls each player's turns, and the next has a new drummer" with scenarios {
@@ -170,9 +180,9 @@ test "the drummer's signal doubles or halves turns, from the next gong on" with 
     expect send("ann", "faster\n") == "no: you've already signaled in this cycle.\n"
     for name in ["bob", "cy", "di", "ed"] { expect receive(name) == drum }
 
-    while clients[0].lines("gong:").size < 5 { play_beat(edit clients) }
+    play_to_gong(edit clients, 5)
     expect send("ann", "slower\n") == "no: the piece ends at the next gong.\n"
-    while clients[0].lines("end:").is_empty() { play_beat(edit clients) }
+    play_to_gong(edit clients, 6)
 
     expect clients[0].lines("cycle:")[1].starts_with("cycle: 2 of 6, {pace} pace.")
     expect clients.map(client => client.lines("turn:").size)
@@ -198,5 +208,35 @@ test "a signal that races the gong begins at the first gong after it's announced
     pace = if before_gong.contains("drum:") { "slow" } else { "medium" }
     expect clients[1].lines("drum:").size == 1
     expect clients[1].lines("cycle:")[1].starts_with("cycle: 2 of 6, {pace} pace.")
+  })
+}
+
+test "a stand-in plays every turn of a player who left, and their name opens no hand"
+    with scenarios {
+  with_server(() => {
+    var clients = start_piece()
+    close("bob")  // The first beat is waiting for Bob.
+    wait(1s)
+    clients[1] = Client { name: "newcomer" }
+    _ = clients[1].say("join hall bob\n")
+    expect clients[1].say("play 1\n") == "no: you're only listening to this piece.\n"
+
+    listen(edit clients)
+    play_to_gong(edit clients, 6)
+    expect clients[0].lines("in: a stand-in has played for bob.").size == 24
+    expect clients[0].lines("turn:").size == 18
+    expect clients[1].lines("gong:").size == 6
+    for tag in ["part:", "turn:", "hand:"] { expect clients[1].lines(tag).is_empty() }
+  })
+}
+
+test "a piece is abandoned when its last player leaves" with scenarios {
+  with_server(() => {
+    _ = start_piece()
+    _ = join("di")
+    _ = simulate(only: [], () => tasks.map(["ann", "bob", "cy"], name => send(name, "quit\n")))
+    wait(5s)
+    expect receive("di").ends_with("Here: di.\nend: the piece is abandoned.\n")
+    expect send("di", "start\n") == "no: a piece needs at least 3 players.\n"
   })
 }

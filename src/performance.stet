@@ -5,9 +5,14 @@ import ./mail { Mail }
 import ./piece { Piece }
 import ./rhythm { Signal, gong_beat }
 import ./score { Note }
+import ./stand_in
 import ./wording
 
-pub type Performance { pub readonly piece: Piece, names: List<Name> }
+pub type Performance {
+  pub readonly piece: Piece,
+  names: List<Name>,      // for each seat
+  gone: List<Size> = [],  // the seats whose players have left
+}
 
 // The players take the instruments in order, so the first is the drummer.
 pub fn begin(edit mail: Mail, names: [Name], edit rng: random.Rng) -> Performance {
@@ -18,26 +23,66 @@ pub fn begin(edit mail: Mail, names: [Name], edit rng: random.Rng) -> Performanc
   performance
 }
 
-pub fn Performance.seat_of(self, name: Name) -> Size? { @names.find(name) }
+// A seat that was left stays empty, since whoever joins next under its name may be someone else.
+pub fn Performance.seat_of(self, name: Name) -> Size? {
+  seat = try @names.find(name)
+  if @gone.has(seat) { none } else { seat }
+}
+
+pub fn Performance.is_deserted(self) -> Bool { @gone.size == @names.size }
 
 pub fn Performance.play(edit self, edit mail: Mail, seat: Size, note: Note)
     fails piece.PlayRefusal {
   @piece.play(seat, note)
   @whisper(edit mail, seat, wording.own_hand(@piece.parts[seat]))
 
-  shown = @piece.reveal() else return mail.announce(
-    "in: {@names[seat]} has played. Waiting for {@awaited_names().join(", ")}."
-  )
+  if not @awaited_seats().is_empty() {
+    mail.announce("in: {@names[seat]} has played. Waiting for {@awaited_names().join(", ")}.")
+  }
 
-  mail.announce(wording.outcome(shown, @names, @piece.score))
-  if @piece.is_over() { return mail.announce(wording.ending(@piece)) }
-  if shown.pulse.beat == gong_beat { @open_cycle(edit mail) }
-  @call_beat(edit mail)
+  @carry_on(edit mail)
+}
+
+pub fn Performance.vacate(edit self, edit mail: Mail, seat: Size) {
+  @gone.push(seat)
+  if @is_deserted() { return mail.announce("end: the piece is abandoned.") }
+  @carry_on(edit mail)
 }
 
 pub fn Performance.signal(edit self, edit mail: Mail, seat: Size, signal: Signal) {
   @piece.signal(seat, signal)
   mail.announce(wording.signal(@piece.pulse))
+}
+
+// Plays on until the piece is over, or is waiting for someone who is here.
+fn Performance.carry_on(edit self, edit mail: Mail) {
+  loop {
+    for seat in @awaited_seats() {
+      if @gone.has(seat) { @stand_in_for(edit mail, seat) }
+    }
+
+    shown = @piece.reveal() else return
+    mail.announce(wording.outcome(shown, @names, @piece.score))
+    if @piece.is_over() { return mail.announce(wording.ending(@piece)) }
+    if shown.pulse.beat == gong_beat { @open_cycle(edit mail) }
+    @call_beat(edit mail)
+  }
+}
+
+fn Performance.stand_in_for(edit self, edit mail: Mail, seat: Size) {
+  note = stand_in.choose(
+    @piece.parts[seat].hand(),
+    @piece.aim(),
+    heard: @piece.parts.flat_map(part => part.line.filter_map(entry => entry)),
+    is_gong: @piece.pulse.beat == gong_beat,
+  )
+
+  @piece.play(seat, note) catch _ {
+    panic("a seat that's awaited can play any card that it holds")
+  }
+
+  mail.announce("in: a stand-in has played for {@names[seat]}.")
+  @whisper(edit mail, seat, wording.own_hand(@piece.parts[seat]))
 }
 
 fn Performance.open_cycle(self, edit mail: Mail) {
@@ -66,5 +111,5 @@ fn Performance.awaited_seats(self) -> List<Size> {
 fn Performance.awaited_names(self) -> List<Name> { @awaited_seats().map(seat => @names[seat]) }
 
 fn Performance.whisper(self, edit mail: Mail, seat: Size, line: Str) {
-  mail.whisper(@names[seat], line)
+  if not @gone.has(seat) { mail.whisper(@names[seat], line) }
 }

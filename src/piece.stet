@@ -76,6 +76,13 @@ pub fn deal(player_count: Int, edit rng: random.Rng) -> Piece {
 
 pub fn Piece.is_over(self) -> Bool { @pulse.cycle > cycle_count }
 
+// The targets of the current cycle.
+pub fn Piece.aim(self) -> Targets {
+  require not @is_over()
+
+  @targets[@pulse.cycle - 1]
+}
+
 // Whether the beat is still waiting for this seat's note.
 pub fn Piece.awaits(self, seat: Size) -> Bool {
   require seat < @parts.size
@@ -179,7 +186,7 @@ pub fn Piece.reveal(edit self) -> Reveal? {
   }
 
   pulse = @pulse
-  targets = @targets[pulse.cycle - 1]
+  targets = @aim()
   notes = @parts.map(part => part.face_down)
   points =
     score.points(notes.filter_map(note => note), targets, pulse.beat == gong_beat, pulse.pace)

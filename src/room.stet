@@ -32,10 +32,9 @@ pub fn Room.join(edit self, edit mail: Mail, name: Name) fails Refusal {
 pub fn Room.leave(edit self, edit mail: Mail, name: Name) {
   @members.retain(member => member != name)
   mail.announce("room: {name} leaves. {@roll_call()}")
-  if @performance?.seat_of(name) is not none {
-    @performance = none
-    mail.announce("end: the piece is abandoned.")
-  }
+  edit current = @performance else return
+  current.vacate(edit mail, current.seat_of(name) else return)
+  @clear_if_finished()
 }
 
 fn Room.roll_call(self) -> Text { "Here: {@members.join(", ")}." }
@@ -52,10 +51,16 @@ pub fn Room.start(edit self, edit mail: Mail, edit rng: random.Rng) fails Refusa
 pub fn Room.play(edit self, edit mail: Mail, name: Name, note: Note) {
   edit current = @performance else fail Refusal.no_piece
   current.play(edit mail, current.seat_of(name) else fail Refusal.only_listening, note)
-  if current.piece.is_over() { @performance = none }
+  @clear_if_finished()
 }
 
 pub fn Room.signal(edit self, edit mail: Mail, name: Name, signal: Signal) {
   edit current = @performance else fail Refusal.no_piece
   current.signal(edit mail, current.seat_of(name) else fail Refusal.only_listening, signal)
+}
+
+fn Room.clear_if_finished(edit self) {
+  if @performance is some(current) and (current.piece.is_over() or current.is_deserted()) {
+    @performance = none
+  }
 }

@@ -19,7 +19,7 @@ pub fn cycle(piece: Piece) -> Text {
     "This is the last."
   }
 
-  "cycle: {pulse.cycle} of {cycle_count}, {pulse.pace.name} pace. Meet on {aim(piece)}. {ahead}"
+  "cycle: {pulse.cycle} of {cycle_count}, {pulse.pace.name} pace. Meet on {either(piece.aim())}. {ahead}"
 }
 
 pub fn call(piece: Piece, awaited: [Name]) -> Text {
@@ -67,12 +67,10 @@ pub fn own_part(part: Part, pace: Pace) -> Text {
 }
 
 pub fn own_turn(piece: Piece, part: Part) -> Text {
-  "turn: play one of {spaced(part.hand())}. Meet on {aim(piece)}."
+  "turn: play one of {spaced(part.hand())}. Meet on {either(piece.aim())}."
 }
 
 pub fn own_hand(part: Part) -> Text { "hand: {spaced(part.hand())}" }
-
-fn aim(piece: Piece) -> Text { either(piece.targets[piece.pulse.cycle - 1]) }
 
 fn either(targets: Targets) -> Text { "{targets.first} or {targets.second}" }
 
