@@ -6,14 +6,18 @@ import tasks
 import server/listener
 import ./state { Shared }
 import ./talk
+import ./timekeeper
+
+type TurnTime = Duration where it >= timekeeper.tick, "has to be at least 1s"
 
 data Options is cli.Cli {
-  listen: net.Address,  // where players connect
+  listen: net.Address,        // where players connect
+  turn_time: TurnTime = 60s,  // how long a beat waits before a stand-in plays
 }
 
 // The exit code is 2 for a bad option, and 1 for any other failure.
 fn main() {
-  Options { listen: address } = cli.read<Options>("gong")
+  Options { listen: address, turn_time } = cli.read<Options>("gong")
   with Shared = state.new() {
     has_listened = listener.serve(
       address.host,
@@ -22,6 +26,7 @@ fn main() {
       port => Console.line("listening on {address.line_with_port(port)}"),
       connection => talk.handle_connection(edit connection),
       talk.send_goodbye,
+      background: () => timekeeper.run(turn_time),
     )
     if not has_listened { tasks.quit(1) }
   }

@@ -240,3 +240,32 @@ test "a piece is abandoned when its last player leaves" with scenarios {
     expect send("di", "start\n") == "no: a piece needs at least 3 players.\n"
   })
 }
+
+test "each beat waits a minute for a silent player, who can then play on" with scenarios {
+  with_server(() => {
+    var clients = start_piece()
+    for _ in 0..3 { play_beat(edit clients) }
+    _ = clients[0].say(clients[0].next_play() else panic("beat 6 is the drummer's and Bob's"))
+    wait(50s)
+    listen(edit clients)
+    expect clients[0].lines("heard:").size == 3
+
+    wait(10s)
+    listen(edit clients)
+    expect clients[0].lines("in: a stand-in") == ["in: a stand-in has played for bob."]
+    expect clients[0].lines("heard:").size == 4
+
+    play_to_gong(edit clients, 6)
+    expect clients[0].lines("in: a stand-in").size == 1
+  })
+}
+
+test "a piece that nobody plays still ends, at the pace of --turn-time" with scenarios {
+  scenarios.run(main, settings: ["--listen", "127.0.0.1:8090", "--turn-time", "2s"], () => {
+    var clients = start_piece()
+    wait(90s)
+    listen(edit clients)
+    expect clients[0].lines("in: a stand-in").size == 18 + 24 + 6
+    expect clients[0].lines("end:").size == 1
+  })
+}

@@ -10,13 +10,19 @@ import ./wording
 
 pub type Performance {
   pub readonly piece: Piece,
-  names: List<Name>,      // for each seat
-  gone: List<Size> = [],  // the seats whose players have left
+  names: List<Name>,                      // for each seat
+  gone: List<Size> = [],                  // the seats whose players have left
+  pub readonly called_at: MonotonicTime,  // when the current beat began to wait
 }
 
 // The players take the instruments in order, so the first is the drummer.
 pub fn begin(edit mail: Mail, names: [Name], edit rng: random.Rng) -> Performance {
-  performance = Performance { piece: piece.deal(names.size, edit rng), names }
+  performance = Performance {
+    piece: piece.deal(names.size, edit rng),
+    names,
+    called_at: Clock.monotonic(),
+  }
+
   mail.announce(wording.lineup(performance.piece, names))
   performance.open_cycle(edit mail)
   performance.call_beat(edit mail)
@@ -54,6 +60,12 @@ pub fn Performance.signal(edit self, edit mail: Mail, seat: Size, signal: Signal
   mail.announce(wording.signal(@piece.pulse))
 }
 
+// Plays for everyone whom the beat is still waiting for.
+pub fn Performance.stop_waiting(edit self, edit mail: Mail) {
+  for seat in @awaited_seats() { @stand_in_for(edit mail, seat) }
+  @carry_on(edit mail)
+}
+
 // Plays on until the piece is over, or is waiting for someone who is here.
 fn Performance.carry_on(edit self, edit mail: Mail) {
   loop {
@@ -66,6 +78,7 @@ fn Performance.carry_on(edit self, edit mail: Mail) {
     if @piece.is_over() { return mail.announce(wording.ending(@piece)) }
     if shown.pulse.beat == gong_beat { @open_cycle(edit mail) }
     @call_beat(edit mail)
+    @called_at = Clock.monotonic()
   }
 }
 

@@ -59,6 +59,16 @@ pub fn Room.signal(edit self, edit mail: Mail, name: Name, signal: Signal) {
   current.signal(edit mail, current.seat_of(name) else fail Refusal.only_listening, signal)
 }
 
+pub fn Room.is_overdue(self, now: MonotonicTime, turn_time: Duration) -> Bool {
+  @performance is some(current) and now - current.called_at >= turn_time
+}
+
+pub fn Room.stop_waiting(edit self, edit mail: Mail) {
+  edit current = @performance else return
+  current.stop_waiting(edit mail)
+  @clear_if_finished()
+}
+
 fn Room.clear_if_finished(edit self) {
   if @performance is some(current) and (current.piece.is_over() or current.is_deserted()) {
     @performance = none

@@ -64,6 +64,20 @@ pub fn State.act(edit self, edit tx: Tx, player: Player, action: Action) {
   @deliver(edit tx, player.room, mail)
 }
 
+pub fn State.overdue_rooms(self, now: MonotonicTime, turn_time: Duration) -> List<Name> {
+  @rooms.keys_where((_, room) => room.is_overdue(now, turn_time))
+}
+
+pub fn State.enforce_turn_time(edit self, edit tx: Tx, room_name: Name, turn_time: Duration) {
+  // Since the room was found, its players may have finished the beat, or left.
+  edit room = @rooms.get_to_edit(room_name) else return
+  if not room.is_overdue(Clock.monotonic(), turn_time) { return }
+
+  var mail = Mail()
+  room.stop_waiting(edit mail)
+  @deliver(edit tx, room_name, mail)
+}
+
 pub fn State.has_output(self, player: Player) -> Bool { @outboxes.at(player).text != "" }
 
 pub fn State.take_outbox(edit self, player: Player) -> Outbox {
