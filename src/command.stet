@@ -13,9 +13,9 @@ fn is_name(word: Str) -> Bool {
 }
 
 // What a member of a room can do there.
-pub type Action = start | play(Note) | signal(Signal)
+pub type Action = start | play(Note) | signal(Signal) | look
 
-pub type Command = join(room: Name, name: Name) | act(Action) | quit | blank
+pub type Command = join(room: Name, name: Name) | act(Action) | help | quit | blank
 
 pub type BadLine = unknown | misused(usage: Text)
 
@@ -32,6 +32,8 @@ pub fn parse(line: [u8]) -> Command fails BadLine {
     ["play", ..] => fail BadLine.misused("play NOTE, which is one of 1 2 3 5 6")
     ["faster"] => :act(:signal(:faster))
     ["slower"] => :act(:signal(:slower))
+    ["look"] => :act(:look)
+    ["help", ..] => :help
     ["quit"] => :quit
     else => fail BadLine.unknown
   }

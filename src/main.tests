@@ -2,7 +2,7 @@
 import tasks
 import server/scenarios { checkpoint, close, send_sigterm, wait, write_bytes }
 
-const welcome = "welcome: Meeting at the Gong. Type: join ROOM NAME\n"
+const welcome = "welcome: Meeting at the Gong. Type help, or join ROOM NAME.\n"
 const too_few = "wait: a piece needs 3 to 5 players.\n"
 
 fn with_server(scenario: fn()) {
@@ -48,7 +48,7 @@ test "a bad line disconnects a stranger, but not a member" with scenarios {
     expect reply.is_closed() and not reply.bytes().contains("eve")
 
     _ = join("ann")
-    expect send("ann", "\nplya 3\n") == "no: that isn't a command.\n"
+    expect send("ann", "\nplya 3\n") == "no: that isn't a command. Type help.\n"
     expect send("ann", "{"x".repeat(300)}\n") == "bye: that line is too long.\n"
   })
 }
@@ -267,5 +267,28 @@ test "a piece that nobody plays still ends, at the pace of --turn-time" with sce
     listen(edit clients)
     expect clients[0].lines("in: a stand-in").size == 18 + 24 + 6
     expect clients[0].lines("end:").size == 1
+  })
+}
+
+test "look shows the cycle so far, with this beat's notes face down" with scenarios {
+  with_server(() => {
+    expect send("ann", "help\n").contains("help:   join ROOM NAME")
+    _ = join("ann")
+    expect send("ann", "look\n") == "room: Here: ann.\n"
+
+    var clients = start_piece()
+    for _ in 0..3 { play_beat(edit clients) }
+    _ = clients[0].say(clients[0].next_play() else panic("beat 6 is the drummer's and Bob's"))
+    listen(edit clients)
+    _ = clients[1].say("look\n")
+
+    // Each of these lines is like "heard: bob 2."
+    notes = clients[1].lines("heard:").map(line => line[11..12])
+    expect clients[1].lines("look:") == [
+      "look: beat     1 2 3 4 5 6 7 8  Score 0.",
+      "look: kendang  . . {notes[1]} . . # . _  ann",
+      "look: bonang   . {notes[0]} . {notes[2]} . ? . _  bob",
+      "look: gong     . . . . . . . _  cy",
+    ]
   })
 }

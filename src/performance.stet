@@ -60,6 +60,22 @@ pub fn Performance.signal(edit self, edit mail: Mail, seat: Size, signal: Signal
   mail.announce(wording.signal(@piece.pulse))
 }
 
+pub fn Performance.look(self, edit mail: Mail, name: Name) {
+  mail.whisper(name, wording.cycle(@piece))
+  if @piece.pulse.next_pace != @piece.pulse.pace {
+    mail.whisper(name, wording.signal(@piece.pulse))
+  }
+
+  for line in wording.board(@piece, @names) { mail.whisper(name, line) }
+
+  seat = @seat_of(name) else return
+  part = @piece.parts[seat]
+  mail.whisper(
+    name,
+    if @piece.awaits(seat) { wording.own_turn(@piece, part) } else { wording.own_hand(part) },
+  )
+}
+
 // Plays for everyone whom the beat is still waiting for.
 pub fn Performance.stop_waiting(edit self, edit mail: Mail) {
   for seat in @awaited_seats() { @stand_in_for(edit mail, seat) }

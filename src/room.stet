@@ -59,6 +59,11 @@ pub fn Room.signal(edit self, edit mail: Mail, name: Name, signal: Signal) {
   current.signal(edit mail, current.seat_of(name) else fail Refusal.only_listening, signal)
 }
 
+pub fn Room.look(self, edit mail: Mail, name: Name) {
+  current = @performance else return mail.whisper(name, "room: {@roll_call()}")
+  current.look(edit mail, name)
+}
+
 pub fn Room.is_overdue(self, now: MonotonicTime, turn_time: Duration) -> Bool {
   @performance is some(current) and now - current.called_at >= turn_time
 }

@@ -59,6 +59,7 @@ pub fn State.act(edit self, edit tx: Tx, player: Player, action: Action) {
     }
     :play(note) => room.play(edit mail, player.name, note)
     :signal(signal) => room.signal(edit mail, player.name, signal)
+    :look => room.look(edit mail, player.name)
   }
 
   @deliver(edit tx, player.room, mail)

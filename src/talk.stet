@@ -13,6 +13,9 @@ import ./state { Player, Shared }
 const max_line_size = 256
 const typing_timeout = 10m  // A person has this long to join a room, or to finish a line.
 
+const help: [u8] = embed "help.txt"
+const farewell = "bye: thanks for playing.\n"
+
 pub const options: listener.Options = listener.Options {
   idle_timeout: typing_timeout,
   read_timeout: typing_timeout,
@@ -31,7 +34,7 @@ fn leave(player: Player) {
 }
 
 pub fn handle_connection(edit connection: listener.Connection) {
-  connection.send("welcome: Meeting at the Gong. Type: join ROOM NAME\n")
+  connection.send("welcome: Meeting at the Gong. Type help, or join ROOM NAME.\n")
   membership = admit(edit connection) else return
   connection.idle_timeout = forever  // A member may only listen. TCP keepalive drops a dead one.
   serve_member(edit connection, membership.player)
@@ -45,7 +48,7 @@ fn admit(edit connection: listener.Connection) -> Membership? {
     request = command.parse(line) catch e {
       // A stranger whose line isn't a command may be speaking some other protocol.
       :misused(usage) = e else {
-        connection.send("bye: that isn't a command. Connect again, and type: join ROOM NAME\n")
+        connection.send("bye: that isn't a command. Connect again, and type help.\n")
         return none
       }
 
@@ -68,12 +71,11 @@ fn admit(edit connection: listener.Connection) -> Membership? {
         connection.send(farewell)
         return none
       }
+      :help => connection.send(help)
       :blank => {}
     }
   }
 }
-
-const farewell = "bye: thanks for playing.\n"
 
 fn serve_member(edit connection: listener.Connection, player: Player) {
   loop {
@@ -90,7 +92,7 @@ fn serve_member(edit connection: listener.Connection, player: Player) {
 
     request = command.parse(line) catch e {
       connection.send(match e {
-        :unknown => "no: that isn't a command.\n"
+        :unknown => "no: that isn't a command. Type help.\n"
         :misused(usage) => "no: type {usage}.\n"
       })
 
@@ -101,6 +103,7 @@ fn serve_member(edit connection: listener.Connection, player: Player) {
       :join(_, _) => connection.send("no: you're in a room already.\n")
       :act(action) => act(edit connection, player, action)
       :quit => return connection.send(farewell)
+      :help => connection.send(help)
       :blank => {}
     }
   }

@@ -2,7 +2,7 @@
 // `names` has the name in each seat.
 import ./command { Name }
 import ./piece { Part, Piece, Reveal, cycle_count }
-import ./rhythm { Pace, Pulse, gong_beat }
+import ./rhythm { Beat, Pace, Pulse, gong_beat }
 import ./score { Targets }
 
 pub fn lineup(piece: Piece, names: [Name]) -> Text {
@@ -45,6 +45,26 @@ pub fn outcome(shown: Reveal, names: [Name], total: Int) -> Text {
 
   who = if met.size == names.size { "Everyone meets" } else { "{met.size} players meet" }
   "{heard} {who} on {met.note}, for {shown.points} points. Score {total}."
+}
+
+// The cycle so far, with a row for each player and a column for each beat.
+pub fn board(piece: Piece, names: [Name]) -> List<Text> {
+  pulse = piece.pulse
+  numbers = spaced(List.filled_by(gong_beat, at => at + 1))
+  var lines: List<Text> = ["look: beat     {numbers}  Score {piece.score}."]
+  for seat, part in piece.parts {
+    cells = List.filled_by(gong_beat, at => cell(part, pulse, at + 1)).join(" ")
+    lines.push("look: {part.instrument.name.pad_end(8)} {cells}  {names[seat]}")
+  }
+
+  lines
+}
+
+fn cell(part: Part, pulse: Pulse, beat: Beat) -> Text {
+  if part.line[beat - 1] is some(note) { return "{note}" }
+  if not rhythm.is_due(part.instrument, pulse.pace, beat) { return "." }
+  if beat != pulse.beat { return "_" }
+  if part.has_played() { "#" } else { "?" }
 }
 
 pub fn ending(piece: Piece) -> Text {
