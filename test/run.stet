@@ -1,8 +1,43 @@
-// Joins a room on the built server, over a real socket.
+// Plays whole pieces on the built server, over real sockets, in many full rooms at once. The
+// drummers slow down, which makes for the most turns.
 import exec
 import net
 import settings
+import tasks
 import unix
+import server/listener
+
+const room_count = 40
+const room_size = 5
+
+// Plays until the piece ends, and returns the instrument's name and how many turns it had.
+fn play_piece(port: net.Port, room: Int, name: Str) -> (Text, Int) {
+  socket = net.connect("127.0.0.1", port)
+  var connection = listener.wrap_outgoing(socket.id(), 30s)
+  connection.send("join room{room} {name}\n")
+
+  var instrument = "", turns = 0
+  loop {
+    connection.flush()
+    line = connection.read_line(256).utf8_lossy()
+    match line.words().list() {
+      ["room:", joiner, "joins.", "Here:", _, _, _, _, _] if joiner == name => {
+        connection.send("start\n")
+      }
+      ["part:", "you", "play", "the", played, ..] if instrument.is_empty() => {
+        instrument = played
+        if played == "kendang" { connection.send("slower\n") }
+      }
+      ["turn:", "play", "one", "of", note, ..] => {
+        turns += 1
+        connection.send("play {note}\n")
+      }
+      ["no:" | "bye:", ..] => panic("the server said {line}")
+      ["end:", ..] => return (instrument, turns)
+      else => {}
+    }
+  }
+}
 
 fn main() {
   program = Env.get("PROGRAM") else panic("PROGRAM isn't set")
@@ -12,11 +47,18 @@ fn main() {
     else panic("the server didn't start")
   if Exec.stream(server, :output)?.next() is none { panic("the server didn't start") }
 
-  client = net.connect("127.0.0.1", port)
-  client.add("join hall ann\n".bytes)
-  var heard = ""
-  while not heard.contains("room: ann joins.") {
-    heard.add((client.next() else panic("the server hung up")).utf8_lossy())
+  results = tasks.map_index(room_count * room_size, i => play_piece(port, i / room_size, "p{i}"))
+
+  // One cycle at the medium pace, and five at the slow.
+  expected: List<(Text, Int)> = [
+    ("bonang", 44),
+    ("gong", 6),
+    ("kendang", 18),
+    ("kenong", 12),
+    ("saron", 22),
+  ]
+  for room in results.chunks(room_size) {
+    if room.sorted() != expected { panic("wrong turns: {room}") }
   }
 
   // On Windows, :term is a kill.
