@@ -15,3 +15,17 @@ SPEC.md is a brief, so the instruments, cards and scoring in README.md are our o
 5. I can only play a card that I hold, and I always have a full hand.
 6. The score is what the revealed notes earned, and joining a meeting never costs us points.
 7. A player who is silent or gone can't hold up the piece for good.
+
+## Other rules
+- Names of rooms and players are 1 to 16 letters, digits or `_`. Capitals in any command are read as lower case.
+- A room holds five people, counting listeners, and is forgotten when the last one leaves. To change rooms, connect again.
+- Players first take the instruments in the order that they joined.
+- Each player has a shuffled deck of their own, with three of each note. A played card goes to its bottom.
+- A beat on which nobody plays isn't called.
+- A note can't be taken back, and nor can a signal. A signal is refused in the last cycle.
+- A signal that arrives while the gong still waits for notes begins at that gong, which is scored at the old pace.
+- When equal groups meet on the two targets, the lower note is the one that's announced.
+- A stand-in plays at once for a player who has left, and within a second of the time limit for one who is late. It saves targets for the gong, and never signals.
+- A note counts for the beat that's waiting when it arrives, even if a stand-in has just played the beat that it was meant for.
+- A piece is abandoned when all of its players have left.
+- A connection is closed for a line over 256 bytes, for falling 32 KB behind in reading, or for 10 minutes of silence outside a room or partway through a line. Outside a room, it's also closed for a line that isn't a command.

@@ -1,3 +1,71 @@
 # Meeting at the Gong
 
-A cooperative card game inspired by gamelan, served over TCP a line at a time.
+A cooperative card game for three to five players, inspired by gamelan. Each instrument takes turns at its own rate, the drummer changes the pace, and you all try to land on the same note when the gong sounds. This is its server, which players reach with any line-by-line TCP client.
+
+    stet build
+    tmp/main --listen 127.0.0.1:7878
+
+Each player then runs `nc 127.0.0.1 7878`, and types `join hall ann` with a name of their own. Once three are in the room, anyone can type `start`.
+
+A beat waits a minute for its players, and then a stand-in plays for whoever is late. `--turn-time 20s` changes that. Anyone who can reach the port can join any room that has space. Nothing is encrypted or saved.
+
+## How to play
+A piece is 6 cycles of 8 beats, and beat 8 is the gong. You hold a private hand of the notes 1, 2, 3, 5 and 6. On each of your beats, you play one face down and draw another. When all of the beat's notes are in, they're revealed together.
+
+| Instrument | Plays with | Hand | Beats when fast | Medium | Slow |
+|-|-|-|-|-|-|
+| kendang, the drum | any group | 4 | 3 6 8 | 3 6 8 | 3 6 8 |
+| bonang | any group | 4 | 4 8 | 2 4 6 8 | all |
+| gong | any group | 6 | 8 | 8 | 8 |
+| kenong | four or five | 5 | 4 8 | 4 8 | 4 8 |
+| saron | five | 4 | 8 | 4 8 | 2 4 6 8 |
+
+Each cycle has two target notes. Two or more players **meet** when they play the same target on the same beat, and only the largest such group scores. Either target will do, and you can't talk, so listen: a target that's played early hints at which one to choose, but it also spends a card that you may want at the gong.
+
+| Points for each player in the meeting | Fast | Medium | Slow |
+|-|-|-|-|
+| Before the gong | 1 | 1 | 1 |
+| At the gong, if everyone meets | 5 | 4 | 3 |
+| At the gong, if only some do | 0 | 1 | 2 |
+
+A piece begins at the medium pace. Once in a cycle, the drummer may signal one step faster or slower, which begins after the next gong and lasts until it's changed. Slow gives more draws and hints, and fast is all or nothing. You can see the next cycle's targets, so plan ahead.
+
+You share one score. 8 points a player is promising, 16 is good, and 23 is fit for the palace. For the next piece, everyone moves up an instrument.
+
+| Command | What it does |
+|-|-|
+| `join ROOM NAME` | Enters a room, or opens a new one |
+| `start` | Begins a piece with everyone in the room |
+| `play 5`, or just `5` | Plays a note from your hand |
+| `faster`, `slower` | The drummer's signal |
+| `look` | Shows the cycle so far, and your hand |
+| `help`, `quit` | Prints the rules, or leaves |
+
+Here the drummer looks, and then plays the last note of a gong. `.` is a rest, `_` a turn to come, `?` a note that's awaited and `#` one that's face down.
+
+    look
+    cycle: 1 of 6, medium pace. Meet on 1 or 2. After the gong, it's 1 or 6.
+    look: beat     1 2 3 4 5 6 7 8  Score 0.
+    look: kendang  . . 1 . . 3 . ?  ann
+    look: bonang   . 5 . 5 . 3 . #  bob
+    look: gong     . . . . . . . #  cy
+    turn: play one of 1 5 6 6. Meet on 1 or 2.
+    1
+    hand: 3 5 6 6
+    gong: ann 1, bob 1, cy 1. Everyone meets on 1, for 12 points. Score 12.
+
+## What's proved, and what's tested
+These are proved of the game's rules, for every deal and every order of moves:
+- A note is accepted exactly when the beat and the pace make it that seat's turn, it hasn't played on this beat, and it holds the card. A hand is always full, and playing never adds a card to a deck or loses one.
+- No turn is skipped or repeated. A beat ends only when every note that's due is in, and the next is the first on which anyone is due.
+- Only the drummer can signal, once in a cycle. The pace changes only at the gong, and to the one that was signaled.
+- Playing a note changes nothing but that player's own cards. The notes that are revealed are the ones that were laid down.
+- The score grows by just what each revealed beat earns. A meeting is the largest group on one target, and landing on a target never scores less than missing both.
+
+These are only tested:
+- That the beats and points in the code are those in the tables above.
+- That the lines sent to a player show nobody else's hand or face-down note, and that each command acts for the seat of whoever typed it.
+- Rooms, the calling of turns, stand-ins, the time limit, and players who act at the same moment.
+
+## The code
+In src/, `rhythm`, `score` and `piece` are the rules. `performance` and `room` seat people and decide who is told what, in the words of `wording` and `refusals`. `state`, `talk` and `timekeeper` are the server around them.
