@@ -56,7 +56,7 @@ Here the drummer looks, and then plays the last note of a gong. `.` is a rest, `
 
 ## What's proved, and what's tested
 These are proved of the game's rules, for every deal and every order of moves:
-- A note is accepted exactly when the beat and the pace make it that seat's turn, it hasn't played on this beat, and it holds the card. A hand is always full, and playing never adds a card to a deck or loses one.
+- Until the piece ends, a note is accepted exactly when the beat and the pace make it that seat's turn, it hasn't played on this beat, and it holds the card. A hand is always full, and playing never adds a card to a deck or loses one.
 - No turn is skipped or repeated. A beat ends only when every note that's due is in, and the next is the first on which anyone is due.
 - Only the drummer can signal, once in a cycle. The pace changes only at the gong, and to the one that was signaled.
 - Playing a note changes nothing but that player's own cards. The notes that are revealed are the ones that were laid down.

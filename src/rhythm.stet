@@ -62,6 +62,9 @@ pub table Pace.after(self, signal: Signal) -> Pace? {
   :slow   | :slower => none
 }
 
+// A signal always changes the pace, which is how a Pulse can tell that one has been given.
+claim every pace: Pace, signal: Signal { pace.after(signal) != pace }
+
 pub type PaceRefusal = already_signaled | no_such_pace
 
 // Where a piece has got to. `next_pace` differs from `pace` once a change has been signaled.
