@@ -9,7 +9,7 @@ import ./score { Note, Targets }
 pub const min_players = 3
 pub const max_players = 5
 pub const cycle_count = 6
-const deck_size = 15  // Three of each note.
+const deck_size = 15
 
 // One player's share of a piece.
 pub type Part {
@@ -19,10 +19,13 @@ pub type Part {
   face_down: Note? = none,
 }
   claim @deck.size == deck_size
+  // A deck always has three of each note.
+  claim every note: Note { @deck.count_of(note) == 3 }
 
 pub fn Part.hand(self) -> List<Note> {
   claim result.size == @instrument.hand_size
   claim every note: Note { result.has(note) == @holds(note) }
+  claim is_permutation(result, @deck[..@instrument.hand_size]) and result.is_sorted()
 
   @deck[..@instrument.hand_size].sorted()
 }
@@ -58,6 +61,11 @@ spec fn has_kept_time(part: Part, pulse: Pulse) -> Bool {
 pub fn deal(player_count: Int, edit rng: random.Rng) -> Piece {
   require min_players <= player_count <= max_players
   claim result.parts.size == player_count and result.score == 0 and result.pulse.cycle == 1
+  claim result.pulse == rhythm.first_pulse()
+  claim every part in result.parts { part.face_down is none }
+
+  // A tie goes to the first target, which has to be the lower.
+  claim every pair in result.targets { pair.first < pair.second }
 
   var targets = List<Targets>(), parts = List<Part>()
   for _ in 0..cycle_count {
@@ -104,6 +112,13 @@ pub fn Piece.play(edit self, seat: Size, note: Note) fails PlayRefusal {
       and before.holds(note))
   claim if fails { identical(self, old self) } else { @parts[seat].face_down == note }
   claim is_permutation(@parts[seat].deck, before.deck)
+
+  // The card leaves the hand for the bottom of the deck, and the others keep their order.
+  claim if succeeds {
+    before.deck.find(note) is some(at)
+      and at < before.instrument.hand_size
+      and @parts[seat].deck == before.deck.without(at) + [note]
+  }
 
   // Nothing changes but this seat's secrets, so nothing else can give the note away.
   claim identical(self, Piece { ..old self, parts: @parts }) and @parts.size == (old @parts).size

@@ -83,3 +83,47 @@ test "each player has all their turns, whatever is signaled when" (
   expect piece.reveal() is none
   expect piece.play(kendang, piece.parts[kendang].hand()[0]) fails :not_your_turn
 }
+
+// The next three tests count over many deals. Each range is about five standard deviations to
+// either side of what a fair deal gives.
+fn many_deals() -> List<Piece> {
+  List.filled_by(1000, seed => {
+    var rng = random.new(seed)
+    deal(max_players, edit rng)
+  })
+}
+
+test "any note is as likely as another at each place in each deck" {
+  deals = many_deals()
+  for seat in 0..max_players {
+    for place in 0..deck_size {
+      for note in score.scale {
+        expect 135 <= deals.count(piece => piece.parts[seat].deck[place] == note) <= 265
+      }
+    }
+  }
+}
+
+test "one player's deck says nothing of another's" {
+  deals = many_deals()
+  for seat in 0..max_players {
+    for other in 0..seat {
+      for place in 0..deck_size {
+        alike =
+          deals.count(piece => piece.parts[seat].deck[place] == piece.parts[other].deck[place])
+        expect 135 <= alike <= 265
+      }
+    }
+  }
+}
+
+test "any pair of targets is as likely as another, whatever the cycle before had" {
+  deals = many_deals()
+  for cycle in 0..cycle_count {
+    groups = deals.map(piece => piece.targets[cycle]).group_by(pair => (pair.first, pair.second))
+    expect groups.size == 10 and groups.all((_, group) => 52 <= group.size <= 148)
+    if cycle > 0 {
+      expect 52 <= deals.count(piece => piece.targets[cycle] == piece.targets[cycle - 1]) <= 148
+    }
+  }
+}

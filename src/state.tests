@@ -20,3 +20,32 @@ test "an outbox that nobody empties stops growing, and ends its connection" {
   expect outbox.is_last and outbox.text.ends_with(".\nbye: you fell too far behind.\n")
   expect outbox.text.size < max_outbox_size + 100
 }
+
+// Starts a piece for five, and returns the targets and the hands that they're told.
+fn State.new_deal(edit self, edit tx: Tx) -> List<Text> {
+  players = List.filled_by(5, seat => Player { room: "hall", name: "p{seat}" })
+  for player in players { @join(edit tx, player) }
+  @act(edit tx, players[0], :start)
+
+  var told = List<Text>()
+  for player in players {
+    for line in @take_outbox(player).text.lines() {
+      if line.starts_with("cycle:") or line.starts_with("part:") { told.push(line) }
+    }
+  }
+
+  for player in players { @leave(edit tx, player) }
+  told
+}
+
+// There are enough pieces that a seed of 16 bits would repeat. The clock stands still, so a seed
+// that came from it would too.
+test "each piece has a deal of its own, even if the server has just started" {
+  var state = State {}, tx = Tx.for_test(), deals = Set<List<Text>>()
+  for count in 0..1000 {
+    if count % 100 == 0 { state = State {} }
+    deals.add(state.new_deal(edit tx))
+  }
+
+  expect deals.size == 1000
+}
