@@ -1,6 +1,8 @@
 // These tests run the real main on a simulated network and clock.
+import random
 import tasks
 import server/scenarios { checkpoint, close, send_sigterm, wait, write_bytes }
+import ./referee { Referee }
 
 const welcome = "welcome: Meeting at the Gong. Type help, or join ROOM NAME.\n"
 const too_few = "wait: a piece needs 3 to 5 players.\n"
@@ -290,5 +292,120 @@ test "look shows the cycle so far, with this beat's notes face down" with scenar
       "look: bonang   . {notes[0]} . {notes[2]} . ? . _  bob",
       "look: gong     . . . . . . . _  cy",
     ]
+  })
+}
+
+type Move = join | leave | start | play(Int) | signal(Int) | look | time_out
+
+const transit = 10ms  // The simulated network takes a few milliseconds, and not always the same.
+
+// A room on the real server, in which the referee judges every line that anyone is sent.
+type Hall { referee: Referee = Referee {}, called_at: MonotonicTime }
+
+fn Hall.make(edit self, name: Str, move: Move) {
+  edit referee = @referee
+  beats_called = referee.beats_called
+  var moved_at = Clock.monotonic()
+  match move {
+    :join => referee.receive(name, "join hall {name}\n")
+    :leave => close(name)
+    :start => referee.receive(name, "start\n")
+    :play(note) => referee.receive(name, "{note}\n")
+    :signal(step) => referee.receive(name, if step < 0 { "faster\n" } else { "slower\n" })
+    :look => referee.receive(name, "look\n")
+    :time_out => {
+      referee.receive(name, "", patience: 2m)
+      moved_at = Clock.monotonic() - 100ms  // A read ends that long after its last line.
+
+      // Nothing that was done in the meantime has moved the limit.
+      expect 60s - transit <= moved_at - @called_at <= 61s + transit
+    }
+  }
+
+  for member in copy referee.members {
+    if member != name { referee.receive(member, "") }
+  }
+
+  match move {
+    :join => referee.join(name)
+    :leave => referee.leave(name)
+    :start => referee.start(name)
+    :play(note) => referee.play(name, note)
+    :signal(step) => referee.signal(name, step)
+    :look => referee.look(name)
+    :time_out => referee.time_out()
+  }
+
+  expect referee.unread.values().flat_map(lines => lines) == []
+  if move is :join and not referee.members.has(name) { close(name) }
+  if referee.beats_called != beats_called { @called_at = moved_at }
+}
+
+fn Referee.receive(edit self, name: Str, text: Str, patience: Duration = transit) {
+  reply = write_bytes(name, text, patience).bytes().utf8_lossy()
+  for line in reply.lines() { @unread.get_or_insert(name, []).push(line) }
+}
+
+const people: List<Text> = ["ann", "bob", "cy", "di", "ed", "flo"]
+
+fn hall_of(player_count: Size) -> Hall {
+  var hall = Hall { called_at: Clock.monotonic() }
+  for name in people[..player_count] { hall.make(name, :join) }
+  hall.make("ann", :start)
+  hall
+}
+
+test "each player is told just what the referee expects, through pieces at every pace"
+    with scenarios {
+  player_count = each(3, 4, 5)
+  with_server(() => {
+    var hall = hall_of(player_count)
+    for steps in [[1, 0, -1, -1, 0, 1], [-1, -1, 1, 1, 1, -1]] {
+      while hall.referee.awaited().first() is some(seat) {
+        game = hall.referee.game
+        step = steps[game.cycle - 1]
+        if step != 0 { hall.make(game.seats[0].name, :signal(step)) }
+        hall.make(seat.name, :look)
+        hall.make(seat.name, :play(game.stand_in_note(seat.hand)))
+      }
+
+      hall.make("cy", :start)
+    }
+  })
+}
+
+// About half of these are a play in turn, so that pieces get finished. The rest are anything that
+// anyone might do, allowed or not.
+fn Hall.any_move(self, edit rng: random.Rng) -> (Text, Move) {
+  name = people[rng.below(people.size)]
+  if not @referee.members.has(name) { return (name, :join) }
+  if not @referee.is_playing() and rng.chance(0.3) { return (name, :start) }
+  if rng.choice(@referee.awaited()) is some(seat) {
+    if Clock.monotonic() - @called_at > 50s or rng.chance(0.05) { return (name, :time_out) }
+    if rng.chance(0.6) {
+      return (seat.name, :play(seat.hand[rng.below(seat.hand.size)]))
+    }
+  }
+
+  move: Move = match rng.below(20) {
+    0 => :leave
+    1 => :start
+    2..=5 => :look
+    6..=13 => :signal([-1, 1][rng.below(2)])
+    else => :play([1, 2, 3, 5, 6][rng.below(5)])
+  }
+
+  (name, move)
+}
+
+test "each player is told just what the referee expects, whatever anyone does" (seed: u32)
+    with scenarios {
+  with_server(() => {
+    var rng = random.new(seed)
+    var hall = hall_of(3 + rng.below(3))
+    for _ in 0..250 {
+      (name, move) = hall.any_move(edit rng)
+      hall.make(name, move)
+    }
   })
 }
