@@ -25,7 +25,7 @@ SPEC.md is a brief, so the instruments, cards and scoring in README.md are our o
 - A note can't be taken back, and nor can a signal. A signal is refused in the last cycle.
 - A signal that arrives while the gong still waits for notes begins at that gong, which is scored at the old pace.
 - When equal groups meet on the two targets, the lower note is the one that's announced.
-- A stand-in plays at once for a player who has left, and within a second of the time limit for one who is late. It saves targets for the gong, and never signals.
+- A stand-in plays at once for a player who has left, and within a second of the time limit for one who is late. It saves targets for the gong, where it prefers the one that the cycle has heard more, and it never signals.
 - A note counts for the beat that's waiting when it arrives, even if a stand-in has just played the beat that it was meant for.
 - A piece is abandoned when all of its players have left.
-- A connection is closed for a line over 256 bytes, for falling 32 KB behind in reading, or for 10 minutes of silence outside a room or partway through a line. Outside a room, it's also closed for a line that isn't a command.
+- A connection is closed for a line over 256 bytes, for falling 32 KB behind in reading, for reading nothing for a minute while the server waits to send, or for 10 minutes of silence outside a room or partway through a line. Outside a room, it's also closed for a line that isn't a command.

@@ -1,5 +1,6 @@
 // These tests run the real main on a simulated network and clock.
 import random
+import sim
 import tasks
 import server/scenarios { checkpoint, close, send_sigterm, wait, write_bytes }
 import ./referee { Referee }
@@ -62,6 +63,56 @@ test "a silent stranger is dropped, and a member may wait for friends" with scen
     wait(11m)
     expect receive("stranger") == "bye: you were silent for too long.\n"
     expect join("bob").ends_with("Here: ann, bob.\n{too_few}")
+  })
+}
+
+test "a line may have 256 bytes, and no more" with scenarios {
+  ending = each("\n", "\r\n")
+  with_server(() => {
+    _ = join("ann")
+    expect send("ann", "{"look".pad_end(256)}{ending}") == "room: Here: ann.\n"
+    expect send("ann", "{"look".pad_end(257)}{ending}") == "bye: that line is too long.\n"
+  })
+}
+
+test "a member who stops partway through a line hears on, and is dropped after 10 minutes"
+    with scenarios {
+  with_server(() => {
+    _ = join("ann")
+    expect send("ann", "lo") == ""
+    wait(9m + 50s)
+    _ = join("bob")
+    expect receive("ann") == "room: bob joins. Here: ann, bob.\n"
+    wait(10s)
+    expect receive("ann") == "bye: you were silent for too long.\n"
+    expect receive("bob") == "room: ann leaves. Here: bob.\n"
+  })
+}
+
+test "a member who stops reading delays nobody, and is dropped" with scenarios {
+  reads_at_last = each(true, false)
+  with_server(() => {
+    _ = join("ann")
+    _ = join("bob")
+
+    // This sends Bob more than the network and his outbox hold.
+    visitor = "sixteen_letters_"
+    for _ in 0..75 {
+      for _ in 0..10 {
+        _ = send(visitor, "join hall {visitor}\nquit\n")
+        close(visitor)
+      }
+
+      expect receive("ann").count("room: {visitor} leaves. Here: ann, bob.\n") == 10
+    }
+
+    if reads_at_last {
+      expect receive("bob").ends_with("\nbye: you fell too far behind.\n")
+    } else {
+      wait(1m)
+    }
+
+    expect receive("ann") == "room: bob leaves. Here: ann.\n"
   })
 }
 
@@ -269,6 +320,59 @@ test "a piece that nobody plays still ends, at the pace of --turn-time" with sce
     listen(edit clients)
     expect clients[0].lines("in: a stand-in").size == 18 + 24 + 6
     expect clients[0].lines("end:").size == 1
+  })
+}
+
+test "nothing that others do gives a silent player more time" with scenarios {
+  (who, line) = each(
+    ("ann", "slower\n"),
+    ("bob", "look\nplay 4\nhelp\n"),
+    ("cy", "quit\n"),
+    ("di", "join hall di\nstart\n"),
+  )
+
+  with_server(() => {
+    _ = start_piece()  // The first beat is waiting for Bob.
+    wait(30s)
+    _ = send(who, line)
+    wait(31s)
+    expect receive("bob").contains("in: a stand-in has played for bob.\n")
+  })
+}
+
+test "a note that races the time limit is played once" with scenarios {
+  scenarios.run(main, settings: ["--listen", "127.0.0.1:8090", "--turn-time", "10s"], () => {
+    var clients = start_piece()
+    play = clients[1].next_play() else panic("the first beat is Bob's")
+    simulate(only: [], () => {
+      wait(Duration.from_ms(9000 + Sim.below(2000)))
+      _ = clients[1].say(play)
+    })
+
+    wait(2s)
+    listen(edit clients)
+    was_late = clients[1].lines("in: a stand-in").size == 1
+    expect clients[1].lines("no:") == if was_late { ["no: it isn't your turn."] } else { [] }
+    expect clients[1].lines("hand:").size == 1 and clients[1].lines("heard:").size == 1
+    expect clients[1].lines("beat:") == ["beat: 2 waits for bob.", "beat: 3 waits for ann."]
+  })
+}
+
+test "rooms that are overdue together all move on, and hear only of their own piece"
+    with scenarios {
+  with_server(() => {
+    rooms = ["hall", "yard", "porch"]
+    for room in rooms {
+      for name in ["ann", "bob", "cy"] { _ = send("{room} {name}", "join {room} {name}\n") }
+    }
+
+    _ = tasks.map(rooms, room => send("{room} ann", "start\n"))
+    wait(61s)
+    for heard in tasks.map(rooms, room => receive("{room} bob")) {
+      for tag in ["piece:", "part:", "in: a stand-in", "hand:", "heard:"] {
+        expect heard.count(tag) == 1
+      }
+    }
   })
 }
 

@@ -21,6 +21,24 @@ test "an outbox that nobody empties stops growing, and ends its connection" {
   expect outbox.text.size < max_outbox_size + 100
 }
 
+test "the time limit leaves alone a room that has moved on or closed since it was found" {
+  var state = State {}, tx = Tx.for_test()
+  players = [ann, bob, Player { room: "hall", name: "cy" }]
+  for player in players { state.join(edit tx, player) }
+  state.act(edit tx, ann, :start)
+  _ = tasks.sleep(60s)
+  expect state.overdue_rooms(Clock.monotonic(), 60s) == ["hall"]
+
+  state.leave(edit tx, bob)  // The beat was waiting for Bob, and the next is Ann's.
+  _ = state.take_outbox(ann)
+  state.enforce_turn_time(edit tx, "hall", 60s)
+  expect not state.has_output(ann)
+
+  for player in players { state.leave(edit tx, player) }
+  state.enforce_turn_time(edit tx, "hall", 60s)
+  expect state.rooms.is_empty()
+}
+
 // Starts a piece for five, and returns the targets and the hands that they're told.
 fn State.new_deal(edit self, edit tx: Tx) -> List<Text> {
   players = List.filled_by(5, seat => Player { room: "hall", name: "p{seat}" })
