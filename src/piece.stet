@@ -82,7 +82,11 @@ pub fn deal(player_count: Int, edit rng: random.Rng) -> Piece {
   Piece { pulse: rhythm.first_pulse(), targets, parts }
 }
 
-pub fn Piece.is_over(self) -> Bool { @pulse.cycle > cycle_count }
+pub fn Piece.is_over(self) -> Bool {
+  claim result == (@pulse.cycle > 6)
+
+  @pulse.cycle > cycle_count
+}
 
 // The targets of the current cycle.
 pub fn Piece.aim(self) -> Targets {

@@ -33,8 +33,22 @@ pub table is_due(instrument: Instrument, pace: Pace, beat: Beat) -> Bool {
 // Everyone meets at the gong.
 claim every instrument: Instrument, pace: Pace { is_due(instrument, pace, gong_beat) }
 
+// The drum plays three, three and two. The others keep an even step, and each slower pace halves
+// that of the bonang and the saron.
+claim every instrument: Instrument, pace: Pace, beat: Beat {
+  is_due(instrument, pace, beat) == match instrument {
+    :kendang => beat % 3 == 0 or beat == 8
+    :gong => beat % 8 == 0
+    :kenong => beat % 4 == 0
+    :bonang => beat % (4 >> Int(pace)) == 0
+    :saron => beat % (8 >> Int(pace)) == 0
+  }
+}
+
 // The beats of one cycle on which an instrument plays.
 pub fn turns(instrument: Instrument, pace: Pace) -> List<Beat> {
+  claim every beat: Beat { result.has(beat) == is_due(instrument, pace, beat) }
+
   var beats = List<Beat>()
   for beat in 1..=gong_beat {
     if is_due(instrument, pace, beat) { beats.push(beat) }
@@ -64,6 +78,11 @@ pub table Pace.after(self, signal: Signal) -> Pace? {
 
 // A signal always changes the pace, which is how a Pulse can tell that one has been given.
 claim every pace: Pace, signal: Signal { pace.after(signal) != pace }
+
+// A signal moves the pace by one step, unless there's none to move to.
+claim every pace: Pace, signal: Signal, next: Pace {
+  (pace.after(signal) == next) == (Int(next) - Int(pace) == if signal is :slower { 1 } else { -1 })
+}
 
 pub type PaceRefusal = already_signaled | no_such_pace
 

@@ -21,6 +21,9 @@ pub fn meeting(notes: [Note], targets: Targets) -> Meeting? {
 
   claim notes.count(note => note == targets.first) <= (result?.size else 1)
   claim notes.count(note => note == targets.second) <= (result?.size else 1)
+  claim if result is some(met) and met.note == targets.second {
+    notes.count(note => note == targets.first) < met.size
+  }
 
   first = Meeting { note: targets.first, size: notes.count(note => note == targets.first) }
   second = Meeting { note: targets.second, size: notes.count(note => note == targets.second) }
@@ -44,21 +47,45 @@ pub fn points(notes: [Note], targets: Targets, is_gong: Bool, pace: Pace) -> Int
   claim 0 <= result <= 5 * notes.size
   claim if not notes.any(note => targets.has(note)) { result == 0 }
 
+  // Each slower pace moves a point from the stake for everyone to the stake for some.
+  spec largest = max(notes.count_of(targets.first), notes.count_of(targets.second))
+  spec gong_stake = if largest == notes.size { 5 - Int(pace) } else { Int(pace) }
+  claim result == if largest < 2 { 0 } else if is_gong { largest * gong_stake } else { largest }
+
   met = meeting(notes, targets) else return 0
   met.size * stake(is_gong, pace, met.size == notes.size)
 }
 
-// A player who lands on a target never leaves the group worse off than by missing both.
+// A player in any seat who lands on a target never leaves the group worse off than by missing both.
 pub proof fn landing_never_costs(
-  others: [Note],
+  before: [Note],
+  after: [Note],
   landed: Note,
   missed: Note,
   targets: Targets,
   is_gong: Bool,
   pace: Pace,
 ) {
-  require others.size < 5, targets.has(landed), not targets.has(missed)
+  require before.size + after.size < 5, targets.has(landed), not targets.has(missed)
 
-  claim points(others + [landed], targets, is_gong, pace)
-    >= points(others + [missed], targets, is_gong, pace)
+  claim points(before + [landed] + after, targets, is_gong, pace)
+    >= points(before + [missed] + after, targets, is_gong, pace)
+}
+
+// From any seat, no note earns more than joining the meeting that the others have made. That
+// includes the other target.
+pub proof fn joining_never_costs(
+  before: [Note],
+  after: [Note],
+  instead: Note,
+  targets: Targets,
+  is_gong: Bool,
+  pace: Pace,
+) {
+  require before.size + after.size < 5
+
+  claim if meeting(before + after, targets) is some(met) {
+    points(before + [met.note] + after, targets, is_gong, pace)
+      >= points(before + [instead] + after, targets, is_gong, pace)
+  }
 }
