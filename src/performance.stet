@@ -10,13 +10,34 @@ import ./wording
 
 pub type Performance {
   pub readonly piece: Piece,
-  names: List<Name>,                      // for each seat
-  gone: List<Size> = [],                  // the seats whose players have left
+  pub readonly names: List<Name>,         // for each seat
+  pub readonly gone: List<Size> = [],     // the seats whose players have left
   pub readonly called_at: MonotonicTime,  // when the current beat began to wait
 }
+  claim @names.size == @piece.parts.size
+  claim are_distinct(@names)
+
+pub spec fn are_distinct(names: [Name]) -> Bool {
+  every at, name in names {
+    every earlier in 0..at { names[earlier] != name }
+  }
+}
+
+// The beat is waiting for someone, and for nobody who has left.
+pub spec fn Performance.waits_for_those_here(self) -> Bool {
+  (any seat in 0..@names.size { @piece.awaits(seat) }) and every seat in 0..@names.size {
+    if @piece.awaits(seat) { not @gone.has(seat) }
+  }
+}
+
+// Counts the beats from the start of the piece.
+pub spec fn Performance.position(self) -> Int { @piece.pulse.cycle * gong_beat + @piece.pulse.beat }
 
 // The players take the instruments in order, so the first is the drummer.
 pub fn begin(edit mail: Mail, names: [Name], edit rng: random.Rng) -> Performance {
+  proved require are_distinct(names)
+  claim result.names == names and result.gone.is_empty() and result.waits_for_those_here()
+
   performance = Performance {
     piece: piece.deal(names.size, edit rng),
     names,
@@ -31,6 +52,14 @@ pub fn begin(edit mail: Mail, names: [Name], edit rng: random.Rng) -> Performanc
 
 // A seat that was left stays empty, since whoever joins next under its name may be someone else.
 pub fn Performance.seat_of(self, name: Name) -> Size? {
+  claim if result is some(seat) {
+    seat < @names.size and @names[seat] == name and not @gone.has(seat)
+  }
+
+  claim every seat, seated in @names {
+    if seated == name and not @gone.has(seat) { result == seat }
+  }
+
   seat = try @names.find(name)
   if @gone.has(seat) { none } else { seat }
 }
@@ -39,6 +68,9 @@ pub fn Performance.is_deserted(self) -> Bool { @gone.size == @names.size }
 
 pub fn Performance.play(edit self, edit mail: Mail, seat: Size, note: Note)
     fails piece.PlayRefusal {
+  claim @names == old @names and @gone == old @gone
+  claim if fails { identical(self, old self) } else { @piece.is_over() or @waits_for_those_here() }
+
   @piece.play(seat, note)
   @whisper(edit mail, seat, wording.own_hand(@piece.parts[seat]))
 
@@ -50,6 +82,9 @@ pub fn Performance.play(edit self, edit mail: Mail, seat: Size, note: Note)
 }
 
 pub fn Performance.vacate(edit self, edit mail: Mail, seat: Size) {
+  claim @names == old @names and @gone == old @gone + [seat]
+  claim @is_deserted() or @piece.is_over() or @waits_for_those_here()
+
   @gone.push(seat)
   if @is_deserted() { return mail.announce("end: the piece is abandoned.") }
   @carry_on(edit mail)
@@ -78,15 +113,43 @@ pub fn Performance.look(self, edit mail: Mail, name: Name) {
 
 // Plays for everyone whom the beat is still waiting for.
 pub fn Performance.stop_waiting(edit self, edit mail: Mail) {
-  for seat in @awaited_seats() { @stand_in_for(edit mail, seat) }
+  claim @names == old @names and @gone == old @gone
+  claim @piece.is_over() or (@waits_for_those_here() and @position() > old @position())
+
+  for seat in 0..@names.size {
+    invariant every earlier in 0..seat { not @piece.awaits(earlier) }
+
+    if @piece.awaits(seat) { @stand_in_for(edit mail, seat) }
+  }
+
   @carry_on(edit mail)
 }
 
 // Plays on until the piece is over, or is waiting for someone who is here.
 fn Performance.carry_on(edit self, edit mail: Mail) {
+  claim @names == old @names and @gone == old @gone
+  claim @piece.is_over() or @waits_for_those_here()
+  claim @position() >= old @position()
+  claim if not (old @piece).is_over()
+      and every seat in 0..@names.size { not (old @piece).awaits(seat) } {
+    @position() > old @position()
+  }
+
   loop {
-    for seat in @awaited_seats() {
-      if @gone.has(seat) { @stand_in_for(edit mail, seat) }
+    invariant @position() > old @position() or identical(@piece, old @piece)
+
+    spec waiting = @piece
+    for seat in 0..@names.size {
+      invariant every earlier in 0..seat {
+        if @gone.has(earlier) { not @piece.awaits(earlier) }
+      }
+
+      invariant @piece.pulse == waiting.pulse
+      invariant every other in 0..@names.size {
+        if @piece.awaits(other) { waiting.awaits(other) }
+      }
+
+      if @piece.awaits(seat) and @gone.has(seat) { @stand_in_for(edit mail, seat) }
     }
 
     shown = @piece.reveal() else return
@@ -99,6 +162,12 @@ fn Performance.carry_on(edit self, edit mail: Mail) {
 }
 
 fn Performance.stand_in_for(edit self, edit mail: Mail, seat: Size) {
+  claim identical(self, Performance { ..old self, piece: @piece })
+    and @piece.pulse == old @piece.pulse
+  claim every other in 0..@names.size {
+    @piece.awaits(other) == (other != seat and (old @piece).awaits(other))
+  }
+
   note = stand_in.choose(
     @piece.parts[seat].hand(),
     @piece.aim(),
@@ -129,6 +198,10 @@ fn Performance.call_beat(self, edit mail: Mail) {
 }
 
 fn Performance.awaited_seats(self) -> List<Size> {
+  claim every seat: Size {
+    result.has(seat) == (seat < @names.size and @piece.awaits(seat))
+  }
+
   var seats = List<Size>()
   for seat in 0..@names.size {
     if @piece.awaits(seat) { seats.push(seat) }

@@ -11,15 +11,29 @@ pub type Refusal = room_full | name_taken | too_few | under_way | no_piece | onl
 
 // `members` is in the order in which they'll take the instruments of the next piece.
 pub type Room { pub readonly members: List<Name> = [], performance: Performance? = none }
-  claim @members.size <= max_players
+  claim @members.size <= max_players and performance.are_distinct(@members)
+  // A piece that's under way is always waiting for someone who is still here.
+  claim if @performance is some(current) { current.waits_for_those_here() }
+  // Nobody can join under the name of someone who has a seat.
+  claim if @performance is some(current) {
+    every seat, name in current.names { current.gone.has(seat) or @members.has(name) }
+  }
 
 pub fn new() -> Room { Room {} }
 
 pub fn Room.join(edit self, edit mail: Mail, name: Name) fails Refusal {
+  claim succeeds == (not (old @members).has(name) and (old @members).size < 5)
+
+  // A newcomer only listens, even under the name of a player who has left.
+  claim identical(@performance, old @performance)
+  claim if succeeds {
+    @members == old @members + [name] and @performance?.seat_of(name) is none
+  }
+
   if @members.has(name) { fail Refusal.name_taken }
   if @members.size >= max_players { fail Refusal.room_full }
   @members.push(name)
-  mail.announce("room: {name} joins. {@roll_call()}")
+  mail.announce("room: {name} joins. {roll_call(@members)}")
   if @performance is not none {
     mail.whisper(name, "wait: a piece is under way. You can listen, and play in the next.")
   } else if @members.size >= min_players {
@@ -31,13 +45,13 @@ pub fn Room.join(edit self, edit mail: Mail, name: Name) fails Refusal {
 
 pub fn Room.leave(edit self, edit mail: Mail, name: Name) {
   @members.retain(member => member != name)
-  mail.announce("room: {name} leaves. {@roll_call()}")
+  mail.announce("room: {name} leaves. {roll_call(@members)}")
   edit current = @performance else return
   current.vacate(edit mail, current.seat_of(name) else return)
-  @clear_if_finished()
+  clear_if_finished(edit @performance)
 }
 
-fn Room.roll_call(self) -> Text { "Here: {@members.join(", ")}." }
+fn roll_call(members: [Name]) -> Text { "Here: {members.join(", ")}." }
 
 pub fn Room.start(edit self, edit mail: Mail, edit rng: random.Rng) fails Refusal {
   if @performance is not none { fail Refusal.under_way }
@@ -49,18 +63,31 @@ pub fn Room.start(edit self, edit mail: Mail, edit rng: random.Rng) fails Refusa
 }
 
 pub fn Room.play(edit self, edit mail: Mail, name: Name, note: Note) {
+  // A player acts only for their own seat.
+  claim before Performance.play(current, _, seat, played) {
+    current.seat_of(name) == seat and played == note
+  }
+
+  claim if succeeds { Performance.play returned _ }
+
   edit current = @performance else fail Refusal.no_piece
   current.play(edit mail, current.seat_of(name) else fail Refusal.only_listening, note)
-  @clear_if_finished()
+  clear_if_finished(edit @performance)
 }
 
 pub fn Room.signal(edit self, edit mail: Mail, name: Name, signal: Signal) {
+  claim before Performance.signal(current, _, seat, given) {
+    current.seat_of(name) == seat and given == signal
+  }
+
+  claim if succeeds { Performance.signal returned _ }
+
   edit current = @performance else fail Refusal.no_piece
   current.signal(edit mail, current.seat_of(name) else fail Refusal.only_listening, signal)
 }
 
 pub fn Room.look(self, edit mail: Mail, name: Name) {
-  current = @performance else return mail.whisper(name, "room: {@roll_call()}")
+  current = @performance else return mail.whisper(name, "room: {roll_call(@members)}")
   current.look(edit mail, name)
 }
 
@@ -69,13 +96,18 @@ pub fn Room.is_overdue(self, now: MonotonicTime, turn_time: Duration) -> Bool {
 }
 
 pub fn Room.stop_waiting(edit self, edit mail: Mail) {
+  // The piece ends, or gets to a later beat.
+  claim if @performance is some(current) {
+    old @performance is some(before) and current.position() > before.position()
+  }
+
   edit current = @performance else return
   current.stop_waiting(edit mail)
-  @clear_if_finished()
+  clear_if_finished(edit @performance)
 }
 
-fn Room.clear_if_finished(edit self) {
-  if @performance is some(current) and (current.piece.is_over() or current.is_deserted()) {
-    @performance = none
+fn clear_if_finished(edit playing: Performance?) {
+  if playing is some(current) and (current.piece.is_over() or current.is_deserted()) {
+    playing = none
   }
 }
