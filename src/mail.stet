@@ -8,9 +8,20 @@ pub type Mail { messages: List<Message> = [] }
 
 pub fn Mail.new() -> Mail { Mail {} }
 
-pub fn Mail.announce(edit self, line: Str) { @messages.push(Message { to: none, line }) }
+pub fn Mail.announce(edit self, line: Str) {
+  claim every name: Name { @lines_for(name) == (old self).lines_for(name) + [line] }
 
-pub fn Mail.whisper(edit self, name: Name, line: Str) { @messages.push(Message { to: name, line }) }
+  @messages.push(Message { to: none, line })
+}
+
+pub fn Mail.whisper(edit self, name: Name, line: Str) {
+  claim @lines_for(name) == (old self).lines_for(name) + [line]
+  claim every other: Name {
+    if other != name { @lines_for(other) == (old self).lines_for(other) }
+  }
+
+  @messages.push(Message { to: name, line })
+}
 
 pub fn Mail.lines_for(self, name: Name) -> List<Text> {
   // Nobody hears what was whispered to another.

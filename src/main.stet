@@ -4,9 +4,17 @@ import cli
 import net
 import tasks
 import server/listener
+import ./performance { Performance }
+import ./piece { Part, Piece }
 import ./state { Shared }
 import ./talk
 import ./timekeeper
+
+// A hand is only read to show it to its holder, or to play a stand-in's card from it.
+claim never uses Part.hand except [Performance.show_hand, Performance.lay_for]
+
+// Trying a card shows whether it's held, so only a player or their stand-in may.
+claim never uses Piece.play except [Performance.play, Performance.lay_for]
 
 type TurnTime = Duration where it >= timekeeper.tick, "has to be at least 1s"
 

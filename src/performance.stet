@@ -2,7 +2,7 @@
 import random
 import ./command { Name }
 import ./mail { Mail }
-import ./piece { Piece }
+import ./piece { Part, Piece }
 import ./rhythm { Signal, gong_beat }
 import ./score { Note }
 import ./stand_in
@@ -72,7 +72,7 @@ pub fn Performance.play(edit self, edit mail: Mail, seat: Size, note: Note)
   claim if fails { identical(self, old self) } else { @piece.is_over() or @waits_for_those_here() }
 
   @piece.play(seat, note)
-  @whisper(edit mail, seat, wording.own_hand(@piece.parts[seat]))
+  @show_hand(edit mail, seat, :hand)
 
   if not @awaited_seats().is_empty() {
     mail.announce("in: {@names[seat]} has played. Waiting for {@awaited_names().join(", ")}.")
@@ -104,11 +104,7 @@ pub fn Performance.look(self, edit mail: Mail, name: Name) {
   for line in wording.board(@piece, @names) { mail.whisper(name, line) }
 
   seat = @seat_of(name) else return
-  part = @piece.parts[seat]
-  mail.whisper(
-    name,
-    if @piece.awaits(seat) { wording.own_turn(@piece, part) } else { wording.own_hand(part) },
-  )
+  @show_hand(edit mail, seat, if @piece.awaits(seat) { :turn } else { :hand })
 }
 
 // Plays for everyone whom the beat is still waiting for.
@@ -127,6 +123,7 @@ pub fn Performance.stop_waiting(edit self, edit mail: Mail) {
 
 // Plays on until the piece is over, or is waiting for someone who is here.
 fn Performance.carry_on(edit self, edit mail: Mail) {
+  claim never uses Piece.play except [Performance.lay_for]
   claim @names == old @names and @gone == old @gone
   claim @piece.is_over() or @waits_for_those_here()
   claim @position() >= old @position()
@@ -162,8 +159,16 @@ fn Performance.carry_on(edit self, edit mail: Mail) {
 }
 
 fn Performance.stand_in_for(edit self, edit mail: Mail, seat: Size) {
+  @lay_for(seat)
+  mail.announce("in: a stand-in has played for {@names[seat]}.")
+  @show_hand(edit mail, seat, :hand)
+}
+
+// Lays a stand-in's choice face down. What it sees of the hand can go nowhere else.
+fn Performance.lay_for(edit self, seat: Size) fails nothing uses nothing {
+  claim before Part.hand(part) { part == (old @piece).parts[seat] }
   claim identical(self, Performance { ..old self, piece: @piece })
-    and @piece.pulse == old @piece.pulse
+  claim @piece.only_laid(old @piece, seat)
   claim every other in 0..@names.size {
     @piece.awaits(other) == (other != seat and (old @piece).awaits(other))
   }
@@ -178,23 +183,16 @@ fn Performance.stand_in_for(edit self, edit mail: Mail, seat: Size) {
   @piece.play(seat, note) catch _ {
     panic("a seat that's awaited can play any card that it holds")
   }
-
-  mail.announce("in: a stand-in has played for {@names[seat]}.")
-  @whisper(edit mail, seat, wording.own_hand(@piece.parts[seat]))
 }
 
 fn Performance.open_cycle(self, edit mail: Mail) {
   mail.announce(wording.cycle(@piece))
-  for seat, part in @piece.parts {
-    @whisper(edit mail, seat, wording.own_part(part, @piece.pulse.pace))
-  }
+  for seat in 0..@names.size { @show_hand(edit mail, seat, :part) }
 }
 
 fn Performance.call_beat(self, edit mail: Mail) {
   mail.announce(wording.call(@piece, @awaited_names()))
-  for seat in @awaited_seats() {
-    @whisper(edit mail, seat, wording.own_turn(@piece, @piece.parts[seat]))
-  }
+  for seat in @awaited_seats() { @show_hand(edit mail, seat, :turn) }
 }
 
 fn Performance.awaited_seats(self) -> List<Size> {
@@ -212,6 +210,24 @@ fn Performance.awaited_seats(self) -> List<Size> {
 
 fn Performance.awaited_names(self) -> List<Name> { @awaited_seats().map(seat => @names[seat]) }
 
-fn Performance.whisper(self, edit mail: Mail, seat: Size, line: Str) {
-  if not @gone.has(seat) { mail.whisper(@names[seat], line) }
+// The word that begins a line with a hand in it.
+type HandLine = part | turn | hand
+
+// Shows a hand to the player who holds it, and to nobody else.
+fn Performance.show_hand(self, edit mail: Mail, seat: Size, kind: HandLine) fails nothing
+    uses nothing {
+  claim before Part.hand(part) { part == @piece.parts[seat] }
+  claim every name: Name {
+    if @seat_of(name) != seat { mail.lines_for(name) == (old mail).lines_for(name) }
+  }
+
+  if @gone.has(seat) { return }
+  part = @piece.parts[seat]
+  line = match kind {
+    :part => wording.own_part(part, @piece.pulse.pace)
+    :turn => wording.own_turn(@piece, part)
+    :hand => wording.own_hand(part)
+  }
+
+  mail.whisper(@names[seat], line)
 }

@@ -103,6 +103,15 @@ pub fn Piece.awaits(self, seat: Size) -> Bool {
   not @is_over() and is_due(part.instrument, @pulse.pace, @pulse.beat) and not part.has_played()
 }
 
+// All that has happened since `before` is that this seat's secrets have changed.
+pub spec fn Piece.only_laid(self, before: Piece, seat: Size) -> Bool {
+  identical(self, Piece { ..before, parts: @parts })
+    and @parts.size == before.parts.size
+    and every at, part in @parts {
+      if at == seat { part.line == before.parts[at].line } else { part == before.parts[at] }
+    }
+}
+
 pub type PlayRefusal = not_your_turn | already_played | not_in_hand
 
 // Lays a card face down, and draws the next.

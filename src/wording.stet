@@ -78,7 +78,7 @@ table verdict(points_per_player: Int) -> Str {
   else     => "The gong rang alone."
 }
 
-// The next three show a hand, so only its owner may be told them.
+// The next three show a hand, so only `Performance.show_hand` may call them.
 
 pub fn own_part(part: Part, pace: Pace) -> Text {
   beats = rhythm.turns(part.instrument, pace)
