@@ -23,6 +23,14 @@ pub fn Mail.whisper(edit self, name: Name, line: Str) {
   @messages.push(Message { to: name, line })
 }
 
+pub fn Mail.whisper_all(edit self, name: Name, lines: [Text]) {
+  claim every hearer: Name {
+    @lines_for(hearer) == (old self).lines_for(hearer) + if hearer == name { lines } else { [] }
+  }
+
+  @messages.append(lines.map(line => Message { to: name, line }))
+}
+
 pub fn Mail.lines_for(self, name: Name) -> List<Text> {
   // Nobody hears what was whispered to another.
   claim every line in result {

@@ -6,6 +6,7 @@ import tasks
 import server/listener
 import ./performance { Performance }
 import ./piece { Part, Piece }
+import ./secrecy  // so that it's proved
 import ./state { Shared }
 import ./talk
 import ./timekeeper

@@ -30,6 +30,19 @@ pub spec fn Performance.waits_for_those_here(self) -> Bool {
   }
 }
 
+// A note from this seat won't be the beat's last.
+pub spec fn Performance.waits_for_another(self, seat: Size) -> Bool {
+  @waits_for_those_here() and any other in 0..@names.size { other != seat and @piece.awaits(other) }
+}
+
+// All that has happened since `before` is that this seat has laid a card face down.
+pub spec fn Performance.only_laid(self, before: Performance, seat: Size) -> Bool {
+  @names == before.names
+    and @gone == before.gone
+    and @called_at == before.called_at
+    and @piece.only_laid(before.piece, seat)
+}
+
 // Counts the beats from the start of the piece.
 pub spec fn Performance.position(self) -> Int { @piece.pulse.cycle * gong_beat + @piece.pulse.beat }
 
@@ -68,14 +81,29 @@ pub fn Performance.is_deserted(self) -> Bool { @gone.size == @names.size }
 
 pub fn Performance.play(edit self, edit mail: Mail, seat: Size, note: Note)
     fails piece.PlayRefusal {
+  require seat < @names.size
   claim @names == old @names and @gone == old @gone
   claim if fails { identical(self, old self) } else { @piece.is_over() or @waits_for_those_here() }
+
+  // Until the beat is in, the others are only told who has played and who is still to.
+  claim if succeeds and (old self).waits_for_another(seat) {
+    @only_laid(old self, seat) and every name: Name {
+      if @seat_of(name) != seat {
+        mail.lines_for(name)
+          == (old mail).lines_for(name) + [wording.played(@names[seat], @awaited_names())]
+      }
+    }
+  }
+
+  claim if fails { identical(mail, old mail) }
+  claim if fails piece.PlayRefusal(why) { why == @piece.reason_to_refuse(seat) }
+  claim succeeds == ((old @piece).awaits(seat) and (old @piece).parts[seat].holds(note))
 
   @piece.play(seat, note)
   @show_hand(edit mail, seat, :hand)
 
   if not @awaited_seats().is_empty() {
-    mail.announce("in: {@names[seat]} has played. Waiting for {@awaited_names().join(", ")}.")
+    mail.announce(wording.played(@names[seat], @awaited_names()))
   }
 
   @carry_on(edit mail)
@@ -101,7 +129,7 @@ pub fn Performance.look(self, edit mail: Mail, name: Name) {
     mail.whisper(name, wording.signal(@piece.pulse))
   }
 
-  for line in wording.board(@piece, @names) { mail.whisper(name, line) }
+  mail.whisper_all(name, wording.board(@piece.faces(), @piece.pulse, @piece.score, @names))
 
   seat = @seat_of(name) else return
   @show_hand(edit mail, seat, if @piece.awaits(seat) { :turn } else { :hand })
@@ -127,6 +155,7 @@ fn Performance.carry_on(edit self, edit mail: Mail) {
   claim @names == old @names and @gone == old @gone
   claim @piece.is_over() or @waits_for_those_here()
   claim @position() >= old @position()
+  claim if (old self).waits_for_those_here() { identical((self, mail), (old self, old mail)) }
   claim if not (old @piece).is_over()
       and every seat in 0..@names.size { not (old @piece).awaits(seat) } {
     @position() > old @position()
@@ -135,6 +164,8 @@ fn Performance.carry_on(edit self, edit mail: Mail) {
   loop {
     invariant @position() > old @position() or identical(@piece, old @piece)
 
+    invariant if (old self).waits_for_those_here() { identical((self, mail), (old self, old mail)) }
+
     spec waiting = @piece
     for seat in 0..@names.size {
       invariant every earlier in 0..seat {
@@ -142,6 +173,10 @@ fn Performance.carry_on(edit self, edit mail: Mail) {
       }
 
       invariant @piece.pulse == waiting.pulse
+      invariant if (old self).waits_for_those_here() {
+        identical((self, mail), (old self, old mail))
+      }
+
       invariant every other in 0..@names.size {
         if @piece.awaits(other) { waiting.awaits(other) }
       }
@@ -195,10 +230,12 @@ fn Performance.call_beat(self, edit mail: Mail) {
   for seat in @awaited_seats() { @show_hand(edit mail, seat, :turn) }
 }
 
-fn Performance.awaited_seats(self) -> List<Size> {
+pub fn Performance.awaited_seats(self) -> List<Size> {
   claim every seat: Size {
     result.has(seat) == (seat < @names.size and @piece.awaits(seat))
   }
+
+  claim result == range_list(0, @names.size).filter(seat => @piece.awaits(seat))
 
   var seats = List<Size>()
   for seat in 0..@names.size {
@@ -208,12 +245,13 @@ fn Performance.awaited_seats(self) -> List<Size> {
   seats
 }
 
-fn Performance.awaited_names(self) -> List<Name> { @awaited_seats().map(seat => @names[seat]) }
+pub fn Performance.awaited_names(self) -> List<Name> { @awaited_seats().map(seat => @names[seat]) }
 
 // The word that begins a line with a hand in it.
 type HandLine = part | turn | hand
 
-// Shows a hand to the player who holds it, and to nobody else.
+// Shows a hand to the player who holds it, and to nobody else. main.stet lets no other code send
+// one.
 fn Performance.show_hand(self, edit mail: Mail, seat: Size, kind: HandLine) fails nothing
     uses nothing {
   claim before Part.hand(part) { part == @piece.parts[seat] }
@@ -221,13 +259,20 @@ fn Performance.show_hand(self, edit mail: Mail, seat: Size, kind: HandLine) fail
     if @seat_of(name) != seat { mail.lines_for(name) == (old mail).lines_for(name) }
   }
 
-  if @gone.has(seat) { return }
+  claim every name: Name {
+    if @seat_of(name) == seat {
+      mail.lines_for(name) == (old mail).lines_for(name) + [@hand_line(seat, kind)]
+    }
+  }
+
+  if not @gone.has(seat) { mail.whisper(@names[seat], @hand_line(seat, kind)) }
+}
+
+fn Performance.hand_line(self, seat: Size, kind: HandLine) -> Text {
   part = @piece.parts[seat]
-  line = match kind {
+  match kind {
     :part => wording.own_part(part, @piece.pulse.pace)
     :turn => wording.own_turn(@piece, part)
     :hand => wording.own_hand(part)
   }
-
-  mail.whisper(@names[seat], line)
 }

@@ -1,7 +1,8 @@
 // One game, from the deal to the last gong.
 //
 // A part's `deck` and `face_down` are the game's secrets. They're private to this module, and reach
-// the rest of the program only through `Part.hand` and `Piece.reveal`.
+// the rest of the program only through `Part.hand`, `Piece.reveal` and the refusal of a card that
+// isn't held. main.stet and secrecy.stet prove where they can go from there.
 import random
 import ./rhythm { Beat, Instrument, Pace, Pulse, Signal, gong_beat, is_due }
 import ./score { Note, Targets }
@@ -30,9 +31,16 @@ pub fn Part.hand(self) -> List<Note> {
   @deck[..@instrument.hand_size].sorted()
 }
 
-spec fn Part.holds(self, note: Note) -> Bool { @deck[..@instrument.hand_size].has(note) }
+pub spec fn Part.holds(self, note: Note) -> Bool { @deck[..@instrument.hand_size].has(note) }
 
 pub fn Part.has_played(self) -> Bool { @face_down is not none }
+
+// All that the room can see of a part.
+pub data Face { instrument: Instrument, line: [Note?; gong_beat], has_played: Bool }
+
+pub fn Part.face(self) -> Face {
+  Face { instrument: @instrument, line: @line, has_played: @has_played() }
+}
 
 // A seat is a position in `parts`.
 pub type Piece {
@@ -82,6 +90,8 @@ pub fn deal(player_count: Int, edit rng: random.Rng) -> Piece {
   Piece { pulse: rhythm.first_pulse(), targets, parts }
 }
 
+pub fn Piece.faces(self) -> List<Face> { @parts.map(part => part.face()) }
+
 pub fn Piece.is_over(self) -> Bool {
   claim result == (@pulse.cycle > 6)
 
@@ -103,16 +113,26 @@ pub fn Piece.awaits(self, seat: Size) -> Bool {
   not @is_over() and is_due(part.instrument, @pulse.pace, @pulse.beat) and not part.has_played()
 }
 
-// All that has happened since `before` is that this seat's secrets have changed.
+// All that has happened since `before` is that this seat has laid a card face down.
 pub spec fn Piece.only_laid(self, before: Piece, seat: Size) -> Bool {
   identical(self, Piece { ..before, parts: @parts })
     and @parts.size == before.parts.size
     and every at, part in @parts {
-      if at == seat { part.line == before.parts[at].line } else { part == before.parts[at] }
+      if at == seat {
+        part.line == before.parts[at].line and part.has_played()
+      } else {
+        part == before.parts[at]
+      }
     }
 }
 
 pub type PlayRefusal = not_your_turn | already_played | not_in_hand
+
+// Why a note from this seat would be refused, if it is. That turns on no other seat's cards.
+pub spec fn Piece.reason_to_refuse(self, seat: Size) -> PlayRefusal {
+  if @parts.get(seat) is some(part) and part.has_played() { return :already_played }
+  if seat < @parts.size and @awaits(seat) { :not_in_hand } else { :not_your_turn }
+}
 
 // Lays a card face down, and draws the next.
 pub fn Piece.play(edit self, seat: Size, note: Note) fails PlayRefusal {
@@ -124,6 +144,7 @@ pub fn Piece.play(edit self, seat: Size, note: Note) fails PlayRefusal {
       and before.face_down is none
       and before.holds(note))
   claim if fails { identical(self, old self) } else { @parts[seat].face_down == note }
+  claim if fails PlayRefusal(why) { why == @reason_to_refuse(seat) }
   claim is_permutation(@parts[seat].deck, before.deck)
 
   // The card leaves the hand for the bottom of the deck, and the others keep their order.

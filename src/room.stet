@@ -6,14 +6,20 @@ import ./performance { Performance }
 import ./piece { max_players, min_players }
 import ./rhythm { Signal }
 import ./score { Note }
+import ./wording
 
 pub type Refusal = room_full | name_taken | too_few | under_way | no_piece | only_listening
 
 // `members` is in the order in which they'll take the instruments of the next piece.
-pub type Room { pub readonly members: List<Name> = [], performance: Performance? = none }
+pub type Room {
+  pub readonly members: List<Name> = [],
+  pub readonly performance: Performance? = none,
+}
   claim @members.size <= max_players and performance.are_distinct(@members)
   // A piece that's under way is always waiting for someone who is still here.
-  claim if @performance is some(current) { current.waits_for_those_here() }
+  claim if @performance is some(current) {
+    current.waits_for_those_here() and not current.is_deserted()
+  }
   // Nobody can join under the name of someone who has a seat.
   claim if @performance is some(current) {
     every seat, name in current.names { current.gone.has(seat) or @members.has(name) }
@@ -69,6 +75,21 @@ pub fn Room.play(edit self, edit mail: Mail, name: Name, note: Note) {
   }
 
   claim if succeeds { Performance.play returned _ }
+  claim @members == old @members
+  claim if fails { identical(mail, old mail) }
+
+  // Until the beat is in, the others are only told who has played and who is still to.
+  claim if succeeds
+      and old @performance is some(before)
+      and before.seat_of(name) is some(seat)
+      and before.waits_for_another(seat) {
+    @performance is some(current) and current.only_laid(before, seat) and every other: Name {
+      if other != name {
+        mail.lines_for(other)
+          == (old mail).lines_for(other) + [wording.played(name, current.awaited_names())]
+      }
+    }
+  }
 
   edit current = @performance else fail Refusal.no_piece
   current.play(edit mail, current.seat_of(name) else fail Refusal.only_listening, note)

@@ -1,7 +1,7 @@
 // The lines that tell of a piece. Each begins with a word and a colon, which a bot can go by.
 // `names` has the name in each seat.
 import ./command { Name }
-import ./piece { Part, Piece, Reveal, cycle_count }
+import ./piece { Face, Part, Piece, Reveal, cycle_count }
 import ./rhythm { Beat, Pace, Pulse, gong_beat }
 import ./score { Targets }
 
@@ -27,6 +27,10 @@ pub fn call(piece: Piece, awaited: [Name]) -> Text {
   "beat: {piece.pulse.beat}{gong} waits for {awaited.join(", ")}."
 }
 
+pub fn played(name: Name, awaited: [Name]) -> Text {
+  "in: {name} has played. Waiting for {awaited.join(", ")}."
+}
+
 pub fn signal(pulse: Pulse) -> Text {
   "drum: after the gong, the pace goes from {pulse.pace.name} to {pulse.next_pace.name}."
 }
@@ -48,23 +52,22 @@ pub fn outcome(shown: Reveal, names: [Name], total: Int) -> Text {
 }
 
 // The cycle so far, with a row for each player and a column for each beat.
-pub fn board(piece: Piece, names: [Name]) -> List<Text> {
-  pulse = piece.pulse
+pub fn board(faces: [Face], pulse: Pulse, total: Int, names: [Name]) -> List<Text> {
   numbers = spaced(List.filled_by(gong_beat, at => at + 1))
-  var lines: List<Text> = ["look: beat     {numbers}  Score {piece.score}."]
-  for seat, part in piece.parts {
-    cells = List.filled_by(gong_beat, at => cell(part, pulse, at + 1)).join(" ")
-    lines.push("look: {part.instrument.name.pad_end(8)} {cells}  {names[seat]}")
+  var lines: List<Text> = ["look: beat     {numbers}  Score {total}."]
+  for seat, face in faces {
+    cells = List.filled_by(gong_beat, at => cell(face, pulse, at + 1)).join(" ")
+    lines.push("look: {face.instrument.name.pad_end(8)} {cells}  {names[seat]}")
   }
 
   lines
 }
 
-fn cell(part: Part, pulse: Pulse, beat: Beat) -> Text {
-  if part.line[beat - 1] is some(note) { return "{note}" }
-  if not rhythm.is_due(part.instrument, pulse.pace, beat) { return "." }
+fn cell(face: Face, pulse: Pulse, beat: Beat) -> Text {
+  if face.line[beat - 1] is some(note) { return "{note}" }
+  if not rhythm.is_due(face.instrument, pulse.pace, beat) { return "." }
   if beat != pulse.beat { return "_" }
-  if part.has_played() { "#" } else { "?" }
+  if face.has_played { "#" } else { "?" }
 }
 
 pub fn ending(piece: Piece) -> Text {
@@ -78,7 +81,7 @@ table verdict(points_per_player: Int) -> Str {
   else     => "The gong rang alone."
 }
 
-// The next three show a hand, so only `Performance.show_hand` may call them.
+// The next three show a hand, so only `Performance.show_hand` may use them.
 
 pub fn own_part(part: Part, pace: Pace) -> Text {
   beats = rhythm.turns(part.instrument, pace)

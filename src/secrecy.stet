@@ -1,0 +1,184 @@
+// Proves that what a person is told doesn't depend on the other players' cards. Each proof makes
+// the same move in two rooms that differ only in those. Nothing calls this code.
+import ./command { Name }
+import ./mail { Mail }
+import ./piece
+import ./rhythm { Signal }
+import ./room { Room }
+import ./score { Note }
+import ./wording
+
+// The rooms may differ in any deck and any face-down note, except for the viewer's own.
+spec fn look_alike(one: Room, other: Room, viewer: Name) -> Bool {
+  one.members == other.members
+    and one.performance is some(a)
+    and other.performance is some(b)
+    and a.names == b.names
+    and a.gone == b.gone
+    and a.piece.pulse == b.piece.pulse
+    and a.piece.targets == b.piece.targets
+    and a.piece.score == b.piece.score
+    and every seat, part in a.piece.parts {
+      twin = b.piece.parts[seat]
+      if a.names[seat] == viewer and not a.gone.has(seat) {
+        part == twin
+      } else {
+        part.line == twin.line and part.has_played() == twin.has_played()
+      }
+    }
+}
+
+type Refusal =
+  | room(room.Refusal)
+  | play(piece.PlayRefusal)
+  | signal(piece.SignalRefusal)
+  | pace(rhythm.PaceRefusal)
+
+pub fn a_look_shows_no_secret(one: Room, other: Room, looker: Name, viewer: Name) -> ProofOnly<Bool>
+    fails nothing {
+  proved require look_alike(one, other, viewer)
+  claim result
+
+  var mail = Mail(), other_mail = Mail()
+  proof seen_alike(one, other, viewer)
+  prove if one.performance is some(a) and other.performance is some(b) {
+    a.seat_of(looker) == b.seat_of(looker) and wording.cycle(a.piece) == wording.cycle(b.piece)
+  }
+
+  prove if one.performance is some(a) and other.performance is some(b) {
+    wording.board(a.piece.faces(), a.piece.pulse, a.piece.score, a.names)
+      == wording.board(b.piece.faces(), b.piece.pulse, b.piece.score, b.names)
+  }
+
+  prove if one.performance is some(a)
+      and other.performance is some(b)
+      and a.seat_of(viewer) is some(seat) {
+    a.piece.awaits(seat) == b.piece.awaits(seat)
+      and wording.own_turn(a.piece, a.piece.parts[seat])
+        == wording.own_turn(b.piece, b.piece.parts[seat])
+  }
+
+  prove if one.performance is some(a)
+      and other.performance is some(b)
+      and a.seat_of(viewer) is some(seat) {
+    wording.own_hand(a.piece.parts[seat]) == wording.own_hand(b.piece.parts[seat])
+  }
+
+  one.look(edit mail, looker)
+  other.look(edit other_mail, looker)
+  proof_only(mail.lines_for(viewer) == other_mail.lines_for(viewer))
+}
+
+fn try_signal(edit hall: Room, edit mail: Mail, name: Name, signal: Signal) -> Refusal? {
+  hall.signal(edit mail, name, signal) catch e {
+    return match e {
+      room.Refusal(why) => :room(why)
+      piece.SignalRefusal(why) => :signal(why)
+      rhythm.PaceRefusal(why) => :pace(why)
+    }
+  }
+
+  none
+}
+
+pub fn a_signal_shows_no_secret(
+  edit one: Room,
+  edit other: Room,
+  name: Name,
+  signal: Signal,
+  viewer: Name,
+) -> ProofOnly<Bool> fails nothing {
+  proved require look_alike(one, other, viewer)
+  claim result
+
+  var mail = Mail(), other_mail = Mail()
+  refusal = try_signal(edit one, edit mail, name, signal)
+  other_refusal = try_signal(edit other, edit other_mail, name, signal)
+  proof_only(
+    refusal == other_refusal
+      and mail.lines_for(viewer) == other_mail.lines_for(viewer)
+      and look_alike(one, other, viewer)
+  )
+}
+
+fn try_play(edit hall: Room, edit mail: Mail, name: Name, note: Note) -> Refusal? {
+  hall.play(edit mail, name, note) catch e {
+    return match e {
+      room.Refusal(why) => :room(why)
+      piece.PlayRefusal(why) => :play(why)
+    }
+  }
+
+  none
+}
+
+// This person's note won't be the beat's last.
+spec fn waits_for_another(hall: Room, name: Name) -> Bool {
+  hall.performance is some(current)
+    and current.seat_of(name) is some(seat)
+    and current.waits_for_another(seat)
+}
+
+// Whether a note is refused, and why, says nothing of the other players' cards.
+pub fn a_refusal_shows_no_secret(
+  edit one: Room,
+  edit other: Room,
+  viewer: Name,
+  note: Note,
+) -> ProofOnly<Bool> fails nothing {
+  proved require look_alike(one, other, viewer)
+  claim result
+
+  var mail = Mail(), other_mail = Mail()
+  prove if one.performance is some(a) and other.performance is some(b) {
+    a.seat_of(viewer) == b.seat_of(viewer)
+  }
+
+  prove if one.performance is some(a)
+      and other.performance is some(b)
+      and a.seat_of(viewer) is some(seat) {
+    a.piece.parts[seat] == b.piece.parts[seat]
+  }
+
+  refusal = try_play(edit one, edit mail, viewer, note)
+  other_refusal = try_play(edit other, edit other_mail, viewer, note)
+  proof_only(refusal == other_refusal)
+}
+
+// Whichever card a player lays down, the viewer is told the same, and the rooms still look alike.
+pub fn a_note_stays_hidden(
+  edit one: Room,
+  edit other: Room,
+  player: Name,
+  note: Note,
+  other_note: Note,
+  viewer: Name,
+) -> ProofOnly<Bool> fails nothing {
+  proved require look_alike(one, other, viewer)
+    and waits_for_another(one, player)
+    and player != viewer
+  claim result
+
+  var mail = Mail(), other_mail = Mail()
+  proof seen_alike(one, other, viewer)
+  prove waits_for_another(other, player)
+  one.play(edit mail, player, note) catch _ { return proof_only(true) }
+  other.play(edit other_mail, player, other_note) catch _ { return proof_only(true) }
+  proof seen_alike(one, other, viewer)
+  proof_only(
+    mail.lines_for(viewer) == other_mail.lines_for(viewer) and look_alike(one, other, viewer)
+  )
+}
+
+proof fn seen_alike(one: Room, other: Room, viewer: Name) {
+  require look_alike(one, other, viewer)
+  claim one.performance is some(a)
+    and other.performance is some(b)
+    and a.piece.faces() == b.piece.faces()
+  claim one.performance is some(a)
+    and other.performance is some(b)
+    and a.awaited_seats() == b.awaited_seats()
+  claim one.performance is some(a)
+    and other.performance is some(b)
+    and a.awaited_names() == b.awaited_names()
+}
