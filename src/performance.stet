@@ -168,11 +168,11 @@ fn Performance.carry_on(edit self, edit mail: Mail) {
 
     spec waiting = @piece
     for seat in 0..@names.size {
+      // This is why the beat never waits for a player who has left.
       invariant every earlier in 0..seat {
         if @gone.has(earlier) { not @piece.awaits(earlier) }
       }
 
-      invariant @piece.pulse == waiting.pulse
       invariant if (old self).waits_for_those_here() {
         identical((self, mail), (old self, old mail))
       }

@@ -50,20 +50,6 @@ pub fn a_look_shows_no_secret(one: Room, other: Room, looker: Name, viewer: Name
       == wording.board(b.piece.faces(), b.piece.pulse, b.piece.score, b.names)
   }
 
-  prove if one.performance is some(a)
-      and other.performance is some(b)
-      and a.seat_of(viewer) is some(seat) {
-    a.piece.awaits(seat) == b.piece.awaits(seat)
-      and wording.own_turn(a.piece, a.piece.parts[seat])
-        == wording.own_turn(b.piece, b.piece.parts[seat])
-  }
-
-  prove if one.performance is some(a)
-      and other.performance is some(b)
-      and a.seat_of(viewer) is some(seat) {
-    wording.own_hand(a.piece.parts[seat]) == wording.own_hand(b.piece.parts[seat])
-  }
-
   one.look(edit mail, looker)
   other.look(edit other_mail, looker)
   proof_only(mail.lines_for(viewer) == other_mail.lines_for(viewer))
@@ -130,16 +116,6 @@ pub fn a_refusal_shows_no_secret(
   claim result
 
   var mail = Mail(), other_mail = Mail()
-  prove if one.performance is some(a) and other.performance is some(b) {
-    a.seat_of(viewer) == b.seat_of(viewer)
-  }
-
-  prove if one.performance is some(a)
-      and other.performance is some(b)
-      and a.seat_of(viewer) is some(seat) {
-    a.piece.parts[seat] == b.piece.parts[seat]
-  }
-
   refusal = try_play(edit one, edit mail, viewer, note)
   other_refusal = try_play(edit other, edit other_mail, viewer, note)
   proof_only(refusal == other_refusal)
@@ -161,7 +137,6 @@ pub fn a_note_stays_hidden(
 
   var mail = Mail(), other_mail = Mail()
   proof seen_alike(one, other, viewer)
-  prove waits_for_another(other, player)
   one.play(edit mail, player, note) catch _ { return proof_only(true) }
   other.play(edit other_mail, player, other_note) catch _ { return proof_only(true) }
   proof seen_alike(one, other, viewer)
