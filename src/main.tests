@@ -56,6 +56,19 @@ test "a bad line disconnects a stranger, but not a member" with scenarios {
   })
 }
 
+test "a command that's misused is explained, in a room or outside one" with scenarios {
+  is_member = each(false, true)
+  with_server(() => {
+    _ = if is_member { join("ann") } else { receive("ann") }
+    expect send("ann", "play 4\n") == "no: type play NOTE, which is one of 1 2 3 5 6.\n"
+    expect send("ann", "join hall\n").starts_with("no: type join ROOM NAME, ")
+    expect send("ann", "help\n").starts_with("help: Three to five of you ")
+
+    farewell = write_bytes("ann", "quit\n", 1s)
+    expect farewell.bytes().utf8_lossy() == "bye: thanks for playing.\n" and farewell.is_closed()
+  })
+}
+
 test "a silent stranger is dropped, and a member may wait for friends" with scenarios {
   with_server(() => {
     expect receive("stranger") == welcome
