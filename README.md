@@ -67,7 +67,7 @@ These are proved of the game's rules, for every deal and every order of moves:
 These are proved of a room:
 - A note or a signal acts for the seat of the name that it came with. Someone who joins during a piece gets no seat, even under the name of a player who left.
 - A piece that's under way is always waiting for a member, and never for a player who has left. Once the room is told that time is up, the piece ends or gets to a later beat.
-- A hand is only read in two places: to show it to the player who holds it, and to choose their stand-in's card. Neither tells anyone else anything.
+- Apart from checking a card that its holder plays, a hand is only read in two places: to show it to the player who holds it, and to choose their stand-in's card. Neither tells anyone else anything.
 - What you're told by a look, a signal or the refusal of your note doesn't depend on anyone else's deck or face-down note. Nor does what you're told when someone else plays a note that isn't the beat's last.
 
 The proofs stop at the lines that a room addresses to each name. They don't cover how long a reply takes, and they say nothing of a call that panics or never returns. Indexes and sums that aren't proved safe are checked at run time, and a failure there undoes the move.
