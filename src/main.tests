@@ -221,6 +221,39 @@ test "notes that arrive together are revealed once" with scenarios {
   })
 }
 
+test "a refusal comes after the call of the turn that it's about" with scenarios {
+  with_server(() => {
+    clients = start_piece()
+    hand = clients[0].lines("part:")[0].cut_text("You hold").1 else panic("a part shows the hand")
+    missing = ["1", "2", "3", "5", "6"].first_where(note => not hand.contains(note))
+      else panic("the drummer holds only four cards")
+    lines = ["{missing}\n", clients[1].next_play() else panic("the first beat is Bob's")]
+    replies = simulate(only: [], () => {
+      sim.set_max_delay(0s)  // so that the lines arrive together
+      tasks.map_index(2, seat => send(clients[seat].name, lines[seat]))
+    })
+
+    expect replies[0].starts_with("no: it isn't your turn.\nheard: ")
+      or replies[0].ends_with("\nno: you don't hold that note.\n")
+  })
+}
+
+test "someone who quits is first told all that happened while they were here" with scenarios {
+  with_server(() => {
+    clients = start_piece()
+    lines = ["quit\n", clients[1].next_play() else panic("the first beat is Bob's")]
+    replies = simulate(only: [], () => {
+      sim.set_max_delay(0s)  // so that the lines arrive together
+      tasks.map_index(2, seat => send(clients[seat].name, lines[seat]))
+    })
+
+    heard_by_cy = receive("cy")
+    (while_here, _) = heard_by_cy.cut_text("room: ann leaves.")
+    expect replies[0].contains("heard:") == while_here.contains("heard:")
+    expect replies[0].ends_with("bye: thanks for playing.\n")
+  })
+}
+
 test "commands out of place are refused" with scenarios {
   with_server(() => {
     expect send("ann", "start\n") == "{welcome}no: join a room first.\n"
