@@ -78,11 +78,10 @@ fn admit(edit connection: listener.Connection) -> Membership? {
 }
 
 fn serve_member(edit connection: listener.Connection, player: Player) {
-  loop {
-    outbox = shared_state.change(Shared, (state, _) => state.take_outbox(player))
-    connection.send(outbox.text)
-    if outbox.is_last { return }
+  // Every line goes by way of the outbox, so none can overtake what happened before it.
+  claim never uses listener.Connection.send except [send_outbox]
 
+  while send_outbox(edit connection, player) {
     connection.mark_idle()
     line = connection.read_line_or(
       max_line_size,
@@ -107,6 +106,13 @@ fn serve_member(edit connection: listener.Connection, player: Player) {
       :blank => {}
     }
   }
+}
+
+// Returns false if the connection should end.
+fn send_outbox(edit connection: listener.Connection, player: Player) -> Bool {
+  outbox = shared_state.change(Shared, (state, _) => state.take_outbox(player))
+  connection.send(outbox.text)
+  not outbox.is_last
 }
 
 fn act(edit connection: listener.Connection, player: Player, action: Action) {
