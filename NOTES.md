@@ -15,7 +15,7 @@ SPEC.md is a brief, so the instruments, cards and scoring in README.md are our o
 5. I can only play a card that I hold, and I always have a full hand.
 6. The score is what the revealed notes earned, and joining a meeting never costs us points.
 7. A player who is silent or gone can't hold up the piece for good.
-8. What I'm told of turns, notes and points is what happened.
+8. What I'm told of turns, notes and points is what happened, and no reply overtakes what came before it.
 9. Each piece is dealt afresh, so no earlier piece tells me anyone's cards.
 
 ## Other rules

@@ -69,6 +69,16 @@ test "a command that's misused is explained, in a room or outside one" with scen
   })
 }
 
+test "a member who sends many commands at once gets every reply, in order" with scenarios {
+  with_server(() => {
+    _ = join("ann")
+    commands = ["help\n", "look\n", "start\n"]
+    replies = commands.map(command => send("ann", command)).join("")
+    expect replies.size * 40 > state.max_outbox_size
+    expect send("ann", commands.join("").repeat(40)) == replies.repeat(40)
+  })
+}
+
 test "a silent stranger is dropped, and a member may wait for friends" with scenarios {
   with_server(() => {
     expect receive("stranger") == welcome

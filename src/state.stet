@@ -16,7 +16,7 @@ pub data Player { room: Name, name: Name }
 pub fn Player.doorbell(self) -> tasks.Notify { output_added.derive_from_text("{@room} {@name}") }
 
 // If `is_last` is set, the connection ends once `text` has been sent.
-pub data Outbox { text: Text = "", is_last: Bool = false }
+pub type Outbox { pub readonly text: Text = "", pub readonly is_last: Bool = false }
 
 pub shared port Shared = SharedState<State>
 
@@ -77,6 +77,13 @@ pub fn State.enforce_turn_time(edit self, edit tx: Tx, room_name: Name, turn_tim
   var mail = Mail()
   room.stop_waiting(edit mail)
   @deliver(edit tx, room_name, mail)
+}
+
+// This is for the player's own task, which needs no waking.
+pub fn State.reply(edit self, player: Player, text: Str, is_last: Bool) {
+  edit outbox = @outboxes.at_to_edit(player)
+  for line in text.lines() { outbox.add(line) }
+  if is_last { outbox.is_last = true }
 }
 
 pub fn State.has_output(self, player: Player) -> Bool { @outboxes.at(player).text != "" }

@@ -8,12 +8,12 @@ import ./piece
 import ./refusals
 import ./rhythm
 import ./room
-import ./state { Player, Shared }
+import ./state { Outbox, Player, Shared }
 
 const max_line_size = 256
 const typing_timeout = 10m  // A person has this long to join a room, or to finish a line.
 
-const help: [u8] = embed "help.txt"
+const help: Str = embed "help.txt"
 const farewell = "bye: thanks for playing.\n"
 
 pub const options: listener.Options = listener.Options {
@@ -37,7 +37,8 @@ pub fn handle_connection(edit connection: listener.Connection) {
   connection.send("welcome: Meeting at the Gong. Type help, or join ROOM NAME.\n")
   membership = admit(edit connection) else return
   connection.idle_timeout = forever  // A member may only listen. TCP keepalive drops a dead one.
-  serve_member(edit connection, membership.player)
+  last_outbox = serve_member(edit connection, take membership)
+  send_outbox(edit connection, last_outbox)
 }
 
 // Reads lines until the client has joined a room. Returns none if the connection should end.
@@ -77,11 +78,17 @@ fn admit(edit connection: listener.Connection) -> Membership? {
   }
 }
 
-fn serve_member(edit connection: listener.Connection, player: Player) {
+// Returns the last outbox unsent, so that the player has left before anything more can happen.
+fn serve_member(edit connection: listener.Connection, take membership: Membership) -> Outbox {
   // Every line goes by way of the outbox, so none can overtake what happened before it.
   claim never uses listener.Connection.send except [send_outbox]
 
-  while send_outbox(edit connection, player) {
+  player = membership.player
+  loop {
+    outbox = shared_state.change(Shared, (state, _) => state.take_outbox(player))
+    if outbox.is_last { return outbox }
+    send_outbox(edit connection, outbox)
+
     connection.mark_idle()
     line = connection.read_line_or(
       max_line_size,
@@ -89,33 +96,32 @@ fn serve_member(edit connection: listener.Connection, player: Player) {
       () => shared_state.read(Shared, state => state.has_output(player)),
     ) else continue
 
-    request = command.parse(line) catch e {
-      connection.send(match e {
-        :unknown => "no: that isn't a command. Type help.\n"
-        :misused(usage) => "no: type {usage}.\n"
-      })
-
-      continue
-    }
-
-    match request {
-      :join(_, _) => connection.send("no: you're in a room already.\n")
-      :act(action) => act(edit connection, player, action)
-      :quit => return connection.send(farewell)
-      :help => connection.send(help)
-      :blank => {}
-    }
+    answer(player, line)
   }
 }
 
-// Returns false if the connection should end.
-fn send_outbox(edit connection: listener.Connection, player: Player) -> Bool {
-  outbox = shared_state.change(Shared, (state, _) => state.take_outbox(player))
+fn send_outbox(edit connection: listener.Connection, outbox: Outbox) {
   connection.send(outbox.text)
-  not outbox.is_last
 }
 
-fn act(edit connection: listener.Connection, player: Player, action: Action) {
+fn answer(player: Player, line: [u8]) {
+  request = command.parse(line) catch e {
+    return reply(player, match e {
+      :unknown => "no: that isn't a command. Type help.\n"
+      :misused(usage) => "no: type {usage}.\n"
+    })
+  }
+
+  match request {
+    :join(_, _) => reply(player, "no: you're in a room already.\n")
+    :act(action) => act(player, action)
+    :quit => reply(player, farewell, is_last: true)
+    :help => reply(player, help)
+    :blank => {}
+  }
+}
+
+fn act(player: Player, action: Action) {
   shared_state.change(Shared, (state, tx) => state.act(edit tx, player, action)) catch e {
     reason = match e {
       room.Refusal(refusal) => refusals.of_room(refusal)
@@ -124,8 +130,12 @@ fn act(edit connection: listener.Connection, player: Player, action: Action) {
       rhythm.PaceRefusal(refusal) => refusals.of_pace(refusal)
     }
 
-    connection.send("no: {reason}.\n")
+    reply(player, "no: {reason}.\n")
   }
+}
+
+fn reply(player: Player, text: Str, is_last: Bool = false) {
+  shared_state.change(Shared, (state, _) => state.reply(player, text, is_last))
 }
 
 // The listener calls this whenever a connection ends, unless handle_connection returned normally.
