@@ -139,6 +139,24 @@ test "a member who stops reading delays nobody, and is dropped" with scenarios {
   })
 }
 
+test "a stranger who keeps coming and going can't cost a player their seat" with scenarios {
+  with_server(() => {
+    _ = start_piece()
+
+    // The players' networks stall for the two seconds that this takes.
+    tasks.each_index(1000, visit => {
+      wait(2ms * visit)
+      _ = send("visit {visit}", "join hall sixteen_letters_\nquit\n")
+    })
+
+    for name in ["ann", "bob", "cy"] {
+      expect receive(name).lines().filter(line => line.starts_with("bye:")) == []
+    }
+
+    expect send("bob", "look\n").contains("\nturn: play one of ")
+  })
+}
+
 test "a shutdown says goodbye, and doesn't wait for an idle player" with scenarios {
   with_server(() => {
     _ = join("ann")
