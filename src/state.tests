@@ -1,3 +1,6 @@
+import ./rhythm
+import ./score
+
 const ann = Player { room: "hall", name: "ann" }
 const bob = Player { room: "hall", name: "bob" }
 
@@ -19,6 +22,39 @@ test "an outbox that nobody empties stops growing, and ends its connection" {
   outbox = state.take_outbox(ann)
   expect outbox.is_last and outbox.text.ends_with(".\nbye: you fell too far behind.\n")
   expect outbox.text.size < max_outbox_size + 100
+}
+
+fn any_action(edit rng: random.Rng) -> Action {
+  match rng.below(10) {
+    0 => :start
+    1 => :look
+    2 => :signal(rhythm.Signal.all[rng.below(2)])
+    else => :play(score.scale[rng.below(5)])
+  }
+}
+
+test "nothing that others do at one moment overflows an outbox" (seed: u32) {
+  var state = State {}, tx = Tx.for_test(), rng = random.new(seed)
+  restlessness = [0.0, 0.01, 0.5][rng.below(3)]
+  arrival = rng.below(100)
+  for step in 0..2000 {
+    // Ann may get a seat, or arrive in time to listen. She does nothing.
+    if step == arrival {
+      _ = tasks.sleep(1s)
+      state.join(edit tx, ann)
+    }
+
+    other = Player { room: "hall", name: "sixteen_letters{rng.below(4)}" }
+    if not state.outboxes.has(other) {
+      state.join(edit tx, other) catch _ {}
+    } else if rng.chance(restlessness) {
+      state.leave(edit tx, other)
+    } else {
+      state.act(edit tx, other, any_action(edit rng)) catch _ {}
+    }
+  }
+
+  expect not state.take_outbox(ann).is_last
 }
 
 test "the time limit leaves alone a room that has moved on or closed since it was found" {
