@@ -17,10 +17,12 @@ SPEC.md is a brief, so the instruments, cards and scoring in README.md are our o
 7. A player who is silent or gone can't hold up the piece for good.
 8. What I'm told of turns, notes and points is what happened, and no reply overtakes what came before it.
 9. Each piece is dealt afresh, so no earlier piece tells me anyone's cards.
+10. Nobody can flood me out of my seat.
 
 ## Other rules
 - Names of rooms and players are 1 to 16 letters, digits or `_`. Capitals in any command are read as lower case.
 - A room holds five people, counting listeners, and is forgotten when the last one leaves. To change rooms, connect again.
+- A room admits 20 arrivals at once, and then 10 a second. Anyone beyond that is asked to try again.
 - Players first take the instruments in the order that they joined.
 - Each player has a shuffled deck of their own, with three of each note. A played card goes to its bottom.
 - A beat on which nobody plays isn't called.

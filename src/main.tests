@@ -124,6 +124,7 @@ test "a member who stops reading delays nobody, and is dropped" with scenarios {
       for _ in 0..10 {
         _ = send(visitor, "join hall {visitor}\nquit\n")
         close(visitor)
+        wait(100ms)
       }
 
       expect receive("ann").count("room: {visitor} leaves. Here: ann, bob.\n") == 10
@@ -144,11 +145,13 @@ test "a stranger who keeps coming and going can't cost a player their seat" with
     _ = start_piece()
 
     // The players' networks stall for the two seconds that this takes.
-    tasks.each_index(1000, visit => {
+    replies = tasks.map_index(1000, visit => {
       wait(2ms * visit)
-      _ = send("visit {visit}", "join hall sixteen_letters_\nquit\n")
+      send("visit {visit}", "join hall sixteen_letters_\nquit\n")
     })
 
+    too_busy = "no: too many have just joined that room. Try again in a moment.\n"
+    expect replies.has("{welcome}{too_busy}bye: thanks for playing.\n")
     for name in ["ann", "bob", "cy"] {
       expect receive(name).lines().filter(line => line.starts_with("bye:")) == []
     }

@@ -1,5 +1,6 @@
 // A room of up to five people, who play one piece after another.
 import random
+import rate_limit
 import ./command { Name }
 import ./mail { Mail }
 import ./performance { Performance }
@@ -8,12 +9,23 @@ import ./rhythm { Signal }
 import ./score { Note }
 import ./wording
 
-pub type Refusal = room_full | name_taken | too_few | under_way | no_piece | only_listening
+// Everyone hears each arrival, so without a limit a stranger could flood a player out of the room.
+const arrival_limit = rate_limit.BucketLimit { n: 10, per: 1s, burst: 20 }
+
+pub type Refusal =
+  | room_full
+  | name_taken
+  | too_busy
+  | too_few
+  | under_way
+  | no_piece
+  | only_listening
 
 // `members` is in the order in which they'll take the instruments of the next piece.
 pub type Room {
   pub readonly members: List<Name> = [],
   pub readonly performance: Performance? = none,
+  arrivals: rate_limit.Bucket,
 }
   claim @members.size <= max_players and performance.are_distinct(@members)
   // A piece that's under way is always waiting for someone who is still here.
@@ -25,10 +37,15 @@ pub type Room {
     every seat, name in current.names { current.gone.has(seat) or @members.has(name) }
   }
 
-pub fn new() -> Room { Room {} }
+pub fn new() -> Room {
+  Room { arrivals: rate_limit.Bucket.full(arrival_limit, Clock.monotonic()) }
+}
 
-pub fn Room.join(edit self, edit mail: Mail, name: Name) fails Refusal {
-  claim succeeds == (not (old @members).has(name) and (old @members).size < 5)
+pub fn Room.join(edit self, edit mail: Mail, name: Name, now: MonotonicTime) fails Refusal {
+  claim succeeds
+    == (not (old @members).has(name)
+      and (old @members).size < 5
+      and (old @arrivals).remaining(arrival_limit, now) > 0)
 
   // A newcomer only listens, even under the name of a player who has left.
   claim identical(@performance, old @performance)
@@ -38,6 +55,7 @@ pub fn Room.join(edit self, edit mail: Mail, name: Name) fails Refusal {
 
   if @members.has(name) { fail Refusal.name_taken }
   if @members.size >= max_players { fail Refusal.room_full }
+  if @arrivals.try_take(arrival_limit, now) is not :allowed { fail Refusal.too_busy }
   @members.push(name)
   mail.announce("room: {name} joins. {roll_call(@members)}")
   if @performance is not none {

@@ -1,3 +1,4 @@
+import tasks
 import ./piece { Piece }
 
 const people: List<Name> = ["ann", "bob", "cy", "di", "ed", "flo"]
@@ -8,7 +9,7 @@ type Step = join(Who) | leave(Who) | start | signal(Who, Signal) | play(Who, Car
 
 fn started(player_count: Size, edit rng: random.Rng) -> Room {
   var room = new(), mail = Mail()
-  for name in people[..player_count] { room.join(edit mail, name) }
+  for name in people[..player_count] { room.join(edit mail, name, Clock.monotonic()) }
   room.start(edit mail, edit rng)
   room
 }
@@ -50,7 +51,7 @@ test "what the whole room hears doesn't depend on anyone's hand" {
   var first_with_targets = Map<Text, List<Text>>(), repeats = 0
   for seed in 0..300 {
     var rng = random.new(seed), room = new(), mail = Mail()
-    for name in people[..3] { room.join(edit mail, name) }
+    for name in people[..3] { room.join(edit mail, name, Clock.monotonic()) }
     room.start(edit mail, edit rng)
     known = room.known_to(mail, "flo")
 
@@ -65,7 +66,7 @@ test "what the whole room hears doesn't depend on anyone's hand" {
 // Refusals are expected here, and only the rules that follow are judged.
 fn Room.take_step(edit self, edit mail: Mail, edit rng: random.Rng, step: Step) {
   match step {
-    :join(who) => @join(edit mail, people[who]) catch _ {}
+    :join(who) => @join(edit mail, people[who], Clock.monotonic()) catch _ {}
     :leave(who) => if @members.has(people[who]) { @leave(edit mail, people[who]) }
     :start => @start(edit mail, edit rng) catch _ {}
     :signal(who, signal) => @signal(edit mail, people[who], signal) catch _ {}
@@ -84,6 +85,7 @@ test "whatever people do, each sees only their own hand, and the piece can end" 
   var rng = random.new(seed)
   var room = started(3 + rng.below(3), edit rng)
   for step in steps {
+    _ = tasks.sleep(1s)
     var mail = Mail()
     room.take_step(edit mail, edit rng, step)
     if room.performance is none { continue }

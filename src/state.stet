@@ -33,7 +33,7 @@ pub fn new() -> SharedState<State> { shared_state.new(State {}, State.visit_tabl
 
 pub fn State.join(edit self, edit tx: Tx, player: Player) fails room.Refusal {
   var mail = Mail()
-  @rooms.get_or_insert(player.room, room.new()).join(edit mail, player.name)
+  @rooms.get_or_insert(player.room, room.new()).join(edit mail, player.name, Clock.monotonic())
   @outboxes.put(player, Outbox {})
   @deliver(edit tx, player.room, mail)
 }

@@ -17,11 +17,27 @@ test "an outbox that nobody empties stops growing, and ends its connection" {
   for _ in 0..1000 {
     state.join(edit tx, bob)
     state.leave(edit tx, bob)
+    _ = tasks.sleep(1s)
   }
 
   outbox = state.take_outbox(ann)
   expect outbox.is_last and outbox.text.ends_with(".\nbye: you fell too far behind.\n")
   expect outbox.text.size < max_outbox_size + 100
+}
+
+test "a room admits 20 arrivals at once and then 10 a second, and refusals don't count" {
+  var state = State {}, tx = Tx.for_test()
+  state.join(edit tx, ann)
+  for _ in 0..30 { expect state.join(edit tx, ann) fails :name_taken }
+  for allowed in [19, 10, 10] {
+    for _ in 0..allowed {
+      state.join(edit tx, bob)
+      state.leave(edit tx, bob)
+    }
+
+    expect state.join(edit tx, bob) fails :too_busy
+    _ = tasks.sleep(1s)
+  }
 }
 
 fn any_action(edit rng: random.Rng) -> Action {
@@ -40,7 +56,7 @@ test "nothing that others do at one moment overflows an outbox" (seed: u32) {
   for step in 0..2000 {
     // Ann may get a seat, or arrive in time to listen. She does nothing.
     if step == arrival {
-      _ = tasks.sleep(1s)
+      _ = tasks.sleep(3s)  // so that the room will admit her
       state.join(edit tx, ann)
     }
 
