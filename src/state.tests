@@ -119,3 +119,11 @@ test "each piece has a deal of its own, even if the server has just started" {
 
   expect deals.size == 1000
 }
+
+// A deck has over 2^27 orders, and a piece over 2^19 runs of targets. With fewer random bits than
+// those add up to, what a player sees would rule out most of the decks that the others could have.
+test "a deal takes enough chance for any decks to go with any targets" {
+  var state = State {}, tx = Tx.for_test()
+  _ = state.new_deal(edit tx)
+  expect 8 * Random.bytes.calls.sum(call => call.args.n) >= 5 * 27 + 19
+}
