@@ -75,7 +75,7 @@ The proofs stop at the lines that a room addresses to each name. They don't cove
 These are only tested:
 - That each line says what happened: who is due, who played which note, the points, the verdict and the board. A plain model of the game predicts every line that each member is sent, through scripted and random pieces.
 - That a connection acts under its own name, and is sent just the lines for that name in its own room.
-- That the decks and targets are shuffled evenly, and afresh for each piece. The shuffle starts from 64 random bits, and its generator isn't a cryptographic one.
+- That the decks and targets are shuffled evenly, and afresh for each piece. Each deck and each pair of targets has 64 random bits of its own, so none says anything of another.
 - The size of each hand, the card that a stand-in chooses, and that a stand-in plays only for someone who is late or gone.
 - That time is up after `--turn-time`, whatever anyone does in the meantime, and that a piece ends even if nobody plays.
 - The change of instruments between pieces, the limits on a connection, and players who act at the same moment.

@@ -1,5 +1,4 @@
 // A piece with people in its seats. This calls their turns, and decides who is told what.
-import random
 import ./command { Name }
 import ./mail { Mail }
 import ./piece { Part, Piece }
@@ -47,15 +46,11 @@ pub spec fn Performance.only_laid(self, before: Performance, seat: Size) -> Bool
 pub spec fn Performance.position(self) -> Int { @piece.pulse.cycle * gong_beat + @piece.pulse.beat }
 
 // The players take the instruments in order, so the first is the drummer.
-pub fn begin(edit mail: Mail, names: [Name], edit rng: random.Rng) -> Performance {
+pub fn begin(edit mail: Mail, names: [Name]) -> Performance {
   proved require are_distinct(names)
   claim result.names == names and result.gone.is_empty() and result.waits_for_those_here()
 
-  performance = Performance {
-    piece: piece.deal(names.size, edit rng),
-    names,
-    called_at: Clock.monotonic(),
-  }
+  performance = Performance { piece: piece.deal(names.size), names, called_at: Clock.monotonic() }
 
   mail.announce(wording.lineup(performance.piece, names))
   performance.open_cycle(edit mail)

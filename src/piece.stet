@@ -66,7 +66,7 @@ spec fn has_kept_time(part: Part, pulse: Pulse) -> Bool {
   }
 }
 
-pub fn deal(player_count: Int, edit rng: random.Rng) -> Piece {
+pub fn deal(player_count: Int) -> Piece {
   require min_players <= player_count <= max_players
   claim result.parts.size == player_count and result.score == 0 and result.pulse.cycle == 1
   claim result.pulse == rhythm.first_pulse()
@@ -77,18 +77,22 @@ pub fn deal(player_count: Int, edit rng: random.Rng) -> Piece {
 
   var targets = List<Targets>(), parts = List<Part>()
   for _ in 0..cycle_count {
+    var rng = fresh_rng()
     pair = rng.sample(score.scale, 2).sorted()
     targets.push(Targets { first: pair[0], second: pair[1] })
   }
 
   for seat in 0..player_count {
-    var deck = score.scale + score.scale + score.scale
+    var deck = score.scale + score.scale + score.scale, rng = fresh_rng()
     rng.shuffle(edit deck)
     parts.push(Part { instrument: Instrument.all[seat], deck })
   }
 
   Piece { pulse: rhythm.first_pulse(), targets, parts }
 }
+
+// A generator's output can be used to predict the rest of it, so each is used for just one draw.
+fn fresh_rng() -> random.Rng { random.new(Random.bytes(8).load_le64(0)) }
 
 pub fn Piece.faces(self) -> List<Face> { @parts.map(part => part.face()) }
 

@@ -1,3 +1,5 @@
+import clock { FakeRandom }
+
 // A piece for three, in which every cycle aims for 2 or 5, and each deck begins 1 2 3 5 6 1.
 fn stacked() -> Piece {
   deck = score.scale + score.scale + score.scale
@@ -52,9 +54,8 @@ test "each player has all their turns, whatever is signaled when" (
   player_count: PlayerCount,
   seed: u32,
   signals: List<Signal?>,
-) {
-  var rng = random.new(seed)
-  var piece = deal(player_count, edit rng)
+) with Random = FakeRandom { seed } {
+  var piece = deal(player_count)
   var taken = List.filled(player_count, 0), owed = List.filled(player_count, 0)
   var level = 1, next_level = 1, step = 0  // The bonang has 2 << level turns in a cycle.
   while not piece.is_over() {
@@ -86,12 +87,7 @@ test "each player has all their turns, whatever is signaled when" (
 
 // The next three tests count over many deals. Each range is about five standard deviations to
 // either side of what a fair deal gives.
-fn many_deals() -> List<Piece> {
-  List.filled_by(1000, seed => {
-    var rng = random.new(seed)
-    deal(max_players, edit rng)
-  })
-}
+fn many_deals() -> List<Piece> { List.filled_by(1000, _ => deal(max_players)) }
 
 test "any note is as likely as another at each place in each deck" {
   deals = many_deals()
@@ -125,5 +121,22 @@ test "any pair of targets is as likely as another, whatever the cycle before had
     if cycle > 0 {
       expect 52 <= deals.count(piece => piece.targets[cycle] == piece.targets[cycle - 1]) <= 148
     }
+  }
+}
+
+fn deal_from(seeds: [List<u8>]) -> Piece {
+  for seed in seeds { Random.bytes.answer_next(seed) }
+  deal(max_players)
+}
+
+test "no seed has a say in more than one deck or pair of targets" {
+  _ = deal(max_players)
+  sizes = Random.bytes.calls.map(call => call.args.n)
+  seeds = sizes.map(size => Random.bytes(size))
+  one = deal_from(seeds)
+  for at, size in sizes {
+    other = deal_from(seeds[..at] + [Random.bytes(size)] + seeds[at + 1..])
+    changed_decks = one.parts.count(part => part != other.parts[Int(part.instrument)])
+    expect changed_decks + Int(one.targets != other.targets) <= 1
   }
 }

@@ -1,5 +1,4 @@
 // A room of up to five people, who play one piece after another.
-import random
 import rate_limit
 import ./command { Name }
 import ./mail { Mail }
@@ -77,10 +76,10 @@ pub fn Room.leave(edit self, edit mail: Mail, name: Name) {
 
 fn roll_call(members: [Name]) -> Text { "Here: {members.join(", ")}." }
 
-pub fn Room.start(edit self, edit mail: Mail, edit rng: random.Rng) fails Refusal {
+pub fn Room.start(edit self, edit mail: Mail) fails Refusal {
   if @performance is not none { fail Refusal.under_way }
   if @members.size < min_players { fail Refusal.too_few }
-  @performance = performance.begin(edit mail, @members, edit rng)
+  @performance = performance.begin(edit mail, @members)
 
   // Next time, everyone moves up an instrument, so that each has a turn at the drum.
   @members = @members[1..] + @members[..1]

@@ -1,3 +1,5 @@
+import clock { FakeRandom }
+import random
 import tasks
 import ./piece { Piece }
 
@@ -7,10 +9,10 @@ type Who = Int where 0 <= it < 6
 type Card = Int where 0 <= it < 4  // a position in the hand
 type Step = join(Who) | leave(Who) | start | signal(Who, Signal) | play(Who, Card) | time_out
 
-fn started(player_count: Size, edit rng: random.Rng) -> Room {
+fn started(player_count: Size) -> Room {
   var room = new(), mail = Mail()
   for name in people[..player_count] { room.join(edit mail, name, Clock.monotonic()) }
-  room.start(edit mail, edit rng)
+  room.start(edit mail)
   room
 }
 
@@ -28,9 +30,10 @@ fn Room.known_to(self, mail: Mail, name: Name) -> List<Text> {
   mail.lines_for(name) + seen.lines_for(name)
 }
 
-test "until a beat is revealed, the others can't tell which card was played" (seed: u32) {
+test "until a beat is revealed, the others can't tell which card was played" (seed: u32)
+    with Random = FakeRandom { seed } {
   var rng = random.new(seed)
-  var room = started(3 + rng.below(3), edit rng)
+  var room = started(3 + rng.below(3))
   while room.performance is some(current) {
     awaited =
       people.filter(name => current.seat_of(name) is some(seat) and current.piece.awaits(seat))
@@ -49,10 +52,10 @@ test "until a beat is revealed, the others can't tell which card was played" (se
 
 test "what the whole room hears doesn't depend on anyone's hand" {
   var first_with_targets = Map<Text, List<Text>>(), repeats = 0
-  for seed in 0..300 {
-    var rng = random.new(seed), room = new(), mail = Mail()
+  for _ in 0..300 {
+    var room = new(), mail = Mail()
     for name in people[..3] { room.join(edit mail, name, Clock.monotonic()) }
-    room.start(edit mail, edit rng)
+    room.start(edit mail)
     known = room.known_to(mail, "flo")
 
     targets = "{room.piece().targets[..2]}"
@@ -64,11 +67,11 @@ test "what the whole room hears doesn't depend on anyone's hand" {
 }
 
 // Refusals are expected here, and only the rules that follow are judged.
-fn Room.take_step(edit self, edit mail: Mail, edit rng: random.Rng, step: Step) {
+fn Room.take_step(edit self, edit mail: Mail, step: Step) {
   match step {
     :join(who) => @join(edit mail, people[who], Clock.monotonic()) catch _ {}
     :leave(who) => if @members.has(people[who]) { @leave(edit mail, people[who]) }
-    :start => @start(edit mail, edit rng) catch _ {}
+    :start => @start(edit mail) catch _ {}
     :signal(who, signal) => @signal(edit mail, people[who], signal) catch _ {}
     :play(who, card) => {
       note = if @hand_of(people[who]) is some(hand) { hand[card] } else { 1 }
@@ -81,13 +84,13 @@ fn Room.take_step(edit self, edit mail: Mail, edit rng: random.Rng, step: Step) 
 test "whatever people do, each sees only their own hand, and the piece can end" (
   seed: u32,
   steps: List<Step>,
-) {
+) with Random = FakeRandom { seed } {
   var rng = random.new(seed)
-  var room = started(3 + rng.below(3), edit rng)
+  var room = started(3 + rng.below(3))
   for step in steps {
     _ = tasks.sleep(1s)
     var mail = Mail()
-    room.take_step(edit mail, edit rng, step)
+    room.take_step(edit mail, step)
     if room.performance is none { continue }
 
     for name in people {

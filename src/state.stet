@@ -1,6 +1,5 @@
 // The state that all connections share: the rooms, and what each player has yet to be sent. A
 // change runs on a draft, so if it fails or panics, the state stays as it was.
-import random
 import shared_state { SharedState, Table, Tx, Visitor }
 import tasks
 import ./command { Action, Name }
@@ -53,10 +52,7 @@ pub fn State.act(edit self, edit tx: Tx, player: Player, action: Action) {
   var mail = Mail()
   edit room = @rooms.at_to_edit(player.room)
   match action {
-    :start => {
-      var rng = random.new(Random.bytes(8).load_le64(0))
-      room.start(edit mail, edit rng)
-    }
+    :start => room.start(edit mail)
     :play(note) => room.play(edit mail, player.name, note)
     :signal(signal) => room.signal(edit mail, player.name, signal)
     :look => room.look(edit mail, player.name)

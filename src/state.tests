@@ -1,3 +1,4 @@
+import random
 import ./rhythm
 import ./score
 
