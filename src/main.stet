@@ -6,6 +6,7 @@ import tasks
 import server/listener
 import ./performance { Performance }
 import ./piece { Part, Piece }
+import ./room { Room }
 import ./secrecy  // so that it's proved
 import ./state { Shared }
 import ./talk
@@ -16,6 +17,12 @@ claim never uses Part.hand except [Performance.show_hand, Performance.lay_for]
 
 // Trying a card shows whether it's held, so only a player or their stand-in may.
 claim never uses Piece.play except [Performance.play, Performance.lay_for]
+
+// Notes are only turned up by a note, a departure or the time limit, even in a copy of a piece.
+claim never uses Piece.reveal except [Room.play, Room.leave, Room.stop_waiting]
+
+// Nothing that anyone types makes time run out.
+claim never uses Performance.stop_waiting except [timekeeper.run]
 
 type TurnTime = Duration where it >= timekeeper.tick, "has to be at least 1s"
 

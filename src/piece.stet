@@ -223,6 +223,20 @@ pub fn Piece.reveal(edit self) -> Reveal? {
       and shown.notes == before.parts.map(part => part.face_down)
   }
 
+  // The board shows the notes that were laid down, and no other card.
+  claim if result is some(shown) and shown.pulse.beat < gong_beat {
+    every seat, part in @parts {
+      every at, entry in part.line {
+        entry
+          == if at == shown.pulse.beat - 1 {
+            shown.notes[seat]
+          } else {
+            before.parts[seat].line[at]
+          }
+      }
+    }
+  }
+
   claim if result is some(shown) {
     @score == before.score + shown.points
       and shown.points == score.points(
