@@ -42,6 +42,25 @@ pub spec fn Performance.only_laid(self, before: Performance, seat: Size) -> Bool
     and @piece.only_laid(before.piece, seat)
 }
 
+// No player who is still here has lost a turn that comes after the beat that `before` was on.
+pub spec fn Performance.passed_no_turn(self, before: Performance) -> Bool {
+  every seat, part in @piece.parts {
+    if not @gone.has(seat) {
+      rhythm.rests_between(part.instrument, before.piece.pulse, @piece.pulse)
+        and (@position() == before.position() or not part.has_played())
+    }
+  }
+}
+
+// Everyone whom `before` was waiting for, and who is still here, has that turn yet.
+spec fn Performance.still_awaits_those_here(self, before: Performance) -> Bool {
+  @names == before.names and every seat in 0..@names.size {
+    if before.piece.awaits(seat) and not @gone.has(seat) {
+      @piece.awaits(seat) and @position() == before.position()
+    }
+  }
+}
+
 // Counts the beats from the start of the piece.
 pub spec fn Performance.position(self) -> Int { @piece.pulse.cycle * gong_beat + @piece.pulse.beat }
 
@@ -72,13 +91,22 @@ pub fn Performance.seat_of(self, name: Name) -> Size? {
   if @gone.has(seat) { none } else { seat }
 }
 
-pub fn Performance.is_deserted(self) -> Bool { @gone.size == @names.size }
+pub fn Performance.is_deserted(self) -> Bool {
+  claim result == every seat in 0..@names.size { @gone.has(seat) }
+
+  for seat in 0..@names.size {
+    if not @gone.has(seat) { return false }
+  }
+
+  true
+}
 
 pub fn Performance.play(edit self, edit mail: Mail, seat: Size, note: Note)
     fails piece.PlayRefusal {
   require seat < @names.size
   claim @names == old @names and @gone == old @gone
   claim if fails { identical(self, old self) } else { @piece.is_over() or @waits_for_those_here() }
+  claim @passed_no_turn(old self)
 
   // Until the beat is in, the others are only told who has played and who is still to.
   claim if succeeds and (old self).waits_for_another(seat) {
@@ -107,6 +135,7 @@ pub fn Performance.play(edit self, edit mail: Mail, seat: Size, note: Note)
 pub fn Performance.vacate(edit self, edit mail: Mail, seat: Size) {
   claim @names == old @names and @gone == old @gone + [seat]
   claim @is_deserted() or @piece.is_over() or @waits_for_those_here()
+  claim @passed_no_turn(old self) and @still_awaits_those_here(old self)
 
   @gone.push(seat)
   if @is_deserted() { return mail.announce("end: the piece is abandoned.") }
@@ -134,6 +163,7 @@ pub fn Performance.look(self, edit mail: Mail, name: Name) {
 pub fn Performance.stop_waiting(edit self, edit mail: Mail) {
   claim @names == old @names and @gone == old @gone
   claim @piece.is_over() or (@waits_for_those_here() and @position() > old @position())
+  claim @passed_no_turn(old self)
 
   for seat in 0..@names.size {
     invariant every earlier in 0..seat { not @piece.awaits(earlier) }
@@ -150,6 +180,7 @@ fn Performance.carry_on(edit self, edit mail: Mail) {
   claim @names == old @names and @gone == old @gone
   claim @piece.is_over() or @waits_for_those_here()
   claim @position() >= old @position()
+  claim @passed_no_turn(old self) and @still_awaits_those_here(old self)
   claim if (old self).waits_for_those_here() { identical((self, mail), (old self, old mail)) }
   claim if not (old @piece).is_over()
       and every seat in 0..@names.size { not (old @piece).awaits(seat) } {
@@ -157,6 +188,9 @@ fn Performance.carry_on(edit self, edit mail: Mail) {
   }
 
   loop {
+    invariant @passed_no_turn(old self) and @still_awaits_those_here(old self)
+    invariant @piece.pulse == (old @piece).pulse
+      or every part in @piece.parts { not part.has_played() }
     invariant @position() > old @position() or identical(@piece, old @piece)
 
     invariant if (old self).waits_for_those_here() { identical((self, mail), (old self, old mail)) }
@@ -174,6 +208,10 @@ fn Performance.carry_on(edit self, edit mail: Mail) {
 
       invariant every other in 0..@names.size {
         if @piece.awaits(other) { waiting.awaits(other) }
+      }
+
+      invariant every other, part in @piece.parts {
+        @gone.has(other) or part == waiting.parts[other]
       }
 
       if @piece.awaits(seat) and @gone.has(seat) { @stand_in_for(edit mail, seat) }

@@ -143,6 +143,17 @@ pub spec fn follows(later: Pulse, earlier: Pulse) -> Bool {
     }
 }
 
+// The instrument has no turn that's after `earlier` and before `later`.
+pub spec fn rests_between(instrument: Instrument, earlier: Pulse, later: Pulse) -> Bool {
+  is_new_cycle = earlier.beat == gong_beat and later.cycle == earlier.cycle + 1
+  (is_new_cycle or (later.cycle == earlier.cycle and later.beat >= earlier.beat))
+    and every beat: Beat {
+      if (is_new_cycle or earlier.beat < beat) and beat < later.beat {
+        not is_due(instrument, later.pace, beat)
+      }
+    }
+}
+
 fn first_called(pace: Pace, from: Beat) -> Beat {
   claim result >= from and is_called(pace, result)
   claim every beat: Beat {

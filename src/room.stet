@@ -36,6 +36,23 @@ pub type Room {
     every seat, name in current.names { current.gone.has(seat) or @members.has(name) }
   }
 
+// The piece of `before` has only moved on as far as the next turn of someone who is still here, and
+// it hasn't been dropped while they had one to come.
+spec fn Room.keeps_every_turn(self, before: Room) -> Bool {
+  earlier = before.performance else return @performance is none
+  every seat, name in earlier.names {
+    if @members.has(name) and not earlier.gone.has(seat) {
+      if @performance is some(current) {
+        current.names == earlier.names
+          and not current.gone.has(seat)
+          and current.passed_no_turn(earlier)
+      } else {
+        earlier.piece.pulse.cycle == 6 and earlier.piece.pulse.beat == 8
+      }
+    }
+  }
+}
+
 pub fn new() -> Room {
   Room { arrivals: rate_limit.Bucket.full(arrival_limit, Clock.monotonic()) }
 }
@@ -67,6 +84,21 @@ pub fn Room.join(edit self, edit mail: Mail, name: Name, now: MonotonicTime) fai
 }
 
 pub fn Room.leave(edit self, edit mail: Mail, name: Name) {
+  claim @members == (old @members).filter(member => member != name)
+  claim @keeps_every_turn(old self)
+
+  // Anyone else whom the beat was waiting for still has their turn.
+  claim every other: Name {
+    if other != name
+        and old @performance is some(before)
+        and before.seat_of(other) is some(seat)
+        and before.piece.awaits(seat) {
+      @performance is some(current)
+        and current.position() == before.position()
+        and current.piece.awaits(seat)
+    }
+  }
+
   @members.retain(member => member != name)
   mail.announce("room: {name} leaves. {roll_call(@members)}")
   edit current = @performance else return
@@ -93,6 +125,7 @@ pub fn Room.play(edit self, edit mail: Mail, name: Name, note: Note) {
 
   claim if succeeds { Performance.play returned _ }
   claim @members == old @members
+  claim @keeps_every_turn(old self)
   claim if fails { identical(mail, old mail) }
 
   // Until the beat is in, the others are only told who has played and who is still to.
@@ -119,6 +152,8 @@ pub fn Room.signal(edit self, edit mail: Mail, name: Name, signal: Signal) {
   }
 
   claim if succeeds { Performance.signal returned _ }
+  claim @members == old @members
+  claim @keeps_every_turn(old self)
 
   edit current = @performance else fail Refusal.no_piece
   current.signal(edit mail, current.seat_of(name) else fail Refusal.only_listening, signal)
@@ -134,6 +169,9 @@ pub fn Room.is_overdue(self, now: MonotonicTime, turn_time: Duration) -> Bool {
 }
 
 pub fn Room.stop_waiting(edit self, edit mail: Mail) {
+  claim @members == old @members
+  claim @keeps_every_turn(old self)
+
   // The piece ends, or gets to a later beat.
   claim if @performance is some(current) {
     old @performance is some(before) and current.position() > before.position()
