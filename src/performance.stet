@@ -129,7 +129,7 @@ pub fn Performance.play(edit self, edit mail: Mail, seat: Size, note: Note)
     mail.announce(wording.played(@names[seat], @awaited_names()))
   }
 
-  @carry_on(edit mail)
+  @carry_on(edit mail, Clock.monotonic())
 }
 
 pub fn Performance.vacate(edit self, edit mail: Mail, seat: Size) {
@@ -139,7 +139,7 @@ pub fn Performance.vacate(edit self, edit mail: Mail, seat: Size) {
 
   @gone.push(seat)
   if @is_deserted() { return mail.announce("end: the piece is abandoned.") }
-  @carry_on(edit mail)
+  @carry_on(edit mail, Clock.monotonic())
 }
 
 pub fn Performance.signal(edit self, edit mail: Mail, seat: Size, signal: Signal) {
@@ -171,15 +171,18 @@ pub fn Performance.stop_waiting(edit self, edit mail: Mail) {
     if @piece.awaits(seat) { @stand_in_for(edit mail, seat) }
   }
 
-  @carry_on(edit mail)
+  @carry_on(edit mail, Clock.monotonic())
 }
 
 // Plays on until the piece is over, or is waiting for someone who is here.
-fn Performance.carry_on(edit self, edit mail: Mail) {
+fn Performance.carry_on(edit self, edit mail: Mail, now: MonotonicTime) {
+  claim terminates
   claim never uses Piece.play except [Performance.lay_for]
   claim @names == old @names and @gone == old @gone
   claim @piece.is_over() or @waits_for_those_here()
   claim @position() >= old @position()
+  claim @piece.is_over()
+    or @called_at == if @position() == old @position() { old @called_at } else { now }
   claim @passed_no_turn(old self) and @still_awaits_those_here(old self)
   claim if (old self).waits_for_those_here() { identical((self, mail), (old self, old mail)) }
   claim if not (old @piece).is_over()
@@ -188,9 +191,11 @@ fn Performance.carry_on(edit self, edit mail: Mail) {
   }
 
   loop {
+    decreases (piece.cycle_count + 1) * gong_beat - @position()
     invariant @passed_no_turn(old self) and @still_awaits_those_here(old self)
     invariant @piece.pulse == (old @piece).pulse
       or every part in @piece.parts { not part.has_played() }
+    invariant @called_at == if @position() == old @position() { old @called_at } else { now }
     invariant @position() > old @position() or identical(@piece, old @piece)
 
     invariant if (old self).waits_for_those_here() { identical((self, mail), (old self, old mail)) }
@@ -222,7 +227,7 @@ fn Performance.carry_on(edit self, edit mail: Mail) {
     if @piece.is_over() { return mail.announce(wording.ending(@piece)) }
     if shown.pulse.beat == gong_beat { @open_cycle(edit mail) }
     @call_beat(edit mail)
-    @called_at = Clock.monotonic()
+    @called_at = now
   }
 }
 
