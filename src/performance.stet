@@ -143,6 +143,13 @@ pub fn Performance.vacate(edit self, edit mail: Mail, seat: Size) {
 }
 
 pub fn Performance.signal(edit self, edit mail: Mail, seat: Size, signal: Signal) {
+  claim before Piece.signal(_, signaler, given) { signaler == seat and given == signal }
+  claim if succeeds { Piece.signal returned _ }
+
+  // The beat goes on waiting for the same notes, and for no longer.
+  claim identical(self, Performance { ..old self, piece: @piece })
+  claim @piece.parts == (old @piece).parts and @position() == old @position()
+
   @piece.signal(seat, signal)
   mail.announce(wording.signal(@piece.pulse))
 }

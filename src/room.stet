@@ -109,6 +109,14 @@ pub fn Room.leave(edit self, edit mail: Mail, name: Name) {
 fn roll_call(members: [Name]) -> Text { "Here: {members.join(", ")}." }
 
 pub fn Room.start(edit self, edit mail: Mail) fails Refusal {
+  claim succeeds == (old @performance is none and (old @members).size >= 3)
+  claim if fails { identical(self, old self) }
+  claim if succeeds {
+    @performance is some(current) and current.names == old @members and current.gone.is_empty()
+  }
+
+  claim is_permutation(@members, old @members)
+
   if @performance is not none { fail Refusal.under_way }
   if @members.size < min_players { fail Refusal.too_few }
   @performance = performance.begin(edit mail, @members)
