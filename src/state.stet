@@ -49,6 +49,10 @@ pub fn State.leave(edit self, edit tx: Tx, player: Player) {
 }
 
 pub fn State.act(edit self, edit tx: Tx, player: Player, action: Action) {
+  claim before Room.play(_, _, name, note) { name == player.name and action == :play(note) }
+  claim before Room.signal(_, _, name, signal) { name == player.name and action == :signal(signal) }
+  claim before State.deliver(_, _, room_name, _) { room_name == player.room }
+
   var mail = Mail()
   edit room = @rooms.at_to_edit(player.room)
   match action {
@@ -85,15 +89,33 @@ pub fn State.reply(edit self, player: Player, text: Str, is_last: Bool) {
 pub fn State.has_output(self, player: Player) -> Bool { @outboxes.at(player).text != "" }
 
 pub fn State.take_outbox(edit self, player: Player) -> Outbox {
+  claim (old @outboxes).get(player) == result
+
   replace(edit @outboxes.at_to_edit(player), Outbox {})
 }
 
 fn State.deliver(edit self, edit tx: Tx, room_name: Name, mail: Mail) {
-  for name in @rooms.at(room_name).members {
+  // A line only goes to the outbox of someone in this room whom it's addressed to.
+  claim before State.post(_, player, lines) {
+    player.room == room_name and lines == mail.lines_for(player.name)
+  }
+
+  claim never uses Outbox.add except [State.post]
+
+  for name in copy @rooms.at(room_name).members {
     player = Player { room: room_name, name }
-    for line in mail.lines_for(name) { @outboxes.at_to_edit(player).add(line) }
+    @post(player, mail.lines_for(name))
     tx.wake_all(player.doorbell())
   }
+}
+
+fn State.post(edit self, player: Player, lines: [Text]) {
+  claim every other: Player {
+    other == player or @outboxes.get(other) == (old @outboxes).get(other)
+  }
+
+  edit outbox = @outboxes.at_to_edit(player)
+  for line in lines { outbox.add(line) }
 }
 
 fn Outbox.add(edit self, line: Str) {

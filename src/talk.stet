@@ -83,6 +83,10 @@ fn serve_member(edit connection: listener.Connection, take membership: Membershi
   // Every line goes by way of the outbox, so none can overtake what happened before it.
   claim never uses listener.Connection.send except [send_outbox]
 
+  // A connection acts, and is sent lines, only as the player who joined by it.
+  claim before state.State.act(_, _, actor, _) { actor == membership.player }
+  claim before state.State.take_outbox(_, reader) { reader == membership.player }
+
   player = membership.player
   loop {
     outbox = shared_state.change(Shared, (state, _) => state.take_outbox(player))
