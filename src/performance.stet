@@ -200,26 +200,14 @@ fn Performance.carry_on(edit self, edit mail: Mail, now: MonotonicTime) {
   loop {
     decreases (piece.cycle_count + 1) * gong_beat - @position()
     invariant @passed_no_turn(old self) and @still_awaits_those_here(old self)
-    invariant @piece.pulse == (old @piece).pulse
-      or every part in @piece.parts { not part.has_played() }
     invariant @called_at == if @position() == old @position() { old @called_at } else { now }
     invariant @position() > old @position() or identical(@piece, old @piece)
-
-    invariant if (old self).waits_for_those_here() { identical((self, mail), (old self, old mail)) }
 
     spec waiting = @piece
     for seat in 0..@names.size {
       // This is why the beat never waits for a player who has left.
       invariant every earlier in 0..seat {
         if @gone.has(earlier) { not @piece.awaits(earlier) }
-      }
-
-      invariant if (old self).waits_for_those_here() {
-        identical((self, mail), (old self, old mail))
-      }
-
-      invariant every other in 0..@names.size {
-        if @piece.awaits(other) { waiting.awaits(other) }
       }
 
       invariant every other, part in @piece.parts {

@@ -45,11 +45,6 @@ pub fn a_look_shows_no_secret(one: Room, other: Room, looker: Name, viewer: Name
     a.seat_of(looker) == b.seat_of(looker) and wording.cycle(a.piece) == wording.cycle(b.piece)
   }
 
-  prove if one.performance is some(a) and other.performance is some(b) {
-    wording.board(a.piece.faces(), a.piece.pulse, a.piece.score, a.names)
-      == wording.board(b.piece.faces(), b.piece.pulse, b.piece.score, b.names)
-  }
-
   one.look(edit mail, looker)
   other.look(edit other_mail, looker)
   proof_only(mail.lines_for(viewer) == other_mail.lines_for(viewer))
