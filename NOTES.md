@@ -4,8 +4,10 @@
 SPEC.md is a brief, so the instruments, cards and scoring in README.md are our own. These are the choices that the owner is likeliest to want otherwise.
 
 - **Does a beat follow the clock?** Here it doesn't. A beat waits for its players, up to a time limit, since people type at different speeds.
-- **What happens to the turns of a player who is late or gone?** No turn may be skipped, so a stand-in plays them. A player who reconnects listens until the next piece, because a name alone doesn't show whose hand it was.
-- **May players talk?** There's no chat, since naming your cards would undo the hidden notes.
+- **What happens to the turns of a player who is late or gone?** No turn may be skipped, so a stand-in plays them. A player who reconnects listens until the next piece, because a name alone doesn't show whose hand it was. A code given at `join` could let them have the seat back. A stand-in's choice also hints at the hand, since before the gong it plays the lowest card that isn't a target.
+- **Should a note that's just too late be refused?** A note counts for the beat that's waiting when it arrives. So if a stand-in has just played beat 6 for the bonang, the note that was meant for it is played at the gong, and can't be taken back. The server can't tell that from a quick answer. It could refuse a player's notes for a few seconds after their stand-in plays, or have each note name its beat.
+- **May players talk?** There's no chat, since naming your cards would undo the hidden notes. But a player can still pass a message by joining a second time, under a name such as `bob_has_5_5`.
+- **Will strangers be able to reach the server?** It's built for people who trust each other. Anyone who knows a room's name can take its free places, start a piece, or fill its screens and keep others out by coming and going. A member is never dropped for being idle, so idle members can fill the server. An open server would need rooms that lock, and a limit on idling.
 
 ## Rules that must always hold
 1. Whose turn it is follows from the beat and the pace alone, and nobody plays out of turn.
@@ -30,6 +32,5 @@ SPEC.md is a brief, so the instruments, cards and scoring in README.md are our o
 - A signal that arrives while the gong still waits for notes begins at that gong, which is scored at the old pace.
 - When equal groups meet on the two targets, the lower note is the one that's announced.
 - A stand-in plays at once for a player who has left, and within a second of the time limit for one who is late. It saves targets for the gong, where it prefers the one that the cycle has heard more, and it never signals.
-- A note counts for the beat that's waiting when it arrives, even if a stand-in has just played the beat that it was meant for.
 - A piece is abandoned when all of its players have left.
 - A connection is closed for a line over 256 bytes, for falling 32 KB behind in reading, for reading nothing for a minute while the server waits to send, or for 10 minutes of silence outside a room or partway through a line. Outside a room, it's also closed for a line that isn't a command.

@@ -61,24 +61,31 @@ These are proved of the game's rules, for every deal and every order of moves:
 - A deck always has three of each note, a hand is always full, and a played card goes to the bottom of its deck.
 - No turn is skipped or repeated. A beat ends only when every note that's due is in, and the next is the first on which anyone is due.
 - Only the drummer can signal, once in a cycle and by one step. The pace changes only at the gong, and to the one that was signaled.
-- Playing a note changes nothing but that player's own cards. The notes that are revealed are the ones that were laid down.
+- Playing a note changes nothing but that player's own cards. The notes that are revealed, and kept for the board, are the ones that were laid down.
 - The score grows by just what each revealed beat earns. A meeting is the largest group on one target. No note earns more than joining the others' meeting, and landing on a target never earns less than missing both.
 
 These are proved of a room:
 - A note or a signal acts for the seat of the name that it came with. Someone who joins during a piece gets no seat, even under the name of a player who left.
 - A piece that's under way is always waiting for a member, and never for a player who has left. Once the room is told that time is up, the piece ends or gets to a later beat.
-- Apart from checking a card that its holder plays, a hand is only read in two places: to show it to the player who holds it, and to choose their stand-in's card. Neither tells anyone else anything.
+- A player who stays loses no turn. A departure leaves the others' turns alone, time runs out for just one beat at once, and a piece isn't dropped or replaced before its last gong. The stand-ins never play on forever.
+- A room only asks for a hand in two places: to show it to the player who holds it, and to choose their stand-in's card. Neither sends anyone else a line.
+- Only a note, a departure or the time limit can turn notes up.
 - What you're told by a look, a signal or the refusal of your note doesn't depend on anyone else's deck or face-down note. Nor does what you're told when someone else plays a note that isn't the beat's last.
 
-The proofs stop at the lines that a room addresses to each name. They don't cover how long a reply takes, and they say nothing of a call that panics or never returns. Indexes and sums that aren't proved safe are checked at run time, and a failure there undoes the move.
+These are proved of the server:
+- A room's lines are posted only to the outboxes of the names that they're addressed to, in that room.
+- Once it has joined, a connection plays and signals only as its own member, and takes only that member's outbox. Its replies go through that outbox too.
+
+The proofs don't cover how long a reply takes, and they say nothing of a call that panics or never returns. Indexes and sums that aren't proved safe are checked at run time, and a failure there undoes the move.
 
 These are only tested:
 - That each line says what happened: who is due, who played which note, the points, the verdict and the board. A plain model of the game predicts every line that each member is sent, through scripted and random pieces.
-- That a connection acts under its own name, and is sent just the lines for that name in its own room.
+- That the lines for a join, a departure, a start or the end of a beat give away no hidden card.
+- That a connection joins under the name that it typed, and that each of its lines reaches it once and in order.
 - That the decks and targets are shuffled evenly, and afresh for each piece. Each deck and each pair of targets has 64 random bits of its own, so none says anything of another.
 - The size of each hand, the card that a stand-in chooses, and that a stand-in plays only for someone who is late or gone.
 - That time is up after `--turn-time`, whatever anyone does in the meantime, and that a piece ends even if nobody plays.
-- The change of instruments between pieces, the limits on a connection, and players who act at the same moment.
+- The change of instruments between pieces, the limits on a connection and on arrivals, and players who act at the same moment.
 
 ## The code
 In src/, `rhythm`, `score` and `piece` are the rules. `performance` and `room` seat people and decide who is told what, in the words of `wording` and `refusals`. `state`, `talk` and `timekeeper` are the server around them. `secrecy` and the claims at the top of `main` keep the cards hidden, and referee.tests is the plain model.
