@@ -31,6 +31,8 @@ fn State.visit_tables(edit self, edit visitor: Visitor) {
 pub fn new() -> SharedState<State> { shared_state.new(State {}, State.visit_tables) }
 
 pub fn State.join(edit self, edit tx: Tx, player: Player) fails room.Refusal {
+  claim before State.deliver(_, _, room_name, _) { room_name == player.room }
+
   var mail = Mail()
   @rooms.get_or_insert(player.room, room.new()).join(edit mail, player.name, Clock.monotonic())
   @outboxes.put(player, Outbox {})
@@ -38,6 +40,8 @@ pub fn State.join(edit self, edit tx: Tx, player: Player) fails room.Refusal {
 }
 
 pub fn State.leave(edit self, edit tx: Tx, player: Player) {
+  claim before State.deliver(_, _, room_name, _) { room_name == player.room }
+
   // A cleanup that was interrupted runs again, so the player may have left already.
   if not @outboxes.has(player) { return }
 
@@ -70,6 +74,8 @@ pub fn State.overdue_rooms(self, now: MonotonicTime, turn_time: Duration) -> Lis
 }
 
 pub fn State.enforce_turn_time(edit self, edit tx: Tx, room_name: Name, turn_time: Duration) {
+  claim before State.deliver(_, _, told, _) { told == room_name }
+
   // Since the room was found, its players may have finished the beat, or left.
   edit room = @rooms.get_to_edit(room_name) else return
   if not room.is_overdue(Clock.monotonic(), turn_time) { return }
