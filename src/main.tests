@@ -435,6 +435,51 @@ test "a note that races the time limit is played once" with scenarios {
   })
 }
 
+// Plays a beat on which time runs out for those who are `silent`.
+fn miss_beat(edit clients: List<Client>, silent: [Text]) {
+  for edit client in clients {
+    if not silent.has(client.name) and client.next_play() is some(play) { _ = client.say(play) }
+  }
+
+  wait(61s)
+  listen(edit clients)
+}
+
+// Sends a note that this client holds, whether or not it's their turn.
+fn Client.send_note(edit self) -> Text { @say("{@cards()[..1]}\n") }
+
+// The cards on the latest line that showed them.
+fn Client.cards(self) -> Text {
+  for line in reverse @heard.lines() {
+    for lead in ["hand: ", "turn: play one of ", "You hold "] {
+      if line.cut_text(lead).1 is some(rest) { return rest.cut('.').0 }
+    }
+  }
+
+  panic("a player has been shown their hand")
+}
+
+fn Client.latest(self, tag: Str) -> Text { "{@lines(tag).last() else "(silence)"}\n" }
+
+fn too_late(beat: Int) -> Text {
+  "no: too late for beat {beat}, which a stand-in played for you. That note wasn't played.\n"
+}
+
+test "a note that's too late for beat 6 isn't spent at the gong" with scenarios {
+  with_server(() => {
+    var clients = start_piece()
+    for _ in 0..3 { play_beat(edit clients) }
+    miss_beat(edit clients, silent: ["bob"])
+
+    turn = clients[1].latest("turn:")
+    expect clients[1].send_note() == too_late(6) + turn
+    expect receive("ann") == "" and receive("cy") == ""
+
+    reply = clients[1].send_note()
+    expect reply == "hand: {clients[1].cards()}\nin: bob has played. Waiting for ann, cy.\n"
+  })
+}
+
 test "rooms that are overdue together all move on, and hear only of their own piece"
     with scenarios {
   with_server(() => {
