@@ -4,6 +4,7 @@ import cli
 import net
 import tasks
 import server/listener
+import ./lateness  // so that it's proved
 import ./performance { Performance }
 import ./piece { Part, Piece }
 import ./room { Room }

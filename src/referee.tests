@@ -28,6 +28,7 @@ pub data Seat {
   spent: List<Int> = [],                                              // oldest first
   face_down: Int? = none,
   revealed: Map<Int, Int> = Map(),  // this cycle's notes, by beat
+  ran_out: List<Int> = [],  // the beats on which time has run out since they last sent a note
 }
 
 pub data Game {
@@ -96,6 +97,15 @@ pub fn Referee.start(edit self, name: Str) {
 pub fn Referee.play(edit self, name: Str, note: Int) {
   at = @admit(name) else return
   seat = @game.seats[at]
+  @game.seats[at].ran_out = []
+  if seat.ran_out.last() is some(beat) {
+    @hears(
+      name,
+      "no: too late for beat {beat}, which a stand-in played for you. That note wasn't played.",
+    )
+    return @hears(name, @game.cards_line(seat))
+  }
+
   if seat.face_down is not none {
     return @hears(name, "no: your note for this beat is already in.")
   }
@@ -143,13 +153,14 @@ pub fn Referee.look(edit self, name: Str) {
     @hears(name, "look: {seat.row.instrument.pad_end(8)} {cells}  {seat.name}")
   }
 
-  own = game.seats[game.place_of(name) else return]
-  @hears(name, if game.awaits(own) { game.turn_line(own) } else { "hand: {spaced(own.hand)}" })
+  @hears(name, game.cards_line(game.seats[game.place_of(name) else return]))
 }
 
 pub fn Referee.time_out(edit self) {
   for at in 0..@game.seats.size {
-    if @game.awaits(@game.seats[at]) { @stand_in(at) }
+    if not @game.awaits(@game.seats[at]) { continue }
+    @game.seats[at].ran_out.push(@game.beat)
+    @stand_in(at)
   }
 
   @play_on()
@@ -342,6 +353,10 @@ fn Game.drum_line(self) -> Text {
 
 fn Game.turn_line(self, seat: Seat) -> Text {
   "turn: play one of {spaced(seat.hand)}. Meet on {either(@targets)}."
+}
+
+fn Game.cards_line(self, seat: Seat) -> Text {
+  if @awaits(seat) { @turn_line(seat) } else { "hand: {spaced(seat.hand)}" }
 }
 
 fn remove_one(edit cards: List<Int>, card: Int) {
