@@ -14,6 +14,9 @@ None. SPEC.md is a brief, so the instruments, cards and scoring in README.md are
 8. What I'm told of turns, notes and points is what happened, and no reply overtakes what came before it.
 9. Each piece is dealt afresh, so no earlier piece tells me anyone's cards.
 10. Nobody can flood me out of my seat.
+11. After a stand-in has played for me, the next note that I send in that piece never leaves my hand.
+12. That refusal never costs me a turn: I can send a note again at once, and it's treated as usual.
+13. If my time has never run out in this piece, no note of mine is refused as late.
 
 ## Other rules
 - The server is for people who trust each other. Rooms don't lock, and a member is never dropped for being idle. So anyone who knows a room's name can take its free places, start a piece or use up its arrivals, and idle members can fill the server.
@@ -28,6 +31,7 @@ None. SPEC.md is a brief, so the instruments, cards and scoring in README.md are
 - A signal that arrives while the gong still waits for notes begins at that gong, which is scored at the old pace.
 - When equal groups meet on the two targets, the lower note is the one that's announced.
 - A stand-in plays at once for a player who has left, and within a second of the time limit for one who is late. It saves targets for the gong, where it prefers the one that the cycle has heard more, and it never signals. Its revealed card may hint at the hand, which is fine.
+- The refusal of a late note comes before any other, and only a note uses it up. If several turns ran out, one note is refused, and the line names the latest beat. The `turn:` line follows if the beat is waiting for that player, and otherwise the `hand:` line. Nobody else is told.
 - A player who reconnects listens until the next piece, because a name alone doesn't show whose hand it was.
 - A piece is abandoned when all of its players have left.
 - A connection is closed for a line over 256 bytes, for falling 32 KB behind in reading, for reading nothing for a minute while the server waits to send, or for 10 minutes of silence outside a room or partway through a line. Outside a room, it's also closed for a line that isn't a command.

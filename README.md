@@ -32,6 +32,12 @@ A piece begins at the medium pace. Once in a cycle, the drummer may signal one s
 
 You share one score. 8 points a player is promising, 16 is good, and 23 is fit for the palace. For the next piece, everyone moves up an instrument.
 
+Once time has run out on your turn, the next note that you send in that piece is refused, however much later it comes, so that a late note isn't spent on your next beat:
+
+    no: too late for beat 6, which a stand-in played for you. That note wasn't played.
+
+You keep your cards, the time limit runs on, and the note after that is treated as usual. The server can't tell a late note from a quick answer. So if you weren't typing late, you have to type one note twice, and a second late note would be played. Everyone begins each piece afresh.
+
 | Command | What it does |
 |-|-|
 | `join ROOM NAME` | Enters a room, or opens a new one |
@@ -57,7 +63,7 @@ Here the drummer looks, and then plays the last note of a gong. `.` is a rest, `
 ## What's proved, and what's tested
 These are proved of the game's rules, for every deal and every order of moves:
 - Each instrument's beats, and the points for a meeting, are those in the tables above.
-- Until the piece ends, a note is accepted exactly when the beat and the pace make it that seat's turn, it hasn't played on this beat, and it holds the card.
+- Until the piece ends, a note is accepted exactly when the beat and the pace make it that seat's turn, it hasn't played on this beat, and it holds the card. The one exception is a player's first note after their time has run out, which is refused.
 - A deck always has three of each note, a hand is always full, and a played card goes to the bottom of its deck.
 - No turn is skipped or repeated. A beat ends only when every note that's due is in, and the next is the first on which anyone is due.
 - Only the drummer can signal, once in a cycle and by one step. The pace changes only at the gong, and to the one that was signaled.

@@ -1,6 +1,7 @@
 help: Three to five of you play 6 cycles of 8 beats, and share one score.
 help: Each instrument has its own beats, and everyone plays on beat 8, the gong.
 help: On your turn, play a note. It stays hidden until the whole beat is in.
+help: If time runs out, a stand-in plays, and your next note is refused as late.
 help: A cycle has two target notes. To meet, play the same target on the same beat.
 help: Early notes can hint at which target you mean, but keep one for the gong!
 help: A meeting before the gong earns 1 point for each player in it. At the gong:

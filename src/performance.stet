@@ -2,7 +2,7 @@
 import ./command { Name }
 import ./mail { Mail }
 import ./piece { Part, Piece }
-import ./rhythm { Signal, gong_beat }
+import ./rhythm { Beat, Signal, gong_beat }
 import ./score { Note }
 import ./stand_in
 import ./wording
@@ -12,8 +12,10 @@ pub type Performance {
   pub readonly names: List<Name>,         // for each seat
   pub readonly gone: List<Size> = [],     // the seats whose players have left
   pub readonly called_at: MonotonicTime,  // when the current beat began to wait
+  // For each seat, the latest beat on which its time ran out, until its player next sends a note.
+  pub readonly missed: List<Beat?>,
 }
-  claim @names.size == @piece.parts.size
+  claim @names.size == @piece.parts.size and @missed.size == @names.size
   claim are_distinct(@names)
 
 pub spec fn are_distinct(names: [Name]) -> Bool {
@@ -69,7 +71,12 @@ pub fn begin(edit mail: Mail, names: [Name]) -> Performance {
   proved require are_distinct(names)
   claim result.names == names and result.gone.is_empty() and result.waits_for_those_here()
 
-  performance = Performance { piece: piece.deal(names.size), names, called_at: Clock.monotonic() }
+  performance = Performance {
+    piece: piece.deal(names.size),
+    names,
+    called_at: Clock.monotonic(),
+    missed: List.filled(names.size, none),
+  }
 
   mail.announce(wording.lineup(performance.piece, names))
   performance.open_cycle(edit mail)
@@ -132,6 +139,15 @@ pub fn Performance.play(edit self, edit mail: Mail, seat: Size, note: Note)
   @carry_on(edit mail, Clock.monotonic())
 }
 
+// Answers the first note that a player sends after their time ran out, which may have been meant
+// for the beat that they missed. Unlike other refusals, this doesn't fail, since a failure would
+// undo the change to `missed`, and every later note would be refused too.
+pub fn Performance.refuse_late_note(edit self, edit mail: Mail, seat: Size) {
+  beat = @missed[seat].take() else panic("only a note that follows a time-out is late")
+  mail.whisper(@names[seat], wording.too_late(beat))
+  @show_turn_or_hand(edit mail, seat)
+}
+
 pub fn Performance.vacate(edit self, edit mail: Mail, seat: Size) {
   claim @names == old @names and @gone == old @gone + [seat]
   claim @is_deserted() or @piece.is_over() or @waits_for_those_here()
@@ -162,8 +178,7 @@ pub fn Performance.look(self, edit mail: Mail, name: Name) {
 
   mail.whisper_all(name, wording.board(@piece.faces(), @piece.pulse, @piece.score, @names))
 
-  seat = @seat_of(name) else return
-  @show_hand(edit mail, seat, if @piece.awaits(seat) { :turn } else { :hand })
+  @show_turn_or_hand(edit mail, @seat_of(name) else return)
 }
 
 // Plays for everyone whom the beat is still waiting for.
@@ -175,7 +190,10 @@ pub fn Performance.stop_waiting(edit self, edit mail: Mail) {
   for seat in 0..@names.size {
     invariant every earlier in 0..seat { not @piece.awaits(earlier) }
 
-    if @piece.awaits(seat) { @stand_in_for(edit mail, seat) }
+    if @piece.awaits(seat) {
+      @missed[seat] = @piece.pulse.beat
+      @stand_in_for(edit mail, seat)
+    }
   }
 
   @carry_on(edit mail, Clock.monotonic())
@@ -279,6 +297,10 @@ pub fn Performance.awaited_seats(self) -> List<Size> {
 }
 
 pub fn Performance.awaited_names(self) -> List<Name> { @awaited_seats().map(seat => @names[seat]) }
+
+fn Performance.show_turn_or_hand(self, edit mail: Mail, seat: Size) {
+  @show_hand(edit mail, seat, if @piece.awaits(seat) { :turn } else { :hand })
+}
 
 // The word that begins a line with a hand in it.
 type HandLine = part | turn | hand

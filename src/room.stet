@@ -150,7 +150,9 @@ pub fn Room.play(edit self, edit mail: Mail, name: Name, note: Note) {
   }
 
   edit current = @performance else fail Refusal.no_piece
-  current.play(edit mail, current.seat_of(name) else fail Refusal.only_listening, note)
+  seat = current.seat_of(name) else fail Refusal.only_listening
+  if current.missed[seat] is not none { return current.refuse_late_note(edit mail, seat) }
+  current.play(edit mail, seat, note)
   clear_if_finished(edit @performance)
 }
 

@@ -31,6 +31,10 @@ pub fn played(name: Name, awaited: [Name]) -> Text {
   "in: {name} has played. Waiting for {awaited.join(", ")}."
 }
 
+pub fn too_late(beat: Beat) -> Text {
+  "no: too late for beat {beat}, which a stand-in played for you. That note wasn't played."
+}
+
 pub fn signal(pulse: Pulse) -> Text {
   "drum: after the gong, the pace goes from {pulse.pace.name} to {pulse.next_pace.name}."
 }
