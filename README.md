@@ -74,6 +74,7 @@ These are proved of a room:
 - A note or a signal acts for the seat of the name that it came with. Someone who joins during a piece gets no seat, even under the name of a player who left.
 - A piece that's under way is always waiting for a member, and never for a player who has left. Once the room is told that time is up, the piece ends or gets to a later beat.
 - A player who stays loses no turn. A departure leaves the others' turns alone, time runs out for just one beat at once, and a piece isn't dropped or replaced before its last gong. The stand-ins never play on forever.
+- Once the room is told that time is up, the next note in that piece from each player whom the beat was waiting for is refused as late, whatever happens in between, and no other note is. The refusal names the latest beat that they missed, moves no card, leaves the time limit alone and is told to nobody else. Their next note is judged as usual.
 - A room only asks for a hand in two places: to show it to the player who holds it, and to choose their stand-in's card. Neither sends anyone else a line.
 - Only a note, a departure or the time limit can turn notes up.
 - What you're told by a look, a signal or the refusal of your note doesn't depend on anyone else's deck or face-down note. Nor does what you're told when someone else plays a note that isn't the beat's last.
@@ -91,7 +92,8 @@ These are only tested:
 - That the decks and targets are shuffled evenly, and afresh for each piece. Each deck and each pair of targets has 64 random bits of its own, so none says anything of another.
 - The size of each hand, the card that a stand-in chooses, and that a stand-in plays only for someone who is late or gone.
 - That time is up after `--turn-time`, whatever anyone does in the meantime, and that a piece ends even if nobody plays.
+- That the server remembers a late note's refusal from one line to the next, and that `help` or a line that isn't a command doesn't use it up.
 - The change of instruments between pieces, the limits on a connection and on arrivals, and players who act at the same moment.
 
 ## The code
-In src/, `rhythm`, `score` and `piece` are the rules. `performance` and `room` seat people and decide who is told what, in the words of `wording` and `refusals`. `state`, `talk` and `timekeeper` are the server around them. `secrecy` and the claims at the top of `main` keep the cards hidden, and referee.tests is the plain model.
+In src/, `rhythm`, `score` and `piece` are the rules. `performance` and `room` seat people and decide who is told what, in the words of `wording` and `refusals`. `state`, `talk` and `timekeeper` are the server around them. `secrecy` and the claims at the top of `main` keep the cards hidden, `lateness` proves that a late note costs nothing, and referee.tests is the plain model.

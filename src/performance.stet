@@ -41,7 +41,15 @@ pub spec fn Performance.only_laid(self, before: Performance, seat: Size) -> Bool
   @names == before.names
     and @gone == before.gone
     and @called_at == before.called_at
+    and @missed == before.missed
     and @piece.only_laid(before.piece, seat)
+}
+
+// All that has happened since `before` is that this seat's next note will no longer be late.
+pub spec fn Performance.only_refused(self, before: Performance, seat: Size) -> Bool {
+  identical(self, Performance { ..before, missed: @missed }) and every at, entry in @missed {
+    entry == if at == seat { none } else { before.missed[at] }
+  }
 }
 
 // No player who is still here has lost a turn that comes after the beat that `before` was on.
@@ -63,6 +71,25 @@ spec fn Performance.still_awaits_those_here(self, before: Performance) -> Bool {
   }
 }
 
+// Of the first `seats`, those that `before` was waiting for have missed its beat. No other seat has
+// missed one since.
+pub spec fn Performance.missed_just_this_beat(self, before: Performance, seats: Size) -> Bool {
+  @names == before.names and every seat, entry in @missed {
+    if seat < seats and before.piece.awaits(seat) {
+      entry == before.piece.pulse.beat
+    } else {
+      entry == before.missed[seat]
+    }
+  }
+}
+
+// What someone is told when this seat's note is refused as late.
+pub spec fn Performance.late_lines(self, seat: Size, hearer: Name) -> List<Text> {
+  if @seat_of(hearer) != seat { return [] }
+  beat = @missed[seat] else return []
+  [wording.too_late(beat), @hand_line(seat, if @piece.awaits(seat) { :turn } else { :hand })]
+}
+
 // Counts the beats from the start of the piece.
 pub spec fn Performance.position(self) -> Int { @piece.pulse.cycle * gong_beat + @piece.pulse.beat }
 
@@ -70,6 +97,7 @@ pub spec fn Performance.position(self) -> Int { @piece.pulse.cycle * gong_beat +
 pub fn begin(edit mail: Mail, names: [Name]) -> Performance {
   proved require are_distinct(names)
   claim result.names == names and result.gone.is_empty() and result.waits_for_those_here()
+  claim every beat in result.missed { beat is none }
 
   performance = Performance {
     piece: piece.deal(names.size),
@@ -111,9 +139,11 @@ pub fn Performance.is_deserted(self) -> Bool {
 pub fn Performance.play(edit self, edit mail: Mail, seat: Size, note: Note)
     fails piece.PlayRefusal {
   require seat < @names.size
-  claim @names == old @names and @gone == old @gone
+  proved require @missed[seat] is none  // No caller can play a note that may be late.
+  claim @names == old @names and @gone == old @gone and @missed == old @missed
   claim if fails { identical(self, old self) } else { @piece.is_over() or @waits_for_those_here() }
   claim @passed_no_turn(old self)
+  claim if succeeds { @position() > old @position() or not @piece.awaits(seat) }
 
   // Until the beat is in, the others are only told who has played and who is still to.
   claim if succeeds and (old self).waits_for_another(seat) {
@@ -143,13 +173,19 @@ pub fn Performance.play(edit self, edit mail: Mail, seat: Size, note: Note)
 // for the beat that they missed. Unlike other refusals, this doesn't fail, since a failure would
 // undo the change to `missed`, and every later note would be refused too.
 pub fn Performance.refuse_late_note(edit self, edit mail: Mail, seat: Size) {
+  proved require seat < @names.size and not @gone.has(seat) and @missed[seat] is not none
+  claim @only_refused(old self, seat)
+  claim every name: Name {
+    mail.lines_for(name) == (old mail).lines_for(name) + (old self).late_lines(seat, name)
+  }
+
   beat = @missed[seat].take() else panic("only a note that follows a time-out is late")
   mail.whisper(@names[seat], wording.too_late(beat))
   @show_turn_or_hand(edit mail, seat)
 }
 
 pub fn Performance.vacate(edit self, edit mail: Mail, seat: Size) {
-  claim @names == old @names and @gone == old @gone + [seat]
+  claim @names == old @names and @gone == old @gone + [seat] and @missed == old @missed
   claim @is_deserted() or @piece.is_over() or @waits_for_those_here()
   claim @passed_no_turn(old self) and @still_awaits_those_here(old self)
 
@@ -186,9 +222,11 @@ pub fn Performance.stop_waiting(edit self, edit mail: Mail) {
   claim @names == old @names and @gone == old @gone
   claim @piece.is_over() or (@waits_for_those_here() and @position() > old @position())
   claim @passed_no_turn(old self)
+  claim @missed_just_this_beat(old self, seats: @names.size)
 
   for seat in 0..@names.size {
     invariant every earlier in 0..seat { not @piece.awaits(earlier) }
+    invariant @missed_just_this_beat(old self, seats: seat)
 
     if @piece.awaits(seat) {
       @missed[seat] = @piece.pulse.beat
@@ -203,7 +241,7 @@ pub fn Performance.stop_waiting(edit self, edit mail: Mail) {
 fn Performance.carry_on(edit self, edit mail: Mail, now: MonotonicTime) {
   claim terminates
   claim never uses Piece.play except [Performance.lay_for]
-  claim @names == old @names and @gone == old @gone
+  claim @names == old @names and @gone == old @gone and @missed == old @missed
   claim @piece.is_over() or @waits_for_those_here()
   claim @position() >= old @position()
   claim @piece.is_over()

@@ -4,7 +4,7 @@ import ./command { Name }
 import ./mail { Mail }
 import ./performance { Performance }
 import ./piece { max_players, min_players }
-import ./rhythm { Signal }
+import ./rhythm { Beat, Signal }
 import ./score { Note }
 import ./wording
 
@@ -53,6 +53,18 @@ spec fn Room.keeps_every_turn(self, before: Room) -> Bool {
   }
 }
 
+// The beat for which this person's next note would be refused as late.
+pub spec fn Room.missed_by(self, name: Name) -> Beat? {
+  current = try @performance
+  current.missed[try current.seat_of(name)]
+}
+
+// Unless the piece has ended, everyone but `except` has the missed beat that they had, if any.
+spec fn Room.keeps_missed_beats(self, before: Room, except: Name?) -> Bool {
+  @performance is none
+    or every name: Name { except == name or @missed_by(name) == before.missed_by(name) }
+}
+
 pub fn new() -> Room {
   Room { arrivals: rate_limit.Bucket.full(arrival_limit, Clock.monotonic()) }
 }
@@ -85,7 +97,7 @@ pub fn Room.join(edit self, edit mail: Mail, name: Name, now: MonotonicTime) fai
 
 pub fn Room.leave(edit self, edit mail: Mail, name: Name) {
   claim @members == (old @members).filter(member => member != name)
-  claim @keeps_every_turn(old self)
+  claim @keeps_every_turn(old self) and @keeps_missed_beats(old self, except: name)
 
   // Anyone else whom the beat was waiting for still has their turn.
   claim every other: Name {
@@ -115,6 +127,10 @@ pub fn Room.start(edit self, edit mail: Mail) fails Refusal {
     @performance is some(current) and current.names == old @members and current.gone.is_empty()
   }
 
+  claim if succeeds {
+    every name: Name { @missed_by(name) is none }
+  }
+
   claim is_permutation(@members, old @members)
 
   if @performance is not none { fail Refusal.under_way }
@@ -131,13 +147,34 @@ pub fn Room.play(edit self, edit mail: Mail, name: Name, note: Note) {
     current.seat_of(name) == seat and played == note
   }
 
-  claim if succeeds { Performance.play returned _ }
+  spec is_late = (old self).missed_by(name) is not none
+  claim if succeeds and not is_late { Performance.play returned _ }
   claim @members == old @members
-  claim @keeps_every_turn(old self)
-  claim if fails { identical(mail, old mail) }
+  claim @keeps_every_turn(old self) and @keeps_missed_beats(old self, except: name)
+  claim if fails { identical((self, mail), (old self, old mail)) }
+
+  // A late note changes nothing but that the next won't be late, and only its sender is told. Any
+  // other note is judged by the turn and the hand alone.
+  claim @missed_by(name) is none
+  claim if old @performance is some(before) and before.seat_of(name) is some(seat) {
+    if is_late {
+      succeeds
+        and @performance is some(current)
+        and current.only_refused(before, seat)
+        and every hearer: Name {
+          mail.lines_for(hearer) == (old mail).lines_for(hearer) + before.late_lines(seat, hearer)
+        }
+    } else {
+      succeeds == (before.piece.awaits(seat) and before.piece.parts[seat].holds(note))
+        and if succeeds and @performance is some(current) {
+          current.position() > before.position() or not current.piece.awaits(seat)
+        }
+    }
+  }
 
   // Until the beat is in, the others are only told who has played and who is still to.
   claim if succeeds
+      and not is_late
       and old @performance is some(before)
       and before.seat_of(name) is some(seat)
       and before.waits_for_another(seat) {
@@ -163,7 +200,7 @@ pub fn Room.signal(edit self, edit mail: Mail, name: Name, signal: Signal) {
 
   claim if succeeds { Performance.signal returned _ }
   claim @members == old @members
-  claim @keeps_every_turn(old self)
+  claim @keeps_every_turn(old self) and @keeps_missed_beats(old self, except: none)
 
   edit current = @performance else fail Refusal.no_piece
   current.signal(edit mail, current.seat_of(name) else fail Refusal.only_listening, signal)
@@ -185,6 +222,13 @@ pub fn Room.stop_waiting(edit self, edit mail: Mail) {
   // The piece ends, or gets to a later beat.
   claim if @performance is some(current) {
     old @performance is some(before) and current.position() > before.position()
+  }
+
+  // Those whom the beat was waiting for have missed it, and nobody else has.
+  claim if @performance is some(current) {
+    old @performance is some(before)
+      and current.gone == before.gone
+      and current.missed_just_this_beat(before, seats: before.names.size)
   }
 
   edit current = @performance else return

@@ -15,6 +15,7 @@ spec fn look_alike(one: Room, other: Room, viewer: Name) -> Bool {
     and other.performance is some(b)
     and a.names == b.names
     and a.gone == b.gone
+    and a.missed == b.missed
     and a.piece.pulse == b.piece.pulse
     and a.piece.targets == b.piece.targets
     and a.piece.score == b.piece.score
@@ -111,9 +112,13 @@ pub fn a_refusal_shows_no_secret(
   claim result
 
   var mail = Mail(), other_mail = Mail()
+  spec is_late = one.missed_by(viewer) is not none
   refusal = try_play(edit one, edit mail, viewer, note)
   other_refusal = try_play(edit other, edit other_mail, viewer, note)
-  proof_only(refusal == other_refusal)
+  proof_only(
+    refusal == other_refusal
+      and (not is_late or mail.lines_for(viewer) == other_mail.lines_for(viewer))
+  )
 }
 
 // Whichever card a player lays down, the viewer is told the same, and the rooms still look alike.
