@@ -34,21 +34,10 @@ pub fn a_late_note_costs_nothing(
 
   var mail = Mail()
   hall.stop_waiting(edit mail)
-  prove hall.performance is none or hall.missed_by(name) is not none
   spec timed_out = hall
   send(edit hall, name, late_note)
   spec refused = hall
-  prove identical(refused.performance?.piece, timed_out.performance?.piece)
-  prove is_awaited(refused, name) == is_awaited(timed_out, name)
-  prove holds(refused, name, next_note) == holds(timed_out, name, next_note)
   send(edit hall, name, next_note)
-  prove if is_awaited(refused, name) and holds(refused, name, next_note) {
-    not identical(hall.performance?.piece, refused.performance?.piece)
-  }
-
-  prove if not (is_awaited(refused, name) and holds(refused, name, next_note)) {
-    identical(hall.performance?.piece, refused.performance?.piece)
-  }
 
   proof_only(
     identical(refused.performance?.piece, timed_out.performance?.piece)
