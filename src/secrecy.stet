@@ -113,6 +113,16 @@ pub fn a_refusal_shows_no_secret(
 
   var mail = Mail(), other_mail = Mail()
   spec is_late = one.missed_by(viewer) is not none
+
+  // The viewer has the same seat in both rooms, and would be told the same of a late note.
+  prove if one.performance is some(a) and other.performance is some(b) {
+    a.seat_of(viewer) == b.seat_of(viewer)
+      and if a.seat_of(viewer) is some(seat) {
+        a.piece.parts[seat] == b.piece.parts[seat]
+          and a.late_lines(seat, viewer) == b.late_lines(seat, viewer)
+      }
+  }
+
   refusal = try_play(edit one, edit mail, viewer, note)
   other_refusal = try_play(edit other, edit other_mail, viewer, note)
   proof_only(
