@@ -11,52 +11,92 @@ const output_added = tasks.Notify.new()
 
 pub data Player { room: Name, name: Name }
 
-// This is woken when the player's outbox grows.
-pub fn Player.doorbell(self) -> tasks.Notify { output_added.derive_from_text("{@room} {@name}") }
+// One connection's stay in a room. No two have the same number, so a connection that has yet to
+// close can't be taken for a later one under the same name.
+pub data Session { player: Player, number: Int }
+
+// This is woken when the session's outbox grows.
+pub fn Session.doorbell(self) -> tasks.Notify { output_added.derive(@number) }
 
 // If `is_last` is set, the connection ends once `text` has been sent.
 pub type Outbox { pub readonly text: Text = "", pub readonly is_last: Bool = false }
 
 pub shared port Shared = SharedState<State>
 
-// A room is removed with its last member, so the listener's limit on connections bounds both
-// tables.
-pub type State { rooms: Table<Name, Room> = Table(), outboxes: Table<Player, Outbox> = Table() }
+// A room is removed with its last member, so the listener's limit on connections bounds the tables.
+pub type State {
+  rooms: Table<Name, Room> = Table(),
+  outboxes: Table<Session, Outbox> = Table(),
+  connected: Table<Player, Int> = Table(),  // the number of the session that each answers to
+  session_count: Int = 0,
+}
 
 fn State.visit_tables(edit self, edit visitor: Visitor) {
   @rooms.visit(edit visitor)
   @outboxes.visit(edit visitor)
+  @connected.visit(edit visitor)
 }
 
 pub fn new() -> SharedState<State> { shared_state.new(State {}, State.visit_tables) }
 
-pub fn State.join(edit self, edit tx: Tx, player: Player) fails room.Refusal {
+pub fn State.join(edit self, edit tx: Tx, player: Player) -> Session fails room.Refusal {
   claim before State.deliver(_, _, room_name, _) { room_name == player.room }
 
   var mail = Mail()
   @rooms.get_or_insert(player.room, room.new()).join(edit mail, player.name, Clock.monotonic())
-  @outboxes.put(player, Outbox {})
+  session = @open_session(player)
   @deliver(edit tx, player.room, mail)
+  session
 }
 
-pub fn State.leave(edit self, edit tx: Tx, player: Player) {
-  claim before State.deliver(_, _, room_name, _) { room_name == player.room }
+fn State.open_session(edit self, player: Player) -> Session {
+  @session_count += 1
+  session = Session { player, number: @session_count }
+  @connected.put(player, session.number)
+  @outboxes.put(session, Outbox {})
+  session
+}
 
-  // A cleanup that was interrupted runs again, so the player may have left already.
-  if not @outboxes.has(player) { return }
+fn State.session_of(self, player: Player) -> Session? {
+  Session { player, number: try @connected.get(player) }
+}
+
+// Whether its player still answers to this session.
+fn State.is_current(self, session: Session) -> Bool {
+  @connected.get(session.player) == session.number
+}
+
+// The session keeps its outbox, so that it can be sent what it was told before this.
+pub fn State.quit(edit self, edit tx: Tx, session: Session) {
+  claim before State.deliver(_, _, room_name, _) { room_name == session.player.room }
+
+  if not @is_current(session) { return }
 
   var mail = Mail()
-  @outboxes.remove(player)
+  player = session.player
+  @connected.remove(player)
   @rooms.at_to_edit(player.room).leave(edit mail, player.name)
   @deliver(edit tx, player.room, mail)
   if @rooms.at(player.room).members.is_empty() { @rooms.remove(player.room) }
 }
 
-pub fn State.act(edit self, edit tx: Tx, player: Player, action: Action) {
-  claim before Room.play(_, _, name, note) { name == player.name and action == :play(note) }
-  claim before Room.signal(_, _, name, signal) { name == player.name and action == :signal(signal) }
-  claim before State.deliver(_, _, room_name, _) { room_name == player.room }
+// The session's connection has ended. It's safe to repeat this, as an interrupted cleanup does.
+pub fn State.disconnect(edit self, edit tx: Tx, session: Session) {
+  @outboxes.remove(session)
+  @quit(edit tx, session)
+}
 
+pub fn State.act(edit self, edit tx: Tx, session: Session, action: Action) {
+  claim before Room.play(_, _, name, note) { name == session.player.name and action == :play(note) }
+  claim before Room.signal(_, _, name, signal) {
+    name == session.player.name and action == :signal(signal)
+  }
+
+  claim before State.deliver(_, _, room_name, _) { room_name == session.player.room }
+
+  if not @is_current(session) { return }
+
+  player = session.player
   var mail = Mail()
   edit room = @rooms.at_to_edit(player.room)
   match action {
@@ -85,42 +125,42 @@ pub fn State.enforce_turn_time(edit self, edit tx: Tx, room_name: Name, turn_tim
   @deliver(edit tx, room_name, mail)
 }
 
-// This is for the player's own task, which needs no waking.
-pub fn State.reply(edit self, player: Player, text: Str, is_last: Bool) {
-  edit outbox = @outboxes.at_to_edit(player)
+// This is for the session's own task, which needs no waking.
+pub fn State.reply(edit self, session: Session, text: Str, is_last: Bool) {
+  edit outbox = @outboxes.at_to_edit(session)
   for line in text.lines() { outbox.add(line) }
   if is_last { outbox.is_last = true }
 }
 
-pub fn State.has_output(self, player: Player) -> Bool { @outboxes.at(player).text != "" }
+pub fn State.has_output(self, session: Session) -> Bool { @outboxes.at(session).text != "" }
 
-pub fn State.take_outbox(edit self, player: Player) -> Outbox {
-  claim (old @outboxes).get(player) == result
+pub fn State.take_outbox(edit self, session: Session) -> Outbox {
+  claim (old @outboxes).get(session) == result
 
-  replace(edit @outboxes.at_to_edit(player), Outbox {})
+  replace(edit @outboxes.at_to_edit(session), Outbox {})
 }
 
 fn State.deliver(edit self, edit tx: Tx, room_name: Name, mail: Mail) {
   // A line only goes to the outbox of someone in this room whom it's addressed to.
-  claim before State.post(_, player, lines) {
-    player.room == room_name and lines == mail.lines_for(player.name)
+  claim before State.post(_, session, lines) {
+    session.player.room == room_name and lines == mail.lines_for(session.player.name)
   }
 
   claim never uses Outbox.add except [State.post]
 
   for name in copy @rooms.at(room_name).members {
-    player = Player { room: room_name, name }
-    @post(player, mail.lines_for(name))
-    tx.wake_all(player.doorbell())
+    session = @session_of(Player { room: room_name, name }) else panic("every member is connected")
+    @post(session, mail.lines_for(name))
+    tx.wake_all(session.doorbell())
   }
 }
 
-fn State.post(edit self, player: Player, lines: [Text]) {
-  claim every other: Player {
-    other == player or @outboxes.get(other) == (old @outboxes).get(other)
+fn State.post(edit self, session: Session, lines: [Text]) {
+  claim every other: Session {
+    other == session or @outboxes.get(other) == (old @outboxes).get(other)
   }
 
-  edit outbox = @outboxes.at_to_edit(player)
+  edit outbox = @outboxes.at_to_edit(session)
   for line in lines { outbox.add(line) }
 }
 

@@ -5,37 +5,59 @@ import ./score
 const ann = Player { room: "hall", name: "ann" }
 const bob = Player { room: "hall", name: "bob" }
 
+// Quits, and then closes the connection.
+fn State.leave(edit self, edit tx: Tx, session: Session) {
+  @quit(edit tx, session)
+  @disconnect(edit tx, session)
+}
+
+fn State.visit(edit self, edit tx: Tx, player: Player) {
+  session = @join(edit tx, player)
+  @leave(edit tx, session)
+}
+
+fn State.is_empty(self) -> Bool {
+  @rooms.is_empty() and @outboxes.is_empty() and @connected.is_empty()
+}
+
 test "nothing is kept of a room that everyone has left" {
   var state = State {}, tx = Tx.for_test()
-  for player in [ann, bob] { state.join(edit tx, player) }
-  for player in [ann, ann, bob] { state.leave(edit tx, player) }
-  expect state.rooms.is_empty() and state.outboxes.is_empty()
+  sessions = [ann, bob].map(player => state.join(edit tx, player))
+  for at in [0, 0, 1] { state.disconnect(edit tx, sessions[at]) }
+  expect state.is_empty()
+}
+
+test "a connection that has quit can't act for a newcomer under its name, or take them out" {
+  var state = State {}, tx = Tx.for_test()
+  first = state.join(edit tx, ann)
+  state.quit(edit tx, first)
+  second = state.join(edit tx, ann)
+  _ = state.take_outbox(second)
+
+  state.act(edit tx, first, :look)
+  state.leave(edit tx, first)
+  expect not state.has_output(second) and state.rooms.at("hall").members == ["ann"]
 }
 
 test "an outbox that nobody empties stops growing, and ends its connection" {
   var state = State {}, tx = Tx.for_test()
-  state.join(edit tx, ann)
+  session = state.join(edit tx, ann)
   for _ in 0..1000 {
-    state.join(edit tx, bob)
-    state.leave(edit tx, bob)
+    state.visit(edit tx, bob)
     _ = tasks.sleep(1s)
   }
 
-  outbox = state.take_outbox(ann)
+  outbox = state.take_outbox(session)
   expect outbox.is_last and outbox.text.ends_with(".\nbye: you fell too far behind.\n")
   expect outbox.text.size < max_outbox_size + 100
 }
 
 test "a room admits 20 arrivals at once and then 10 a second, and refusals don't count" {
   var state = State {}, tx = Tx.for_test()
-  state.join(edit tx, ann)
+  _ = state.join(edit tx, ann)
   for _ in 0..30 { expect state.join(edit tx, ann) fails :name_taken }
   for allowed in [19, 10, 10] {
-    for _ in 0..allowed {
-      state.join(edit tx, bob)
-      state.leave(edit tx, bob)
-    }
-
+    for _ in 0..allowed { state.visit(edit tx, bob) }
     expect state.join(edit tx, bob) fails :too_busy
     _ = tasks.sleep(1s)
   }
@@ -58,36 +80,39 @@ test "nothing that others do at one moment overflows an outbox" (seed: u32) {
     // Ann may get a seat, or arrive in time to listen. She does nothing.
     if step == arrival {
       _ = tasks.sleep(3s)  // so that the room will admit her
-      state.join(edit tx, ann)
+      _ = state.join(edit tx, ann)
     }
 
     other = Player { room: "hall", name: "sixteen_letters{rng.below(4)}" }
-    if not state.outboxes.has(other) {
-      state.join(edit tx, other) catch _ {}
-    } else if rng.chance(restlessness) {
-      state.leave(edit tx, other)
+    session = state.session_of(other) else {
+      _ = state.join(edit tx, other) catch _ {}
+      continue
+    }
+
+    if rng.chance(restlessness) {
+      state.leave(edit tx, session)
     } else {
-      state.act(edit tx, other, any_action(edit rng)) catch _ {}
+      state.act(edit tx, session, any_action(edit rng)) catch _ {}
     }
   }
 
-  expect not state.take_outbox(ann).is_last
+  expect not state.take_outbox(state.session_of(ann) else panic("Ann is still here")).is_last
 }
 
 test "the time limit leaves alone a room that has moved on or closed since it was found" {
   var state = State {}, tx = Tx.for_test()
   players = [ann, bob, Player { room: "hall", name: "cy" }]
-  for player in players { state.join(edit tx, player) }
-  state.act(edit tx, ann, :start)
+  sessions = players.map(player => state.join(edit tx, player))
+  state.act(edit tx, sessions[0], :start)
   _ = tasks.sleep(60s)
   expect state.overdue_rooms(Clock.monotonic(), 60s) == ["hall"]
 
-  state.leave(edit tx, bob)  // The beat was waiting for Bob, and the next is Ann's.
-  _ = state.take_outbox(ann)
+  state.leave(edit tx, sessions[1])  // The beat was waiting for Bob, and the next is Ann's.
+  _ = state.take_outbox(sessions[0])
   state.enforce_turn_time(edit tx, "hall", 60s)
-  expect not state.has_output(ann)
+  expect not state.has_output(sessions[0])
 
-  for player in players { state.leave(edit tx, player) }
+  for session in sessions { state.leave(edit tx, session) }
   state.enforce_turn_time(edit tx, "hall", 60s)
   expect state.rooms.is_empty()
 }
@@ -95,17 +120,17 @@ test "the time limit leaves alone a room that has moved on or closed since it wa
 // Starts a piece for five, and returns the targets and the hands that they're told.
 fn State.new_deal(edit self, edit tx: Tx) -> List<Text> {
   players = List.filled_by(5, seat => Player { room: "hall", name: "p{seat}" })
-  for player in players { @join(edit tx, player) }
-  @act(edit tx, players[0], :start)
+  sessions = players.map(player => @join(edit tx, player))
+  @act(edit tx, sessions[0], :start)
 
   var told = List<Text>()
-  for player in players {
-    for line in @take_outbox(player).text.lines() {
+  for session in sessions {
+    for line in @take_outbox(session).text.lines() {
       if line.starts_with("cycle:") or line.starts_with("part:") { told.push(line) }
     }
   }
 
-  for player in players { @leave(edit tx, player) }
+  for session in sessions { @leave(edit tx, session) }
   told
 }
 

@@ -8,7 +8,7 @@ import ./piece
 import ./refusals
 import ./rhythm
 import ./room
-import ./state { Outbox, Player, Shared }
+import ./state { Outbox, Player, Session, Shared }
 
 const max_line_size = 256
 const typing_timeout = 10m  // A person has this long to join a room, or to finish a line.
@@ -25,12 +25,11 @@ pub const options: listener.Options = listener.Options {
   limits: tasks.Limits { cpu: :per_slice(10s), memory: 4 << 20 },
 }
 
-// However the connection ends, its Membership is dropped, and that takes the player out of the
-// room.
-unique type Membership { player: Player } cleanup leave(player)
+// However the connection ends, its Membership is dropped, and that tells the room.
+unique type Membership { session: Session } cleanup disconnect(session)
 
-fn leave(player: Player) {
-  shared_state.change(Shared, (state, tx) => state.leave(edit tx, player))
+fn disconnect(session: Session) {
+  shared_state.change(Shared, (state, tx) => state.disconnect(edit tx, session))
 }
 
 pub fn handle_connection(edit connection: listener.Connection) {
@@ -60,12 +59,15 @@ fn admit(edit connection: listener.Connection) -> Membership? {
     match request {
       :join(room_name, name) => {
         player = Player { room: room_name, name }
-        shared_state.change(Shared, (state, tx) => state.join(edit tx, player)) catch refusal {
+        session = shared_state.change(
+          Shared,
+          (state, tx) => state.join(edit tx, player),
+        ) catch refusal {
           connection.send("no: {refusals.of_room(refusal)}.\n")
           continue
         }
 
-        return Membership { player }
+        return Membership { session }
       }
       :act(_) => connection.send("no: join a room first.\n")
       :quit => {
@@ -78,29 +80,29 @@ fn admit(edit connection: listener.Connection) -> Membership? {
   }
 }
 
-// Returns the last outbox unsent, so that the player has left before anything more can happen.
+// Returns the last outbox unsent, so that the session has ended before anything more can happen.
 fn serve_member(edit connection: listener.Connection, take membership: Membership) -> Outbox {
   // Every line goes by way of the outbox, so none can overtake what happened before it.
   claim never uses listener.Connection.send except [send_outbox]
 
-  // A connection acts, and is sent lines, only as the player who joined by it.
-  claim before state.State.act(_, _, actor, _) { actor == membership.player }
-  claim before state.State.take_outbox(_, reader) { reader == membership.player }
+  // A connection acts, and is sent lines, only as its own session.
+  claim before state.State.act(_, _, actor, _) { actor == membership.session }
+  claim before state.State.take_outbox(_, reader) { reader == membership.session }
 
-  player = membership.player
+  session = membership.session
   loop {
-    outbox = shared_state.change(Shared, (state, _) => state.take_outbox(player))
+    outbox = shared_state.change(Shared, (state, _) => state.take_outbox(session))
     if outbox.is_last { return outbox }
     send_outbox(edit connection, outbox)
 
     connection.mark_idle()
     line = connection.read_line_or(
       max_line_size,
-      player.doorbell(),
-      () => shared_state.read(Shared, state => state.has_output(player)),
+      session.doorbell(),
+      () => shared_state.read(Shared, state => state.has_output(session)),
     ) else continue
 
-    answer(player, line)
+    answer(session, line)
   }
 }
 
@@ -108,25 +110,25 @@ fn send_outbox(edit connection: listener.Connection, outbox: Outbox) {
   connection.send(outbox.text)
 }
 
-fn answer(player: Player, line: [u8]) {
+fn answer(session: Session, line: [u8]) {
   request = command.parse(line) catch e {
-    return reply(player, match e {
+    return reply(session, match e {
       :unknown => "no: that isn't a command. Type help.\n"
       :misused(usage) => "no: type {usage}.\n"
     })
   }
 
   match request {
-    :join(_, _) => reply(player, "no: you're in a room already.\n")
-    :act(action) => act(player, action)
-    :quit => reply(player, farewell, is_last: true)
-    :help => reply(player, help)
+    :join(_, _) => reply(session, "no: you're in a room already.\n")
+    :act(action) => act(session, action)
+    :quit => quit(session)
+    :help => reply(session, help)
     :blank => {}
   }
 }
 
-fn act(player: Player, action: Action) {
-  shared_state.change(Shared, (state, tx) => state.act(edit tx, player, action)) catch e {
+fn act(session: Session, action: Action) {
+  shared_state.change(Shared, (state, tx) => state.act(edit tx, session, action)) catch e {
     reason = match e {
       room.Refusal(refusal) => refusals.of_room(refusal)
       piece.PlayRefusal(refusal) => refusals.of_play(refusal)
@@ -134,12 +136,17 @@ fn act(player: Player, action: Action) {
       rhythm.PaceRefusal(refusal) => refusals.of_pace(refusal)
     }
 
-    reply(player, "no: {reason}.\n")
+    reply(session, "no: {reason}.\n")
   }
 }
 
-fn reply(player: Player, text: Str, is_last: Bool = false) {
-  shared_state.change(Shared, (state, _) => state.reply(player, text, is_last))
+fn quit(session: Session) {
+  shared_state.change(Shared, (state, tx) => state.quit(edit tx, session))
+  reply(session, farewell, is_last: true)
+}
+
+fn reply(session: Session, text: Str, is_last: Bool = false) {
+  shared_state.change(Shared, (state, _) => state.reply(session, text, is_last))
 }
 
 // The listener calls this whenever a connection ends, unless handle_connection returned normally.
