@@ -4,18 +4,21 @@ import ./mail { Mail }
 import ./piece { Part, Piece }
 import ./rhythm { Beat, Signal, gong_beat }
 import ./score { Note }
+import ./seat_key { SeatKey }
 import ./stand_in
 import ./wording
 
 pub type Performance {
   pub readonly piece: Piece,
   pub readonly names: List<Name>,         // for each seat
+  pub readonly keys: List<SeatKey>,       // for each seat
   pub readonly gone: List<Size> = [],     // the seats whose players have left
   pub readonly called_at: MonotonicTime,  // when the current beat began to wait
   // For each seat, the latest beat on which its time ran out, until its player next sends a note.
   pub readonly missed: List<Beat?>,
 }
   claim @names.size == @piece.parts.size and @missed.size == @names.size
+  claim @keys.size == @names.size
   claim are_distinct(@names)
 
 pub spec fn are_distinct(names: [Name]) -> Bool {
@@ -94,7 +97,7 @@ pub spec fn Performance.late_lines(self, seat: Size, hearer: Name) -> List<Text>
 pub spec fn Performance.position(self) -> Int { @piece.pulse.cycle * gong_beat + @piece.pulse.beat }
 
 // The players take the instruments in order, so the first is the drummer.
-pub fn begin(edit mail: Mail, names: [Name]) -> Performance {
+pub fn begin(edit mail: Mail, room_name: Name, names: [Name]) -> Performance {
   proved require are_distinct(names)
   claim result.names == names and result.gone.is_empty() and result.waits_for_those_here()
   claim every beat in result.missed { beat is none }
@@ -102,11 +105,13 @@ pub fn begin(edit mail: Mail, names: [Name]) -> Performance {
   performance = Performance {
     piece: piece.deal(names.size),
     names,
+    keys: List.filled_by(names.size, _ => seat_key.new()),
     called_at: Clock.monotonic(),
     missed: List.filled(names.size, none),
   }
 
   mail.announce(wording.lineup(performance.piece, names))
+  for seat in 0..names.size { performance.tell_key(edit mail, room_name, seat) }
   performance.open_cycle(edit mail)
   performance.call_beat(edit mail)
   performance
@@ -307,6 +312,10 @@ fn Performance.lay_for(edit self, seat: Size) fails nothing uses nothing {
   @piece.play(seat, note) catch _ {
     panic("a seat that's awaited can play any card that it holds")
   }
+}
+
+fn Performance.tell_key(self, edit mail: Mail, room_name: Name, seat: Size) {
+  mail.whisper(@names[seat], wording.own_key(room_name, @names[seat], @keys[seat]))
 }
 
 fn Performance.open_cycle(self, edit mail: Mail) {

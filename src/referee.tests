@@ -1,6 +1,6 @@
 // A plain model of one room, which says word for word what each member has to be told after each
 // move. It's written from README.md and NOTES.md, and imports none of the server's code. It learns
-// the targets and the cards as the players do, from what they're told.
+// the targets, cards and keys as the players do, from what they're told.
 
 data Row { instrument: Text, hand_size: Size, beats: List<Text> }
 
@@ -22,6 +22,7 @@ const unknown = 0  // The note of a player who has left, until it's revealed.
 pub data Seat {
   name: Text,
   row: Row,
+  key: Text = "",
   is_here: Bool = true,
   hand: List<Int> = [],
   unseen: List<Int> = [1, 1, 1, 2, 2, 2, 3, 3, 3, 5, 5, 5, 6, 6, 6],  // not yet drawn
@@ -48,6 +49,7 @@ pub data Referee {
   members: List<Text> = [],
   game: Game = Game {},
   beats_called: Int = 0,
+  keys: List<Text> = [],  // all that anyone has been told, in any piece
 }
 
 pub fn Referee.is_playing(self) -> Bool { not @game.seats.is_empty() }
@@ -90,6 +92,7 @@ pub fn Referee.start(edit self, name: Str) {
   @members.push(@members.remove(0))
   lineup = @game.seats.map(seat => "{seat.name} on {seat.row.instrument}")
   @all_hear("piece: {lineup.join(", ")}.")
+  for at in 0..@game.seats.size { @learn_key(at) }
   @open_cycle()
   @call_next_beat()
 }
@@ -172,6 +175,15 @@ fn Referee.admit(edit self, name: Str) -> Int? {
   why = if @is_playing() { "you're only listening to this piece" } else { "no piece is under way" }
   @hears(name, "no: {why}.")
   none
+}
+
+fn Referee.learn_key(edit self, at: Int) {
+  name = @game.seats[at].name
+  key: Text = @next_line(name).last_bytes(8)
+  expect key.bytes.all(byte => byte is 'a'..='z' | '0'..='9') and not @keys.has(key)
+  @hears(name, "key: if you're cut off, connect again and type rejoin hall {name} {key}")
+  @game.seats[at].key = key
+  @keys.push(key)
 }
 
 fn Referee.play_on(edit self) {

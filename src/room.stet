@@ -22,6 +22,7 @@ pub type Refusal =
 
 // `members` is in the order in which they'll take the instruments of the next piece.
 pub type Room {
+  name: Name,
   pub readonly members: List<Name> = [],
   pub readonly performance: Performance? = none,
   arrivals: rate_limit.Bucket,
@@ -65,8 +66,8 @@ spec fn Room.keeps_missed_beats(self, before: Room, except: Name?) -> Bool {
     or every name: Name { except == name or @missed_by(name) == before.missed_by(name) }
 }
 
-pub fn new() -> Room {
-  Room { arrivals: rate_limit.Bucket.full(arrival_limit, Clock.monotonic()) }
+pub fn new(name: Name) -> Room {
+  Room { name, arrivals: rate_limit.Bucket.full(arrival_limit, Clock.monotonic()) }
 }
 
 pub fn Room.join(edit self, edit mail: Mail, name: Name, now: MonotonicTime) fails Refusal {
@@ -135,7 +136,7 @@ pub fn Room.start(edit self, edit mail: Mail) fails Refusal {
 
   if @performance is not none { fail Refusal.under_way }
   if @members.size < min_players { fail Refusal.too_few }
-  @performance = performance.begin(edit mail, @members)
+  @performance = performance.begin(edit mail, @name, @members)
 
   // Next time, everyone moves up an instrument, so that each has a turn at the drum.
   @members = @members[1..] + @members[..1]

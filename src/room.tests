@@ -10,7 +10,7 @@ type Card = Int where 0 <= it < 4  // a position in the hand
 type Step = join(Who) | leave(Who) | start | signal(Who, Signal) | play(Who, Card) | time_out
 
 fn started(player_count: Size) -> Room {
-  var room = new(), mail = Mail()
+  var room = new("hall"), mail = Mail()
   for name in people[..player_count] { room.join(edit mail, name, Clock.monotonic()) }
   room.start(edit mail)
   room
@@ -53,7 +53,7 @@ test "until a beat is revealed, the others can't tell which card was played" (se
 test "what the whole room hears doesn't depend on anyone's hand" {
   var first_with_targets = Map<Text, List<Text>>(), repeats = 0
   for _ in 0..300 {
-    var room = new(), mail = Mail()
+    var room = new("hall"), mail = Mail()
     for name in people[..3] { room.join(edit mail, name, Clock.monotonic()) }
     room.start(edit mail)
     known = room.known_to(mail, "flo")

@@ -43,7 +43,8 @@ pub fn State.join(edit self, edit tx: Tx, player: Player) -> Session fails room.
   claim before State.deliver(_, _, room_name, _) { room_name == player.room }
 
   var mail = Mail()
-  @rooms.get_or_insert(player.room, room.new()).join(edit mail, player.name, Clock.monotonic())
+  edit room = @rooms.get_or_insert(player.room, room.new(player.room))
+  room.join(edit mail, player.name, Clock.monotonic())
   session = @open_session(player)
   @deliver(edit tx, player.room, mail)
   session

@@ -1,6 +1,7 @@
 import random
 import ./rhythm
 import ./score
+import ./seat_key
 
 const ann = Player { room: "hall", name: "ann" }
 const bob = Player { room: "hall", name: "bob" }
@@ -148,8 +149,15 @@ test "each piece has a deal of its own, even if the server has just started" {
 
 // A deck has over 2^27 orders, and a piece over 2^19 runs of targets. With fewer random bits than
 // those add up to, what a player sees would rule out most of the decks that the others could have.
+// The five keys have bits of their own besides.
 test "a deal takes enough chance for any decks to go with any targets" {
+  _ = seat_key.new()
+  bits_in_a_key = bits_drawn()
+  expect bits_in_a_key >= 42  // There are over 2^41 keys.
+
   var state = State {}, tx = Tx.for_test()
   _ = state.new_deal(edit tx)
-  expect 8 * Random.bytes.calls.sum(call => call.args.n) >= 5 * 27 + 19
+  expect bits_drawn() - (1 + 5) * bits_in_a_key >= 5 * 27 + 19
 }
+
+fn bits_drawn() -> Int { 8 * Random.bytes.calls.sum(call => call.args.n) }

@@ -4,11 +4,17 @@ import ./command { Name }
 import ./piece { Face, Part, Piece, Reveal, cycle_count }
 import ./rhythm { Beat, Pace, Pulse, gong_beat }
 import ./score { Targets }
+import ./seat_key { SeatKey }
 
 pub fn lineup(piece: Piece, names: [Name]) -> Text {
   players =
     List.filled_by(names.size, seat => "{names[seat]} on {piece.parts[seat].instrument.name}")
   "piece: {players.join(", ")}."
+}
+
+// Only `Performance.tell_key` may use this.
+pub fn own_key(room_name: Name, name: Name, key: SeatKey) -> Text {
+  "key: if you're cut off, connect again and type rejoin {room_name} {name} {key.expose()}"
 }
 
 pub fn cycle(piece: Piece) -> Text {

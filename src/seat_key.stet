@@ -1,0 +1,15 @@
+// The key with which a player can take their seat back. Its text is private to this module, and
+// main.stet says who may ask for it.
+import clock { random_id }
+
+const key_size = 8
+const radix = 36  // the digits and the lower-case letters
+
+pub type SeatKey { text: Text }
+
+// Each key is a draw of its own from the system, so it says nothing of a deck or of another key.
+pub fn new() -> SeatKey {
+  SeatKey { text: random_id(radix.pow(key_size)).to_radix(radix, key_size) }
+}
+
+pub fn SeatKey.expose(self) -> Text { @text }
