@@ -345,7 +345,7 @@ test "a stand-in plays every turn of a player who left, and their name opens no 
     with scenarios {
   with_server(() => {
     var clients = start_piece()
-    close("bob")  // The first beat is waiting for Bob.
+    _ = send("bob", "quit\n")  // The first beat is waiting for Bob.
     wait(1s)
     clients[1] = Client { name: "newcomer" }
     _ = clients[1].say("join hall bob\n")
@@ -599,6 +599,41 @@ test "a listener who takes a late player's name isn't told of their beat or hand
   })
 }
 
+fn cut_off(name: Str) -> Text { "room: {name} is cut off. The seat is held.\n" }
+
+fn drop(name: Str) {
+  close(name)
+  wait(transit)
+}
+
+test "a player is cut off even if it's the server that closes their connection" with scenarios {
+  with_server(() => {
+    _ = start_piece()
+    expect send("bob", "{"x".repeat(300)}\n") == "bye: that line is too long.\n"
+    expect receive("ann") == cut_off("bob")
+  })
+}
+
+test "a piece is abandoned when its last player quits, unless another has a wait to come"
+    with scenarios {
+  has_had_wait = each(true, false)
+  with_server(() => {
+    _ = start_piece()
+    _ = join("di")
+    drop("bob")
+    if has_had_wait { wait(61s) }
+    _ = send("cy", "quit\n")
+    _ = receive("di")
+
+    _ = send("ann", "quit\n")
+    ann_leaves = "room: ann leaves. Here: bob, di.\n"
+    ending = "end: the piece is abandoned.\nroom: bob leaves. Here: di.\n"
+    expect receive("di") == if has_had_wait { ann_leaves + ending } else { ann_leaves }
+    wait(61s)
+    expect receive("di") == if has_had_wait { "" } else { ending }
+  })
+}
+
 test "rooms that are overdue together all move on, and hear only of their own piece"
     with scenarios {
   with_server(() => {
@@ -640,7 +675,7 @@ test "look shows the cycle so far, with this beat's notes face down" with scenar
   })
 }
 
-type Move = join | leave | start | play(Int) | signal(Int) | look | time_out
+type Move = join | quit | hang_up | start | play(Int) | signal(Int) | look | time_out
 
 const transit = 10ms  // The simulated network takes a few milliseconds, and not always the same.
 
@@ -653,7 +688,8 @@ fn Hall.make(edit self, name: Str, move: Move) {
   var moved_at = Clock.monotonic()
   match move {
     :join => referee.receive(name, "join hall {name}\n")
-    :leave => close(name)
+    :quit => referee.receive(name, "quit\n")
+    :hang_up => close(name)
     :start => referee.receive(name, "start\n")
     :play(note) => referee.receive(name, "{note}\n")
     :signal(step) => referee.receive(name, if step < 0 { "faster\n" } else { "slower\n" })
@@ -667,13 +703,14 @@ fn Hall.make(edit self, name: Str, move: Move) {
     }
   }
 
-  for member in copy referee.members {
+  for member in referee.connected() {
     if member != name { referee.receive(member, "") }
   }
 
   match move {
     :join => referee.join(name)
-    :leave => referee.leave(name)
+    :quit => referee.quit(name)
+    :hang_up => referee.hang_up(name)
     :start => referee.start(name)
     :play(note) => referee.play(name, note)
     :signal(step) => referee.signal(name, step)
@@ -682,7 +719,7 @@ fn Hall.make(edit self, name: Str, move: Move) {
   }
 
   expect referee.unread.values().flat_map(lines => lines) == []
-  if move is :join and not referee.members.has(name) { close(name) }
+  if move is not :hang_up and not referee.connected().has(name) { close(name) }
   if referee.beats_called != beats_called { @called_at = moved_at }
 }
 
@@ -723,19 +760,20 @@ test "each player is told just what the referee expects, through pieces at every
 // anyone might do, allowed or not.
 fn Hall.any_move(self, edit rng: random.Rng) -> (Text, Move) {
   name = people[rng.below(people.size)]
-  if not @referee.members.has(name) { return (name, :join) }
+  if not @referee.connected().has(name) { return (name, :join) }
   if not @referee.is_playing() and rng.chance(0.3) { return (name, :start) }
   if rng.choice(@referee.awaited()) is some(seat) {
     if Clock.monotonic() - @called_at > 50s or rng.chance(0.05) { return (name, :time_out) }
-    if rng.chance(0.6) {
+    if not @referee.is_cut_off(seat.name) and rng.chance(0.6) {
       return (seat.name, :play(seat.hand[rng.below(seat.hand.size)]))
     }
   }
 
   move: Move = match rng.below(20) {
-    0 => :leave
+    0 => :quit
     1 => :start
-    2..=5 => :look
+    2 => :hang_up
+    3..=5 => :look
     6..=13 => :signal([-1, 1][rng.below(2)])
     else => :play([1, 2, 3, 5, 6][rng.below(5)])
   }

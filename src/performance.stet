@@ -8,17 +8,25 @@ import ./seat_key { SeatKey }
 import ./stand_in
 import ./wording
 
+// Where a seat's player is. If they aren't waited for, a stand-in plays their turns at once.
+pub table Presence | is_waited_for: Bool | is_held: Bool {
+  connected        | true                | false
+  cut_off          | true                | true
+  played_for       | false               | true  // Time has run out on a turn of theirs since they were cut off.
+  gone             | false               | false  // They quit.
+}
+
 pub type Performance {
   pub readonly piece: Piece,
   pub readonly names: List<Name>,         // for each seat
   pub readonly keys: List<SeatKey>,       // for each seat
-  pub readonly gone: List<Size> = [],     // the seats whose players have left
+  pub readonly presence: List<Presence>,  // for each seat
   pub readonly called_at: MonotonicTime,  // when the current beat began to wait
   // For each seat, the latest beat on which its time ran out, until its player next sends a note.
   pub readonly missed: List<Beat?>,
 }
   claim @names.size == @piece.parts.size and @missed.size == @names.size
-  claim @keys.size == @names.size
+  claim @keys.size == @names.size and @presence.size == @names.size
   claim are_distinct(@names)
 
 pub spec fn are_distinct(names: [Name]) -> Bool {
@@ -27,10 +35,10 @@ pub spec fn are_distinct(names: [Name]) -> Bool {
   }
 }
 
-// The beat is waiting for someone, and for nobody who has left.
+// The beat is waiting for someone, and for nobody whom a stand-in plays for at once.
 pub spec fn Performance.waits_for_those_here(self) -> Bool {
   (any seat in 0..@names.size { @piece.awaits(seat) }) and every seat in 0..@names.size {
-    if @piece.awaits(seat) { not @gone.has(seat) }
+    if @piece.awaits(seat) { @presence[seat].is_waited_for }
   }
 }
 
@@ -42,7 +50,7 @@ pub spec fn Performance.waits_for_another(self, seat: Size) -> Bool {
 // All that has happened since `before` is that this seat has laid a card face down.
 pub spec fn Performance.only_laid(self, before: Performance, seat: Size) -> Bool {
   @names == before.names
-    and @gone == before.gone
+    and @presence == before.presence
     and @called_at == before.called_at
     and @missed == before.missed
     and @piece.only_laid(before.piece, seat)
@@ -55,20 +63,20 @@ pub spec fn Performance.only_refused(self, before: Performance, seat: Size) -> B
   }
 }
 
-// No player who is still here has lost a turn that comes after the beat that `before` was on.
+// No player who is waited for has lost a turn that comes after the beat that `before` was on.
 pub spec fn Performance.passed_no_turn(self, before: Performance) -> Bool {
   every seat, part in @piece.parts {
-    if not @gone.has(seat) {
+    if @presence[seat].is_waited_for {
       rhythm.rests_between(part.instrument, before.piece.pulse, @piece.pulse)
         and (@position() == before.position() or not part.has_played())
     }
   }
 }
 
-// Everyone whom `before` was waiting for, and who is still here, has that turn yet.
+// Everyone whom `before` was waiting for, and who is still waited for, has that turn yet.
 spec fn Performance.still_awaits_those_here(self, before: Performance) -> Bool {
   @names == before.names and every seat in 0..@names.size {
-    if before.piece.awaits(seat) and not @gone.has(seat) {
+    if before.piece.awaits(seat) and @presence[seat].is_waited_for {
       @piece.awaits(seat) and @position() == before.position()
     }
   }
@@ -86,6 +94,25 @@ pub spec fn Performance.missed_just_this_beat(self, before: Performance, seats: 
   }
 }
 
+// This seat's player is now `to`, and everyone else is where they were.
+pub spec fn Performance.only_moved(self, before: Performance, seat: Size, to: Presence) -> Bool {
+  @presence.size == before.presence.size and every at, presence in @presence {
+    presence == if at == seat { to } else { before.presence[at] }
+  }
+}
+
+// Of the first `seats`, those that `before` was waiting for while they were cut off are now played
+// for. Everyone else is where they were.
+pub spec fn Performance.gave_up_on_the_cut_off(self, before: Performance, seats: Size) -> Bool {
+  @names == before.names and every seat, presence in @presence {
+    if seat < seats and before.piece.awaits(seat) and before.presence[seat] is :cut_off {
+      presence is :played_for
+    } else {
+      presence == before.presence[seat]
+    }
+  }
+}
+
 // What someone is told when this seat's note is refused as late.
 pub spec fn Performance.late_lines(self, seat: Size, hearer: Name) -> List<Text> {
   if @seat_of(hearer) != seat { return [] }
@@ -99,13 +126,15 @@ pub spec fn Performance.position(self) -> Int { @piece.pulse.cycle * gong_beat +
 // The players take the instruments in order, so the first is the drummer.
 pub fn begin(edit mail: Mail, room_name: Name, names: [Name]) -> Performance {
   proved require are_distinct(names)
-  claim result.names == names and result.gone.is_empty() and result.waits_for_those_here()
+  claim result.names == names and result.waits_for_those_here()
+  claim every presence in result.presence { presence is :connected }
   claim every beat in result.missed { beat is none }
 
   performance = Performance {
     piece: piece.deal(names.size),
     names,
     keys: List.filled_by(names.size, _ => seat_key.new()),
+    presence: List.filled(names.size, :connected),
     called_at: Clock.monotonic(),
     missed: List.filled(names.size, none),
   }
@@ -120,32 +149,32 @@ pub fn begin(edit mail: Mail, room_name: Name, names: [Name]) -> Performance {
 // A seat that was left stays empty, since whoever joins next under its name may be someone else.
 pub fn Performance.seat_of(self, name: Name) -> Size? {
   claim if result is some(seat) {
-    seat < @names.size and @names[seat] == name and not @gone.has(seat)
+    seat < @names.size and @names[seat] == name and @presence[seat] is not :gone
   }
 
   claim every seat, seated in @names {
-    if seated == name and not @gone.has(seat) { result == seat }
+    if seated == name and @presence[seat] is not :gone { result == seat }
   }
 
   seat = try @names.find(name)
-  if @gone.has(seat) { none } else { seat }
+  if @presence[seat] is :gone { none } else { seat }
+}
+
+pub fn Performance.holds_seat_for(self, name: Name) -> Bool {
+  @seat_of(name) is some(seat) and @presence[seat].is_held
 }
 
 pub fn Performance.is_deserted(self) -> Bool {
-  claim result == every seat in 0..@names.size { @gone.has(seat) }
+  claim result == every presence in @presence { presence is :gone | :played_for }
 
-  for seat in 0..@names.size {
-    if not @gone.has(seat) { return false }
-  }
-
-  true
+  not @presence.any(presence => presence.is_waited_for)
 }
 
 pub fn Performance.play(edit self, edit mail: Mail, seat: Size, note: Note)
     fails piece.PlayRefusal {
   require seat < @names.size
   proved require @missed[seat] is none  // No caller can play a note that may be late.
-  claim @names == old @names and @gone == old @gone and @missed == old @missed
+  claim @names == old @names and @presence == old @presence and @missed == old @missed
   claim if fails { identical(self, old self) } else { @piece.is_over() or @waits_for_those_here() }
   claim @passed_no_turn(old self)
   claim if succeeds { @position() > old @position() or not @piece.awaits(seat) }
@@ -178,7 +207,7 @@ pub fn Performance.play(edit self, edit mail: Mail, seat: Size, note: Note)
 // for the beat that they missed. Unlike other refusals, this doesn't fail, since a failure would
 // undo the change to `missed`, and every later note would be refused too.
 pub fn Performance.refuse_late_note(edit self, edit mail: Mail, seat: Size) {
-  proved require seat < @names.size and not @gone.has(seat) and @missed[seat] is not none
+  proved require seat < @names.size and @presence[seat] is not :gone and @missed[seat] is not none
   claim @only_refused(old self, seat)
   claim every name: Name {
     mail.lines_for(name) == (old mail).lines_for(name) + (old self).late_lines(seat, name)
@@ -190,13 +219,19 @@ pub fn Performance.refuse_late_note(edit self, edit mail: Mail, seat: Size) {
 }
 
 pub fn Performance.vacate(edit self, edit mail: Mail, seat: Size) {
-  claim @names == old @names and @gone == old @gone + [seat] and @missed == old @missed
+  require seat < @names.size
+  claim @names == old @names and @only_moved(old self, seat, to: :gone) and @missed == old @missed
   claim @is_deserted() or @piece.is_over() or @waits_for_those_here()
   claim @passed_no_turn(old self) and @still_awaits_those_here(old self)
 
-  @gone.push(seat)
-  if @is_deserted() { return mail.announce("end: the piece is abandoned.") }
+  @presence[seat] = :gone
+  if @is_deserted() { return mail.announce(wording.abandoned) }
   @carry_on(edit mail, Clock.monotonic())
+}
+
+pub fn Performance.hold_seat(edit self, edit mail: Mail, seat: Size) {
+  @presence[seat] = :cut_off
+  mail.announce("room: {@names[seat]} is cut off. The seat is held.")
 }
 
 pub fn Performance.signal(edit self, edit mail: Mail, seat: Size, signal: Signal) {
@@ -224,7 +259,7 @@ pub fn Performance.look(self, edit mail: Mail, name: Name) {
 
 // Plays for everyone whom the beat is still waiting for.
 pub fn Performance.stop_waiting(edit self, edit mail: Mail) {
-  claim @names == old @names and @gone == old @gone
+  claim @gave_up_on_the_cut_off(old self, seats: @names.size)
   claim @piece.is_over() or (@waits_for_those_here() and @position() > old @position())
   claim @passed_no_turn(old self)
   claim @missed_just_this_beat(old self, seats: @names.size)
@@ -235,6 +270,7 @@ pub fn Performance.stop_waiting(edit self, edit mail: Mail) {
 
     if @piece.awaits(seat) {
       @missed[seat] = @piece.pulse.beat
+      if @presence[seat] is :cut_off { @presence[seat] = :played_for }
       @stand_in_for(edit mail, seat)
     }
   }
@@ -242,11 +278,11 @@ pub fn Performance.stop_waiting(edit self, edit mail: Mail) {
   @carry_on(edit mail, Clock.monotonic())
 }
 
-// Plays on until the piece is over, or is waiting for someone who is here.
+// Plays on until the piece is over, or gets to someone who is waited for.
 fn Performance.carry_on(edit self, edit mail: Mail, now: MonotonicTime) {
   claim terminates
   claim never uses Piece.play except [Performance.lay_for]
-  claim @names == old @names and @gone == old @gone and @missed == old @missed
+  claim @names == old @names and @presence == old @presence and @missed == old @missed
   claim @piece.is_over() or @waits_for_those_here()
   claim @position() >= old @position()
   claim @piece.is_over()
@@ -266,16 +302,18 @@ fn Performance.carry_on(edit self, edit mail: Mail, now: MonotonicTime) {
 
     spec waiting = @piece
     for seat in 0..@names.size {
-      // This is why the beat never waits for a player who has left.
+      // This is why the beat never waits for a player who has quit or is being played for.
       invariant every earlier in 0..seat {
-        if @gone.has(earlier) { not @piece.awaits(earlier) }
+        if not @presence[earlier].is_waited_for { not @piece.awaits(earlier) }
       }
 
       invariant every other, part in @piece.parts {
-        @gone.has(other) or part == waiting.parts[other]
+        not @presence[other].is_waited_for or part == waiting.parts[other]
       }
 
-      if @piece.awaits(seat) and @gone.has(seat) { @stand_in_for(edit mail, seat) }
+      if @piece.awaits(seat) and not @presence[seat].is_waited_for {
+        @stand_in_for(edit mail, seat)
+      }
     }
 
     shown = @piece.reveal() else return
@@ -367,7 +405,7 @@ fn Performance.show_hand(self, edit mail: Mail, seat: Size, kind: HandLine) fail
     }
   }
 
-  if not @gone.has(seat) { mail.whisper(@names[seat], @hand_line(seat, kind)) }
+  if @presence[seat] is not :gone { mail.whisper(@names[seat], @hand_line(seat, kind)) }
 }
 
 fn Performance.hand_line(self, seat: Size, kind: HandLine) -> Text {

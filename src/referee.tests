@@ -17,13 +17,15 @@ const rows: List<Row> = [
   Row { instrument: "saron", hand_size: 4, beats: ["8", "4 8", "2 4 6 8"] },
 ]
 
-const unknown = 0  // The note of a player who has left, until it's revealed.
+const unknown = 0  // The note of a player who isn't connected, until it's revealed.
 
 pub data Seat {
   name: Text,
   row: Row,
   key: Text = "",
-  is_here: Bool = true,
+  has_quit: Bool = false,
+  is_cut_off: Bool = false,
+  has_had_wait: Bool = false,  // Time has run out on a turn of theirs since they were last cut off.
   hand: List<Int> = [],
   unseen: List<Int> = [1, 1, 1, 2, 2, 2, 3, 3, 3, 5, 5, 5, 6, 6, 6],  // not yet drawn
   spent: List<Int> = [],                                              // oldest first
@@ -31,6 +33,10 @@ pub data Seat {
   revealed: Map<Int, Int> = Map(),  // this cycle's notes, by beat
   ran_out: List<Int> = [],  // the beats on which time has run out since they last sent a note
 }
+
+fn Seat.is_connected(self) -> Bool { not @has_quit and not @is_cut_off }
+
+fn Seat.is_played_at_once(self) -> Bool { @has_quit or (@is_cut_off and @has_had_wait) }
 
 pub data Game {
   seats: List<Seat> = [],  // This is empty between pieces.
@@ -56,10 +62,20 @@ pub fn Referee.is_playing(self) -> Bool { not @game.seats.is_empty() }
 
 pub fn Referee.awaited(self) -> List<Seat> { @game.seats.filter(seat => @game.awaits(seat)) }
 
-// Each of the next seven takes a move that has been made, and checks the lines that it led to.
+pub fn Referee.connected(self) -> List<Text> { @members.filter(name => not @is_cut_off(name)) }
+
+pub fn Referee.is_cut_off(self, name: Str) -> Bool {
+  @game.seats.any(seat => seat.name == name and seat.is_cut_off)
+}
+
+// Each of the next eight takes a move that has been made, and checks the lines that it led to.
 
 pub fn Referee.join(edit self, name: Str) {
   @hears(name, "welcome: Meeting at the Gong. Type help, or join ROOM NAME.")
+  if @is_cut_off(name) {
+    return @hears(name, "no: that seat is held. Type rejoin ROOM NAME KEY.")
+  }
+
   if @members.size == 5 { return @hears(name, "no: that room is full.") }
 
   @members.push(name)
@@ -73,15 +89,20 @@ pub fn Referee.join(edit self, name: Str) {
   }
 }
 
-pub fn Referee.leave(edit self, name: Str) {
-  @members.retain(member => member != name)
-  @all_hear("room: {name} leaves. Here: {@members.join(", ")}.")
+pub fn Referee.quit(edit self, name: Str) {
+  @hears(name, "bye: thanks for playing.")
+  @leave(name)
   at = @game.place_of(name) else return
-  @game.seats[at].is_here = false
-  if @game.seats.any(seat => seat.is_here) { return @play_on() }
+  @game.seats[at].has_quit = true
+  if @game.seats.all(seat => seat.is_played_at_once()) { return @end("the piece is abandoned.") }
+  @play_on()
+}
 
-  @all_hear("end: the piece is abandoned.")
-  @game = Game {}
+pub fn Referee.hang_up(edit self, name: Str) {
+  at = @game.place_of(name) else return @leave(name)
+  @game.seats[at].is_cut_off = true
+  @game.seats[at].has_had_wait = false
+  @all_hear("room: {name} is cut off. The seat is held.")
 }
 
 pub fn Referee.start(edit self, name: Str) {
@@ -160,9 +181,12 @@ pub fn Referee.look(edit self, name: Str) {
 }
 
 pub fn Referee.time_out(edit self) {
+  if not @game.seats.any(seat => seat.is_connected()) { return @end("the piece is abandoned.") }
+
   for at in 0..@game.seats.size {
     if not @game.awaits(@game.seats[at]) { continue }
     @game.seats[at].ran_out.push(@game.beat)
+    @game.seats[at].has_had_wait = @game.seats[at].is_cut_off
     @stand_in(at)
   }
 
@@ -177,6 +201,11 @@ fn Referee.admit(edit self, name: Str) -> Int? {
   none
 }
 
+fn Referee.leave(edit self, name: Str) {
+  @members.retain(member => member != name)
+  @all_hear("room: {name} leaves. Here: {@members.join(", ")}.")
+}
+
 fn Referee.learn_key(edit self, at: Int) {
   name = @game.seats[at].name
   key: Text = @next_line(name).last_bytes(8)
@@ -189,7 +218,7 @@ fn Referee.learn_key(edit self, at: Int) {
 fn Referee.play_on(edit self) {
   while @is_playing() {
     for at in 0..@game.seats.size {
-      if @game.awaits(@game.seats[at]) and not @game.seats[at].is_here { @stand_in(at) }
+      if @game.awaits(@game.seats[at]) and @game.seats[at].is_played_at_once() { @stand_in(at) }
     }
 
     if not @awaited().is_empty() { return }
@@ -206,7 +235,7 @@ fn Referee.open_cycle(edit self) {
   @game.pace = @game.next_pace
 
   // The line's numbers are the cycle, the 6, this cycle's targets and the next one's.
-  numbers = digits(@next_line(@members[0]))
+  numbers = digits(@next_announcement())
   @game.targets = if @game.cycle == 1 { numbers[2..4] } else { @game.next_targets }
   @game.next_targets = numbers[4..]
   expect @game.targets[0] < @game.targets[1]
@@ -214,7 +243,7 @@ fn Referee.open_cycle(edit self) {
 
   for at in 0..@game.seats.size {
     @game.seats[at].revealed = Map()
-    if not @game.seats[at].is_here { continue }
+    if not @game.seats[at].is_connected() { continue }
     @fill_hand(at, after: "You hold")
     seat = @game.seats[at]
     beats = seat.row.beats[@game.pace]
@@ -234,14 +263,14 @@ fn Referee.call_next_beat(edit self) {
   beat = if @game.beat == 8 { "8, the gong," } else { "{@game.beat}" }
   @all_hear("beat: {beat} waits for {names_of(@awaited())}.")
   for seat in @awaited() {
-    if seat.is_here { @hears(seat.name, @game.turn_line(seat)) }
+    if seat.is_connected() { @hears(seat.name, @game.turn_line(seat)) }
   }
 }
 
 fn Referee.stand_in(edit self, at: Int) {
   seat = @game.seats[at]
   @all_hear("in: a stand-in has played for {seat.name}.")
-  if seat.is_here {
+  if seat.is_connected() {
     @lay_down(at, @game.stand_in_note(seat.hand))
   } else {
     @game.seats[at].face_down = unknown
@@ -273,7 +302,7 @@ fn Referee.fill_hand(edit self, at: Int, after: Str) {
 }
 
 fn Referee.turn_up(edit self) {
-  told = digits(@next_line(@members[0]))
+  told = digits(@next_announcement())
   var notes = List<Int>(), plays = List<Text>()
   for edit seat in @game.seats {
     laid = seat.face_down.take() else continue
@@ -307,9 +336,16 @@ fn Referee.finish(edit self) {
   if score >= 8 * players { verdict = "A promising rehearsal." }
   if score >= 16 * players { verdict = "The whole village came to listen." }
   if score >= 23 * players { verdict = "Fit for the palace!" }
-  @all_hear("end: {score} points. {verdict} Type start to play again.")
+  @end("{score} points. {verdict} Type start to play again.")
+}
+
+fn Referee.end(edit self, how: Str) {
+  @all_hear("end: {how}")
+  for name in @members.filter(name => @is_cut_off(name)) { @leave(name) }
   @game = Game {}
 }
+
+fn Referee.next_announcement(self) -> Text { @next_line(@connected()[0]) }
 
 fn Referee.next_line(self, name: Str) -> Text { @unread.get(name)?.first() else "(silence)" }
 
@@ -319,11 +355,11 @@ fn Referee.hears(edit self, name: Str, line: Str) {
 }
 
 fn Referee.all_hear(edit self, line: Str) {
-  for name in copy @members { @hears(name, line) }
+  for name in @connected() { @hears(name, line) }
 }
 
 fn Game.place_of(self, name: Str) -> Int? {
-  @seats.find_where(seat => seat.name == name and seat.is_here)
+  @seats.find_where(seat => seat.name == name and not seat.has_quit)
 }
 
 fn Game.is_signaled(self) -> Bool { @next_pace != @pace }

@@ -14,13 +14,15 @@ const arrival_limit = rate_limit.BucketLimit { n: 10, per: 1s, burst: 20 }
 pub type Refusal =
   | room_full
   | name_taken
+  | seat_held
   | too_busy
   | too_few
   | under_way
   | no_piece
   | only_listening
 
-// `members` is in the order in which they'll take the instruments of the next piece.
+// `members` is in the order in which they'll take the instruments of the next piece. It includes
+// the players who are cut off.
 pub type Room {
   name: Name,
   pub readonly members: List<Name> = [],
@@ -28,30 +30,38 @@ pub type Room {
   arrivals: rate_limit.Bucket,
 }
   claim @members.size <= max_players and performance.are_distinct(@members)
-  // A piece that's under way is always waiting for someone who is still here.
+  // A piece that's under way is always waiting for someone who is connected, or who was cut off and
+  // hasn't yet had their one wait.
   claim if @performance is some(current) {
     current.waits_for_those_here() and not current.is_deserted()
   }
   // Nobody can join under the name of someone who has a seat.
   claim if @performance is some(current) {
-    every seat, name in current.names { current.gone.has(seat) or @members.has(name) }
+    every seat, name in current.names { current.presence[seat] is :gone or @members.has(name) }
   }
 
-// The piece of `before` has only moved on as far as the next turn of someone who is still here, and
-// it hasn't been dropped while they had one to come.
-spec fn Room.keeps_every_turn(self, before: Room) -> Bool {
+// The piece of `before` has only moved on as far as this seat's next turn, and it hasn't been
+// dropped while the seat had one to come.
+spec fn Room.keeps_turns_of(self, before: Performance, seat: Size) -> Bool {
+  current = @performance else return before.piece.pulse.cycle == 6 and before.piece.pulse.beat == 8
+  current.names == before.names
+    and current.presence.get(seat) is some(:connected | :cut_off)
+    and current.passed_no_turn(before)
+}
+
+// That holds for everyone but `except` who was connected, or was cut off with a wait to come.
+spec fn Room.keeps_every_turn(self, before: Room, except: Name?) -> Bool {
   earlier = before.performance else return @performance is none
   every seat, name in earlier.names {
-    if @members.has(name) and not earlier.gone.has(seat) {
-      if @performance is some(current) {
-        current.names == earlier.names
-          and not current.gone.has(seat)
-          and current.passed_no_turn(earlier)
-      } else {
-        earlier.piece.pulse.cycle == 6 and earlier.piece.pulse.beat == 8
-      }
+    if except != name and earlier.presence[seat] is :connected | :cut_off {
+      @keeps_turns_of(earlier, seat)
     }
   }
+}
+
+// Who is left of these people: everyone, unless the piece has ended while they were cut off.
+spec fn Room.remaining(self, before: Room, people: [Name]) -> [Name] {
+  if @performance is none { people.filter(name => not before.holds_seat_for(name)) } else { people }
 }
 
 // The beat for which this person's next note would be refused as late.
@@ -70,6 +80,10 @@ pub fn new(name: Name) -> Room {
   Room { name, arrivals: rate_limit.Bucket.full(arrival_limit, Clock.monotonic()) }
 }
 
+pub fn Room.holds_seat_for(self, name: Name) -> Bool {
+  @performance is some(current) and current.holds_seat_for(name)
+}
+
 pub fn Room.join(edit self, edit mail: Mail, name: Name, now: MonotonicTime) fails Refusal {
   claim succeeds
     == (not (old @members).has(name)
@@ -82,6 +96,7 @@ pub fn Room.join(edit self, edit mail: Mail, name: Name, now: MonotonicTime) fai
     @members == old @members + [name] and @performance?.seat_of(name) is none
   }
 
+  if @holds_seat_for(name) { fail Refusal.seat_held }
   if @members.has(name) { fail Refusal.name_taken }
   if @members.size >= max_players { fail Refusal.room_full }
   if @arrivals.try_take(arrival_limit, now) is not :allowed { fail Refusal.too_busy }
@@ -97,8 +112,8 @@ pub fn Room.join(edit self, edit mail: Mail, name: Name, now: MonotonicTime) fai
 }
 
 pub fn Room.leave(edit self, edit mail: Mail, name: Name) {
-  claim @members == (old @members).filter(member => member != name)
-  claim @keeps_every_turn(old self) and @keeps_missed_beats(old self, except: name)
+  claim @members == @remaining(old self, (old @members).filter(member => member != name))
+  claim @keeps_every_turn(old self, except: name) and @keeps_missed_beats(old self, except: name)
 
   // Anyone else whom the beat was waiting for still has their turn.
   claim every other: Name {
@@ -112,11 +127,24 @@ pub fn Room.leave(edit self, edit mail: Mail, name: Name) {
     }
   }
 
-  @members.retain(member => member != name)
-  mail.announce("room: {name} leaves. {roll_call(@members)}")
+  see_out(edit @members, edit mail, name)
   edit current = @performance else return
   current.vacate(edit mail, current.seat_of(name) else return)
-  clear_if_finished(edit @performance)
+  clear_if_finished(edit @performance, edit @members, edit mail)
+}
+
+// This member's connection has ended, and they didn't quit.
+pub fn Room.disconnect(edit self, edit mail: Mail, name: Name) {
+  if edit @performance is some(current) and current.seat_of(name) is some(seat) {
+    current.hold_seat(edit mail, seat)
+  } else {
+    @leave(edit mail, name)
+  }
+}
+
+fn see_out(edit members: List<Name>, edit mail: Mail, name: Name) {
+  members.retain(member => member != name)
+  mail.announce("room: {name} leaves. {roll_call(members)}")
 }
 
 fn roll_call(members: [Name]) -> Text { "Here: {members.join(", ")}." }
@@ -125,7 +153,9 @@ pub fn Room.start(edit self, edit mail: Mail) fails Refusal {
   claim succeeds == (old @performance is none and (old @members).size >= 3)
   claim if fails { identical(self, old self) }
   claim if succeeds {
-    @performance is some(current) and current.names == old @members and current.gone.is_empty()
+    @performance is some(current)
+      and current.names == old @members
+      and every presence in current.presence { presence is :connected }
   }
 
   claim if succeeds {
@@ -150,8 +180,8 @@ pub fn Room.play(edit self, edit mail: Mail, name: Name, note: Note) {
 
   spec is_late = (old self).missed_by(name) is not none
   claim if succeeds and not is_late { Performance.play returned _ }
-  claim @members == old @members
-  claim @keeps_every_turn(old self) and @keeps_missed_beats(old self, except: name)
+  claim @members == @remaining(old self, old @members)
+  claim @keeps_every_turn(old self, except: none) and @keeps_missed_beats(old self, except: name)
   claim if fails { identical((self, mail), (old self, old mail)) }
 
   // A late note changes nothing but that the next won't be late, and only its sender is told. Any
@@ -191,7 +221,7 @@ pub fn Room.play(edit self, edit mail: Mail, name: Name, note: Note) {
   seat = current.seat_of(name) else fail Refusal.only_listening
   if current.missed[seat] is not none { return current.refuse_late_note(edit mail, seat) }
   current.play(edit mail, seat, note)
-  clear_if_finished(edit @performance)
+  clear_if_finished(edit @performance, edit @members, edit mail)
 }
 
 pub fn Room.signal(edit self, edit mail: Mail, name: Name, signal: Signal) {
@@ -201,7 +231,7 @@ pub fn Room.signal(edit self, edit mail: Mail, name: Name, signal: Signal) {
 
   claim if succeeds { Performance.signal returned _ }
   claim @members == old @members
-  claim @keeps_every_turn(old self) and @keeps_missed_beats(old self, except: none)
+  claim @keeps_every_turn(old self, except: none) and @keeps_missed_beats(old self, except: none)
 
   edit current = @performance else fail Refusal.no_piece
   current.signal(edit mail, current.seat_of(name) else fail Refusal.only_listening, signal)
@@ -217,8 +247,19 @@ pub fn Room.is_overdue(self, now: MonotonicTime, turn_time: Duration) -> Bool {
 }
 
 pub fn Room.stop_waiting(edit self, edit mail: Mail) {
-  claim @members == old @members
-  claim @keeps_every_turn(old self)
+  claim @members == @remaining(old self, old @members)
+
+  // So long as a player is connected, the only ones to lose later turns are those who were cut off
+  // when time ran out on their own.
+  claim if old @performance is some(before) and before.presence.has(:connected) {
+    every seat, presence in before.presence {
+      if presence is :connected or (presence is :cut_off and not before.piece.awaits(seat)) {
+        @keeps_turns_of(before, seat)
+      }
+    }
+  } else {
+    @performance is none
+  }
 
   // The piece ends, or gets to a later beat.
   claim if @performance is some(current) {
@@ -228,17 +269,30 @@ pub fn Room.stop_waiting(edit self, edit mail: Mail) {
   // Those whom the beat was waiting for have missed it, and nobody else has.
   claim if @performance is some(current) {
     old @performance is some(before)
-      and current.gone == before.gone
+      and current.gave_up_on_the_cut_off(before, seats: before.names.size)
       and current.missed_just_this_beat(before, seats: before.names.size)
   }
 
   edit current = @performance else return
+  if not current.presence.has(:connected) {
+    mail.announce(wording.abandoned)
+    return clear(edit @performance, edit @members, edit mail)
+  }
+
   current.stop_waiting(edit mail)
-  clear_if_finished(edit @performance)
+  clear_if_finished(edit @performance, edit @members, edit mail)
 }
 
-fn clear_if_finished(edit playing: Performance?) {
+fn clear_if_finished(edit playing: Performance?, edit members: List<Name>, edit mail: Mail) {
   if playing is some(current) and (current.piece.is_over() or current.is_deserted()) {
-    playing = none
+    clear(edit playing, edit members, edit mail)
+  }
+}
+
+// The keys end with the piece, so those who are still cut off have no seat to come back to.
+fn clear(edit playing: Performance?, edit members: List<Name>, edit mail: Mail) {
+  ended = playing.take() else return
+  for name in copy members {
+    if ended.holds_seat_for(name) { see_out(edit members, edit mail, name) }
   }
 }

@@ -14,14 +14,14 @@ spec fn look_alike(one: Room, other: Room, viewer: Name) -> Bool {
     and one.performance is some(a)
     and other.performance is some(b)
     and a.names == b.names
-    and a.gone == b.gone
+    and a.presence == b.presence
     and a.missed == b.missed
     and a.piece.pulse == b.piece.pulse
     and a.piece.targets == b.piece.targets
     and a.piece.score == b.piece.score
     and every seat, part in a.piece.parts {
       twin = b.piece.parts[seat]
-      if a.names[seat] == viewer and not a.gone.has(seat) {
+      if a.names[seat] == viewer and a.presence[seat] is not :gone {
         part == twin
       } else {
         part.line == twin.line and part.has_played() == twin.has_played()

@@ -23,7 +23,8 @@ pub type Outbox { pub readonly text: Text = "", pub readonly is_last: Bool = fal
 
 pub shared port Shared = SharedState<State>
 
-// A room is removed with its last member, so the listener's limit on connections bounds the tables.
+// The listener's limit on connections bounds the sessions. A room is removed with its last member,
+// which is at most one time limit after its last connection has ended.
 pub type State {
   rooms: Table<Name, Room> = Table(),
   outboxes: Table<Session, Outbox> = Table(),
@@ -78,13 +79,26 @@ pub fn State.quit(edit self, edit tx: Tx, session: Session) {
   @connected.remove(player)
   @rooms.at_to_edit(player.room).leave(edit mail, player.name)
   @deliver(edit tx, player.room, mail)
-  if @rooms.at(player.room).members.is_empty() { @rooms.remove(player.room) }
+  @forget_if_empty(player.room)
 }
 
 // The session's connection has ended. It's safe to repeat this, as an interrupted cleanup does.
 pub fn State.disconnect(edit self, edit tx: Tx, session: Session) {
+  claim before State.deliver(_, _, room_name, _) { room_name == session.player.room }
+
   @outboxes.remove(session)
-  @quit(edit tx, session)
+  if not @is_current(session) { return }
+
+  var mail = Mail()
+  player = session.player
+  @connected.remove(player)
+  @rooms.at_to_edit(player.room).disconnect(edit mail, player.name)
+  @deliver(edit tx, player.room, mail)
+  @forget_if_empty(player.room)
+}
+
+fn State.forget_if_empty(edit self, room_name: Name) {
+  if @rooms.at(room_name).members.is_empty() { @rooms.remove(room_name) }
 }
 
 pub fn State.act(edit self, edit tx: Tx, session: Session, action: Action) {
@@ -124,6 +138,7 @@ pub fn State.enforce_turn_time(edit self, edit tx: Tx, room_name: Name, turn_tim
   var mail = Mail()
   room.stop_waiting(edit mail)
   @deliver(edit tx, room_name, mail)
+  @forget_if_empty(room_name)
 }
 
 // This is for the session's own task, which needs no waking.
@@ -150,7 +165,8 @@ fn State.deliver(edit self, edit tx: Tx, room_name: Name, mail: Mail) {
   claim never uses Outbox.add except [State.post]
 
   for name in copy @rooms.at(room_name).members {
-    session = @session_of(Player { room: room_name, name }) else panic("every member is connected")
+    // Nothing is kept for a player who is cut off.
+    session = @session_of(Player { room: room_name, name }) else continue
     @post(session, mail.lines_for(name))
     tx.wake_all(session.doorbell())
   }

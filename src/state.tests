@@ -17,6 +17,12 @@ fn State.visit(edit self, edit tx: Tx, player: Player) {
   @leave(edit tx, session)
 }
 
+fn State.start_piece(edit self, edit tx: Tx) -> List<Session> {
+  sessions = [ann, bob, Player { room: "hall", name: "cy" }].map(player => @join(edit tx, player))
+  @act(edit tx, sessions[0], :start)
+  sessions
+}
+
 fn State.is_empty(self) -> Bool {
   @rooms.is_empty() and @outboxes.is_empty() and @connected.is_empty()
 }
@@ -26,6 +32,16 @@ test "nothing is kept of a room that everyone has left" {
   sessions = [ann, bob].map(player => state.join(edit tx, player))
   for at in [0, 0, 1] { state.disconnect(edit tx, sessions[at]) }
   expect state.is_empty()
+}
+
+test "a room whose players are all cut off is kept until time runs out, and no longer" {
+  var state = State {}, tx = Tx.for_test()
+  for session in state.start_piece(edit tx) { state.disconnect(edit tx, session) }
+  for is_forgotten in [false, true] {
+    _ = tasks.sleep(30s)
+    state.enforce_turn_time(edit tx, "hall", 60s)
+    expect state.is_empty() == is_forgotten
+  }
 }
 
 test "a connection that has quit can't act for a newcomer under its name, or take them out" {
@@ -102,9 +118,7 @@ test "nothing that others do at one moment overflows an outbox" (seed: u32) {
 
 test "the time limit leaves alone a room that has moved on or closed since it was found" {
   var state = State {}, tx = Tx.for_test()
-  players = [ann, bob, Player { room: "hall", name: "cy" }]
-  sessions = players.map(player => state.join(edit tx, player))
-  state.act(edit tx, sessions[0], :start)
+  sessions = state.start_piece(edit tx)
   _ = tasks.sleep(60s)
   expect state.overdue_rooms(Clock.monotonic(), 60s) == ["hall"]
 

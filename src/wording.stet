@@ -84,6 +84,8 @@ pub fn ending(piece: Piece) -> Text {
   "end: {piece.score} points. {verdict(piece.score / piece.parts.size)} Type start to play again."
 }
 
+pub const abandoned = "end: the piece is abandoned."
+
 table verdict(points_per_player: Int) -> Str {
   23..=999 => "Fit for the palace!"
   16..=22  => "The whole village came to listen."
