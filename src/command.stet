@@ -15,7 +15,15 @@ fn is_name(word: Str) -> Bool {
 // What a member of a room can do there.
 pub type Action = start | play(Note) | signal(Signal) | look
 
-pub type Command = join(room: Name, name: Name) | act(Action) | help | quit | blank
+// The words of a rejoin may be anything, since one that isn't a name gets the answer of a wrong
+// name.
+pub type Command =
+  | join(room: Name, name: Name)
+  | rejoin(room: Text, name: Text, key: Text)
+  | act(Action)
+  | help
+  | quit
+  | blank
 
 pub type BadLine = unknown | misused(usage: Text)
 
@@ -27,6 +35,8 @@ pub fn parse(line: [u8]) -> Command fails BadLine {
     ["join", ..] => {
       fail BadLine.misused("join ROOM NAME, each of 1 to {max_name_size} letters, digits or _")
     }
+    ["rejoin", room, name, key] => :rejoin(room, name, key)
+    ["rejoin", ..] => fail BadLine.misused("rejoin ROOM NAME KEY")
     ["start"] => :act(:start)
     ["play", word] | [word] if parse_note(word) is some(note) => :act(:play(note))
     ["play", ..] => fail BadLine.misused("play NOTE, which is one of 1 2 3 5 6")
@@ -50,4 +60,7 @@ expect parse("join hall abcdefghijklmnop") == :join("hall", "abcdefghijklmnop")
 expect parse("join hall abcdefghijklmnopq") fails :misused(_)
 expect parse("join hall a\u{1b}[2J") fails :misused(_)
 expect parse("join hall") fails :misused(_)
+expect parse("REJOIN Hall BOB 7K2MQ9XD") == :rejoin("hall", "bob", "7k2mq9xd")
+expect parse("rejoin hall bob") fails :misused(_)
+expect parse("rejoin hall bob 7k2m q9xd") fails :misused(_)
 expect parse([0xff, 0]) fails :unknown

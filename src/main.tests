@@ -606,6 +606,251 @@ fn drop(name: Str) {
   wait(transit)
 }
 
+const no_seat = "no: that key holds no seat.\n"
+const taken_back = "bye: your seat was taken back by another connection.\n"
+
+fn back(name: Str) -> Text { "room: {name} is back.\n" }
+
+fn with_short_turns(scenario: fn()) {
+  scenarios.run(main, settings: ["--listen", "127.0.0.1:8090", "--turn-time", "4s"], scenario)
+}
+
+// Returns what has arrived already, and doesn't spend a second on silence.
+fn Client.catch_up(edit self) -> Text {
+  news = write_bytes(@name, "", transit).bytes().utf8_lossy()
+  @heard.add(news)
+  news
+}
+
+// Also returns when the first beat was called.
+fn start_timed_piece() -> (List<Client>, MonotonicTime) {
+  var clients = ["ann", "bob", "cy"].map(name => Client { name })
+  for client in clients { _ = join(client.name) }
+  called_at = Clock.monotonic()
+  _ = clients[0].say("start\n")
+  for edit client in clients { _ = client.catch_up() }
+  (clients, called_at)
+}
+
+// Whether a read that has just ended was told of a time-out 4 to 5 seconds after `called_at`.
+fn is_time_limit(called_at: MonotonicTime) -> Bool {
+  4s - transit <= Clock.monotonic() - 100ms - called_at <= 5s + transit
+}
+
+fn Client.key(self) -> Text { @latest("key:").trim().last_bytes(8) }
+
+fn Client.rejoin(edit self) -> Text { @say("rejoin hall {@name} {@key()}\n") }
+
+test "a player who is cut off takes their seat back with their key" with scenarios {
+  with_short_turns(() => {
+    (started, _) = start_timed_piece()
+    var clients = started
+    expect Set.of(clients.map(client => client.key())).size == 3
+    for client in clients {
+      key_line =
+        "key: if you're cut off, connect again and type rejoin hall {client.name} {client.key()}\n"
+      expect client.heard.contains("{client.latest("piece:")}{key_line}cycle: ")
+      expect client.lines("key:").size == 1
+    }
+
+    shown = send("bob", "look\n")
+    expect shown.starts_with(clients[1].latest("cycle:"))
+      and shown.ends_with(clients[1].latest("turn:"))
+    drop("bob")
+    wait(1s)
+    for seat in [0, 2] { expect clients[seat].catch_up() == cut_off("bob") }
+
+    expect clients[1].say("rejoin hall bob {clients[1].key()}\n".upper_ascii())
+      == welcome + back("bob") + shown
+    for seat in [0, 2] { expect clients[seat].catch_up() == back("bob") }
+    expect clients[1].send_note().contains("\nheard: bob ")
+  })
+}
+
+test "a beat waits once for a player who is cut off, and again when they're back" with scenarios {
+  with_short_turns(() => {
+    (started, called_at) = start_timed_piece()
+    var clients = started
+    wait(2s)
+    drop("bob")
+    expect clients[0].catch_up() == cut_off("bob")
+    expect clients[0].wait_for_news().starts_with("in: a stand-in has played for bob.\n")
+    expect is_time_limit(called_at)
+
+    news = clients[0].send_note()
+    expect news.contains("beat: 4 waits for bob.\nin: a stand-in has played for bob.\nheard: bob ")
+    expect news.ends_with("{clients[0].latest("turn:")}in: a stand-in has played for bob.\n")
+    expect clients[0].latest("beat:") == "beat: 6 waits for ann, bob.\n"
+
+    shown = clients[1].rejoin()
+    expect shown.starts_with("{welcome}{back("bob")}cycle: ") and shown.contains(" . # . _  bob\n")
+    expect shown.ends_with("  cy\nhand: {clients[1].cards()}\n")
+    expect clients[1].send_note() == "no: your note for this beat is already in.\n"
+
+    _ = clients[0].catch_up()
+    _ = clients[0].send_note()
+    expect clients[1].catch_up().contains("beat: 8, the gong, waits for ann, bob, cy.\nturn: ")
+    expect clients[1].send_note().ends_with("\nin: bob has played. Waiting for ann, cy.\n")
+  })
+}
+
+test "a second connection takes the seat from a silent one, and its first note isn't late"
+    with scenarios {
+  with_short_turns(() => {
+    (started, _) = start_timed_piece()
+    var clients = started
+    _ = clients[0].wait_for_news()
+    _ = clients[0].send_note()
+    for edit client in clients { _ = client.catch_up() }
+
+    var second = Client { name: "second" }
+    shown = second.say("rejoin hall bob {clients[1].key()}\n")
+    expect shown.starts_with(welcome + back("bob")) and shown.ends_with(clients[1].latest("turn:"))
+    first = write_bytes("bob", "{clients[1].cards()[..1]}\nquit\n", 1s)
+    expect first.bytes().utf8_lossy() == taken_back and first.is_closed()
+
+    drop("bob")
+    for seat in [0, 2] { expect clients[seat].catch_up() == back("bob") }
+    expect second.send_note().contains("\nheard: bob ")
+  })
+}
+
+test "a held seat keeps its name and its place, and only its own key opens it" with scenarios {
+  with_short_turns(() => {
+    var clients = start_piece(5)
+    drop("ed")
+    for edit client in clients[..4] { expect client.catch_up() == cut_off("ed") }
+
+    key = clients[4].key()
+    expect join("ed") == "{welcome}no: that seat is held. Type rejoin ROOM NAME KEY.\n"
+    expect send("ed", "join hall flo\n") == "no: that room is full.\n"
+    for words in [
+      "hall ed {clients[3].key()}",
+      "yard ed {key}",
+      "hall flo {key}",
+      "hall e!d {key}",
+      "hall ed {key}0",
+      "hall ed {key[..7]}",
+    ] {
+      expect send("ed", "rejoin {words}\n") == no_seat
+    }
+
+    expect send("ed", "rejoin hall ed\n") == "no: type rejoin ROOM NAME KEY.\n"
+    expect send("di", "rejoin hall ed {key}\n") == "no: you're in a room already.\n"
+    for edit client in clients[..4] { expect client.catch_up() == "" }
+    expect clients[4].rejoin().starts_with(back("ed"))
+  })
+}
+
+test "a key ends when its player quits, even if they join again" with scenarios {
+  with_short_turns(() => {
+    var clients = start_piece()
+    _ = send("bob", "quit\n")
+    for name in ["ann", "cy"] {
+      expect receive(name)
+        .starts_with("room: bob leaves. Here: cy, ann.\nin: a stand-in has played for bob.\n")
+    }
+
+    drop("bob")
+    expect clients[1].rejoin() == welcome + no_seat
+    expect join("bob").ends_with("You can listen, and play in the next.\n")
+    expect send("second", "rejoin hall bob {clients[1].key()}\n") == welcome + no_seat
+
+    drop("bob")
+    expect receive("ann").ends_with("room: bob leaves. Here: cy, ann.\n")
+  })
+}
+
+test "a signal and a face-down note outlast a drop" with scenarios {
+  with_short_turns(() => {
+    var clients = start_piece()
+    for _ in 0..4 { play_beat(edit clients) }
+    drum = clients[0].say("slower\n")
+    note: Text = clients[0].cards()[..1]
+    _ = clients[0].send_note()
+    hand = clients[0].latest("hand:")
+    drop("ann")
+
+    shown = clients[0].rejoin()
+    expect shown.contains("\n{drum}look: ")
+      and shown.contains(" #  ann\n")
+      and shown.ends_with(hand)
+    expect clients[0].say("faster\n") == "no: you've already signaled in this cycle.\n"
+
+    play_beat(edit clients)
+    expect clients[0].latest("gong:").starts_with("gong: ann {note}, ")
+    expect clients[0].latest("cycle:").starts_with("cycle: 2 of 6, slow pace.")
+  })
+}
+
+test "a piece goes on if one of a group that was cut off is back in time" with scenarios {
+  has_listener = each(true, false)
+  with_short_turns(() => {
+    (started, called_at) = start_timed_piece()
+    var clients = started
+    if has_listener { _ = join("di") }
+    for client in clients { drop(client.name) }
+
+    wait(3s - (Clock.monotonic() - called_at))
+    expect clients[2].rejoin().starts_with(welcome + back("cy"))
+    news = clients[2].wait_for_news()
+    expect is_time_limit(called_at)
+    expect news.starts_with("in: a stand-in has played for bob.\n")
+      and news.ends_with("\nbeat: 3 waits for ann.\n")
+  })
+}
+
+test "a piece is abandoned if time runs out with no player connected" with scenarios {
+  with_short_turns(() => {
+    (clients, called_at) = start_timed_piece()
+    _ = join("di")
+    for client in clients { drop(client.name) }
+    var di = Client { name: "di" }
+    expect di.catch_up() == cut_off("ann") + cut_off("bob") + cut_off("cy")
+
+    expect di.wait_for_news().lines() == [
+      "end: the piece is abandoned.",
+      "room: bob leaves. Here: cy, ann, di.",
+      "room: cy leaves. Here: ann, di.",
+      "room: ann leaves. Here: di.",
+    ]
+    expect is_time_limit(called_at)
+  })
+}
+
+test "a room is forgotten if nobody comes back in time" with scenarios {
+  with_short_turns(() => {
+    var clients = start_piece()
+    for client in clients { drop(client.name) }
+    wait(4s)
+    expect clients[2].rejoin() == welcome + no_seat
+    expect join("cy") == "room: cy joins. Here: cy.\n{too_few}"
+  })
+}
+
+test "a player who is cut off leaves when the piece ends, and their key ends too" with scenarios {
+  with_short_turns(() => {
+    var clients = start_piece()
+    for _ in 0..29 { play_beat(edit clients) }
+    _ = clients[2].send_note()
+    old_rejoin = "rejoin hall cy {clients[2].key()}\n"
+    drop("cy")
+    for seat in [0, 1] { _ = clients[seat].send_note() }
+    for edit client in clients[..2] {
+      _ = client.catch_up()
+      expect client.heard.ends_with(
+        client.latest("gong:") + client.latest("end:") + "room: cy leaves. Here: bob, ann.\n"
+      )
+    }
+
+    expect send("second", old_rejoin) == welcome + no_seat
+    _ = join("cy")
+    _ = clients[2].say("start\n")
+    expect clients[2].lines("key:").size == 2 and not old_rejoin.contains(clients[2].key())
+    expect send("second", old_rejoin) == no_seat
+  })
+}
+
 test "a player is cut off even if it's the server that closes their connection" with scenarios {
   with_server(() => {
     _ = start_piece()
@@ -654,7 +899,8 @@ test "rooms that are overdue together all move on, and hear only of their own pi
 
 test "look shows the cycle so far, with this beat's notes face down" with scenarios {
   with_server(() => {
-    expect send("ann", "help\n").contains("help:   join ROOM NAME")
+    help = send("ann", "help\n")
+    expect help.contains("help:   join ROOM NAME") and help.contains("help:   rejoin ROOM NAME KEY")
     _ = join("ann")
     expect send("ann", "look\n") == "room: Here: ann.\n"
 

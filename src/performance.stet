@@ -22,7 +22,8 @@ pub type Performance {
   pub readonly keys: List<SeatKey>,       // for each seat
   pub readonly presence: List<Presence>,  // for each seat
   pub readonly called_at: MonotonicTime,  // when the current beat began to wait
-  // For each seat, the latest beat on which its time ran out, until its player next sends a note.
+  // For each seat, the latest beat on which its time ran out, until its player next sends a note
+  // or rejoins.
   pub readonly missed: List<Beat?>,
 }
   claim @names.size == @piece.parts.size and @missed.size == @names.size
@@ -232,6 +233,15 @@ pub fn Performance.vacate(edit self, edit mail: Mail, seat: Size) {
 pub fn Performance.hold_seat(edit self, edit mail: Mail, seat: Size) {
   @presence[seat] = :cut_off
   mail.announce("room: {@names[seat]} is cut off. The seat is held.")
+}
+
+// The player is shown where the piece stands, so their next note can't be meant for an earlier
+// beat.
+pub fn Performance.welcome_back(edit self, edit mail: Mail, seat: Size) {
+  @presence[seat] = :connected
+  @missed[seat] = none
+  mail.announce("room: {@names[seat]} is back.")
+  @look(edit mail, @names[seat])
 }
 
 pub fn Performance.signal(edit self, edit mail: Mail, seat: Size, signal: Signal) {

@@ -7,6 +7,7 @@ pub table of_room(refusal: room.Refusal) -> Str {
   :room_full      => "that room is full"
   :name_taken     => "someone in that room has that name"
   :seat_held      => "that seat is held. Type rejoin ROOM NAME KEY"
+  :wrong_key      => "that key holds no seat"
   :too_busy       => "too many have just joined that room. Try again in a moment"
   :too_few        => "a piece needs at least 3 players"
   :under_way      => "a piece is under way"

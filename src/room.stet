@@ -15,6 +15,7 @@ pub type Refusal =
   | room_full
   | name_taken
   | seat_held
+  | wrong_key
   | too_busy
   | too_few
   | under_way
@@ -109,6 +110,16 @@ pub fn Room.join(edit self, edit mail: Mail, name: Name, now: MonotonicTime) fai
   } else {
     mail.whisper(name, "wait: a piece needs {min_players} to {max_players} players.")
   }
+}
+
+// This works whether or not the player is known to be cut off.
+pub fn Room.rejoin(edit self, edit mail: Mail, name: Name, key: Str, now: MonotonicTime)
+    fails Refusal {
+  edit current = @performance else fail Refusal.wrong_key
+  seat = current.seat_of(name) else fail Refusal.wrong_key
+  if not current.keys[seat].matches(key) { fail Refusal.wrong_key }
+  if @arrivals.try_take(arrival_limit, now) is not :allowed { fail Refusal.too_busy }
+  current.welcome_back(edit mail, seat)
 }
 
 pub fn Room.leave(edit self, edit mail: Mail, name: Name) {

@@ -1,6 +1,7 @@
 // The key with which a player can take their seat back. Its text is private to this module, and
 // main.stet says who may ask for it.
 import clock { random_id }
+import sha256
 
 const key_size = 8
 const radix = 36  // the digits and the lower-case letters
@@ -11,5 +12,8 @@ pub type SeatKey { text: Text }
 pub fn new() -> SeatKey {
   SeatKey { text: random_id(radix.pow(key_size)).to_radix(radix, key_size) }
 }
+
+// How long this takes says nothing of how close a guess was.
+pub fn SeatKey.matches(self, typed: Str) -> Bool { sha256.constant_time_eq(@text, typed) }
 
 pub fn SeatKey.expose(self) -> Text { @text }

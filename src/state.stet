@@ -11,6 +11,10 @@ const output_added = tasks.Notify.new()
 
 pub data Player { room: Name, name: Name }
 
+fn Player.named(room_name: Str, name: Str) -> Player? {
+  Player { room: try Name.of(room_name), name: try Name.of(name) }
+}
+
 // One connection's stay in a room. No two have the same number, so a connection that has yet to
 // close can't be taken for a later one under the same name.
 pub data Session { player: Player, number: Int }
@@ -46,6 +50,23 @@ pub fn State.join(edit self, edit tx: Tx, player: Player) -> Session fails room.
   var mail = Mail()
   edit room = @rooms.get_or_insert(player.room, room.new(player.room))
   room.join(edit mail, player.name, Clock.monotonic())
+  session = @open_session(player)
+  @deliver(edit tx, player.room, mail)
+  session
+}
+
+pub fn State.rejoin(edit self, edit tx: Tx, room_name: Str, name: Str, key: Str) -> Session
+    fails room.Refusal {
+  var mail = Mail()
+  player = Player.named(room_name, name) else fail room.Refusal.wrong_key
+  edit hall = @rooms.get_to_edit(player.room) else fail room.Refusal.wrong_key
+  hall.rejoin(edit mail, player.name, key, Clock.monotonic())
+
+  if @session_of(player) is some(replaced) {
+    @reply(replaced, "bye: your seat was taken back by another connection.", is_last: true)
+    tx.wake_all(replaced.doorbell())
+  }
+
   session = @open_session(player)
   @deliver(edit tx, player.room, mail)
   session
@@ -141,7 +162,7 @@ pub fn State.enforce_turn_time(edit self, edit tx: Tx, room_name: Name, turn_tim
   @forget_if_empty(room_name)
 }
 
-// This is for the session's own task, which needs no waking.
+// This doesn't wake the session's task, which is usually the caller.
 pub fn State.reply(edit self, session: Session, text: Str, is_last: Bool) {
   edit outbox = @outboxes.at_to_edit(session)
   for line in text.lines() { outbox.add(line) }

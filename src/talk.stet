@@ -8,7 +8,7 @@ import ./piece
 import ./refusals
 import ./rhythm
 import ./room
-import ./state { Outbox, Player, Session, Shared }
+import ./state { Outbox, Player, Session, Shared, State }
 
 const max_line_size = 256
 const typing_timeout = 10m  // A person has this long to join a room, or to finish a line.
@@ -59,15 +59,11 @@ fn admit(edit connection: listener.Connection) -> Membership? {
     match request {
       :join(room_name, name) => {
         player = Player { room: room_name, name }
-        session = shared_state.change(
-          Shared,
-          (state, tx) => state.join(edit tx, player),
-        ) catch refusal {
-          connection.send("no: {refusals.of_room(refusal)}.\n")
-          continue
-        }
-
-        return Membership { session }
+        return enter(edit connection, (state, tx) => state.join(edit tx, player)) else continue
+      }
+      :rejoin(room_name, name, key) => {
+        return enter(edit connection, (state, tx) => state.rejoin(edit tx, room_name, name, key))
+          else continue
       }
       :act(_) => connection.send("no: join a room first.\n")
       :quit => {
@@ -78,6 +74,19 @@ fn admit(edit connection: listener.Connection) -> Membership? {
       :blank => {}
     }
   }
+}
+
+// Returns none, and tells the client why, if the room refuses them.
+fn enter(
+  edit connection: listener.Connection,
+  arrive: fn(edit State, edit shared_state.Tx) -> Session fails room.Refusal,
+) -> Membership? {
+  session = shared_state.change(Shared, arrive) catch refusal {
+    connection.send("no: {refusals.of_room(refusal)}.\n")
+    return none
+  }
+
+  Membership { session }
 }
 
 // Returns the last outbox unsent, so that the session has ended before anything more can happen.
@@ -119,7 +128,7 @@ fn answer(session: Session, line: [u8]) {
   }
 
   match request {
-    :join(_, _) => reply(session, "no: you're in a room already.\n")
+    :join(_, _) | :rejoin(_, _, _) => reply(session, "no: you're in a room already.\n")
     :act(action) => act(session, action)
     :quit => quit(session)
     :help => reply(session, help)
