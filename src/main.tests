@@ -3,7 +3,7 @@ import random
 import sim
 import tasks
 import server/scenarios { checkpoint, close, send_sigterm, wait, write_bytes }
-import ./referee { Referee }
+import ./referee { Referee, spare }
 
 const welcome = "welcome: Meeting at the Gong. Type help, or join ROOM NAME.\n"
 const too_few = "wait: a piece needs 3 to 5 players.\n"
@@ -851,6 +851,101 @@ test "a player who is cut off leaves when the piece ends, and their key ends too
   })
 }
 
+test "each new drop gets one wait, and a turn that runs out after a return is late" with scenarios {
+  drops_again = each(true, false)
+  with_server(() => {
+    var clients = start_piece()
+    drop("bob")
+    wait(61s)
+    _ = clients[1].rejoin()
+    if drops_again { drop("bob") }
+    _ = clients[0].catch_up()
+    expect clients[0].send_note().ends_with("\nbeat: 4 waits for bob.\n")
+
+    wait(55s)
+    if drops_again { _ = clients[1].rejoin() }
+    wait(6s)
+    expect clients[1].catch_up().contains("in: a stand-in has played for bob.\n")
+    expect clients[1].send_note().starts_with(too_late(4))
+  })
+}
+
+test "of three connections that rejoin at once, just one keeps the seat" with scenarios {
+  with_server(() => {
+    var clients = start_piece()
+    line = "rejoin hall bob {clients[1].key()}\n"
+    rivals = ["one", "two", "three"]
+    replies = simulate(only: [], () => tasks.map(rivals, rival => send(rival, line)))
+    heard = List.filled_by(3, at => {
+      // A read of a connection that has closed would open a new one.
+      if replies[at].ends_with(taken_back) {
+        replies[at]
+      } else {
+        replies[at] + receive(rivals[at])
+      }
+    })
+
+    expect heard.all(text => text.starts_with(welcome + back("bob")) and text.count("room:") == 1)
+    expect heard.count(text => text.ends_with(taken_back)) == 2 and receive("bob") == taken_back
+
+    winner = heard.find_where(text => not text.contains("bye:")) else panic("one has the seat")
+    expect send(rivals[winner], "{clients[1].cards()[..1]}\n").contains("\nheard: bob ")
+    expect receive("ann").starts_with("{back("bob").repeat(3)}heard: bob ")
+  })
+}
+
+test "what an old connection does as its seat is taken back counts before the return or never"
+    with scenarios {
+  deed = each("note", "quit", "drop")
+  with_server(() => {
+    var clients = start_piece()
+    lines = [
+      if deed == "note" { "{clients[1].cards()[..1]}\n" } else { "quit\n" },
+      "rejoin hall bob {clients[1].key()}\n",
+    ]
+    _ = receive("second")
+    replies = simulate(only: [], () => {
+      sim.set_max_delay(0s)  // so that the lines arrive together
+      tasks.map_index(2, at => {
+        if at == 0 and deed == "drop" {
+          drop("bob")
+          return ""
+        }
+
+        send(["bob", "second"][at], lines[at])
+      })
+    })
+
+    (before_return, since) = receive("ann").cut_text(back("bob"))
+    if before_return.starts_with("room: bob leaves.") {
+      expect since is none and replies == ["bye: thanks for playing.\n", no_seat]
+      return
+    }
+
+    has_played = before_return.contains("heard: bob ")
+    expect since == "" and replies[0].contains("heard: bob ") == has_played
+    expect deed == "drop" or (replies[0].ends_with(taken_back) and not replies[0].contains("room:"))
+    expect send("second", "look\n").contains("\nturn: ") != has_played
+  })
+}
+
+test "a return that races the time limit keeps its turn, or finds it played" with scenarios {
+  with_short_turns(() => {
+    (started, called_at) = start_timed_piece()
+    var clients = started
+    drop("bob")
+    simulate(only: [], () => {
+      wait(Duration.from_ms(3500 + Sim.below(2000)) - (Clock.monotonic() - called_at))
+      _ = clients[1].say("rejoin hall bob {clients[1].key()}\n{clients[1].cards()[..1]}\n")
+    })
+
+    _ = clients[0].catch_up()
+    was_played = clients[0].lines("in: a stand-in").size == 1
+    expect clients[1].lines("no:") == if was_played { ["no: it isn't your turn."] } else { [] }
+    expect clients[0].lines("beat:") == ["beat: 2 waits for bob.", "beat: 3 waits for ann."]
+  })
+}
+
 test "a player is cut off even if it's the server that closes their connection" with scenarios {
   with_server(() => {
     _ = start_piece()
@@ -921,27 +1016,42 @@ test "look shows the cycle so far, with this beat's notes face down" with scenar
   })
 }
 
-type Move = join | quit | hang_up | start | play(Int) | signal(Int) | look | time_out
+type Move =
+  | join
+  | rejoin(key: Text)
+  | quit
+  | hang_up
+  | start
+  | play(Int)
+  | signal(Int)
+  | look
+  | time_out
 
 const transit = 10ms  // The simulated network takes a few milliseconds, and not always the same.
 
 // A room on the real server, in which the referee judges every line that anyone is sent.
-type Hall { referee: Referee = Referee {}, called_at: MonotonicTime }
+type Hall {
+  referee: Referee = Referee {},
+  called_at: MonotonicTime,
+  connections: Map<Text, Text> = Map(),  // for those who have swapped theirs
+}
+
+fn Hall.connection_of(self, name: Str) -> Text { @connections.get(name) else name }
 
 fn Hall.make(edit self, name: Str, move: Move) {
-  edit referee = @referee
-  beats_called = referee.beats_called
+  beats_called = @referee.beats_called
   var moved_at = Clock.monotonic()
   match move {
-    :join => referee.receive(name, "join hall {name}\n")
-    :quit => referee.receive(name, "quit\n")
-    :hang_up => close(name)
-    :start => referee.receive(name, "start\n")
-    :play(note) => referee.receive(name, "{note}\n")
-    :signal(step) => referee.receive(name, if step < 0 { "faster\n" } else { "slower\n" })
-    :look => referee.receive(name, "look\n")
+    :join => @receive(name, "join hall {name}\n")
+    :quit => @receive(name, "quit\n")
+    :rejoin(key) => @send_rejoin(name, key)
+    :hang_up => close(@connection_of(name))
+    :start => @receive(name, "start\n")
+    :play(note) => @receive(name, "{note}\n")
+    :signal(step) => @receive(name, if step < 0 { "faster\n" } else { "slower\n" })
+    :look => @receive(name, "look\n")
     :time_out => {
-      referee.receive(name, "", patience: 2m)
+      @receive(name, "", patience: 2m)
       moved_at = Clock.monotonic() - 100ms  // A read ends that long after its last line.
 
       // Nothing that was done in the meantime has moved the limit.
@@ -949,12 +1059,14 @@ fn Hall.make(edit self, name: Str, move: Move) {
     }
   }
 
-  for member in referee.connected() {
-    if member != name { referee.receive(member, "") }
+  for member in @referee.connected() {
+    if member != name { @receive(member, "") }
   }
 
+  edit referee = @referee
   match move {
     :join => referee.join(name)
+    :rejoin(key) => referee.rejoin(name, key)
     :quit => referee.quit(name)
     :hang_up => referee.hang_up(name)
     :start => referee.start(name)
@@ -965,13 +1077,28 @@ fn Hall.make(edit self, name: Str, move: Move) {
   }
 
   expect referee.unread.values().flat_map(lines => lines) == []
-  if move is not :hang_up and not referee.connected().has(name) { close(name) }
   if referee.beats_called != beats_called { @called_at = moved_at }
+  if move is :join | :quit and not @referee.connected().has(name) { close(@connection_of(name)) }
 }
 
-fn Referee.receive(edit self, name: Str, text: Str, patience: Duration = transit) {
-  reply = write_bytes(name, text, patience).bytes().utf8_lossy()
-  for line in reply.lines() { @unread.get_or_insert(name, []).push(line) }
+// Types it on the spare connection. If the key is right, that changes places with the player's own.
+fn Hall.send_rejoin(edit self, name: Str, key: Str) {
+  is_right = @referee.key_of(name) == key
+  if is_right {
+    (own, other) = (@connection_of(name), @connection_of(spare))
+    @connections[name] = other
+    @connections[spare] = own
+  }
+
+  @receive(if is_right { name } else { spare }, "rejoin hall {name} {key}\n")
+  if is_right and @referee.is_cut_off(name) { return }
+  @receive(spare, "")
+  close(@connection_of(spare))
+}
+
+fn Hall.receive(edit self, name: Str, text: Str, patience: Duration = transit) {
+  reply = write_bytes(@connection_of(name), text, patience).bytes().utf8_lossy()
+  for line in reply.lines() { @referee.unread.get_or_insert(name, []).push(line) }
 }
 
 const people: List<Text> = ["ann", "bob", "cy", "di", "ed", "flo"]
@@ -1006,7 +1133,14 @@ test "each player is told just what the referee expects, through pieces at every
 // anyone might do, allowed or not.
 fn Hall.any_move(self, edit rng: random.Rng) -> (Text, Move) {
   name = people[rng.below(people.size)]
-  if not @referee.connected().has(name) { return (name, :join) }
+  is_connected = @referee.connected().has(name)
+  if @referee.key_of(name) is some(key) and rng.chance(if is_connected { 0.02 } else { 0.4 }) {
+    return (name, :rejoin(key))
+  }
+
+  // This may be anyone's key, from this piece or an earlier one.
+  if rng.chance(0.03) and rng.choice(@referee.keys) is some(key) { return (name, :rejoin(key)) }
+  if not is_connected { return (name, :join) }
   if not @referee.is_playing() and rng.chance(0.3) { return (name, :start) }
   if rng.choice(@referee.awaited()) is some(seat) {
     if Clock.monotonic() - @called_at > 50s or rng.chance(0.05) { return (name, :time_out) }
@@ -1018,9 +1152,9 @@ fn Hall.any_move(self, edit rng: random.Rng) -> (Text, Move) {
   move: Move = match rng.below(20) {
     0 => :quit
     1 => :start
-    2 => :hang_up
-    3..=5 => :look
-    6..=13 => :signal([-1, 1][rng.below(2)])
+    2..=3 => :hang_up
+    4..=6 => :look
+    7..=13 => :signal([-1, 1][rng.below(2)])
     else => :play([1, 2, 3, 5, 6][rng.below(5)])
   }
 

@@ -17,6 +17,10 @@ const rows: List<Row> = [
   Row { instrument: "saron", hand_size: 4, beats: ["8", "4 8", "2 4 6 8"] },
 ]
 
+const welcome = "welcome: Meeting at the Gong. Type help, or join ROOM NAME."
+
+pub const spare = "spare"  // Stands for a connection that has been refused a seat, or has lost one.
+
 const unknown = 0  // The note of a player who isn't connected, until it's revealed.
 
 pub data Seat {
@@ -64,14 +68,16 @@ pub fn Referee.awaited(self) -> List<Seat> { @game.seats.filter(seat => @game.aw
 
 pub fn Referee.connected(self) -> List<Text> { @members.filter(name => not @is_cut_off(name)) }
 
+pub fn Referee.key_of(self, name: Str) -> Text? { @game.seats[try @game.place_of(name)].key }
+
 pub fn Referee.is_cut_off(self, name: Str) -> Bool {
   @game.seats.any(seat => seat.name == name and seat.is_cut_off)
 }
 
-// Each of the next eight takes a move that has been made, and checks the lines that it led to.
+// Each of the next nine takes a move that has been made, and checks the lines that it led to.
 
 pub fn Referee.join(edit self, name: Str) {
-  @hears(name, "welcome: Meeting at the Gong. Type help, or join ROOM NAME.")
+  @hears(name, welcome)
   if @is_cut_off(name) {
     return @hears(name, "no: that seat is held. Type rejoin ROOM NAME KEY.")
   }
@@ -87,6 +93,26 @@ pub fn Referee.join(edit self, name: Str) {
   } else {
     @all_hear("ready: type start when everyone is here.")
   }
+}
+
+// This is typed on a new connection.
+pub fn Referee.rejoin(edit self, name: Str, key: Str) {
+  if @key_of(name) != key {
+    @hears(spare, welcome)
+    return @hears(spare, "no: that key holds no seat.")
+  }
+
+  if not @is_cut_off(name) {
+    @hears(spare, "bye: your seat was taken back by another connection.")
+  }
+
+  for edit seat in @game.seats {
+    if seat.name == name { seat = Seat { ..seat, is_cut_off: false, ran_out: [] } }
+  }
+
+  @hears(name, welcome)
+  @all_hear("room: {name} is back.")
+  @look(name)
 }
 
 pub fn Referee.quit(edit self, name: Str) {
@@ -177,7 +203,9 @@ pub fn Referee.look(edit self, name: Str) {
     @hears(name, "look: {seat.row.instrument.pad_end(8)} {cells}  {seat.name}")
   }
 
-  @hears(name, game.cards_line(game.seats[game.place_of(name) else return]))
+  at = game.place_of(name) else return
+  if game.seats[at].hand.is_empty() { @fill_hand(at, after: ":") }
+  @hears(name, game.cards_line(@game.seats[at]))
 }
 
 pub fn Referee.time_out(edit self) {
@@ -273,8 +301,15 @@ fn Referee.stand_in(edit self, at: Int) {
   if seat.is_connected() {
     @lay_down(at, @game.stand_in_note(seat.hand))
   } else {
-    @game.seats[at].face_down = unknown
+    @game.seats[at].lay_down_unseen()
   }
+}
+
+// Nobody is told what was played or drawn, so the hand counts as unseen until it's next shown.
+fn Seat.lay_down_unseen(edit self) {
+  @face_down = unknown
+  @unseen.append(replace(edit @hand, []))
+  if @unseen.size == @row.hand_size { @unseen.push(@spent.remove(0)) }
 }
 
 fn Referee.lay_down(edit self, at: Int, note: Int) {
@@ -289,7 +324,8 @@ fn Referee.lay_down(edit self, at: Int, note: Int) {
 // A new card may be any that hasn't been seen. Once all have been, the spent ones come round again.
 fn Referee.fill_hand(edit self, at: Int, after: Str) {
   line = @next_line(@game.seats[at].name)
-  var drawn = digits(line.cut_text(after).1 else panic("expected a hand, and got: {line}"))
+  rest = line.cut_text(after).1 else panic("expected a hand, and got: {line}")
+  var drawn = digits(rest.cut('.').0)
   edit seat = @game.seats[at]
   for card in seat.hand { remove_one(edit drawn, card) }
   for card in drawn {
@@ -307,6 +343,11 @@ fn Referee.turn_up(edit self) {
   for edit seat in @game.seats {
     laid = seat.face_down.take() else continue
     note = if laid == unknown { told[notes.size] } else { laid }
+    if laid == unknown {
+      remove_one(edit seat.unseen, note)
+      seat.spent.push(note)
+    }
+
     seat.revealed[@game.beat] = note
     notes.push(note)
     plays.push("{seat.name} {note}")

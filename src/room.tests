@@ -7,7 +7,16 @@ const people: List<Name> = ["ann", "bob", "cy", "di", "ed", "flo"]
 
 type Who = Int where 0 <= it < 6
 type Card = Int where 0 <= it < 4  // a position in the hand
-type Step = join(Who) | leave(Who) | start | signal(Who, Signal) | play(Who, Card) | time_out
+
+type Step =
+  | join(Who)
+  | leave(Who)
+  | disconnect(Who)
+  | rejoin(Who)
+  | start
+  | signal(Who, Signal)
+  | play(Who, Card)
+  | time_out
 
 fn started(player_count: Size) -> Room {
   var room = new("hall"), mail = Mail()
@@ -21,6 +30,11 @@ fn Room.piece(self) -> Piece { @performance?.piece else panic("no piece is under
 fn Room.hand_of(self, name: Name) -> List<Note>? {
   current = try @performance
   current.piece.parts[try current.seat_of(name)].hand()
+}
+
+fn Room.key_of(self, name: Name) -> Text? {
+  current = try @performance
+  current.keys[try current.seat_of(name)].expose()
 }
 
 // All that someone was just told, and all that they could find out by looking.
@@ -71,6 +85,13 @@ fn Room.take_step(edit self, edit mail: Mail, step: Step) {
   match step {
     :join(who) => @join(edit mail, people[who], Clock.monotonic()) catch _ {}
     :leave(who) => if @members.has(people[who]) { @leave(edit mail, people[who]) }
+    :disconnect(who) => if @members.has(people[who]) { @disconnect(edit mail, people[who]) }
+    :rejoin(who) => @rejoin(
+      edit mail,
+      people[who],
+      @key_of(people[who]) else "",
+      Clock.monotonic(),
+    ) catch _ {}
     :start => @start(edit mail) catch _ {}
     :signal(who, signal) => @signal(edit mail, people[who], signal) catch _ {}
     :play(who, card) => {
@@ -94,7 +115,9 @@ test "whatever people do, each sees only their own hand, and the piece can end" 
     if room.performance is none { continue }
 
     for name in people {
-      private_lines = room.known_to(mail, name).filter(line => shown_hand(line) is not none)
+      // The state sends nothing to a player who is cut off.
+      sent = if room.holds_seat_for(name) { Mail() } else { mail }
+      private_lines = room.known_to(sent, name).filter(line => shown_hand(line) is not none)
       expect private_lines.all(line => shown_hand(line) == room.hand_of(name))
       expect private_lines.is_empty() == (room.hand_of(name) is none)
     }

@@ -80,6 +80,56 @@ test "a room admits 20 arrivals at once and then 10 a second, and refusals don't
   }
 }
 
+fn State.key_of(self, player: Player) -> Text? {
+  current = try @rooms.get(player.room)?.performance
+  current.keys[try current.seat_of(player.name)].expose()
+}
+
+test "a return counts as an arrival, unless its key is wrong" {
+  var state = State {}, tx = Tx.for_test()
+  var session = state.start_piece(edit tx)[1]
+  key = state.key_of(bob) else panic("Bob has a seat")
+  for _ in 0..30 {
+    expect state.rejoin(edit tx, "hall", "ann", key) fails :wrong_key
+  }
+
+  for _ in 0..17 { session = state.rejoin(edit tx, "hall", "bob", key) }
+  _ = state.take_outbox(session)
+
+  expect state.rejoin(edit tx, "hall", "bob", key) fails :too_busy
+  expect state.rejoin(edit tx, "hall", "ann", key) fails :wrong_key
+  expect state.join(edit tx, Player { room: "hall", name: "di" }) fails :too_busy
+  expect state.is_current(session) and not state.has_output(session)
+
+  _ = tasks.sleep(100ms)
+  _ = state.rejoin(edit tx, "hall", "bob", key)
+}
+
+// A connection that's stuck in a write can outlive its seat by a minute.
+test "a replaced connection gets what was waiting for it and a goodbye, and can do nothing more" {
+  var state = State {}, tx = Tx.for_test()
+  sessions = state.start_piece(edit tx)
+  waiting = copy state.outboxes.at(sessions[0]).text
+  second = state.rejoin(edit tx, "hall", "ann", state.key_of(ann) else panic("Ann has a seat"))
+  _ = state.take_outbox(second)
+
+  for action in [Action.signal(:slower), :play(1), :look, :start] {
+    state.act(edit tx, sessions[0], action)
+  }
+
+  state.quit(edit tx, sessions[0])
+  expect not state.has_output(second)
+
+  state.quit(edit tx, sessions[1])
+  outbox = state.take_outbox(sessions[0])
+  expect outbox.is_last
+  expect outbox.text == "{waiting}bye: your seat was taken back by another connection.\n"
+
+  _ = state.take_outbox(second)
+  state.disconnect(edit tx, sessions[0])
+  expect state.is_current(second) and not state.has_output(second)
+}
+
 fn any_action(edit rng: random.Rng) -> Action {
   match rng.below(10) {
     0 => :start
@@ -102,12 +152,14 @@ test "nothing that others do at one moment overflows an outbox" (seed: u32) {
 
     other = Player { room: "hall", name: "sixteen_letters{rng.below(4)}" }
     session = state.session_of(other) else {
+      _ = state.rejoin(edit tx, "hall", other.name, state.key_of(other) else "") catch _ {}
       _ = state.join(edit tx, other) catch _ {}
       continue
     }
 
     if rng.chance(restlessness) {
-      state.leave(edit tx, session)
+      if rng.chance(0.5) { state.quit(edit tx, session) }
+      state.disconnect(edit tx, session)
     } else {
       state.act(edit tx, session, any_action(edit rng)) catch _ {}
     }
