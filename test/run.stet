@@ -1,5 +1,6 @@
 // Plays whole pieces on the built server, over real sockets, in many full rooms at once. The
-// drummers slow down, which makes for the most turns.
+// drummers slow down, which makes for the most turns. Partway through, every player moves to a new
+// connection.
 import exec
 import net
 import settings
@@ -12,11 +13,11 @@ const room_size = 5
 
 // Plays until the piece ends, and returns the instrument's name and how many turns it had.
 fn play_piece(port: net.Port, room: Int, name: Str) -> (Text, Int) {
-  socket = net.connect("127.0.0.1", port)
+  var socket = net.connect("127.0.0.1", port)
   var connection = listener.wrap_outgoing(socket.id(), 30s)
   connection.send("join room{room} {name}\n")
 
-  var instrument = "", turns = 0
+  var instrument = "", turns = 0, rejoin: Text? = none
   loop {
     connection.flush()
     line = connection.read_line(256).utf8_lossy()
@@ -28,6 +29,17 @@ fn play_piece(port: net.Port, room: Int, name: Str) -> (Text, Int) {
         instrument = played
         if played == "kendang" { connection.send("slower\n") }
       }
+      ["key:", ..] => rejoin = "rejoin room{room} {name} {line.last_bytes(8)}\n"
+      ["turn:", ..] if turns == 3 and rejoin is not none => {
+        // In half of the rooms, the old connection is still open when the seat is taken back.
+        var old_socket: net.Conn? = replace(edit socket, net.connect("127.0.0.1", port))
+        if room % 2 == 0 { old_socket = none }
+
+        var old_connection = replace(edit connection, listener.wrap_outgoing(socket.id(), 30s))
+        connection.send(rejoin.take() else panic("there's a key"))
+        connection.flush()
+        if old_socket is not none { read_to_goodbye(edit old_connection) }
+      }
       ["turn:", "play", "one", "of", note, ..] => {
         turns += 1
         connection.send("play {note}\n")
@@ -37,6 +49,10 @@ fn play_piece(port: net.Port, room: Int, name: Str) -> (Text, Int) {
       else => {}
     }
   }
+}
+
+fn read_to_goodbye(edit connection: listener.Connection) {
+  while connection.read_line(256) != "bye: your seat was taken back by another connection." {}
 }
 
 fn main() {
