@@ -295,6 +295,12 @@ pub fn Room.stop_waiting(edit self, edit mail: Mail) {
 }
 
 fn clear_if_finished(edit playing: Performance?, edit members: List<Name>, edit mail: Mail) {
+  claim if old playing is some(ended) and (ended.piece.is_over() or ended.is_deserted()) {
+    playing is none and members == (old members).filter(name => not ended.holds_seat_for(name))
+  } else {
+    identical((playing, members, mail), (old playing, old members, old mail))
+  }
+
   if playing is some(current) and (current.piece.is_over() or current.is_deserted()) {
     clear(edit playing, edit members, edit mail)
   }
@@ -302,8 +308,29 @@ fn clear_if_finished(edit playing: Performance?, edit members: List<Name>, edit 
 
 // The keys end with the piece, so those who are still cut off have no seat to come back to.
 fn clear(edit playing: Performance?, edit members: List<Name>, edit mail: Mail) {
-  ended = playing.take() else return
-  for name in copy members {
-    if ended.holds_seat_for(name) { see_out(edit members, edit mail, name) }
+  claim playing is none
+  claim if old playing is some(ended) {
+    members == (old members).filter(name => not ended.holds_seat_for(name))
   }
+
+  ended = playing.take() else return
+  leaving = members.filter(name => ended.holds_seat_for(name))
+  for at, name in leaving {
+    invariant members == (old members).filter(member => not leaving[..at].has(member))
+
+    see_out(edit members, edit mail, name)
+    proof one_more_gone(old members, leaving, at)
+  }
+}
+
+proof fn one_more_gone(members: [Name], leaving: [Name], at: Size) {
+  require at < leaving.size
+  claim members.filter(name => not leaving[..at].has(name)).filter(name => name != leaving[at])
+    == members.filter(name => not leaving[..at + 1].has(name))
+
+  prove every name: Name {
+    leaving[..at + 1].has(name) == (leaving[..at].has(name) or name == leaving[at])
+  }
+
+  if members.size > 0 { one_more_gone(members[..members.size - 1], leaving, at) }
 }

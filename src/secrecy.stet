@@ -166,4 +166,16 @@ proof fn seen_alike(one: Room, other: Room, viewer: Name) {
   claim one.performance is some(a)
     and other.performance is some(b)
     and a.awaited_names() == b.awaited_names()
+
+  prove if one.performance is some(a) and other.performance is some(b) {
+    every seat in 0..a.names.size { a.piece.awaits(seat) == b.piece.awaits(seat) }
+  }
+
+  if one.performance is some(a) and other.performance is some(b) {
+    filter_same(
+      range_list(0, a.names.size),
+      seat => a.piece.awaits(seat),
+      seat => b.piece.awaits(seat),
+    )
+  }
 }
