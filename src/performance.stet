@@ -74,6 +74,21 @@ pub spec fn Performance.passed_no_turn(self, before: Performance) -> Bool {
   }
 }
 
+// Since `before`, no card has been played for this seat, and a turn that it had is still waiting.
+pub spec fn Performance.left_alone(self, before: Performance, seat: Size) -> Bool {
+  @piece.parts.get(seat) is some(part)
+    and before.piece.parts.get(seat) is some(earlier)
+    and part.has_deck_of(earlier)
+    and if before.piece.awaits(seat) { @piece.awaits(seat) and @position() == before.position() }
+}
+
+// That holds for every seat but `except` whose player is waited for.
+spec fn Performance.left_others_alone(self, before: Performance, except: Size?) -> Bool {
+  every seat, presence in @presence {
+    if except != seat and presence.is_waited_for { @left_alone(before, seat) }
+  }
+}
+
 // Everyone whom `before` was waiting for, and who is still waited for, has that turn yet.
 spec fn Performance.still_awaits_those_here(self, before: Performance) -> Bool {
   @names == before.names and every seat in 0..@names.size {
@@ -177,7 +192,7 @@ pub fn Performance.play(edit self, edit mail: Mail, seat: Size, note: Note)
   proved require @missed[seat] is none  // No caller can play a note that may be late.
   claim @names == old @names and @presence == old @presence and @missed == old @missed
   claim if fails { identical(self, old self) } else { @piece.is_over() or @waits_for_those_here() }
-  claim @passed_no_turn(old self)
+  claim @passed_no_turn(old self) and @left_others_alone(old self, except: seat)
   claim if succeeds { @position() > old @position() or not @piece.awaits(seat) }
 
   // Until the beat is in, the others are only told who has played and who is still to.
@@ -224,6 +239,7 @@ pub fn Performance.vacate(edit self, edit mail: Mail, seat: Size) {
   claim @names == old @names and @only_moved(old self, seat, to: :gone) and @missed == old @missed
   claim @is_deserted() or @piece.is_over() or @waits_for_those_here()
   claim @passed_no_turn(old self) and @still_awaits_those_here(old self)
+  claim @left_others_alone(old self, except: none)
 
   @presence[seat] = :gone
   if @is_deserted() { return mail.announce(wording.abandoned) }
@@ -299,6 +315,7 @@ fn Performance.carry_on(edit self, edit mail: Mail, now: MonotonicTime) {
   claim @piece.is_over()
     or @called_at == if @position() == old @position() { old @called_at } else { now }
   claim @passed_no_turn(old self) and @still_awaits_those_here(old self)
+  claim @left_others_alone(old self, except: none)
   claim if (old self).waits_for_those_here() { identical((self, mail), (old self, old mail)) }
   claim if not (old @piece).is_over()
       and every seat in 0..@names.size { not (old @piece).awaits(seat) } {
@@ -308,6 +325,7 @@ fn Performance.carry_on(edit self, edit mail: Mail, now: MonotonicTime) {
   loop {
     decreases (piece.cycle_count + 1) * gong_beat - @position()
     invariant @passed_no_turn(old self) and @still_awaits_those_here(old self)
+    invariant @left_others_alone(old self, except: none)
     invariant @called_at == if @position() == old @position() { old @called_at } else { now }
     invariant @position() > old @position() or identical(@piece, old @piece)
 

@@ -33,6 +33,8 @@ pub fn Part.hand(self) -> List<Note> {
 
 pub spec fn Part.holds(self, note: Note) -> Bool { @deck[..@instrument.hand_size].has(note) }
 
+pub spec fn Part.has_deck_of(self, other: Part) -> Bool { @deck == other.deck }
+
 pub fn Part.has_played(self) -> Bool { @face_down is not none }
 
 // All that the room can see of a part.

@@ -60,6 +60,34 @@ spec fn Room.keeps_every_turn(self, before: Room, except: Name?) -> Bool {
   }
 }
 
+// Nobody but `actor` has had a card played or a turn taken, if they were connected or were cut off
+// with a wait to come. They're still waited for as they were.
+spec fn Room.leaves_others_alone(self, before: Room, actor: Name?) -> Bool {
+  earlier = before.performance else return true
+  every seat, name in earlier.names {
+    if actor != name and earlier.presence[seat] is :connected | :cut_off {
+      if @performance is some(current) {
+        current.left_alone(earlier, seat) and current.presence.get(seat) == earlier.presence[seat]
+      } else {
+        not earlier.piece.awaits(seat)
+      }
+    }
+  }
+}
+
+// The members, the piece and the time limit are as they were, and just this player is now `to`.
+spec fn Room.only_moved(self, before: Room, name: Name, to: performance.Presence) -> Bool {
+  @members == before.members
+    and @performance is some(current)
+    and before.performance is some(earlier)
+    and earlier.seat_of(name) is some(seat)
+    and current.only_moved(earlier, seat, to)
+    and identical(
+      (current.piece, current.names, current.called_at),
+      (earlier.piece, earlier.names, earlier.called_at),
+    )
+}
+
 // Who is left of these people: everyone, unless the piece has ended while they were cut off.
 spec fn Room.remaining(self, before: Room, people: [Name]) -> [Name] {
   if @performance is none { people.filter(name => not before.holds_seat_for(name)) } else { people }
@@ -115,6 +143,13 @@ pub fn Room.join(edit self, edit mail: Mail, name: Name, now: MonotonicTime) fai
 // This works whether or not the player is known to be cut off.
 pub fn Room.rejoin(edit self, edit mail: Mail, name: Name, key: Str, now: MonotonicTime)
     fails Refusal {
+  // The player has the seat as it stands, and no note of theirs is late for an earlier turn.
+  claim if succeeds {
+    @only_moved(old self, name, to: :connected) and @missed_by(name) is none
+  }
+
+  claim @keeps_missed_beats(old self, except: name)
+
   edit current = @performance else fail Refusal.wrong_key
   seat = current.seat_of(name) else fail Refusal.wrong_key
   if not current.keys[seat].matches(key) { fail Refusal.wrong_key }
@@ -124,6 +159,8 @@ pub fn Room.rejoin(edit self, edit mail: Mail, name: Name, key: Str, now: Monoto
 
 pub fn Room.leave(edit self, edit mail: Mail, name: Name) {
   claim @members == @remaining(old self, (old @members).filter(member => member != name))
+  claim if (old @performance)?.seat_of(name) is none { identical(@performance, old @performance) }
+  claim @leaves_others_alone(old self, actor: name)
   claim @keeps_every_turn(old self, except: name) and @keeps_missed_beats(old self, except: name)
 
   // Anyone else whom the beat was waiting for still has their turn.
@@ -146,6 +183,15 @@ pub fn Room.leave(edit self, edit mail: Mail, name: Name) {
 
 // This member's connection has ended, and they didn't quit.
 pub fn Room.disconnect(edit self, edit mail: Mail, name: Name) {
+  claim if old @performance is some(before) and before.seat_of(name) is not none {
+    @only_moved(old self, name, to: :cut_off)
+  } else {
+    identical(@performance, old @performance)
+      and @members == (old @members).filter(member => member != name)
+  }
+
+  claim @keeps_missed_beats(old self, except: none)
+
   if edit @performance is some(current) and current.seat_of(name) is some(seat) {
     current.hold_seat(edit mail, seat)
   } else {
@@ -193,6 +239,7 @@ pub fn Room.play(edit self, edit mail: Mail, name: Name, note: Note) {
   claim if succeeds and not is_late { Performance.play returned _ }
   claim @members == @remaining(old self, old @members)
   claim @keeps_every_turn(old self, except: none) and @keeps_missed_beats(old self, except: name)
+  claim @leaves_others_alone(old self, actor: name)
   claim if fails { identical((self, mail), (old self, old mail)) }
 
   // A late note changes nothing but that the next won't be late, and only its sender is told. Any
@@ -241,7 +288,7 @@ pub fn Room.signal(edit self, edit mail: Mail, name: Name, signal: Signal) {
   }
 
   claim if succeeds { Performance.signal returned _ }
-  claim @members == old @members
+  claim @members == old @members and @leaves_others_alone(old self, actor: none)
   claim @keeps_every_turn(old self, except: none) and @keeps_missed_beats(old self, except: none)
 
   edit current = @performance else fail Refusal.no_piece
