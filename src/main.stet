@@ -8,8 +8,9 @@ import ./lateness  // so that it's proved
 import ./performance { Performance }
 import ./piece { Part, Piece }
 import ./room { Room }
+import ./seat_key { SeatKey }
 import ./secrecy  // so that it's proved
-import ./state { Shared }
+import ./state { Shared, State }
 import ./talk
 import ./timekeeper
 
@@ -21,6 +22,14 @@ claim never uses Piece.play except [Performance.play, Performance.lay_for]
 
 // Notes are only turned up by a note, a departure or the time limit, even in a copy of a piece.
 claim never uses Piece.reveal except [Room.play, Room.leave, Room.stop_waiting]
+
+// A key is only read to tell it to its player, and to check the one that comes with a rejoin.
+claim never uses SeatKey.expose except [Performance.tell_key]
+claim never uses SeatKey.matches except [Room.rejoin]
+
+// There's no other way into a room, or back to a seat.
+claim never uses State.open_session except [State.join, State.rejoin]
+claim never uses Performance.welcome_back except [Room.rejoin]
 
 // Nothing that anyone types makes time run out.
 claim never uses Performance.stop_waiting except [timekeeper.run]

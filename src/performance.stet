@@ -29,6 +29,12 @@ pub type Performance {
   claim @names.size == @piece.parts.size and @missed.size == @names.size
   claim @keys.size == @names.size and @presence.size == @names.size
   claim are_distinct(@names)
+  // A key lasts for the whole piece, and a player who has quit never gets the seat back.
+  claim every pub method {
+    identical(@keys, old @keys) and every seat, presence in old @presence {
+      if presence is :gone { @presence.get(seat) is some(:gone) }
+    }
+  }
 
 pub spec fn are_distinct(names: [Name]) -> Bool {
   every at, name in names {
@@ -134,6 +140,23 @@ pub spec fn Performance.late_lines(self, seat: Size, hearer: Name) -> List<Text>
   if @seat_of(hearer) != seat { return [] }
   beat = @missed[seat] else return []
   [wording.too_late(beat), @hand_line(seat, if @piece.awaits(seat) { :turn } else { :hand })]
+}
+
+// What someone is told when this seat's player comes back.
+pub spec fn Performance.return_lines(self, seat: Size, hearer: Name) -> List<Text> {
+  news = [wording.back(@names[seat])]
+  if hearer != @names[seat] { return news }
+  signal = if @piece.pulse.next_pace != @piece.pulse.pace {
+    [wording.signal(@piece.pulse)]
+  } else {
+    []
+  }
+
+  news
+    + [wording.cycle(@piece)]
+    + signal
+    + wording.board(@piece.faces(), @piece.pulse, @piece.score, @names)
+    + [@hand_line(seat, if @piece.awaits(seat) { :turn } else { :hand })]
 }
 
 // Counts the beats from the start of the piece.
@@ -247,6 +270,8 @@ pub fn Performance.vacate(edit self, edit mail: Mail, seat: Size) {
 }
 
 pub fn Performance.hold_seat(edit self, edit mail: Mail, seat: Size) {
+  proved require seat < @names.size and @presence[seat] is not :gone
+
   @presence[seat] = :cut_off
   mail.announce("room: {@names[seat]} is cut off. The seat is held.")
 }
@@ -254,9 +279,14 @@ pub fn Performance.hold_seat(edit self, edit mail: Mail, seat: Size) {
 // The player is shown where the piece stands, so their next note can't be meant for an earlier
 // beat.
 pub fn Performance.welcome_back(edit self, edit mail: Mail, seat: Size) {
+  proved require seat < @names.size and @presence[seat] is not :gone
+  claim every hearer: Name {
+    mail.lines_for(hearer) == (old mail).lines_for(hearer) + @return_lines(seat, hearer)
+  }
+
   @presence[seat] = :connected
   @missed[seat] = none
-  mail.announce("room: {@names[seat]} is back.")
+  mail.announce(wording.back(@names[seat]))
   @look(edit mail, @names[seat])
 }
 
@@ -381,7 +411,14 @@ fn Performance.lay_for(edit self, seat: Size) fails nothing uses nothing {
   }
 }
 
-fn Performance.tell_key(self, edit mail: Mail, room_name: Name, seat: Size) {
+// Tells a key to its own player, and to nobody else. main.stet lets no other code send one.
+fn Performance.tell_key(self, edit mail: Mail, room_name: Name, seat: Size) fails nothing
+    uses nothing {
+  claim before SeatKey.expose(key) { identical(key, @keys[seat]) }
+  claim every name: Name {
+    if name != @names[seat] { mail.lines_for(name) == (old mail).lines_for(name) }
+  }
+
   mail.whisper(@names[seat], wording.own_key(room_name, @names[seat], @keys[seat]))
 }
 

@@ -105,6 +105,13 @@ spec fn Room.keeps_missed_beats(self, before: Room, except: Name?) -> Bool {
     or every name: Name { except == name or @missed_by(name) == before.missed_by(name) }
 }
 
+// This is the key of a seat in the piece that's under way, whose player hasn't quit.
+pub spec fn Room.is_key_of(self, name: Name, key: Str) -> Bool {
+  @performance is some(current)
+    and current.seat_of(name) is some(seat)
+    and current.keys[seat].is_spelled(key)
+}
+
 pub fn new(name: Name) -> Room {
   Room { name, arrivals: rate_limit.Bucket.full(arrival_limit, Clock.monotonic()) }
 }
@@ -143,12 +150,26 @@ pub fn Room.join(edit self, edit mail: Mail, name: Name, now: MonotonicTime) fai
 // This works whether or not the player is known to be cut off.
 pub fn Room.rejoin(edit self, edit mail: Mail, name: Name, key: Str, now: MonotonicTime)
     fails Refusal {
+  claim succeeds
+    == ((old self).is_key_of(name, key) and (old @arrivals).remaining(arrival_limit, now) > 0)
+  claim if fails {
+    identical((@members, @performance, mail), (old @members, old @performance, old mail))
+  }
+
+  // Every wrong key gets the same answer, and doesn't count as an arrival.
+  claim if not (old self).is_key_of(name, key) { fails :wrong_key and identical(self, old self) }
+
   // The player has the seat as it stands, and no note of theirs is late for an earlier turn.
   claim if succeeds {
     @only_moved(old self, name, to: :connected) and @missed_by(name) is none
   }
 
   claim @keeps_missed_beats(old self, except: name)
+  claim if succeeds and @performance is some(current) and current.seat_of(name) is some(seat) {
+    every hearer: Name {
+      mail.lines_for(hearer) == (old mail).lines_for(hearer) + current.return_lines(seat, hearer)
+    }
+  }
 
   edit current = @performance else fail Refusal.wrong_key
   seat = current.seat_of(name) else fail Refusal.wrong_key

@@ -14,6 +14,12 @@ pub fn new() -> SeatKey {
 }
 
 // How long this takes says nothing of how close a guess was.
-pub fn SeatKey.matches(self, typed: Str) -> Bool { sha256.constant_time_eq(@text, typed) }
+pub fn SeatKey.matches(self, typed: Str) -> Bool {
+  claim result == @is_spelled(typed)
+
+  sha256.constant_time_eq(@text, typed)
+}
+
+pub spec fn SeatKey.is_spelled(self, typed: Str) -> Bool { @text == typed }
 
 pub fn SeatKey.expose(self) -> Text { @text }

@@ -8,7 +8,7 @@ import ./room { Room }
 import ./score { Note }
 import ./wording
 
-// The rooms may differ in any deck and any face-down note, except for the viewer's own.
+// The rooms may differ in any key, and in any deck and any face-down note but the viewer's own.
 spec fn look_alike(one: Room, other: Room, viewer: Name) -> Bool {
   one.members == other.members
     and one.performance is some(a)
@@ -80,6 +80,39 @@ pub fn a_signal_shows_no_secret(
     refusal == other_refusal
       and mail.lines_for(viewer) == other_mail.lines_for(viewer)
       and look_alike(one, other, viewer)
+  )
+}
+
+// Whoever comes back, and whatever their key is, the viewer is told the same.
+pub fn a_return_shows_no_secret(
+  edit one: Room,
+  edit other: Room,
+  name: Name,
+  key: Str,
+  other_key: Str,
+  now: MonotonicTime,
+  viewer: Name,
+) -> ProofOnly<Bool> fails nothing {
+  proved require look_alike(one, other, viewer)
+  claim result
+
+  var mail = Mail(), other_mail = Mail()
+  one.rejoin(edit mail, name, key, now) catch _ { return proof_only(true) }
+  other.rejoin(edit other_mail, name, other_key, now) catch _ { return proof_only(true) }
+  prove look_alike(one, other, viewer)
+  proof seen_alike(one, other, viewer)
+  prove if one.performance is some(a) and other.performance is some(b) {
+    a.seat_of(name) == b.seat_of(name) and wording.cycle(a.piece) == wording.cycle(b.piece)
+  }
+
+  prove if one.performance is some(a)
+      and other.performance is some(b)
+      and a.seat_of(name) is some(seat) {
+    a.return_lines(seat, viewer) == b.return_lines(seat, viewer)
+  }
+
+  proof_only(
+    mail.lines_for(viewer) == other_mail.lines_for(viewer) and look_alike(one, other, viewer)
   )
 }
 

@@ -35,6 +35,21 @@ pub type State {
   connected: Table<Player, Int> = Table(),  // the number of the session that each answers to
   session_count: Int = 0,
 }
+  // Once a session has quit or been replaced, its player never answers to it again.
+  claim every pub method {
+    @session_count >= old @session_count and every session: Session {
+      if session.number <= old @session_count and not (old self).is_current(session) {
+        not @is_current(session)
+      }
+    }
+  }
+
+// Nothing has happened since `before`, unless it was to this session's own outbox.
+spec fn State.has_ignored(self, before: State, session: Session) -> Bool {
+  identical(self, State { ..before, outboxes: @outboxes }) and every other: Session {
+    other == session or @outboxes.get(other) == before.outboxes.get(other)
+  }
+}
 
 fn State.visit_tables(edit self, edit visitor: Visitor) {
   @rooms.visit(edit visitor)
@@ -57,6 +72,22 @@ pub fn State.join(edit self, edit tx: Tx, player: Player) -> Session fails room.
 
 pub fn State.rejoin(edit self, edit tx: Tx, room_name: Str, name: Str, key: Str) -> Session
     fails room.Refusal {
+  claim before State.deliver(_, _, told, _) { told == room_name }
+
+  // It takes the key of that name in that room, and then the seat answers to this session alone.
+  claim if succeeds {
+    result.player.room == room_name
+      and result.player.name == name
+      and (old @rooms).get(result.player.room) is some(before)
+      and before.is_key_of(result.player.name, key)
+  }
+
+  claim if succeeds {
+    result.number > old @session_count and every session: Session {
+      if session.player == result.player { @is_current(session) == (session == result) }
+    }
+  }
+
   var mail = Mail()
   player = Player.named(room_name, name) else fail room.Refusal.wrong_key
   edit hall = @rooms.get_to_edit(player.room) else fail room.Refusal.wrong_key
@@ -92,6 +123,7 @@ fn State.is_current(self, session: Session) -> Bool {
 // The session keeps its outbox, so that it can be sent what it was told before this.
 pub fn State.quit(edit self, edit tx: Tx, session: Session) {
   claim before State.deliver(_, _, room_name, _) { room_name == session.player.room }
+  claim if not (old self).is_current(session) { @has_ignored(old self, session) }
 
   if not @is_current(session) { return }
 
@@ -106,6 +138,7 @@ pub fn State.quit(edit self, edit tx: Tx, session: Session) {
 // The session's connection has ended. It's safe to repeat this, as an interrupted cleanup does.
 pub fn State.disconnect(edit self, edit tx: Tx, session: Session) {
   claim before State.deliver(_, _, room_name, _) { room_name == session.player.room }
+  claim if not (old self).is_current(session) { @has_ignored(old self, session) }
 
   @outboxes.remove(session)
   if not @is_current(session) { return }
@@ -129,6 +162,7 @@ pub fn State.act(edit self, edit tx: Tx, session: Session, action: Action) {
   }
 
   claim before State.deliver(_, _, room_name, _) { room_name == session.player.room }
+  claim if not (old self).is_current(session) { @has_ignored(old self, session) }
 
   if not @is_current(session) { return }
 
@@ -194,6 +228,7 @@ fn State.deliver(edit self, edit tx: Tx, room_name: Name, mail: Mail) {
 }
 
 fn State.post(edit self, session: Session, lines: [Text]) {
+  proved require @is_current(session)  // A session that has been replaced sees nothing new.
   claim every other: Session {
     other == session or @outboxes.get(other) == (old @outboxes).get(other)
   }

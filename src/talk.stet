@@ -96,6 +96,7 @@ fn serve_member(edit connection: listener.Connection, take membership: Membershi
 
   // A connection acts, and is sent lines, only as its own session.
   claim before state.State.act(_, _, actor, _) { actor == membership.session }
+  claim before state.State.quit(_, _, quitter) { quitter == membership.session }
   claim before state.State.take_outbox(_, reader) { reader == membership.session }
 
   session = membership.session

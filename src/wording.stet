@@ -37,6 +37,8 @@ pub fn played(name: Name, awaited: [Name]) -> Text {
   "in: {name} has played. Waiting for {awaited.join(", ")}."
 }
 
+pub fn back(name: Name) -> Text { "room: {name} is back." }
+
 pub fn too_late(beat: Beat) -> Text {
   "no: too late for beat {beat}, which a stand-in played for you. That note wasn't played."
 }
