@@ -323,7 +323,6 @@ pub fn Performance.stop_waiting(edit self, edit mail: Mail) {
   for seat in 0..@names.size {
     invariant every earlier in 0..seat { not @piece.awaits(earlier) }
     invariant @missed_just_this_beat(old self, seats: seat)
-    invariant @gave_up_on_the_cut_off(old self, seats: seat)
 
     if @piece.awaits(seat) {
       @missed[seat] = @piece.pulse.beat

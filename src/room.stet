@@ -391,14 +391,11 @@ fn clear(edit playing: Performance?, edit members: List<Name>, edit mail: Mail) 
   }
 }
 
+// Seeing people out one at a time leaves the same members as taking them all out at once.
 proof fn one_more_gone(members: [Name], leaving: [Name], at: Size) {
   require at < leaving.size
   claim members.filter(name => not leaving[..at].has(name)).filter(name => name != leaving[at])
     == members.filter(name => not leaving[..at + 1].has(name))
-
-  prove every name: Name {
-    leaving[..at + 1].has(name) == (leaving[..at].has(name) or name == leaving[at])
-  }
 
   if members.size > 0 { one_more_gone(members[..members.size - 1], leaving, at) }
 }

@@ -99,18 +99,7 @@ pub fn a_return_shows_no_secret(
   var mail = Mail(), other_mail = Mail()
   one.rejoin(edit mail, name, key, now) catch _ { return proof_only(true) }
   other.rejoin(edit other_mail, name, other_key, now) catch _ { return proof_only(true) }
-  prove look_alike(one, other, viewer)
   proof seen_alike(one, other, viewer)
-  prove if one.performance is some(a) and other.performance is some(b) {
-    a.seat_of(name) == b.seat_of(name) and wording.cycle(a.piece) == wording.cycle(b.piece)
-  }
-
-  prove if one.performance is some(a)
-      and other.performance is some(b)
-      and a.seat_of(name) is some(seat) {
-    a.return_lines(seat, viewer) == b.return_lines(seat, viewer)
-  }
-
   proof_only(
     mail.lines_for(viewer) == other_mail.lines_for(viewer) and look_alike(one, other, viewer)
   )
@@ -199,10 +188,6 @@ proof fn seen_alike(one: Room, other: Room, viewer: Name) {
   claim one.performance is some(a)
     and other.performance is some(b)
     and a.awaited_names() == b.awaited_names()
-
-  prove if one.performance is some(a) and other.performance is some(b) {
-    every seat in 0..a.names.size { a.piece.awaits(seat) == b.piece.awaits(seat) }
-  }
 
   if one.performance is some(a) and other.performance is some(b) {
     filter_same(
