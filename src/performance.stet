@@ -12,8 +12,8 @@ import ./wording
 pub table Presence | is_waited_for: Bool | is_held: Bool {
   connected        | true                | false
   cut_off          | true                | true
-  played_for       | false               | true  // Time has run out on a turn of theirs since they were cut off.
-  gone             | false               | false  // They quit.
+  played_for       | false               | true   // cut off, and their one wait has run out
+  gone             | false               | false  // by quitting
 }
 
 pub type Performance {
@@ -200,6 +200,8 @@ pub fn Performance.seat_of(self, name: Name) -> Size? {
 }
 
 pub fn Performance.holds_seat_for(self, name: Name) -> Bool {
+  claim result == (@seat_of(name) is some(seat) and @presence[seat] is :cut_off | :played_for)
+
   @seat_of(name) is some(seat) and @presence[seat].is_held
 }
 

@@ -72,7 +72,8 @@ pub fn State.join(edit self, edit tx: Tx, player: Player) -> Session fails room.
 
 pub fn State.rejoin(edit self, edit tx: Tx, room_name: Str, name: Str, key: Str) -> Session
     fails room.Refusal {
-  claim before State.deliver(_, _, told, _) { told == room_name }
+  // The old session isn't sent even the lines of the return.
+  claim before State.deliver(_, _, told, _) { told == room_name and State.open_session returned _ }
 
   // It takes the key of that name in that room, and then the seat answers to this session alone.
   claim if succeeds {
