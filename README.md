@@ -36,11 +36,12 @@ Once time has run out on your turn, the next note that you send in that piece is
 
     no: too late for beat 6, which a stand-in played for you. That note wasn't played.
 
-You keep your cards, the time limit runs on, and the note after that is treated as usual. The server can't tell a late note from a quick answer. So if you weren't typing late, you have to type one note twice, and a second late note would be played. Everyone begins each piece afresh.
+You keep your cards, the time limit runs on, and the note after that is treated as usual. The server can't tell a late note from a quick answer. So if you weren't typing late, you have to type one note twice, and a second late note would be played. Everyone begins each piece afresh, and so does a player who rejoins.
 
 | Command | What it does |
 |-|-|
 | `join ROOM NAME` | Enters a room, or opens a new one |
+| `rejoin ROOM NAME KEY` | Takes your seat back, in place of `join` |
 | `start` | Begins a piece with everyone in the room |
 | `play 5`, or just `5` | Plays a note from your hand |
 | `faster`, `slower` | The drummer's signal |
@@ -60,6 +61,23 @@ Here the drummer looks, and then plays the last note of a gong. `.` is a rest, `
     hand: 3 5 6 6
     gong: ann 1, bob 1, cy 1. Everyone meets on 1, for 12 points. Score 12.
 
+## If you're cut off
+When a piece starts, you alone are told a key of 8 random letters or digits:
+
+    key: if you're cut off, connect again and type rejoin hall bob 7k2mq9xd
+
+It works any number of times, until you quit or the piece ends. Whoever has your key has your seat, and a lost key can't be replaced.
+
+If your connection ends during a piece, other than by `quit`, you're cut off and your seat is held:
+- You still count toward the room's five and keep your place in `Here:`, and nobody can join under your name.
+- A beat waits for you as for anyone. Once time runs out on a turn of yours while you're cut off, a stand-in plays your later turns at once, until you're back. Each new drop gets that one wait.
+- The piece is abandoned when time runs out with no player connected, or when every player has quit or is being played for at once.
+- If you're still cut off when the piece ends, you leave the room.
+
+When you rejoin, everyone is told that you're back. You get what `look` shows, and none of the lines that you missed. You have the seat as it stands, with its cards, any face-down note and any signal, and no note of yours is refused as late for a turn before your return. Neither a drop nor a return restarts the time limit.
+
+You can rejoin even if the server thinks that your old connection is alive. That one is told goodbye and closed. A wrong room, name or key gets `no: that key holds no seat.`, and you can try again. A return counts toward the room's limit on arrivals, as a `join` does, so you may be asked to try again in a moment. A wrong key doesn't count, and nothing limits how many someone may try.
+
 ## What's proved, and what's tested
 These are proved of the game's rules, for every deal and every order of moves:
 - Each instrument's beats, and the points for a meeting, are those in the tables above.
@@ -72,28 +90,35 @@ These are proved of the game's rules, for every deal and every order of moves:
 
 These are proved of a room:
 - A note or a signal acts for the seat of the name that it came with. Someone who joins during a piece gets no seat, even under the name of a player who left.
-- A piece that's under way is always waiting for a member, and never for a player who has left. Once the room is told that time is up, the piece ends or gets to a later beat.
-- A player who stays loses no turn. A departure leaves the others' turns alone, time runs out for just one beat at once, and a piece isn't dropped or replaced before its last gong. The stand-ins never play on forever.
-- Once the room is told that time is up, the next note in that piece from each player whom the beat was waiting for is refused as late, whatever happens in between, and no other note is. The refusal names the latest beat that they missed, moves no card, leaves the time limit alone and is told to nobody else. Their next note is judged as usual.
+- A piece that's under way is always waiting for a member, and never for a player who has quit or is being played for at once. Once the room is told that time is up, the piece ends or gets to a later beat.
+- A player who stays connected loses no turn. A departure leaves the others' turns alone, time runs out for just one beat at once, and their piece isn't dropped or replaced before its last gong. The stand-ins never play on forever.
+- From being cut off until the room is next told that time is up, a player loses no turn and no card, whatever notes, signals and departures there are. Neither a drop nor a return changes the piece or its time limit.
+- Stand-ins only begin to play at once for a player who is cut off when time is up on their own turn. If no player is connected when time is up, the piece is dropped. When a piece ends, just those who are still cut off leave the room.
+- A rejoin succeeds exactly when it has the key of that name's seat, that player hasn't quit, and the room can take another arrival. A wrong key changes nothing, and always gets the same refusal.
+- A key stays the same for the whole piece. It's only read in two places: to tell it to its player, which sends nobody else a line, and to check a rejoin.
+- Once the room is told that time is up, the next note in that piece from each player whom the beat was waiting for is refused as late, unless they've rejoined since, and no other note is. The refusal names the latest beat that they missed, moves no card, leaves the time limit alone and is told to nobody else. Their next note is judged as usual.
 - A room only asks for a hand in two places: to show it to the player who holds it, and to choose their stand-in's card. Neither sends anyone else a line.
 - Only a note, a departure or the time limit can turn notes up.
-- What you're told by a look, a signal or the refusal of your note doesn't depend on anyone else's deck or face-down note. Nor does what you're told when someone else plays a note that isn't the beat's last.
+- What you're told by a look, a signal, a return or the refusal of your note doesn't depend on anyone else's deck or face-down note. Nor does what you're told when someone else plays a note that isn't the beat's last.
 
 These are proved of the server:
 - A room's lines are posted only to the outboxes of the names that they're addressed to, in that room.
-- Once it has joined, a connection plays and signals only as its own member, and takes only that member's outbox. Its replies go through that outbox too.
+- Once it's in a room, a connection plays, signals and quits only as its own member, and takes only its own outbox. Its replies go through that outbox too.
+- A rejoin needs the key of that name in that room, and the seat then answers to the new connection alone. The old one is posted no more of the room's lines, and never gets the seat again. Its notes, signals, quitting and ending change nothing in any room.
 
 The proofs don't cover how long a reply takes, and they say nothing of a call that panics or never returns. Indexes and sums that aren't proved safe are checked at run time, and a failure there undoes the move.
 
 These are only tested:
 - That each line says what happened: who is due, who played which note, the points, the verdict and the board. A plain model of the game predicts every line that each member is sent, through scripted and random pieces.
-- That the lines for a join, a departure, a start or the end of a beat give away no hidden card.
-- That a connection joins under the name that it typed, and that each of its lines reaches it once and in order.
+- That the lines for a join, a drop, a departure, a start or the end of a beat give away no hidden card.
+- That a connection joins or rejoins under the name that it typed, that a lost connection cuts its player off and a replaced one is closed, and that each of its lines reaches it once and in order.
 - That the decks and targets are shuffled evenly, and afresh for each piece. Each deck and each pair of targets has 64 random bits of its own, so none says anything of another.
-- The size of each hand, the card that a stand-in chooses, and that a stand-in plays only for someone who is late or gone.
+- That each player is told their key, and that keys are random and fresh for each piece. Each has 64 random bits of its own too.
+- The size of each hand, the card that a stand-in chooses, and that a stand-in plays only for someone who is late, gone or still cut off after their wait.
 - That time is up after `--turn-time`, whatever anyone does in the meantime, and that a piece ends even if nobody plays.
 - That the server remembers a late note's refusal from one line to the next, and that `help` or a line that isn't a command doesn't use it up.
+- The order in which those who are cut off leave, and that their room is then forgotten if it's empty.
 - The change of instruments between pieces, the limits on a connection and on arrivals, and players who act at the same moment.
 
 ## The code
-In src/, `rhythm`, `score` and `piece` are the rules. `performance` and `room` seat people and decide who is told what, in the words of `wording` and `refusals`. `state`, `talk` and `timekeeper` are the server around them. `secrecy` and the claims at the top of `main` keep the cards hidden, `lateness` proves that a late note costs nothing, and referee.tests is the plain model.
+In src/, `rhythm`, `score` and `piece` are the rules. `performance` and `room` seat people and decide who is told what, in the words of `wording` and `refusals`. `seat_key` makes and checks keys. `state`, `talk` and `timekeeper` are the server around them. `secrecy` and the claims at the top of `main` keep the cards and keys hidden, `lateness` proves that a late note costs nothing, and referee.tests is the plain model.
