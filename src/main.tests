@@ -940,8 +940,16 @@ test "a return that races the time limit keeps its turn, or finds it played" wit
     })
 
     _ = clients[0].catch_up()
-    was_played = clients[0].lines("in: a stand-in").size == 1
-    expect clients[1].lines("no:") == if was_played { ["no: it isn't your turn."] } else { [] }
+    (before_stand_in, rest) = clients[0].heard.cut_text("in: a stand-in")
+    expect clients[1].lines("no:")
+      == if rest is none {
+        []
+      } else if before_stand_in.contains(back("bob")) {
+        too_late(2).lines()  // Time ran out between the return and the note.
+      } else {
+        ["no: it isn't your turn."]
+      }
+
     expect clients[0].lines("beat:") == ["beat: 2 waits for bob.", "beat: 3 waits for ann."]
   })
 }
