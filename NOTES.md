@@ -1,7 +1,9 @@
 # Notes
 
 ## Open questions
-- Should a return have arrivals of its own? It shares the room's limit with `join`, as its ticket asks. So in a room with a free place, a stranger who joins and quits 10 times a second can keep a player who was cut off from getting back. We read rule 10 as kept, since the flood cuts nobody off and the seat stays held, but the player may miss turns.
+- Should a pause keep a piece that has no player connected? Its ticket says that time doesn't run out during a pause. But then nobody could type `resume`, and players who are gone would hold the piece and its room for good. We kept rule 7, so the piece is abandoned one full time limit after its last connected player went, unless one is back by then.
+- Is the limit on pauses right? Its ticket gives none, but everyone hears each pause and resume, so a player who kept typing them could get the others disconnected. We kept rule 10 with a limit on `pause`, and none on `resume`.
+- Should a pause have a longest length? It has none while a player is connected. We read rule 7 as kept, since any player who is held up can resume. But if every player who is still connected stays silent, the room's listeners wait for as long as they do.
 
 SPEC.md is a brief, so the instruments, cards and scoring in README.md are our own.
 
@@ -22,13 +24,17 @@ SPEC.md is a brief, so the instruments, cards and scoring in README.md are our o
 14. Only my key takes my seat or shows my hand. Nobody else is told it, and it says nothing of any card or other key.
 15. My seat answers to one connection at a time. Once I'm back, my old connection can't play, signal or quit for me, or see anything new, and its ending doesn't cut me off.
 16. If I'm back before time next runs out in the room, being cut off has cost me no turn and no card.
+17. While the time limit is paused, I lose no turn to it.
+18. A pause or a resume moves no card, and changes nobody's turn.
+19. Nobody without my key can use up my returns.
 
 ## Other rules
-- The server is for people who trust each other. Rooms don't lock, and a member is never dropped for being idle. So anyone who knows a room's name can take its free places, start a piece or use up its arrivals, and idle members can fill the server.
+- The server is for people who trust each other. Rooms don't lock, and a member is never dropped for being idle. So anyone who knows a room's name can take its free places, start a piece or use up its joins, and idle members can fill the server.
 - There's no chat. A message passed in a name, such as `bob_has_5_5`, is the players' own affair.
 - Names of rooms and players are 1 to 16 letters, digits or `_`. Capitals in any command are read as lower case.
 - A room holds five people, counting listeners and players who are cut off, and is forgotten when the last one leaves. To change rooms, connect again.
-- A room admits 20 arrivals at once, and then 10 a second. Anyone beyond that is asked to try again. A `rejoin` counts if its key is right, and one that's refused changes nothing.
+- A room admits 20 joins at once, and then 10 a second. Anyone beyond that is asked to try again.
+- Each seat's limit on returns begins afresh with each piece, as its key does. A `rejoin` that's refused changes nothing.
 - Players first take the instruments in the order that they joined.
 - Each player has a shuffled deck of their own, with three of each note. A played card goes to its bottom.
 - A beat waits for its players, up to the time limit, and doesn't follow the clock. A beat on which nobody plays isn't called.
@@ -42,5 +48,6 @@ SPEC.md is a brief, so the instruments, cards and scoring in README.md are our o
 - A `rejoin` with the wrong number of words is told how to type it, even inside a room. A word that couldn't be a name or a key is just a wrong one.
 - A connection whose seat is taken back is first sent the lines that were already waiting for it.
 - If time runs out on a turn after its player has rejoined, their next note is refused as late, even if the turn was called before.
+- A pause outlasts the player who typed it, whether they quit or are cut off. Someone who joins during a pause only learns of it by `look`.
 - Listeners don't keep a piece from being abandoned.
 - A connection is closed for a line over 256 bytes, for falling 32 KB behind in reading, for reading nothing for a minute while the server waits to send, or for 10 minutes of silence outside a room or partway through a line. Outside a room, it's also closed for a line that isn't a command.
