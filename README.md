@@ -76,7 +76,7 @@ If your connection ends during a piece, other than by `quit`, you're cut off and
 
 When you rejoin, everyone is told that you're back. You get what `look` shows, and none of the lines that you missed. You have the seat as it stands, with its cards, any face-down note and any signal, and no note of yours is refused as late for a turn before your return. Neither a drop nor a return restarts the time limit.
 
-You can rejoin even if the server thinks that your old connection is alive. That one is told goodbye and closed. A wrong room, name or key gets `no: that key holds no seat.`, and you can try again. A return counts toward the room's limit on arrivals, as a `join` does, so you may be asked to try again in a moment. A wrong key doesn't count, and nothing limits how many someone may try.
+You can rejoin even if the server thinks that your old connection is alive. That one is told goodbye and closed. A wrong room, name or key gets `no: that key holds no seat.`, and you can try again. Each seat admits 20 returns at once and then 10 a second, and beyond that you're asked to try again in a moment. Joins and other seats' returns don't count against yours, nor yours against them. A wrong key doesn't count, and nothing limits how many someone may try.
 
 ## What's proved, and what's tested
 These are proved of the game's rules, for every deal and every order of moves:
@@ -94,7 +94,7 @@ These are proved of a room:
 - A player who stays connected loses no turn. A departure leaves the others' turns alone, time runs out for just one beat at once, and their piece isn't dropped or replaced before its last gong. The stand-ins never play on forever.
 - From being cut off until the room is next told that time is up, a player loses no turn and no card, whatever notes, signals and departures there are. Neither a drop nor a return changes the piece or its time limit.
 - Stand-ins only begin to play at once for a player who is cut off when time is up on their own turn. If no player is connected when time is up, the piece is dropped. When a piece ends, just those who are still cut off leave the room.
-- A rejoin succeeds exactly when it has the key of that name's seat, that player hasn't quit, and the room can take another arrival. A wrong key changes nothing, and always gets the same refusal.
+- A rejoin succeeds exactly when it has the key of that name's seat, that player hasn't quit, and the seat has a return left. A wrong key changes nothing, and always gets the same refusal.
 - A key stays the same for the whole piece. It's only read in two places: to tell it to its player, which sends nobody else a line, and to check a rejoin.
 - Once the room is told that time is up, the next note in that piece from each player whom the beat was waiting for is refused as late, unless they've rejoined since, and no other note is. The refusal names the latest beat that they missed, moves no card, leaves the time limit alone and is told to nobody else. Their next note is judged as usual.
 - A room only asks for a hand in two places: to show it to the player who holds it, and to choose their stand-in's card. Neither sends anyone else a line.

@@ -7,6 +7,7 @@ import ./referee { Referee, spare }
 
 const welcome = "welcome: Meeting at the Gong. Type help, or join ROOM NAME.\n"
 const too_few = "wait: a piece needs 3 to 5 players.\n"
+const too_busy = "no: too many have just joined that room. Try again in a moment.\n"
 
 fn with_server(scenario: fn()) {
   scenarios.run(main, settings: ["--listen", "127.0.0.1:8090"], scenario)
@@ -150,7 +151,6 @@ test "a stranger who keeps coming and going can't cost a player their seat" with
       send("visit {visit}", "join hall sixteen_letters_\nquit\n")
     })
 
-    too_busy = "no: too many have just joined that room. Try again in a moment.\n"
     expect replies.has("{welcome}{too_busy}bye: thanks for playing.\n")
     for name in ["ann", "bob", "cy"] {
       expect receive(name).lines().filter(line => line.starts_with("bye:")) == []
@@ -951,6 +951,38 @@ test "a return that races the time limit keeps its turn, or finds it played" wit
       }
 
     expect clients[0].lines("beat:") == ["beat: 2 waits for bob.", "beat: 3 waits for ann."]
+  })
+}
+
+test "newcomers who use up a room's joins don't keep a player from coming back" with scenarios {
+  with_server(() => {
+    clients = start_piece()
+    drop("bob")
+
+    // Bob's line arrives just after the last newcomer's.
+    replies = tasks.map_index(41, at => {
+      wait(2ms * at)
+      if at < 40 { return send("visit {at}", "join hall p{at}\nquit\n") }
+      send("bob", "rejoin hall bob {clients[1].key()}\n")
+    })
+
+    expect replies[39].contains(too_busy)
+    expect replies[40].starts_with(welcome + back("bob"))
+  })
+}
+
+test "a player who uses up their returns keeps nobody else out" with scenarios {
+  with_server(() => {
+    clients = start_piece()
+    lines = List.filled(30, "rejoin hall bob {clients[1].key()}\n")
+      + ["rejoin hall cy {clients[2].key()}\n", "join hall di\n"]
+    replies = tasks.map_index(lines.size, at => {
+      if at >= 30 { wait(transit) }
+      send("visit {at}", lines[at])
+    })
+
+    expect replies[..30].count(reply => reply == welcome + too_busy) == 10
+    expect replies[30].contains(back("cy")) and replies[31].contains("room: di joins.")
   })
 }
 

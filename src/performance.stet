@@ -1,4 +1,5 @@
 // A piece with people in its seats. This calls their turns, and decides who is told what.
+import rate_limit
 import ./command { Name }
 import ./mail { Mail }
 import ./piece { Part, Piece }
@@ -7,6 +8,9 @@ import ./score { Note }
 import ./seat_key { SeatKey }
 import ./stand_in
 import ./wording
+
+// Everyone hears each return, so without a limit one player could flood another out of the room.
+const return_limit = rate_limit.BucketLimit { n: 10, per: 1s, burst: 20 }
 
 // Where a seat's player is. If they aren't waited for, a stand-in plays their turns at once.
 pub table Presence | is_waited_for: Bool | is_held: Bool {
@@ -25,9 +29,10 @@ pub type Performance {
   // For each seat, the latest beat on which its time ran out, until its player next sends a note
   // or rejoins.
   pub readonly missed: List<Beat?>,
+  pub readonly returns: List<rate_limit.Bucket>,  // for each seat
 }
   claim @names.size == @piece.parts.size and @missed.size == @names.size
-  claim @keys.size == @names.size and @presence.size == @names.size
+  claim @keys.size == @names.size and @presence.size == @names.size and @returns.size == @names.size
   claim are_distinct(@names)
   // A key lasts for the whole piece, and a player who has quit never gets the seat back.
   claim every pub method {
@@ -159,6 +164,10 @@ pub spec fn Performance.return_lines(self, seat: Size, hearer: Name) -> List<Tex
     + [@hand_line(seat, if @piece.awaits(seat) { :turn } else { :hand })]
 }
 
+pub spec fn Performance.has_return_left(self, seat: Size, now: MonotonicTime) -> Bool {
+  @returns[seat].remaining(return_limit, now) > 0
+}
+
 // Counts the beats from the start of the piece.
 pub spec fn Performance.position(self) -> Int { @piece.pulse.cycle * gong_beat + @piece.pulse.beat }
 
@@ -176,6 +185,7 @@ pub fn begin(edit mail: Mail, room_name: Name, names: [Name]) -> Performance {
     presence: List.filled(names.size, :connected),
     called_at: Clock.monotonic(),
     missed: List.filled(names.size, none),
+    returns: List.filled(names.size, rate_limit.Bucket.full(return_limit, Clock.monotonic())),
   }
 
   mail.announce(wording.lineup(performance.piece, names))
@@ -276,6 +286,16 @@ pub fn Performance.hold_seat(edit self, edit mail: Mail, seat: Size) {
 
   @presence[seat] = :cut_off
   mail.announce("room: {@names[seat]} is cut off. The seat is held.")
+}
+
+// Returns false, and changes nothing, if this seat has had too many returns of late.
+pub fn Performance.count_return(edit self, seat: Size, now: MonotonicTime) -> Bool {
+  proved require seat < @names.size
+
+  var returns = @returns[seat]
+  if returns.try_take(return_limit, now) is not :allowed { return false }
+  @returns[seat] = returns
+  true
 }
 
 // The player is shown where the piece stands, so their next note can't be meant for an earlier

@@ -28,7 +28,7 @@ pub type Room {
   name: Name,
   pub readonly members: List<Name> = [],
   pub readonly performance: Performance? = none,
-  arrivals: rate_limit.Bucket,
+  arrivals: rate_limit.Bucket,  // by `join`
 }
   claim @members.size <= max_players and performance.are_distinct(@members)
   // A piece that's under way is always waiting for someone who is connected, or who was cut off and
@@ -112,6 +112,12 @@ pub spec fn Room.is_key_of(self, name: Name, key: Str) -> Bool {
     and current.keys[seat].is_spelled(key)
 }
 
+spec fn Room.has_return_left(self, name: Name, now: MonotonicTime) -> Bool {
+  @performance is some(current)
+    and current.seat_of(name) is some(seat)
+    and current.has_return_left(seat, now)
+}
+
 pub fn new(name: Name) -> Room {
   Room { name, arrivals: rate_limit.Bucket.full(arrival_limit, Clock.monotonic()) }
 }
@@ -150,14 +156,12 @@ pub fn Room.join(edit self, edit mail: Mail, name: Name, now: MonotonicTime) fai
 // This works whether or not the player is known to be cut off.
 pub fn Room.rejoin(edit self, edit mail: Mail, name: Name, key: Str, now: MonotonicTime)
     fails Refusal {
-  claim succeeds
-    == ((old self).is_key_of(name, key) and (old @arrivals).remaining(arrival_limit, now) > 0)
-  claim if fails {
-    identical((@members, @performance, mail), (old @members, old @performance, old mail))
-  }
+  claim succeeds == ((old self).is_key_of(name, key) and (old self).has_return_left(name, now))
+  claim if fails { identical((self, mail), (old self, old mail)) }
+  claim identical(@arrivals, old @arrivals)
 
-  // Every wrong key gets the same answer, and doesn't count as an arrival.
-  claim if not (old self).is_key_of(name, key) { fails :wrong_key and identical(self, old self) }
+  // Every wrong key gets the same answer.
+  claim if not (old self).is_key_of(name, key) { fails :wrong_key }
 
   // The player has the seat as it stands, and no note of theirs is late for an earlier turn.
   claim if succeeds {
@@ -174,7 +178,7 @@ pub fn Room.rejoin(edit self, edit mail: Mail, name: Name, key: Str, now: Monoto
   edit current = @performance else fail Refusal.wrong_key
   seat = current.seat_of(name) else fail Refusal.wrong_key
   if not current.keys[seat].matches(key) { fail Refusal.wrong_key }
-  if @arrivals.try_take(arrival_limit, now) is not :allowed { fail Refusal.too_busy }
+  if not current.count_return(seat, now) { fail Refusal.too_busy }
   current.welcome_back(edit mail, seat)
 }
 

@@ -85,24 +85,44 @@ fn State.key_of(self, player: Player) -> Text? {
   current.keys[try current.seat_of(player.name)].expose()
 }
 
-test "a return counts as an arrival, unless its key is wrong" {
+test "a seat admits 20 returns at once and then 10 a second, and refusals don't count" {
   var state = State {}, tx = Tx.for_test()
   var session = state.start_piece(edit tx)[1]
   key = state.key_of(bob) else panic("Bob has a seat")
-  for _ in 0..30 {
-    expect state.rejoin(edit tx, "hall", "ann", key) fails :wrong_key
+  anns_key = state.key_of(ann) else panic("Ann has a seat")
+  for (allowed, rest) in [(20, 1s), (10, 100ms), (1, 1m), (20, 0s)] {
+    for _ in 0..30 {
+      expect state.rejoin(edit tx, "hall", "bob", anns_key) fails :wrong_key
+    }
+
+    for _ in 0..allowed { session = state.rejoin(edit tx, "hall", "bob", key) }
+    _ = state.take_outbox(session)
+
+    expect state.rejoin(edit tx, "hall", "bob", key) fails :too_busy
+    expect state.rejoin(edit tx, "hall", "bob", anns_key) fails :wrong_key
+    expect state.is_current(session) and not state.has_output(session)
+    _ = tasks.sleep(rest)
   }
+}
 
-  for _ in 0..17 { session = state.rejoin(edit tx, "hall", "bob", key) }
-  _ = state.take_outbox(session)
+test "joins and each seat's returns don't count against each other" {
+  joins_first = each(true, false)
+  var state = State {}, tx = Tx.for_test()
+  _ = state.start_piece(edit tx)
+  di = Player { room: "hall", name: "di" }
+  for is_joining in [joins_first, not joins_first] {
+    if is_joining {
+      for _ in 0..17 { state.visit(edit tx, di) }
+      expect state.join(edit tx, di) fails :too_busy
+      continue
+    }
 
-  expect state.rejoin(edit tx, "hall", "bob", key) fails :too_busy
-  expect state.rejoin(edit tx, "hall", "ann", key) fails :wrong_key
-  expect state.join(edit tx, Player { room: "hall", name: "di" }) fails :too_busy
-  expect state.is_current(session) and not state.has_output(session)
-
-  _ = tasks.sleep(100ms)
-  _ = state.rejoin(edit tx, "hall", "bob", key)
+    for player in [ann, bob] {
+      key = state.key_of(player) else panic("they have a seat")
+      for _ in 0..20 { _ = state.rejoin(edit tx, "hall", player.name, key) }
+      expect state.rejoin(edit tx, "hall", player.name, key) fails :too_busy
+    }
+  }
 }
 
 // A connection that's stuck in a write can outlive its seat by a minute.
