@@ -13,7 +13,7 @@ fn is_name(word: Str) -> Bool {
 }
 
 // What a member of a room can do there.
-pub type Action = start | play(Note) | signal(Signal) | look
+pub type Action = start | play(Note) | signal(Signal) | pause | resume | look
 
 // The words of a rejoin may be anything, since one that isn't a name gets the answer of a wrong
 // name.
@@ -42,6 +42,8 @@ pub fn parse(line: [u8]) -> Command fails BadLine {
     ["play", ..] => fail BadLine.misused("play NOTE, which is one of 1 2 3 5 6")
     ["faster"] => :act(:signal(:faster))
     ["slower"] => :act(:signal(:slower))
+    ["pause"] => :act(:pause)
+    ["resume"] => :act(:resume)
     ["look"] => :act(:look)
     ["help", ..] => :help
     ["quit"] => :quit

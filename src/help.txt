@@ -18,5 +18,7 @@ help:                    take your seat back, in place of join
 help:   start            begin a piece
 help:   play 5, or 5     play a note from your hand
 help:   faster, slower   as the drummer, change the pace from the next gong on
+help:   pause            stop the time limit for a break, while play goes on
+help:   resume           end anyone's pause, and give this beat its full time again
 help:   look             show the cycle: . rest, _ to come, ? awaited, # face down
 help:   quit             leave

@@ -1014,6 +1014,165 @@ test "a piece is abandoned when its last player quits, unless another has a wait
   })
 }
 
+fn pauses(name: Str) -> Text {
+  "time: {name} pauses the time limit. Any player can type resume.\n"
+}
+
+fn resumes(name: Str) -> Text { "time: {name} resumes. This beat has its full time again.\n" }
+
+const paused = "time: paused. Any player can type resume.\n"
+const already_paused = "no: the time limit is already paused.\n"
+const not_paused = "no: the time limit isn't paused.\n"
+
+fn with_two_second_turns(scenario: fn()) {
+  scenarios.run(main, settings: ["--listen", "127.0.0.1:8090", "--turn-time", "2s"], scenario)
+}
+
+// Whether a read that has just ended was told of a time-out 2 to 3 seconds after `since`.
+fn is_two_second_limit(since: MonotonicTime) -> Bool {
+  2s <= Clock.monotonic() - 100ms - since <= 3s + transit
+}
+
+// Like `play_beat`, but it doesn't spend a second on anyone's silence.
+fn play_briskly(edit clients: List<Client>) {
+  for edit client in clients {
+    if client.next_play() is some(play) { _ = client.say(play) }
+  }
+
+  for edit client in clients { _ = client.catch_up() }
+}
+
+// One of them types a line, and all of them have to be told just `news`.
+fn expect_all_told(edit clients: List<Client>, seat: Size, line: Str, news: Str) {
+  expect clients[seat].say(line) == news
+  for at in 0..clients.size {
+    if at != seat { expect clients[at].catch_up() == news }
+  }
+}
+
+test "time doesn't run out during a pause, and a resume starts it afresh" with scenarios {
+  with_two_second_turns(() => {
+    (started, called_at) = start_timed_piece()
+    var clients = started
+    wait(1s - (Clock.monotonic() - called_at))
+    expect_all_told(edit clients, 2, "pause\n", pauses("cy"))
+    wait(4s)
+
+    resumed_at = Clock.monotonic()
+    expect_all_told(edit clients, 0, "resume\n", resumes("ann"))
+    expect clients[1].wait_for_news().starts_with("in: a stand-in has played for bob.\n")
+    expect is_two_second_limit(resumed_at)
+  })
+}
+
+test "play goes on during a pause, which outlasts the gong and shows in a look" with scenarios {
+  with_two_second_turns(() => {
+    var clients = start_timed_piece().0
+    drum = "drum: after the gong, the pace goes from medium to slow.\n"
+    expect_all_told(edit clients, 2, "pause\n", pauses("cy"))
+    expect_all_told(edit clients, 0, "slower\n", drum)
+    for _ in 0..4 { play_briskly(edit clients) }
+    for seat in [0, 1] { _ = clients[seat].send_note() }
+    wait(4s)
+    expect clients[2].catch_up().ends_with("\nin: bob has played. Waiting for cy.\n")
+
+    shown = send("cy", "look\n")
+    expect shown.starts_with("{clients[2].latest("cycle:")}{drum}{paused}look: beat ")
+    expect shown.ends_with("  cy\n{clients[2].latest("turn:")}")
+    expect clients[2].send_note().contains("\ncycle: 2 of 6, slow pace.")
+    expect clients[2].lines("no:").is_empty() and clients[2].lines("in: a stand-in").is_empty()
+
+    shown_next = send("cy", "look\n")
+    expect shown_next.starts_with("{clients[2].latest("cycle:")}{paused}look: beat ")
+    expect send("cy", "resume\nlook\n") == resumes("cy") + shown_next.replace(paused, "")
+  })
+}
+
+test "a pause gives a player who is cut off time to come back" with scenarios {
+  with_two_second_turns(() => {
+    var clients = start_timed_piece().0
+    (cycle, board) = (clients[1].latest("cycle:"), send("bob", "look\n").cut('\n').1 else "")
+    expect board.ends_with(clients[1].latest("turn:"))
+    drop("bob")
+    expect clients[0].catch_up() == cut_off("bob") and clients[0].say("pause\n") == pauses("ann")
+    wait(4s)
+
+    expect clients[1].rejoin() == welcome + back("bob") + cycle + paused + board
+    expect clients[1].say("resume\n") == resumes("bob")
+    expect clients[1].send_note().contains("\nheard: bob ")
+  })
+}
+
+test "only a player can pause or resume, and only its sender sees a refusal" with scenarios {
+  with_two_second_turns(() => {
+    both = "pause\nresume\n"
+    expect send("ann", both) == welcome + "no: join a room first.\n".repeat(2)
+    _ = join("ann")
+    expect send("ann", both) == "no: no piece is under way.\n".repeat(2)
+
+    var clients = start_timed_piece().0 + [Client { name: "di" }]
+    _ = join("di")
+    for edit client in clients { _ = client.catch_up() }
+    only_listening = "no: you're only listening to this piece.\n"
+    expect send("di", both) == only_listening.repeat(2)
+    expect send("bob", "resume\n") == not_paused
+
+    expect_all_told(edit clients, 0, "pause\n", pauses("ann"))
+    expect send("bob", "pause\n") == already_paused
+    expect send("di", both) == only_listening.repeat(2)
+    for client in clients { expect receive(client.name) == "" }
+  })
+}
+
+test "a pause and a resume don't use up the refusal of a late note" with scenarios {
+  with_two_second_turns(() => {
+    var clients = start_timed_piece().0
+    for edit client in clients { _ = client.wait_for_news() }
+    play_briskly(edit clients)
+
+    expect clients[1].say("pause\nresume\n") == pauses("bob") + resumes("bob")
+    turn = clients[1].latest("turn:")
+    expect clients[1].send_note() == too_late(2) + turn
+    expect clients[1].send_note().contains("\nheard: bob ")
+  })
+}
+
+test "during a pause, a stand-in still plays at once for a player who quits" with scenarios {
+  with_two_second_turns(() => {
+    var clients = start_timed_piece().0
+    expect_all_told(edit clients, 0, "pause\n", pauses("ann"))
+    _ = send("bob", "quit\n")
+    news = clients[0].catch_up()
+    expect news.starts_with(
+      "room: bob leaves. Here: cy, ann.\nin: a stand-in has played for bob.\n"
+    )
+    expect news.contains("\nbeat: 3 waits for ann.\n")
+
+    wait(4s)
+    expect clients[0].catch_up() == ""
+    expect clients[0].send_note().contains("\nheard: ann ")
+  })
+}
+
+test "no pause carries into the next piece" with scenarios {
+  with_two_second_turns(() => {
+    var clients = start_timed_piece().0
+    for _ in 0..29 { play_briskly(edit clients) }
+    expect_all_told(edit clients, 2, "pause\n", pauses("cy"))
+    play_briskly(edit clients)
+    expect clients[0].heard.ends_with(" Type start to play again.\n")
+    expect clients[0].lines("in: a stand-in").is_empty()
+
+    called_at = Clock.monotonic()
+    _ = clients[0].say("start\n")
+    shown = send("ann", "look\n")
+    expect shown.starts_with("cycle: 1 of 6") and not shown.contains("time:")
+    expect send("ann", "resume\n") == not_paused
+    expect clients[0].wait_for_news().starts_with("in: a stand-in has played for cy.\n")
+    expect is_two_second_limit(called_at)
+  })
+}
+
 test "rooms that are overdue together all move on, and hear only of their own piece"
     with scenarios {
   with_server(() => {
@@ -1035,7 +1194,10 @@ test "rooms that are overdue together all move on, and hear only of their own pi
 test "look shows the cycle so far, with this beat's notes face down" with scenarios {
   with_server(() => {
     help = send("ann", "help\n")
-    expect help.contains("help:   join ROOM NAME") and help.contains("help:   rejoin ROOM NAME KEY")
+    for usage in ["join ROOM NAME", "rejoin ROOM NAME KEY", "pause ", "resume "] {
+      expect help.contains("help:   {usage}")
+    }
+
     _ = join("ann")
     expect send("ann", "look\n") == "room: Here: ann.\n"
 

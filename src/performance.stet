@@ -25,7 +25,8 @@ pub type Performance {
   pub readonly names: List<Name>,         // for each seat
   pub readonly keys: List<SeatKey>,       // for each seat
   pub readonly presence: List<Presence>,  // for each seat
-  pub readonly called_at: MonotonicTime,  // when the current beat began to wait
+  pub readonly called_at: MonotonicTime,  // when the current beat began to wait, or was resumed
+  pub readonly is_paused: Bool = false,
   // For each seat, the latest beat on which its time ran out, until its player next sends a note
   // or rejoins.
   pub readonly missed: List<Beat?>,
@@ -157,9 +158,11 @@ pub spec fn Performance.return_lines(self, seat: Size, hearer: Name) -> List<Tex
     []
   }
 
+  pause: List<Text> = if @is_paused { [wording.paused] } else { [] }
   news
     + [wording.cycle(@piece)]
     + signal
+    + pause
     + wording.board(@piece.faces(), @piece.pulse, @piece.score, @names)
     + [@hand_line(seat, if @piece.awaits(seat) { :turn } else { :hand })]
 }
@@ -324,12 +327,24 @@ pub fn Performance.signal(edit self, edit mail: Mail, seat: Size, signal: Signal
   mail.announce(wording.signal(@piece.pulse))
 }
 
+pub fn Performance.pause(edit self, edit mail: Mail, seat: Size) {
+  @is_paused = true
+  mail.announce(wording.pauses(@names[seat]))
+}
+
+pub fn Performance.resume(edit self, edit mail: Mail, seat: Size, now: MonotonicTime) {
+  @is_paused = false
+  @called_at = now
+  mail.announce(wording.resumes(@names[seat]))
+}
+
 pub fn Performance.look(self, edit mail: Mail, name: Name) {
   mail.whisper(name, wording.cycle(@piece))
   if @piece.pulse.next_pace != @piece.pulse.pace {
     mail.whisper(name, wording.signal(@piece.pulse))
   }
 
+  if @is_paused { mail.whisper(name, wording.paused) }
   mail.whisper_all(name, wording.board(@piece.faces(), @piece.pulse, @piece.score, @names))
 
   @show_turn_or_hand(edit mail, @seat_of(name) else return)

@@ -13,6 +13,8 @@ pub table of_room(refusal: room.Refusal) -> Str {
   :under_way      => "a piece is under way"
   :no_piece       => "no piece is under way"
   :only_listening => "you're only listening to this piece"
+  :already_paused => "the time limit is already paused"
+  :not_paused     => "the time limit isn't paused"
 }
 
 pub table of_play(refusal: piece.PlayRefusal) -> Str {

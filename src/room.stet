@@ -21,6 +21,8 @@ pub type Refusal =
   | under_way
   | no_piece
   | only_listening
+  | already_paused
+  | not_paused
 
 // `members` is in the order in which they'll take the instruments of the next piece. It includes
 // the players who are cut off.
@@ -320,13 +322,27 @@ pub fn Room.signal(edit self, edit mail: Mail, name: Name, signal: Signal) {
   current.signal(edit mail, current.seat_of(name) else fail Refusal.only_listening, signal)
 }
 
+pub fn Room.pause(edit self, edit mail: Mail, name: Name) fails Refusal {
+  edit current = @performance else fail Refusal.no_piece
+  seat = current.seat_of(name) else fail Refusal.only_listening
+  if current.is_paused { fail Refusal.already_paused }
+  current.pause(edit mail, seat)
+}
+
+pub fn Room.resume(edit self, edit mail: Mail, name: Name, now: MonotonicTime) fails Refusal {
+  edit current = @performance else fail Refusal.no_piece
+  seat = current.seat_of(name) else fail Refusal.only_listening
+  if not current.is_paused { fail Refusal.not_paused }
+  current.resume(edit mail, seat, now)
+}
+
 pub fn Room.look(self, edit mail: Mail, name: Name) {
   current = @performance else return mail.whisper(name, "room: {roll_call(@members)}")
   current.look(edit mail, name)
 }
 
 pub fn Room.is_overdue(self, now: MonotonicTime, turn_time: Duration) -> Bool {
-  @performance is some(current) and now - current.called_at >= turn_time
+  @performance is some(current) and not current.is_paused and now - current.called_at >= turn_time
 }
 
 pub fn Room.stop_waiting(edit self, edit mail: Mail) {

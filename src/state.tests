@@ -133,7 +133,7 @@ test "a replaced connection gets what was waiting for it and a goodbye, and can 
   second = state.rejoin(edit tx, "hall", "ann", state.key_of(ann) else panic("Ann has a seat"))
   _ = state.take_outbox(second)
 
-  for action in [Action.signal(:slower), :play(1), :look, :start] {
+  for action in [Action.signal(:slower), :play(1), :pause, :resume, :look, :start] {
     state.act(edit tx, sessions[0], action)
   }
 

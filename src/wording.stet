@@ -39,6 +39,14 @@ pub fn played(name: Name, awaited: [Name]) -> Text {
 
 pub fn back(name: Name) -> Text { "room: {name} is back." }
 
+pub fn pauses(name: Name) -> Text {
+  "time: {name} pauses the time limit. Any player can type resume."
+}
+
+pub fn resumes(name: Name) -> Text { "time: {name} resumes. This beat has its full time again." }
+
+pub const paused = "time: paused. Any player can type resume."
+
 pub fn too_late(beat: Beat) -> Text {
   "no: too late for beat {beat}, which a stand-in played for you. That note wasn't played."
 }
