@@ -1154,6 +1154,48 @@ test "during a pause, a stand-in still plays at once for a player who quits" wit
   })
 }
 
+test "a paused piece is abandoned one full time limit after its last connected player goes"
+    with scenarios {
+  last_one_quits = each(true, false)
+  with_two_second_turns(() => {
+    _ = start_timed_piece()
+    _ = send("ann", "pause\n")
+    _ = join("di")
+    for name in ["ann", "bob"] { drop(name) }
+    wait(1h)
+
+    var di = Client { name: "di" }
+    expect di.catch_up() == cut_off("ann") + cut_off("bob")
+    left_at = Clock.monotonic()
+    if last_one_quits { _ = send("cy", "quit\n") } else { drop("cy") }
+    _ = di.catch_up()
+
+    // A listener who comes and goes buys it no time.
+    wait(1500ms)
+    _ = send("ed", "join hall ed\nquit\n")
+    _ = di.catch_up()
+
+    news = di.wait_for_news()
+    expect is_two_second_limit(left_at)
+    expect news.starts_with("end: the piece is abandoned.\n") and news.ends_with("Here: di.\n")
+  })
+}
+
+test "a pause goes on if one of a group that was cut off is back in time" with scenarios {
+  with_two_second_turns(() => {
+    var clients = start_timed_piece().0
+    _ = send("ann", "pause\n")
+    wait(1m)
+    for client in clients { drop(client.name) }
+    wait(1900ms)
+
+    expect clients[2].rejoin().contains(paused)
+    expect clients[2].wait_for_news() == ""
+    turn = clients[1].latest("turn:")
+    expect clients[1].rejoin().ends_with(turn)
+  })
+}
+
 test "no pause carries into the next piece" with scenarios {
   with_two_second_turns(() => {
     var clients = start_timed_piece().0

@@ -27,6 +27,7 @@ pub type Performance {
   pub readonly presence: List<Presence>,  // for each seat
   pub readonly called_at: MonotonicTime,  // when the current beat began to wait, or was resumed
   pub readonly is_paused: Bool = false,
+  pub readonly last_left_at: MonotonicTime,  // when a player last quit or was cut off
   // For each seat, the latest beat on which its time ran out, until its player next sends a note
   // or rejoins.
   pub readonly missed: List<Beat?>,
@@ -181,14 +182,16 @@ pub fn begin(edit mail: Mail, room_name: Name, names: [Name]) -> Performance {
   claim every presence in result.presence { presence is :connected }
   claim every beat in result.missed { beat is none }
 
+  now = Clock.monotonic()
   performance = Performance {
     piece: piece.deal(names.size),
     names,
     keys: List.filled_by(names.size, _ => seat_key.new()),
     presence: List.filled(names.size, :connected),
-    called_at: Clock.monotonic(),
+    called_at: now,
+    last_left_at: now,
     missed: List.filled(names.size, none),
-    returns: List.filled(names.size, rate_limit.Bucket.full(return_limit, Clock.monotonic())),
+    returns: List.filled(names.size, rate_limit.Bucket.full(return_limit, now)),
   }
 
   mail.announce(wording.lineup(performance.piece, names))
@@ -280,6 +283,7 @@ pub fn Performance.vacate(edit self, edit mail: Mail, seat: Size) {
   claim @left_others_alone(old self, except: none)
 
   @presence[seat] = :gone
+  @last_left_at = Clock.monotonic()
   if @is_deserted() { return mail.announce(wording.abandoned) }
   @carry_on(edit mail, Clock.monotonic())
 }
@@ -288,6 +292,7 @@ pub fn Performance.hold_seat(edit self, edit mail: Mail, seat: Size) {
   proved require seat < @names.size and @presence[seat] is not :gone
 
   @presence[seat] = :cut_off
+  @last_left_at = Clock.monotonic()
   mail.announce("room: {@names[seat]} is cut off. The seat is held.")
 }
 

@@ -342,7 +342,11 @@ pub fn Room.look(self, edit mail: Mail, name: Name) {
 }
 
 pub fn Room.is_overdue(self, now: MonotonicTime, turn_time: Duration) -> Bool {
-  @performance is some(current) and not current.is_paused and now - current.called_at >= turn_time
+  current = @performance else return false
+  if not current.is_paused { return now - current.called_at >= turn_time }
+
+  // Only a connected player can resume, so a pause that has none would hold the room for good.
+  not current.presence.has(:connected) and now - current.last_left_at >= turn_time
 }
 
 pub fn Room.stop_waiting(edit self, edit mail: Mail) {

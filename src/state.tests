@@ -35,8 +35,11 @@ test "nothing is kept of a room that everyone has left" {
 }
 
 test "a room whose players are all cut off is kept until time runs out, and no longer" {
+  is_paused = each(false, true)
   var state = State {}, tx = Tx.for_test()
-  for session in state.start_piece(edit tx) { state.disconnect(edit tx, session) }
+  sessions = state.start_piece(edit tx)
+  if is_paused { state.act(edit tx, sessions[0], :pause) }
+  for session in sessions { state.disconnect(edit tx, session) }
   for is_forgotten in [false, true] {
     _ = tasks.sleep(30s)
     state.enforce_turn_time(edit tx, "hall", 60s)
@@ -202,6 +205,20 @@ test "the time limit leaves alone a room that has moved on or closed since it wa
   for session in sessions { state.leave(edit tx, session) }
   state.enforce_turn_time(edit tx, "hall", 60s)
   expect state.rooms.is_empty()
+}
+
+test "the time limit leaves alone a room that has been paused or resumed since it was found" {
+  is_resumed = each(false, true)
+  var state = State {}, tx = Tx.for_test()
+  ann_session = state.start_piece(edit tx)[0]
+  _ = tasks.sleep(60s)
+  expect state.overdue_rooms(Clock.monotonic(), 60s) == ["hall"]
+
+  state.act(edit tx, ann_session, :pause)
+  if is_resumed { state.act(edit tx, ann_session, :resume) }
+  _ = state.take_outbox(ann_session)
+  state.enforce_turn_time(edit tx, "hall", 60s)
+  expect not state.has_output(ann_session)
 }
 
 // Starts a piece for five, and returns the targets and the hands that they're told.
