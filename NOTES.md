@@ -2,7 +2,7 @@
 
 ## Open questions
 - Should a pause keep a piece that has no player connected? Its ticket says that time doesn't run out during a pause. But then nobody could type `resume`, and players who are gone would hold the piece and its room for good. We kept rule 7, so the piece is abandoned one full time limit after its last connected player went, unless one is back by then.
-- Is the limit on pauses right? Its ticket gives none, but everyone hears each pause and resume, so a player who kept typing them could get the others disconnected. We kept rule 10 with a limit on `pause`, and none on `resume`.
+- Is the limit on pauses right? Its ticket gives none, but everyone hears each pause and resume, so a player who kept typing them could get the others disconnected. We kept rule 10 by letting a room take 20 pauses at once and then 10 a second, with no limit on `resume`. The players share that limit, since with one each they could overflow a listener's 32 KB between them, and any of them can undo another's pause anyway.
 - Should a pause have a longest length? It has none while a player is connected. We read rule 7 as kept, since any player who is held up can resume. But if every player who is still connected stays silent, the room's listeners wait for as long as they do.
 
 SPEC.md is a brief, so the instruments, cards and scoring in README.md are our own.

@@ -1196,6 +1196,21 @@ test "a pause goes on if one of a group that was cut off is back in time" with s
   })
 }
 
+test "a player who keeps pausing and resuming can't cost another their connection" with scenarios {
+  with_server(() => {
+    _ = start_piece()
+    too_often = "no: there have just been too many pauses. Try again in a moment.\n"
+    expect send("ann", "pause\nresume\n".repeat(1000))
+      == (pauses("ann") + resumes("ann")).repeat(20) + (too_often + not_paused).repeat(980)
+
+    for name in ["bob", "cy"] {
+      expect receive(name) == (pauses("ann") + resumes("ann")).repeat(20)
+    }
+
+    expect send("bob", "pause\n") == pauses("bob")
+  })
+}
+
 test "no pause carries into the next piece" with scenarios {
   with_two_second_turns(() => {
     var clients = start_timed_piece().0

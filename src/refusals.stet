@@ -15,6 +15,7 @@ pub table of_room(refusal: room.Refusal) -> Str {
   :only_listening => "you're only listening to this piece"
   :already_paused => "the time limit is already paused"
   :not_paused     => "the time limit isn't paused"
+  :pausing_often  => "there have just been too many pauses. Try again in a moment"
 }
 
 pub table of_play(refusal: piece.PlayRefusal) -> Str {

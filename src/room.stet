@@ -11,6 +11,9 @@ import ./wording
 // Everyone hears each arrival, so without a limit a stranger could flood a player out of the room.
 const arrival_limit = rate_limit.BucketLimit { n: 10, per: 1s, burst: 20 }
 
+// The same goes for pauses. A resume needs no limit, since each has to follow a pause.
+const pause_limit = rate_limit.BucketLimit { n: 10, per: 1s, burst: 20 }
+
 pub type Refusal =
   | room_full
   | name_taken
@@ -23,6 +26,7 @@ pub type Refusal =
   | only_listening
   | already_paused
   | not_paused
+  | pausing_often
 
 // `members` is in the order in which they'll take the instruments of the next piece. It includes
 // the players who are cut off.
@@ -31,6 +35,7 @@ pub type Room {
   pub readonly members: List<Name> = [],
   pub readonly performance: Performance? = none,
   arrivals: rate_limit.Bucket,  // by `join`
+  pauses: rate_limit.Bucket,
 }
   claim @members.size <= max_players and performance.are_distinct(@members)
   // A piece that's under way is always waiting for someone who is connected, or who was cut off and
@@ -121,7 +126,12 @@ spec fn Room.has_return_left(self, name: Name, now: MonotonicTime) -> Bool {
 }
 
 pub fn new(name: Name) -> Room {
-  Room { name, arrivals: rate_limit.Bucket.full(arrival_limit, Clock.monotonic()) }
+  now = Clock.monotonic()
+  Room {
+    name,
+    arrivals: rate_limit.Bucket.full(arrival_limit, now),
+    pauses: rate_limit.Bucket.full(pause_limit, now),
+  }
 }
 
 pub fn Room.holds_seat_for(self, name: Name) -> Bool {
@@ -322,10 +332,11 @@ pub fn Room.signal(edit self, edit mail: Mail, name: Name, signal: Signal) {
   current.signal(edit mail, current.seat_of(name) else fail Refusal.only_listening, signal)
 }
 
-pub fn Room.pause(edit self, edit mail: Mail, name: Name) fails Refusal {
+pub fn Room.pause(edit self, edit mail: Mail, name: Name, now: MonotonicTime) fails Refusal {
   edit current = @performance else fail Refusal.no_piece
   seat = current.seat_of(name) else fail Refusal.only_listening
   if current.is_paused { fail Refusal.already_paused }
+  if @pauses.try_take(pause_limit, now) is not :allowed { fail Refusal.pausing_often }
   current.pause(edit mail, seat)
 }
 

@@ -174,7 +174,7 @@ pub fn State.act(edit self, edit tx: Tx, session: Session, action: Action) {
     :start => room.start(edit mail)
     :play(note) => room.play(edit mail, player.name, note)
     :signal(signal) => room.signal(edit mail, player.name, signal)
-    :pause => room.pause(edit mail, player.name)
+    :pause => room.pause(edit mail, player.name, Clock.monotonic())
     :resume => room.resume(edit mail, player.name, Clock.monotonic())
     :look => room.look(edit mail, player.name)
   }

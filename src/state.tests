@@ -83,6 +83,24 @@ test "a room admits 20 arrivals at once and then 10 a second, and refusals don't
   }
 }
 
+test "a room takes 20 pauses at once and then 10 a second, and never refuses their resumes" {
+  var state = State {}, tx = Tx.for_test()
+  sessions = state.start_piece(edit tx)
+  listener = state.join(edit tx, Player { room: "hall", name: "di" })
+  for allowed in [20, 10, 10] {
+    for count in 0..allowed {
+      expect state.act(edit tx, listener, :pause) fails room.Refusal(:only_listening)
+      state.act(edit tx, sessions[count % 3], :pause)
+      expect state.act(edit tx, sessions[0], :pause) fails room.Refusal(:already_paused)
+      state.act(edit tx, sessions[0], :resume)
+    }
+
+    expect state.act(edit tx, sessions[0], :pause) fails room.Refusal(:pausing_often)
+    expect state.act(edit tx, sessions[0], :resume) fails room.Refusal(:not_paused)
+    _ = tasks.sleep(1s)
+  }
+}
+
 fn State.key_of(self, player: Player) -> Text? {
   current = try @rooms.get(player.room)?.performance
   current.keys[try current.seat_of(player.name)].expose()
@@ -154,10 +172,12 @@ test "a replaced connection gets what was waiting for it and a goodbye, and can 
 }
 
 fn any_action(edit rng: random.Rng) -> Action {
-  match rng.below(10) {
+  match rng.below(12) {
     0 => :start
     1 => :look
     2 => :signal(rhythm.Signal.all[rng.below(2)])
+    3 => :pause
+    4 => :resume
     else => :play(score.scale[rng.below(5)])
   }
 }
@@ -189,6 +209,62 @@ test "nothing that others do at one moment overflows an outbox" (seed: u32) {
   }
 
   expect not state.take_outbox(state.session_of(ann) else panic("Ann is still here")).is_last
+}
+
+fn State.act_as(edit self, edit tx: Tx, player: Player, action: Action) {
+  session = @session_of(player) else return
+  @act(edit tx, session, action) catch _ {}
+  _ = @take_outbox(session)
+}
+
+// Each of them pauses, resumes, drops and comes back more often than the limits allow.
+fn State.pester(edit self, edit tx: Tx, players: [Player]) {
+  for player in players {
+    for action in [Action.pause, :resume].repeat(100) { @act_as(edit tx, player, action) }
+
+    key = @key_of(player) else panic("they have a seat")
+    for _ in 0..20 {
+      @disconnect(edit tx, @session_of(player) else panic("they're connected"))
+      _ = @rejoin(edit tx, "hall", player.name, key)
+    }
+
+    expect @rejoin(edit tx, "hall", player.name, key) fails :too_busy
+  }
+}
+
+// The next piece waits for the listener, so one moment can't hold more than this.
+test "four who use up every limit around a whole slow piece don't overflow a listener's outbox" {
+  quitter_count = each(0..4)
+  var state = State {}, tx = Tx.for_test()
+  people = List.filled_by(5, at => Player { room: "hall", name: "sixteen_letters{at}" })
+  gang = people[..4]
+  for player in gang { _ = state.join(edit tx, player) }
+  for action in [Action.start, :signal(:slower)] { state.act_as(edit tx, gang[0], action) }
+  listener = state.join(edit tx, people[4])
+  _ = tasks.sleep(3s)
+
+  state.pester(edit tx, gang)
+  for player in [gang[1], gang[0], gang[3]][..quitter_count] {
+    state.leave(edit tx, state.session_of(player) else panic("they're connected"))
+  }
+
+  while state.rooms.at("hall").performance is some(current) {
+    seat = current.awaited_seats()[0]
+    state.act_as(edit tx, gang[seat], :play(current.piece.parts[seat].hand()[0]))
+  }
+
+  for player in gang {
+    _ = state.join(edit tx, player) catch _ {}
+  }
+
+  for _ in quitter_count..20 {
+    state.leave(edit tx, state.session_of(gang[0]) else panic("they're connected"))
+    _ = state.join(edit tx, gang[0])
+  }
+
+  state.act_as(edit tx, gang[0], :start)
+  state.pester(edit tx, gang)
+  expect not state.take_outbox(listener).is_last
 }
 
 test "the time limit leaves alone a room that has moved on or closed since it was found" {
