@@ -1211,6 +1211,38 @@ test "a player who keeps pausing and resuming can't cost another their connectio
   })
 }
 
+test "of three who pause or resume at once, just one does" with scenarios {
+  with_server(() => {
+    _ = start_piece()
+    names = ["ann", "bob", "cy"]
+    for (line, refusal) in [("pause\n", already_paused), ("resume\n", not_paused)] {
+      replies = simulate(only: [], () => tasks.map(names, name => send(name, line)))
+      heard = List.filled_by(3, at => replies[at] + receive(names[at]))
+
+      winner = heard.find_where(text => not text.contains("no:")) else panic("one is first")
+      news = if line == "pause\n" { pauses(names[winner]) } else { resumes(names[winner]) }
+      for at, text in heard {
+        expect text == if at == winner { news } else { news + refusal }
+      }
+    }
+  })
+}
+
+test "a pause that races the time limit is never followed by a stand-in" with scenarios {
+  with_two_second_turns(() => {
+    (started, called_at) = start_timed_piece()
+    var clients = started
+    simulate(only: [], () => {
+      wait(Duration.from_ms(1500 + Sim.below(2000)) - (Clock.monotonic() - called_at))
+      _ = clients[2].say("pause\n")
+    })
+
+    wait(1m)
+    _ = clients[2].catch_up()
+    expect clients[2].heard.ends_with(pauses("cy"))
+  })
+}
+
 test "no pause carries into the next piece" with scenarios {
   with_two_second_turns(() => {
     var clients = start_timed_piece().0
@@ -1283,6 +1315,8 @@ type Move =
   | start
   | play(Int)
   | signal(Int)
+  | pause
+  | resume
   | look
   | time_out
 
@@ -1298,7 +1332,7 @@ type Hall {
 fn Hall.connection_of(self, name: Str) -> Text { @connections.get(name) else name }
 
 fn Hall.make(edit self, name: Str, move: Move) {
-  beats_called = @referee.beats_called
+  countdowns = @referee.countdowns
   var moved_at = Clock.monotonic()
   match move {
     :join => @receive(name, "join hall {name}\n")
@@ -1308,12 +1342,15 @@ fn Hall.make(edit self, name: Str, move: Move) {
     :start => @receive(name, "start\n")
     :play(note) => @receive(name, "{note}\n")
     :signal(step) => @receive(name, if step < 0 { "faster\n" } else { "slower\n" })
+    :pause => @receive(name, "pause\n")
+    :resume => @receive(name, "resume\n")
     :look => @receive(name, "look\n")
+    :time_out if @referee.is_clock_stopped() => @receive(name, "", patience: 2m)
     :time_out => {
       @receive(name, "", patience: 2m)
       moved_at = Clock.monotonic() - 100ms  // A read ends that long after its last line.
 
-      // Nothing that was done in the meantime has moved the limit.
+      // Nothing else that was done in the meantime has moved the limit.
       expect 60s - transit <= moved_at - @called_at <= 61s + transit
     }
   }
@@ -1331,12 +1368,14 @@ fn Hall.make(edit self, name: Str, move: Move) {
     :start => referee.start(name)
     :play(note) => referee.play(name, note)
     :signal(step) => referee.signal(name, step)
+    :pause => referee.pause(name)
+    :resume => referee.resume(name)
     :look => referee.look(name)
     :time_out => referee.time_out()
   }
 
   expect referee.unread.values().flat_map(lines => lines) == []
-  if referee.beats_called != beats_called { @called_at = moved_at }
+  if referee.countdowns != countdowns { @called_at = moved_at }
   if move is :join | :quit and not @referee.connected().has(name) { close(@connection_of(name)) }
 }
 
@@ -1402,18 +1441,21 @@ fn Hall.any_move(self, edit rng: random.Rng) -> (Text, Move) {
   if not is_connected { return (name, :join) }
   if not @referee.is_playing() and rng.chance(0.3) { return (name, :start) }
   if rng.choice(@referee.awaited()) is some(seat) {
-    if Clock.monotonic() - @called_at > 50s or rng.chance(0.05) { return (name, :time_out) }
+    is_nearly_up = not @referee.is_clock_stopped() and Clock.monotonic() - @called_at > 50s
+    if is_nearly_up or rng.chance(0.05) { return (name, :time_out) }
     if not @referee.is_cut_off(seat.name) and rng.chance(0.6) {
       return (seat.name, :play(seat.hand[rng.below(seat.hand.size)]))
     }
   }
 
-  move: Move = match rng.below(20) {
+  move: Move = match rng.below(25) {
     0 => :quit
     1 => :start
     2..=3 => :hang_up
     4..=6 => :look
     7..=13 => :signal([-1, 1][rng.below(2)])
+    14..=15 => :pause
+    16..=18 => :resume
     else => :play([1, 2, 3, 5, 6][rng.below(5)])
   }
 

@@ -51,6 +51,7 @@ pub data Game {
   targets: List<Int> = [],
   next_targets: List<Int> = [],
   score: Int = 0,
+  is_paused: Bool = false,
 }
 
 pub data Referee {
@@ -58,7 +59,7 @@ pub data Referee {
   unread: Map<Text, List<Text>> = Map(),
   members: List<Text> = [],
   game: Game = Game {},
-  beats_called: Int = 0,
+  countdowns: Int = 0,    // how many times the time limit has started afresh
   keys: List<Text> = [],  // all that anyone has been told, in any piece
 }
 
@@ -74,7 +75,12 @@ pub fn Referee.is_cut_off(self, name: Str) -> Bool {
   @game.seats.any(seat => seat.name == name and seat.is_cut_off)
 }
 
-// Each of the next nine takes a move that has been made, and checks the lines that it led to.
+// However long everyone waits, nothing may happen.
+pub fn Referee.is_clock_stopped(self) -> Bool {
+  @game.is_paused and @game.seats.any(seat => seat.is_connected())
+}
+
+// Each of the next eleven takes a move that has been made, and checks the lines that it led to.
 
 pub fn Referee.join(edit self, name: Str) {
   @hears(name, welcome)
@@ -120,6 +126,7 @@ pub fn Referee.quit(edit self, name: Str) {
   @leave(name)
   at = @game.place_of(name) else return
   @game.seats[at].has_quit = true
+  @count_down_if_nobody_can_resume()
   if @game.seats.all(seat => seat.is_played_at_once()) { return @end("the piece is abandoned.") }
   @play_on()
 }
@@ -128,6 +135,7 @@ pub fn Referee.hang_up(edit self, name: Str) {
   at = @game.place_of(name) else return @leave(name)
   @game.seats[at].is_cut_off = true
   @game.seats[at].has_had_wait = false
+  @count_down_if_nobody_can_resume()
   @all_hear("room: {name} is cut off. The seat is held.")
 }
 
@@ -191,12 +199,30 @@ pub fn Referee.signal(edit self, name: Str, step: Int) {
   @all_hear(@game.drum_line())
 }
 
+pub fn Referee.pause(edit self, name: Str) {
+  if @admit(name) is none { return }
+  if @game.is_paused { return @hears(name, "no: the time limit is already paused.") }
+
+  @game.is_paused = true
+  @all_hear("time: {name} pauses the time limit. Any player can type resume.")
+}
+
+pub fn Referee.resume(edit self, name: Str) {
+  if @admit(name) is none { return }
+  if not @game.is_paused { return @hears(name, "no: the time limit isn't paused.") }
+
+  @game.is_paused = false
+  @countdowns += 1
+  @all_hear("time: {name} resumes. This beat has its full time again.")
+}
+
 pub fn Referee.look(edit self, name: Str) {
   if not @is_playing() { return @hears(name, "room: Here: {@members.join(", ")}.") }
 
   game = @game
   @hears(name, game.cycle_line())
   if game.is_signaled() { @hears(name, game.drum_line()) }
+  if game.is_paused { @hears(name, "time: paused. Any player can type resume.") }
   @hears(name, "look: beat     1 2 3 4 5 6 7 8  Score {game.score}.")
   for seat in game.seats {
     cells = List.filled_by(8, at => game.cell(seat, at + 1)).join(" ")
@@ -209,6 +235,7 @@ pub fn Referee.look(edit self, name: Str) {
 }
 
 pub fn Referee.time_out(edit self) {
+  if @is_clock_stopped() { return }
   if not @game.seats.any(seat => seat.is_connected()) { return @end("the piece is abandoned.") }
 
   for at in 0..@game.seats.size {
@@ -227,6 +254,10 @@ fn Referee.admit(edit self, name: Str) -> Int? {
   why = if @is_playing() { "you're only listening to this piece" } else { "no piece is under way" }
   @hears(name, "no: {why}.")
   none
+}
+
+fn Referee.count_down_if_nobody_can_resume(edit self) {
+  if @game.is_paused and not @is_clock_stopped() { @countdowns += 1 }
 }
 
 fn Referee.leave(edit self, name: Str) {
@@ -286,7 +317,7 @@ fn Referee.open_cycle(edit self) {
 fn Referee.call_next_beat(edit self) {
   @game.beat += 1
   while @awaited().is_empty() { @game.beat += 1 }
-  @beats_called += 1
+  @countdowns += 1
 
   beat = if @game.beat == 8 { "8, the gong," } else { "{@game.beat}" }
   @all_hear("beat: {beat} waits for {names_of(@awaited())}.")
