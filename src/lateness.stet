@@ -29,7 +29,7 @@ pub fn a_late_note_costs_nothing(
   late_note: Note,
   next_note: Note,
 ) -> ProofOnly<Bool> fails nothing {
-  proved require is_awaited(hall, name)
+  proved require is_awaited(hall, name) and not hall.is_on_a_break()
   claim result
 
   var mail = Mail()

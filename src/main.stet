@@ -31,6 +31,9 @@ claim never uses SeatKey.matches except [Room.rejoin]
 claim never uses State.open_session except [State.join, State.rejoin]
 claim never uses Performance.welcome_back except [Room.rejoin]
 
+// A seat's returns are only spent by a rejoin, which has checked its key.
+claim never uses Performance.count_return except [Room.rejoin]
+
 // Nothing that anyone types makes time run out.
 claim never uses Performance.stop_waiting except [timekeeper.run]
 

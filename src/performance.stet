@@ -77,6 +77,10 @@ pub spec fn Performance.only_refused(self, before: Performance, seat: Size) -> B
   }
 }
 
+pub spec fn Performance.only_changed_the_time_limit(self, before: Performance) -> Bool {
+  identical(self, Performance { ..before, is_paused: @is_paused, called_at: @called_at })
+}
+
 // No player who is waited for has lost a turn that comes after the beat that `before` was on.
 pub spec fn Performance.passed_no_turn(self, before: Performance) -> Bool {
   every seat, part in @piece.parts {
@@ -181,6 +185,7 @@ pub fn begin(edit mail: Mail, room_name: Name, names: [Name]) -> Performance {
   claim result.names == names and result.waits_for_those_here()
   claim every presence in result.presence { presence is :connected }
   claim every beat in result.missed { beat is none }
+  claim not result.is_paused
 
   now = Clock.monotonic()
   performance = Performance {
@@ -357,6 +362,7 @@ pub fn Performance.look(self, edit mail: Mail, name: Name) {
 
 // Plays for everyone whom the beat is still waiting for.
 pub fn Performance.stop_waiting(edit self, edit mail: Mail) {
+  proved require not @is_paused  // No caller can take a turn from anyone during a pause.
   claim @gave_up_on_the_cut_off(old self, seats: @names.size)
   claim @piece.is_over() or (@waits_for_those_here() and @position() > old @position())
   claim @passed_no_turn(old self)

@@ -112,6 +112,34 @@ spec fn Room.keeps_missed_beats(self, before: Room, except: Name?) -> Bool {
     or every name: Name { except == name or @missed_by(name) == before.missed_by(name) }
 }
 
+pub spec fn Room.is_paused(self) -> Bool { @performance is some(current) and current.is_paused }
+
+// The time limit is paused, and there's a player who could resume it.
+pub spec fn Room.is_on_a_break(self) -> Bool {
+  @performance is some(current) and current.is_paused and current.presence.has(:connected)
+}
+
+// Unless the piece has ended, it's paused just if it was.
+spec fn Room.keeps_pause(self, before: Room) -> Bool {
+  @performance is none or @is_paused() == before.is_paused()
+}
+
+// The members, the cards, the turns, the missed beats and the returns are all as they were.
+spec fn Room.only_changed_the_time_limit(self, before: Room) -> Bool {
+  @members == before.members
+    and @performance is some(current)
+    and before.performance is some(earlier)
+    and current.only_changed_the_time_limit(earlier)
+}
+
+// Unless the piece has ended, every seat but that of `except` has the returns that it had.
+spec fn Room.keeps_returns(self, before: Room, except: Name?) -> Bool {
+  current = @performance else return true
+  before.performance is some(earlier) and every seat, name in earlier.names {
+    except == name or identical(current.returns.get(seat), earlier.returns.get(seat))
+  }
+}
+
 // This is the key of a seat in the piece that's under way, whose player hasn't quit.
 pub spec fn Room.is_key_of(self, name: Name, key: Str) -> Bool {
   @performance is some(current)
@@ -181,6 +209,7 @@ pub fn Room.rejoin(edit self, edit mail: Mail, name: Name, key: Str, now: Monoto
   }
 
   claim @keeps_missed_beats(old self, except: name)
+  claim @keeps_pause(old self) and @keeps_returns(old self, except: name)
   claim if succeeds and @performance is some(current) and current.seat_of(name) is some(seat) {
     every hearer: Name {
       mail.lines_for(hearer) == (old mail).lines_for(hearer) + current.return_lines(seat, hearer)
@@ -199,6 +228,7 @@ pub fn Room.leave(edit self, edit mail: Mail, name: Name) {
   claim if (old @performance)?.seat_of(name) is none { identical(@performance, old @performance) }
   claim @leaves_others_alone(old self, actor: name)
   claim @keeps_every_turn(old self, except: name) and @keeps_missed_beats(old self, except: name)
+  claim @keeps_pause(old self) and @keeps_returns(old self, except: none)
 
   // Anyone else whom the beat was waiting for still has their turn.
   claim every other: Name {
@@ -228,6 +258,7 @@ pub fn Room.disconnect(edit self, edit mail: Mail, name: Name) {
   }
 
   claim @keeps_missed_beats(old self, except: none)
+  claim @keeps_pause(old self) and @keeps_returns(old self, except: none)
 
   if edit @performance is some(current) and current.seat_of(name) is some(seat) {
     current.hold_seat(edit mail, seat)
@@ -249,6 +280,7 @@ pub fn Room.start(edit self, edit mail: Mail) fails Refusal {
   claim if succeeds {
     @performance is some(current)
       and current.names == old @members
+      and not current.is_paused
       and every presence in current.presence { presence is :connected }
   }
 
@@ -276,6 +308,7 @@ pub fn Room.play(edit self, edit mail: Mail, name: Name, note: Note) {
   claim if succeeds and not is_late { Performance.play returned _ }
   claim @members == @remaining(old self, old @members)
   claim @keeps_every_turn(old self, except: none) and @keeps_missed_beats(old self, except: name)
+  claim @keeps_pause(old self) and @keeps_returns(old self, except: none)
   claim @leaves_others_alone(old self, actor: name)
   claim if fails { identical((self, mail), (old self, old mail)) }
 
@@ -327,12 +360,23 @@ pub fn Room.signal(edit self, edit mail: Mail, name: Name, signal: Signal) {
   claim if succeeds { Performance.signal returned _ }
   claim @members == old @members and @leaves_others_alone(old self, actor: none)
   claim @keeps_every_turn(old self, except: none) and @keeps_missed_beats(old self, except: none)
+  claim @keeps_pause(old self) and @keeps_returns(old self, except: none)
 
   edit current = @performance else fail Refusal.no_piece
   current.signal(edit mail, current.seat_of(name) else fail Refusal.only_listening, signal)
 }
 
 pub fn Room.pause(edit self, edit mail: Mail, name: Name, now: MonotonicTime) fails Refusal {
+  claim succeeds
+    == ((old @performance)?.seat_of(name) is not none
+      and not (old self).is_paused()
+      and (old @pauses).remaining(pause_limit, now) > 0)
+  claim if fails {
+    identical((@members, @performance, mail), (old @members, old @performance, old mail))
+  } else {
+    @is_paused() and @only_changed_the_time_limit(old self)
+  }
+
   edit current = @performance else fail Refusal.no_piece
   seat = current.seat_of(name) else fail Refusal.only_listening
   if current.is_paused { fail Refusal.already_paused }
@@ -341,6 +385,14 @@ pub fn Room.pause(edit self, edit mail: Mail, name: Name, now: MonotonicTime) fa
 }
 
 pub fn Room.resume(edit self, edit mail: Mail, name: Name, now: MonotonicTime) fails Refusal {
+  // Any player can end any pause, at any time.
+  claim succeeds == ((old @performance)?.seat_of(name) is not none and (old self).is_paused())
+  claim if fails {
+    identical((self, mail), (old self, old mail))
+  } else {
+    not @is_paused() and @performance?.called_at == now and @only_changed_the_time_limit(old self)
+  }
+
   edit current = @performance else fail Refusal.no_piece
   seat = current.seat_of(name) else fail Refusal.only_listening
   if not current.is_paused { fail Refusal.not_paused }
@@ -353,6 +405,8 @@ pub fn Room.look(self, edit mail: Mail, name: Name) {
 }
 
 pub fn Room.is_overdue(self, now: MonotonicTime, turn_time: Duration) -> Bool {
+  claim if @is_on_a_break() { not result }
+
   current = @performance else return false
   if not current.is_paused { return now - current.called_at >= turn_time }
 
@@ -361,6 +415,8 @@ pub fn Room.is_overdue(self, now: MonotonicTime, turn_time: Duration) -> Bool {
 }
 
 pub fn Room.stop_waiting(edit self, edit mail: Mail) {
+  proved require not @is_on_a_break()
+  claim @keeps_pause(old self) and @keeps_returns(old self, except: none)
   claim @members == @remaining(old self, old @members)
 
   // So long as a player is connected, the only ones to lose later turns are those who were cut off

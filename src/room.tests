@@ -16,6 +16,8 @@ type Step =
   | start
   | signal(Who, Signal)
   | play(Who, Card)
+  | pause(Who)
+  | resume(Who)
   | time_out
 
 fn started(player_count: Size) -> Room {
@@ -98,7 +100,9 @@ fn Room.take_step(edit self, edit mail: Mail, step: Step) {
       note = if @hand_of(people[who]) is some(hand) { hand[card] } else { 1 }
       @play(edit mail, people[who], note) catch _ {}
     }
-    :time_out => @stop_waiting(edit mail)
+    :pause(who) => @pause(edit mail, people[who], Clock.monotonic()) catch _ {}
+    :resume(who) => @resume(edit mail, people[who], Clock.monotonic()) catch _ {}
+    :time_out => if @is_overdue(Clock.monotonic(), 1s) { @stop_waiting(edit mail) }
   }
 }
 
@@ -123,7 +127,14 @@ test "whatever people do, each sees only their own hand, and the piece can end" 
     }
   }
 
+  // If it's paused, either someone who is connected can resume it or time will run out.
   var mail = Mail()
+  for name in people.filter(name => not room.holds_seat_for(name)) {
+    room.resume(edit mail, name, Clock.monotonic()) catch _ {}
+  }
+
+  _ = tasks.sleep(1s)
+  expect room.performance is none or room.is_overdue(Clock.monotonic(), 1s)
   for _ in 0..6 * 8 { room.stop_waiting(edit mail) }
   expect room.performance is none
 }

@@ -162,6 +162,9 @@ pub fn State.act(edit self, edit tx: Tx, session: Session, action: Action) {
     name == session.player.name and action == :signal(signal)
   }
 
+  claim before Room.pause(_, _, name, _) { name == session.player.name and action == :pause }
+  claim before Room.resume(_, _, name, _) { name == session.player.name and action == :resume }
+
   claim before State.deliver(_, _, room_name, _) { room_name == session.player.room }
   claim if not (old self).is_current(session) { @has_ignored(old self, session) }
 
