@@ -7,7 +7,7 @@ A cooperative card game for three to five players, inspired by gamelan. Each ins
 
 Each player then runs `nc 127.0.0.1 7878`, and types `join hall ann` with a name of their own. Once three are in the room, anyone can type `start`.
 
-A beat waits a minute for its players, and then a stand-in plays for whoever is late. `--turn-time 20s` changes that. Anyone who can reach the port can join any room that has space. Nothing is encrypted or saved.
+A beat waits a minute for its players, and then a stand-in plays for whoever is late. `--turn-time 20s` changes that, and any player can pause it. Anyone who can reach the port can join any room that has space. Nothing is encrypted or saved.
 
 ## How to play
 A piece is 6 cycles of 8 beats, and beat 8 is the gong. You hold a private hand of the notes 1, 2, 3, 5 and 6. On each of your beats, you play one face down and draw another. When all of the beat's notes are in, they're revealed together.
@@ -45,6 +45,7 @@ You keep your cards, the time limit runs on, and the note after that is treated 
 | `start` | Begins a piece with everyone in the room |
 | `play 5`, or just `5` | Plays a note from your hand |
 | `faster`, `slower` | The drummer's signal |
+| `pause`, `resume` | Stops the time limit for a break, or starts it again |
 | `look` | Shows the cycle so far, and your hand |
 | `help`, `quit` | Prints the rules, or leaves |
 
@@ -61,6 +62,19 @@ Here the drummer looks, and then plays the last note of a gong. `.` is a rest, `
     hand: 3 5 6 6
     gong: ann 1, bob 1, cy 1. Everyone meets on 1, for 12 points. Score 12.
 
+## Taking a break
+Any player can type `pause` on any beat, their turn or not, and everyone is told:
+
+    time: bob pauses the time limit. Any player can type resume.
+
+Time then doesn't run out, on this beat or later ones. Notes and signals are taken as usual, so play goes on until it reaches whoever is away. A stand-in that plays at once still does. `look` and a return say that the time limit is paused.
+
+Any player can type `resume`, and the current beat then has its full time again. Listeners can neither pause nor resume. Neither command uses up the refusal of a late note, and a pause ends with its piece.
+
+A pause has two limits:
+- It lasts as long as you like while a player is connected. If none is, the piece is abandoned one full time limit after the last one went, unless a player is back by then.
+- A room takes 20 pauses at once and then 10 a second, and beyond that you're asked to try again in a moment. A `resume` has no such limit.
+
 ## If you're cut off
 When a piece starts, you alone are told a key of 8 random letters or digits:
 
@@ -71,10 +85,10 @@ It works any number of times, until you quit or the piece ends. Whoever has your
 If your connection ends during a piece, other than by `quit`, you're cut off and your seat is held:
 - You still count toward the room's five and keep your place in `Here:`, and nobody can join under your name.
 - A beat waits for you as for anyone. Once time runs out on a turn of yours while you're cut off, a stand-in plays your later turns at once, until you're back. Each new drop gets that one wait.
-- The piece is abandoned when time runs out with no player connected, or when every player has quit or is being played for at once.
+- The piece is abandoned when time runs out with no player connected, which it does even during a pause, or when every player has quit or is being played for at once.
 - If you're still cut off when the piece ends, you leave the room.
 
-When you rejoin, everyone is told that you're back. You get what `look` shows, and none of the lines that you missed. You have the seat as it stands, with its cards, any face-down note and any signal, and no note of yours is refused as late for a turn before your return. Neither a drop nor a return restarts the time limit.
+When you rejoin, everyone is told that you're back. You get what `look` shows, and none of the lines that you missed. You have the seat as it stands, with its cards, any face-down note and any signal, and no note of yours is refused as late for a turn before your return. Neither a drop nor a return restarts a beat's time limit, or ends a pause.
 
 You can rejoin even if the server thinks that your old connection is alive. That one is told goodbye and closed. A wrong room, name or key gets `no: that key holds no seat.`, and you can try again. Each seat admits 20 returns at once and then 10 a second, and beyond that you're asked to try again in a moment. Joins and other seats' returns don't count against yours, nor yours against them. A wrong key doesn't count, and nothing limits how many someone may try.
 
@@ -92,9 +106,13 @@ These are proved of a room:
 - A note or a signal acts for the seat of the name that it came with. Someone who joins during a piece gets no seat, even under the name of a player who left.
 - A piece that's under way is always waiting for a member, and never for a player who has quit or is being played for at once. Once the room is told that time is up, the piece ends or gets to a later beat.
 - A player who stays connected loses no turn. A departure leaves the others' turns alone, time runs out for just one beat at once, and their piece isn't dropped or replaced before its last gong. The stand-ins never play on forever.
-- From being cut off until the room is next told that time is up, a player loses no turn and no card, whatever notes, signals and departures there are. Neither a drop nor a return changes the piece or its time limit.
+- From being cut off until the room is next told that time is up, a player loses no turn and no card, whatever notes, signals and departures there are. Neither a drop nor a return changes the piece or the beat's time limit.
 - Stand-ins only begin to play at once for a player who is cut off when time is up on their own turn. If no player is connected when time is up, the piece is dropped. When a piece ends, just those who are still cut off leave the room.
+- During a pause, no stand-in plays because time is up. So long as a player is connected, a paused room is never told that time is up at all.
+- A pause is accepted exactly when it's from a player, there's no pause already, and the room can take another. Any player's resume is accepted during a pause, and restarts the beat's time limit. Neither changes a card, a turn, a signal or the refusal of a late note.
+- A piece begins with no pause. No note, signal, join, departure, drop or return begins one, or ends one while the piece goes on.
 - A rejoin succeeds exactly when it has the key of that name's seat, that player hasn't quit, and the seat has a return left. A wrong key changes nothing, and always gets the same refusal.
+- A seat's returns are only spent by a rejoin that succeeds with its key, and a rejoin spends none of the room's joins.
 - A key stays the same for the whole piece. It's only read in two places: to tell it to its player, which sends nobody else a line, and to check a rejoin.
 - Once the room is told that time is up, the next note in that piece from each player whom the beat was waiting for is refused as late, unless they've rejoined since, and no other note is. The refusal names the latest beat that they missed, moves no card, leaves the time limit alone and is told to nobody else. Their next note is judged as usual.
 - A room only asks for a hand in two places: to show it to the player who holds it, and to choose their stand-in's card. Neither sends anyone else a line.
@@ -103,22 +121,23 @@ These are proved of a room:
 
 These are proved of the server:
 - A room's lines are posted only to the outboxes of the names that they're addressed to, in that room.
-- Once it's in a room, a connection plays, signals and quits only as its own member, and takes only its own outbox. Its replies go through that outbox too.
-- A rejoin needs the key of that name in that room, and the seat then answers to the new connection alone. The old one is posted no more of the room's lines, and never gets the seat again. Its notes, signals, quitting and ending change nothing in any room.
+- Once it's in a room, a connection plays, signals, pauses, resumes and quits only as its own member, and takes only its own outbox. Its replies go through that outbox too.
+- A rejoin needs the key of that name in that room, and the seat then answers to the new connection alone. The old one is posted no more of the room's lines, and never gets the seat again. Its notes, signals, pauses, resumes, quitting and ending change nothing in any room.
 
 The proofs don't cover how long a reply takes, and they say nothing of a call that panics or never returns. Indexes and sums that aren't proved safe are checked at run time, and a failure there undoes the move.
 
 These are only tested:
 - That each line says what happened: who is due, who played which note, the points, the verdict and the board. A plain model of the game predicts every line that each member is sent, through scripted and random pieces.
-- That the lines for a join, a drop, a departure, a start or the end of a beat give away no hidden card.
+- That the lines for a join, a drop, a departure, a start, a pause, a resume or the end of a beat give away no hidden card.
 - That a connection joins or rejoins under the name that it typed, that a lost connection cuts its player off and a replaced one is closed, and that each of its lines reaches it once and in order.
 - That the decks and targets are shuffled evenly, and afresh for each piece. Each deck and each pair of targets has 64 random bits of its own, so none says anything of another.
 - That each player is told their key, and that keys are random and fresh for each piece. Each has 64 random bits of its own too.
 - The size of each hand, the card that a stand-in chooses, and that a stand-in plays only for someone who is late, gone or still cut off after their wait.
-- That time is up after `--turn-time`, whatever anyone does in the meantime, and that a piece ends even if nobody plays.
+- That time is up after `--turn-time`, whatever anyone does in the meantime other than pause, and that a piece that isn't paused ends even if nobody plays.
+- That a paused piece with no player connected is abandoned after one full time limit.
 - That the server remembers a late note's refusal from one line to the next, and that `help` or a line that isn't a command doesn't use it up.
 - The order in which those who are cut off leave, and that their room is then forgotten if it's empty.
-- The change of instruments between pieces, the limits on a connection and on arrivals, and players who act at the same moment.
+- The change of instruments between pieces, the limits on a connection, the sizes of the limits on joins, returns and pauses, that those keep a flood from disconnecting anyone, and players who act at the same moment.
 
 ## The code
 In src/, `rhythm`, `score` and `piece` are the rules. `performance` and `room` seat people and decide who is told what, in the words of `wording` and `refusals`. `seat_key` makes and checks keys. `state`, `talk` and `timekeeper` are the server around them. `secrecy` and the claims at the top of `main` keep the cards and keys hidden, `lateness` proves that a late note costs nothing, and referee.tests is the plain model.

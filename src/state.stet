@@ -28,7 +28,7 @@ pub type Outbox { pub readonly text: Text = "", pub readonly is_last: Bool = fal
 pub shared port Shared = SharedState<State>
 
 // The listener's limit on connections bounds the sessions. A room is removed with its last member,
-// which is at most one time limit after its last connection has ended.
+// which is at most one time limit after its last connection has ended, even during a pause.
 pub type State {
   rooms: Table<Name, Room> = Table(),
   outboxes: Table<Session, Outbox> = Table(),
