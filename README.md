@@ -95,7 +95,7 @@ You can rejoin even if the server thinks that your old connection is alive. That
 ## What's proved, and what's tested
 These are proved of the game's rules, for every deal and every order of moves:
 - Each instrument's beats, and the points for a meeting, are those in the tables above.
-- Until the piece ends, a note is accepted exactly when the beat and the pace make it that seat's turn, it hasn't played on this beat, and it holds the card. The one exception is a player's first note after their time has run out, which is refused.
+- Until the piece ends, a note is accepted exactly when the beat and the pace make it that seat's turn, it hasn't played on this beat, and it holds the card. The one exception is a note that's refused as late.
 - A deck always has three of each note, a hand is always full, and a played card goes to the bottom of its deck.
 - No turn is skipped or repeated. A beat ends only when every note that's due is in, and the next is the first on which anyone is due.
 - Only the drummer can signal, once in a cycle and by one step. The pace changes only at the gong, and to the one that was signaled.
@@ -104,37 +104,38 @@ These are proved of the game's rules, for every deal and every order of moves:
 
 These are proved of a room:
 - A note or a signal acts for the seat of the name that it came with. Someone who joins during a piece gets no seat, even under the name of a player who left.
-- A piece that's under way is always waiting for a member, and never for a player who has quit or is being played for at once. Once the room is told that time is up, the piece ends or gets to a later beat.
-- A player who stays connected loses no turn. A departure leaves the others' turns alone, time runs out for just one beat at once, and their piece isn't dropped or replaced before its last gong. The stand-ins never play on forever.
-- From being cut off until the room is next told that time is up, a player loses no turn and no card, whatever notes, signals and departures there are. Neither a drop nor a return changes the piece or the beat's time limit.
-- Stand-ins only begin to play at once for a player who is cut off when time is up on their own turn. If no player is connected when time is up, the piece is dropped. When a piece ends, just those who are still cut off leave the room.
-- During a pause, no stand-in plays because time is up. So long as a player is connected, a paused room is never told that time is up at all.
-- A pause is accepted exactly when it's from a player, there's no pause already, and the room can take another. Any player's resume is accepted during a pause, and restarts the beat's time limit. Neither changes a card, a turn, a signal or the refusal of a late note.
+- A piece that's under way is always waiting for a player, and never for one who has quit or is being played for at once. When time runs out, the piece ends or gets to a later beat. The stand-ins never play on forever.
+- A player who stays connected only loses a turn when time runs out on it, and each time-out costs just that one turn. Their piece isn't abandoned or replaced before its last gong, whoever else leaves.
+- A player who is cut off loses no turn and no card until time next runs out, whatever notes, signals and departures there are. Neither a drop nor a return changes the piece.
+- A stand-in only begins to play at once for a player who quits, or whose own turn runs out while they're cut off. If time runs out with no player connected, the piece is abandoned. When a piece ends, just those who are still cut off leave the room.
+- During a pause, no stand-in plays because time ran out. So long as a player is connected, a paused time limit never runs out.
+- A pause is accepted exactly when it's from a player, there's no pause already, and the room is within its limit on pauses. Any player's resume ends a pause. Neither changes a card, a turn, a signal or the refusal of a late note.
 - A piece begins with no pause. No note, signal, join, departure, drop or return begins one, or ends one while the piece goes on.
 - A rejoin succeeds exactly when it has the key of that name's seat, that player hasn't quit, and the seat has a return left. A wrong key changes nothing, and always gets the same refusal.
 - A seat's returns are only spent by a rejoin that succeeds with its key, and a rejoin spends none of the room's joins.
-- A key stays the same for the whole piece. It's only read in two places: to tell it to its player, which sends nobody else a line, and to check a rejoin.
-- Once the room is told that time is up, the next note in that piece from each player whom the beat was waiting for is refused as late, unless they've rejoined since, and no other note is. The refusal names the latest beat that they missed, moves no card, leaves the time limit alone and is told to nobody else. Their next note is judged as usual.
-- A room only asks for a hand in two places: to show it to the player who holds it, and to choose their stand-in's card. Neither sends anyone else a line.
+- A key stays the same for the whole piece. It's only read to tell it to its own player, and to check a rejoin.
+- When time runs out on a player's turn, their next note in that piece is refused as late, unless they've rejoined since. No other note is. The refusal names the latest beat that they missed, moves no card and is told to nobody else.
+- A hand is only read to show it to the player who holds it, and to choose their stand-in's card. Neither sends anyone else a line.
 - Only a note, a departure or the time limit can turn notes up.
 - What you're told by a look, a signal, a return or the refusal of your note doesn't depend on anyone else's deck or face-down note. Nor does what you're told when someone else plays a note that isn't the beat's last.
 
 These are proved of the server:
-- A room's lines are posted only to the outboxes of the names that they're addressed to, in that room.
-- Once it's in a room, a connection plays, signals, pauses, resumes and quits only as its own member, and takes only its own outbox. Its replies go through that outbox too.
-- A rejoin needs the key of that name in that room, and the seat then answers to the new connection alone. The old one is posted no more of the room's lines, and never gets the seat again. Its notes, signals, pauses, resumes, quitting and ending change nothing in any room.
+- A room's lines are queued only for the people in that room whom they're addressed to. Once it's in a room, a connection takes lines from its own queue alone, and no reply skips the queue.
+- A connection plays, signals, pauses and resumes only under its own name.
+- A rejoin needs the key of that name in that room, and the seat then answers to the new connection alone. The old one gets no new lines from the room, and never gets the seat again. Its notes, signals, pauses, resumes, quitting and ending change nothing in any room.
 
 The proofs don't cover how long a reply takes, and they say nothing of a call that panics or never returns. Indexes and sums that aren't proved safe are checked at run time, and a failure there undoes the move.
 
 These are only tested:
+- When time runs out: a beat waits for `--turn-time`, a resume gives it that long again, and nothing else restarts it, not even a drop, a return or a late note.
+- That a piece that isn't paused ends even if nobody plays, and that a paused one with no player connected is abandoned after one full time limit, and no sooner.
+- That each command is read as it was typed and reaches its sender's own room, and that `quit` takes out its sender and not someone else.
 - That each line says what happened: who is due, who played which note, the points, the verdict and the board. A plain model of the game predicts every line that each member is sent, through scripted and random pieces.
 - That the lines for a join, a drop, a departure, a start, a pause, a resume or the end of a beat give away no hidden card.
 - That a connection joins or rejoins under the name that it typed, that a lost connection cuts its player off and a replaced one is closed, and that each of its lines reaches it once and in order.
 - That the decks and targets are shuffled evenly, and afresh for each piece. Each deck and each pair of targets has 64 random bits of its own, so none says anything of another.
 - That each player is told their key, and that keys are random and fresh for each piece. Each has 64 random bits of its own too.
 - The size of each hand, the card that a stand-in chooses, and that a stand-in plays only for someone who is late, gone or still cut off after their wait.
-- That time is up after `--turn-time`, whatever anyone does in the meantime other than pause, and that a piece that isn't paused ends even if nobody plays.
-- That a paused piece with no player connected is abandoned after one full time limit.
 - That the server remembers a late note's refusal from one line to the next, and that `help` or a line that isn't a command doesn't use it up.
 - The order in which those who are cut off leave, and that their room is then forgotten if it's empty.
 - The change of instruments between pieces, the limits on a connection, the sizes of the limits on joins, returns and pauses, that those keep a flood from disconnecting anyone, and players who act at the same moment.
