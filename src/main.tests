@@ -800,6 +800,45 @@ test "a piece goes on if one of a group that was cut off is back in time" with s
   })
 }
 
+test "a group that's cut off late in a beat has a full time limit to come back" with scenarios {
+  (into_beat, away) = each((3500ms, 3s), (3800ms, 1500ms))
+  with_short_turns(() => {
+    (started, called_at) = start_timed_piece()
+    var clients = started, di = Client { name: "di" }
+    _ = join("di")
+    shown = send("bob", "look\n").trim_prefix("room: di joins. Here: bob, cy, ann, di.\n")
+    wait(into_beat - (Clock.monotonic() - called_at))
+    for client in clients { drop(client.name) }
+    wait(away)
+
+    back_at = Clock.monotonic()
+    expect clients[1].rejoin() == welcome + back("bob") + shown
+    wait(2s)
+    _ = clients[0].rejoin()
+    expect di.catch_up()
+      == cut_off("ann") + cut_off("bob") + cut_off("cy") + back("bob") + back("ann")
+
+    // Only the first return gives the beat its time again.
+    expect di.wait_for_news().starts_with("in: a stand-in has played for bob.\n")
+    expect is_time_limit(back_at)
+  })
+}
+
+test "a return gives the beat no more time while a player is connected" with scenarios {
+  // If Bob isn't among them, it's his own old connection that's still there.
+  dropped = each("bob", "ann cy")
+  with_short_turns(() => {
+    (clients, called_at) = start_timed_piece()
+    for name in dropped.words() { drop(name) }
+    wait(3s - (Clock.monotonic() - called_at))
+
+    var second = Client { name: "second" }
+    expect second.say("rejoin hall bob {clients[1].key()}\n").starts_with(welcome + back("bob"))
+    expect second.wait_for_news().starts_with("in: a stand-in has played for bob.\n")
+    expect is_time_limit(called_at)
+  })
+}
+
 test "a piece is abandoned if time runs out with no player connected" with scenarios {
   with_short_turns(() => {
     (clients, called_at) = start_timed_piece()
@@ -1193,6 +1232,35 @@ test "a pause goes on if one of a group that was cut off is back in time" with s
     expect clients[2].wait_for_news() == ""
     turn = clients[1].latest("turn:")
     expect clients[1].rejoin().ends_with(turn)
+  })
+}
+
+test "a paused piece waits 10 minutes for a group that's cut off, or a longer time limit"
+    with scenarios {
+  (turn_time, away, is_in_time) = each(
+    ("2s", 4s, true),
+    ("4s", 8s, true),
+    ("4s", 9m + 58s, true),
+    ("4s", 10m + 2s, false),
+    ("15m", 14m, true),
+    ("15m", 15m + 2s, false),
+  )
+
+  scenarios.run(main, settings: ["--listen", "127.0.0.1:8090", "--turn-time", turn_time], () => {
+    var clients = start_timed_piece().0
+    (cycle, board) = (clients[1].latest("cycle:"), send("bob", "look\n").cut('\n').1 else "")
+    expect board.ends_with(clients[1].latest("turn:"))
+    expect_all_told(edit clients, 0, "pause\n", pauses("ann"))
+    for client in clients { drop(client.name) }
+    wait(away)
+
+    if is_in_time {
+      expect clients[1].rejoin() == welcome + back("bob") + cycle + paused + board
+      expect clients[1].send_note().contains("\nheard: bob ")
+    } else {
+      expect clients[1].rejoin() == welcome + no_seat
+      expect join("di") == "{welcome}room: di joins. Here: di.\n{too_few}"
+    }
   })
 }
 
