@@ -37,6 +37,9 @@ claim never uses Performance.count_return except [Room.rejoin]
 // Nothing that anyone types makes time run out.
 claim never uses Performance.stop_waiting except [timekeeper.run]
 
+// A room's time only runs out where it's first checked to be overdue.
+claim never uses Room.stop_waiting except [State.enforce_turn_time]
+
 type TurnTime = Duration where it >= timekeeper.tick, "has to be at least 1s"
 
 data Options is cli.Cli {

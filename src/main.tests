@@ -1415,11 +1415,12 @@ fn Hall.make(edit self, name: Str, move: Move) {
     :look => @receive(name, "look\n")
     :time_out if @referee.is_clock_stopped() => @receive(name, "", patience: 2m)
     :time_out => {
-      @receive(name, "", patience: 2m)
+      allowed = @referee.time_allowed()
+      @receive(name, "", patience: allowed * 2)
       moved_at = Clock.monotonic() - 100ms  // A read ends that long after its last line.
 
       // Nothing else that was done in the meantime has moved the limit.
-      expect 60s - transit <= moved_at - @called_at <= 61s + transit
+      expect allowed - transit <= moved_at - @called_at <= allowed + 1s + transit
     }
   }
 
@@ -1538,6 +1539,48 @@ test "each player is told just what the referee expects, whatever anyone does" (
     for _ in 0..250 {
       (name, move) = hall.any_move(edit rng)
       hall.make(name, move)
+    }
+  })
+}
+
+// Lets none, some or nearly all of the time that's left go by.
+fn Hall.dawdle(self, edit rng: random.Rng) {
+  spare_time = @referee.time_allowed() - (Clock.monotonic() - @called_at) - 2s
+  if spare_time > 0s { wait(spare_time * rng.below(4) / 3) }
+}
+
+// The players go one by one, and perhaps one of them pauses first.
+fn Hall.lose_every_player(edit self, edit rng: random.Rng) {
+  while rng.choice(@referee.connected_players()) is some(name) {
+    @dawdle(edit rng)
+    if rng.chance(0.2) { @make(name, :pause) }
+    @make(name, if rng.chance(0.1) { :quit } else { :hang_up })
+  }
+}
+
+test "whenever a group drops, the piece stays as it was for the time allowed, and then ends" (
+  seed: u32,
+) with scenarios {
+  with_server(() => {
+    var rng = random.new(seed)
+    var hall = hall_of(3 + rng.below(2))
+    hall.make("gus", :join)  // He only listens.
+    while hall.referee.is_playing() {
+      if rng.chance(0.9) {
+        (name, move) = hall.any_move(edit rng)
+        hall.make(name, move)
+        continue
+      }
+
+      hall.lose_every_player(edit rng)
+      returner = rng.choice(people.filter(name => hall.referee.is_cut_off(name))) else break
+      if rng.chance(0.8) {
+        hall.dawdle(edit rng)
+        hall.make(returner, :rejoin(hall.referee.key_of(returner) else panic("they have a seat")))
+        if rng.chance(0.5) { continue }
+      }
+
+      hall.make("gus", :time_out)
     }
   })
 }

@@ -75,9 +75,18 @@ pub fn Referee.is_cut_off(self, name: Str) -> Bool {
   @game.seats.any(seat => seat.name == name and seat.is_cut_off)
 }
 
+pub fn Referee.connected_players(self) -> List<Text> {
+  @game.seats.filter(seat => seat.is_connected()).map(seat => seat.name)
+}
+
+fn Referee.is_unattended(self) -> Bool { @connected_players().is_empty() }
+
 // However long everyone waits, nothing may happen.
-pub fn Referee.is_clock_stopped(self) -> Bool {
-  @game.is_paused and @game.seats.any(seat => seat.is_connected())
+pub fn Referee.is_clock_stopped(self) -> Bool { @game.is_paused and not @is_unattended() }
+
+// How long the latest countdown takes at the usual time limit, unless the clock is stopped.
+pub fn Referee.time_allowed(self) -> Duration {
+  if @game.is_paused { 10m } else { 60s }
 }
 
 // Each of the next eleven takes a move that has been made, and checks the lines that it led to.
@@ -112,6 +121,7 @@ pub fn Referee.rejoin(edit self, name: Str, key: Str) {
     @hears(spare, "bye: your seat was taken back by another connection.")
   }
 
+  @count_down_if_unattended()
   for edit seat in @game.seats {
     if seat.name == name { seat = Seat { ..seat, is_cut_off: false, ran_out: [] } }
   }
@@ -126,7 +136,7 @@ pub fn Referee.quit(edit self, name: Str) {
   @leave(name)
   at = @game.place_of(name) else return
   @game.seats[at].has_quit = true
-  @count_down_if_nobody_can_resume()
+  @count_down_if_unattended()
   if @game.seats.all(seat => seat.is_played_at_once()) { return @end("the piece is abandoned.") }
   @play_on()
 }
@@ -135,7 +145,7 @@ pub fn Referee.hang_up(edit self, name: Str) {
   at = @game.place_of(name) else return @leave(name)
   @game.seats[at].is_cut_off = true
   @game.seats[at].has_had_wait = false
-  @count_down_if_nobody_can_resume()
+  @count_down_if_unattended()
   @all_hear("room: {name} is cut off. The seat is held.")
 }
 
@@ -236,7 +246,7 @@ pub fn Referee.look(edit self, name: Str) {
 
 pub fn Referee.time_out(edit self) {
   if @is_clock_stopped() { return }
-  if not @game.seats.any(seat => seat.is_connected()) { return @end("the piece is abandoned.") }
+  if @is_unattended() { return @end("the piece is abandoned.") }
 
   for at in 0..@game.seats.size {
     if not @game.awaits(@game.seats[at]) { continue }
@@ -256,8 +266,8 @@ fn Referee.admit(edit self, name: Str) -> Int? {
   none
 }
 
-fn Referee.count_down_if_nobody_can_resume(edit self) {
-  if @game.is_paused and not @is_clock_stopped() { @countdowns += 1 }
+fn Referee.count_down_if_unattended(edit self) {
+  if @is_unattended() { @countdowns += 1 }
 }
 
 fn Referee.leave(edit self, name: Str) {

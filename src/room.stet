@@ -82,17 +82,14 @@ spec fn Room.leaves_others_alone(self, before: Room, actor: Name?) -> Bool {
   }
 }
 
-// The members, the piece and the time limit are as they were, and just this player is now `to`.
+// The members and the piece are as they were, and just this player is now `to`.
 spec fn Room.only_moved(self, before: Room, name: Name, to: performance.Presence) -> Bool {
   @members == before.members
     and @performance is some(current)
     and before.performance is some(earlier)
     and earlier.seat_of(name) is some(seat)
     and current.only_moved(earlier, seat, to)
-    and identical(
-      (current.piece, current.names, current.called_at),
-      (earlier.piece, earlier.names, earlier.called_at),
-    )
+    and identical((current.piece, current.names), (earlier.piece, earlier.names))
 }
 
 // Who is left of these people: everyone, unless the piece has ended while they were cut off.
@@ -117,6 +114,11 @@ pub spec fn Room.is_paused(self) -> Bool { @performance is some(current) and cur
 // The time limit is paused, and there's a player who could resume it.
 pub spec fn Room.is_on_a_break(self) -> Bool {
   @performance is some(current) and current.is_paused and current.presence.has(:connected)
+}
+
+// A piece is under way, and no player is connected.
+spec fn Room.is_unattended(self) -> Bool {
+  @performance is some(current) and not current.presence.has(:connected)
 }
 
 // Unless the piece has ended, it's paused just if it was.
@@ -208,6 +210,12 @@ pub fn Room.rejoin(edit self, edit mail: Mail, name: Name, key: Str, now: Monoto
     @only_moved(old self, name, to: :connected) and @missed_by(name) is none
   }
 
+  // The first player back finds the beat with its full time, and no other return buys any.
+  claim if succeeds {
+    @performance?.called_at
+      == if (old self).is_unattended() { now } else { (old @performance)?.called_at }
+  }
+
   claim @keeps_missed_beats(old self, except: name)
   claim @keeps_pause(old self) and @keeps_returns(old self, except: name)
   claim if succeeds and @performance is some(current) and current.seat_of(name) is some(seat) {
@@ -230,6 +238,11 @@ pub fn Room.leave(edit self, edit mail: Mail, name: Name) {
   claim @keeps_every_turn(old self, except: name) and @keeps_missed_beats(old self, except: name)
   claim @keeps_pause(old self) and @keeps_returns(old self, except: none)
 
+  // The time that a group has to come back counts from when its last player went.
+  claim if (old @performance)?.seat_of(name) is not none and @performance is some(current) {
+    any Clock.monotonic() returned now { current.last_left_at == now }
+  }
+
   // Anyone else whom the beat was waiting for still has their turn.
   claim every other: Name {
     if other != name
@@ -251,7 +264,7 @@ pub fn Room.leave(edit self, edit mail: Mail, name: Name) {
 // This member's connection has ended, and they didn't quit.
 pub fn Room.disconnect(edit self, edit mail: Mail, name: Name) {
   claim if old @performance is some(before) and before.seat_of(name) is not none {
-    @only_moved(old self, name, to: :cut_off)
+    @only_moved(old self, name, to: :cut_off) and @performance?.called_at == before.called_at
   } else {
     identical(@performance, old @performance)
       and @members == (old @members).filter(member => member != name)
@@ -259,6 +272,11 @@ pub fn Room.disconnect(edit self, edit mail: Mail, name: Name) {
 
   claim @keeps_missed_beats(old self, except: none)
   claim @keeps_pause(old self) and @keeps_returns(old self, except: none)
+
+  // The time that a group has to come back counts from when its last player went.
+  claim if (old @performance)?.seat_of(name) is not none and @performance is some(current) {
+    any Clock.monotonic() returned now { current.last_left_at == now }
+  }
 
   if edit @performance is some(current) and current.seat_of(name) is some(seat) {
     current.hold_seat(edit mail, seat)
@@ -406,6 +424,13 @@ pub fn Room.look(self, edit mail: Mail, name: Name) {
 
 pub fn Room.is_overdue(self, now: MonotonicTime, turn_time: Duration) -> Bool {
   claim if @is_on_a_break() { not result }
+
+  // However long the beat had waited, a group has a whole time limit to come back, and at least 10
+  // minutes during a pause. It has no longer than that.
+  claim if @is_unattended() and @performance is some(current) {
+    away = now - current.last_left_at
+    result == (away >= turn_time and (away >= 10m or not current.is_paused))
+  }
 
   current = @performance else return false
   if not current.is_paused { return now - current.called_at >= turn_time }

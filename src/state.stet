@@ -191,6 +191,7 @@ pub fn State.overdue_rooms(self, now: MonotonicTime, turn_time: Duration) -> Lis
 
 pub fn State.enforce_turn_time(edit self, edit tx: Tx, room_name: Name, turn_time: Duration) {
   claim before State.deliver(_, _, told, _) { told == room_name }
+  claim before Room.stop_waiting(hall, _) { last Room.is_overdue(hall, _, turn_time) returned true }
 
   // Since the room was found, its players may have finished the beat, or left.
   edit room = @rooms.get_to_edit(room_name) else return
