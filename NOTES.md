@@ -1,11 +1,7 @@
 # Notes
 
 ## Open questions
-- Should a pause keep a piece that has no player connected? Its ticket says that time doesn't run out during a pause. But then nobody could type `resume`, and players who are gone would hold the piece and its room for good. We kept rule 7, so the piece is abandoned one full time limit after its last connected player went, unless one is back by then.
-- Is the limit on pauses right? Its ticket gives none, but everyone hears each pause and resume, so a player who kept typing them could get the others disconnected. We kept rule 10 by letting a room take 20 pauses at once and then 10 a second, with no limit on `resume`. The players share that limit, since with one each they could overflow a listener's 32 KB between them, and any of them can undo another's pause anyway.
-- Should a pause have a longest length? It has none while a player is connected. We read rule 7 as kept, since any player who is held up can resume. But if every player who is still connected stays silent, the room's listeners wait for as long as they do.
-
-SPEC.md is a brief, so the instruments, cards and scoring in README.md are our own.
+None. SPEC.md is a brief, so the instruments, cards and scoring in README.md are our own.
 
 ## Rules that must always hold
 1. Whose turn it is follows from the beat and the pace alone, and nobody plays out of turn.
@@ -27,6 +23,7 @@ SPEC.md is a brief, so the instruments, cards and scoring in README.md are our o
 17. While the time limit is paused, I lose no turn to it.
 18. A pause or a resume moves no card, and changes nobody's turn.
 19. Nobody without my key can use up my returns.
+20. If we're all cut off, and one of us is back within the time allowed, the piece is as we left it. If nobody is, it ends.
 
 ## Other rules
 - The server is for people who trust each other. Rooms don't lock, and a member is never dropped for being idle. So anyone who knows a room's name can take its free places, start a piece or use up its joins, and idle members can fill the server.
@@ -49,5 +46,7 @@ SPEC.md is a brief, so the instruments, cards and scoring in README.md are our o
 - A connection whose seat is taken back is first sent the lines that were already waiting for it.
 - If time runs out on a turn after its player has rejoined, their next note is refused as late, even if the turn was called before.
 - A pause outlasts the player who typed it, whether they quit or are cut off. Someone who joins during a pause only learns of it by `look`.
-- Listeners don't keep a piece from being abandoned.
+- A room's players share its limit on pauses. If all who are connected stay silent during a pause, its listeners wait for as long as they do.
+- A piece is abandoned within a second after the time allowed, and a key works until then. Listeners don't keep a piece from being abandoned.
+- A connection that has died counts as connected until the server sees it end. Until then, time runs out as usual, and a return gives the beat no more.
 - A connection is closed for a line over 256 bytes, for falling 32 KB behind in reading, for reading nothing for a minute while the server waits to send, or for 10 minutes of silence outside a room or partway through a line. Outside a room, it's also closed for a line that isn't a command.

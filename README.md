@@ -72,7 +72,7 @@ Time then doesn't run out, on this beat or later ones. Notes and signals are tak
 Any player can type `resume`, and the current beat then has its full time again. Listeners can neither pause nor resume. Neither command uses up the refusal of a late note, and a pause ends with its piece.
 
 A pause has two limits:
-- It lasts as long as you like while a player is connected. If none is, the piece is abandoned one full time limit after the last one went, unless a player is back by then.
+- It lasts as long as you like while a player is connected. If none is, the piece is abandoned 10 minutes after the last one went, or one time limit if that's longer, unless a player is back by then.
 - A room takes 20 pauses at once and then 10 a second, and beyond that you're asked to try again in a moment. A `resume` has no such limit.
 
 ## If you're cut off
@@ -85,10 +85,11 @@ It works any number of times, until you quit or the piece ends. Whoever has your
 If your connection ends during a piece, other than by `quit`, you're cut off and your seat is held:
 - You still count toward the room's five and keep your place in `Here:`, and nobody can join under your name.
 - A beat waits for you as for anyone. Once time runs out on a turn of yours while you're cut off, a stand-in plays your later turns at once, until you're back. Each new drop gets that one wait.
-- The piece is abandoned when time runs out with no player connected, which it does even during a pause, or when every player has quit or is being played for at once.
+- While no player is connected, time doesn't run out on any turn. The piece is abandoned one full time limit after the last one went, unless a player is back by then. If it's paused, that's 10 minutes, or one time limit if that's longer.
+- The piece is abandoned at once when every player has quit or is being played for at once.
 - If you're still cut off when the piece ends, you leave the room.
 
-When you rejoin, everyone is told that you're back. You get what `look` shows, and none of the lines that you missed. You have the seat as it stands, with its cards, any face-down note and any signal, and no note of yours is refused as late for a turn before your return. Neither a drop nor a return restarts a beat's time limit, or ends a pause.
+When you rejoin, everyone is told that you're back. You get what `look` shows, and none of the lines that you missed. You have the seat as it stands, with its cards, any face-down note and any signal, and no note of yours is refused as late for a turn before your return. If no player was connected, the current beat has its full time again, which isn't announced. No other return gives it more time, and neither a drop nor a return ends a pause.
 
 You can rejoin even if the server thinks that your old connection is alive. That one is told goodbye and closed. A wrong room, name or key gets `no: that key holds no seat.`, and you can try again. Each seat admits 20 returns at once and then 10 a second, and beyond that you're asked to try again in a moment. Joins and other seats' returns don't count against yours, nor yours against them. A wrong key doesn't count, and nothing limits how many someone may try.
 
@@ -107,7 +108,9 @@ These are proved of a room:
 - A piece that's under way is always waiting for a player, and never for one who has quit or is being played for at once. When time runs out, the piece ends or gets to a later beat. The stand-ins never play on forever.
 - A player who stays connected only loses a turn when time runs out on it, and each time-out costs just that one turn. Their piece isn't abandoned or replaced before its last gong, whoever else leaves.
 - A player who is cut off loses no turn and no card until time next runs out, whatever notes, signals and departures there are. Neither a drop nor a return changes the piece.
-- A stand-in only begins to play at once for a player who quits, or whose own turn runs out while they're cut off. If time runs out with no player connected, the piece is abandoned. When a piece ends, just those who are still cut off leave the room.
+- A stand-in only begins to play at once for a player who quits, or whose own turn runs out while they're cut off. When a piece ends, just those who are still cut off leave the room.
+- With no player connected, time is up exactly when a full time limit has passed since a player last quit or was cut off, and 10 minutes too if the piece is paused. The time limit leaves the piece alone until then, and then abandons it.
+- A return gives the beat its full time again exactly when no player was connected.
 - During a pause, no stand-in plays because time ran out. So long as a player is connected, a paused time limit never runs out.
 - A pause is accepted exactly when it's from a player, there's no pause already, and the room is within its limit on pauses. Any player's resume ends a pause. Neither changes a card, a turn, a signal or the refusal of a late note.
 - A piece begins with no pause. No note, signal, join, departure, drop or return begins one, or ends one while the piece goes on.
@@ -127,8 +130,8 @@ These are proved of the server:
 The proofs don't cover how long a reply takes, and they say nothing of a call that panics or never returns. Indexes and sums that aren't proved safe are checked at run time, and a failure there undoes the move.
 
 These are only tested:
-- When time runs out: a beat waits for `--turn-time`, a resume gives it that long again, and nothing else restarts it, not even a drop, a return or a late note.
-- That a piece that isn't paused ends even if nobody plays, and that a paused one with no player connected is abandoned after one full time limit, and no sooner.
+- When time runs out: a beat waits for `--turn-time`, a resume or a return with no player connected gives it that long again, and nothing else restarts it, not even a late note.
+- That a piece that isn't paused ends even if nobody plays, and that the server notices within a second when the time allowed for a return is up.
 - That each command is read as it was typed and reaches its sender's own room, and that `quit` takes out its sender and not someone else.
 - That each line says what happened: who is due, who played which note, the points, the verdict and the board. A plain model of the game predicts every line that each member is sent, through scripted and random pieces.
 - That the lines for a join, a drop, a departure, a start, a pause, a resume or the end of a beat give away no hidden card.

@@ -792,9 +792,10 @@ test "a piece goes on if one of a group that was cut off is back in time" with s
     for client in clients { drop(client.name) }
 
     wait(3s - (Clock.monotonic() - called_at))
+    back_at = Clock.monotonic()
     expect clients[2].rejoin().starts_with(welcome + back("cy"))
     news = clients[2].wait_for_news()
-    expect is_time_limit(called_at)
+    expect is_time_limit(back_at)
     expect news.starts_with("in: a stand-in has played for bob.\n")
       and news.ends_with("\nbeat: 3 waits for ann.\n")
   })
@@ -839,11 +840,14 @@ test "a return gives the beat no more time while a player is connected" with sce
   })
 }
 
-test "a piece is abandoned if time runs out with no player connected" with scenarios {
+test "a piece is abandoned one full time limit after its last player is cut off" with scenarios {
+  into_beat = each(500ms, 3500ms)
   with_short_turns(() => {
     (clients, called_at) = start_timed_piece()
     _ = join("di")
+    wait(into_beat - (Clock.monotonic() - called_at))
     for client in clients { drop(client.name) }
+    left_at = Clock.monotonic() - transit
     var di = Client { name: "di" }
     expect di.catch_up() == cut_off("ann") + cut_off("bob") + cut_off("cy")
 
@@ -853,7 +857,7 @@ test "a piece is abandoned if time runs out with no player connected" with scena
       "room: cy leaves. Here: ann, di.",
       "room: ann leaves. Here: di.",
     ]
-    expect is_time_limit(called_at)
+    expect is_time_limit(left_at)
   })
 }
 
@@ -861,7 +865,7 @@ test "a room is forgotten if nobody comes back in time" with scenarios {
   with_short_turns(() => {
     var clients = start_piece()
     for client in clients { drop(client.name) }
-    wait(4s)
+    wait(5s)
     expect clients[2].rejoin() == welcome + no_seat
     expect join("cy") == "room: cy joins. Here: cy.\n{too_few}"
   })
@@ -1193,8 +1197,7 @@ test "during a pause, a stand-in still plays at once for a player who quits" wit
   })
 }
 
-test "a paused piece is abandoned one full time limit after its last connected player goes"
-    with scenarios {
+test "a paused piece is abandoned 10 minutes after its last connected player goes" with scenarios {
   last_one_quits = each(true, false)
   with_two_second_turns(() => {
     _ = start_timed_piece()
@@ -1210,12 +1213,12 @@ test "a paused piece is abandoned one full time limit after its last connected p
     _ = di.catch_up()
 
     // A listener who comes and goes buys it no time.
-    wait(1500ms)
+    wait(9m)
     _ = send("ed", "join hall ed\nquit\n")
     _ = di.catch_up()
 
     news = di.wait_for_news()
-    expect is_two_second_limit(left_at)
+    expect 10m <= Clock.monotonic() - 100ms - left_at <= 10m + 1s + transit
     expect news.starts_with("end: the piece is abandoned.\n") and news.ends_with("Here: di.\n")
   })
 }

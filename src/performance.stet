@@ -25,7 +25,7 @@ pub type Performance {
   pub readonly names: List<Name>,         // for each seat
   pub readonly keys: List<SeatKey>,       // for each seat
   pub readonly presence: List<Presence>,  // for each seat
-  pub readonly called_at: MonotonicTime,  // when the current beat began to wait, or was resumed
+  pub readonly called_at: MonotonicTime,  // when the current beat last got its full time
   pub readonly is_paused: Bool = false,
   pub readonly last_left_at: MonotonicTime,  // when a player last quit or was cut off
   // For each seat, the latest beat on which its time ran out, until its player next sends a note
@@ -313,12 +313,13 @@ pub fn Performance.count_return(edit self, seat: Size, now: MonotonicTime) -> Bo
 
 // The player is shown where the piece stands, so their next note can't be meant for an earlier
 // beat.
-pub fn Performance.welcome_back(edit self, edit mail: Mail, seat: Size) {
+pub fn Performance.welcome_back(edit self, edit mail: Mail, seat: Size, now: MonotonicTime) {
   proved require seat < @names.size and @presence[seat] is not :gone
   claim every hearer: Name {
     mail.lines_for(hearer) == (old mail).lines_for(hearer) + @return_lines(seat, hearer)
   }
 
+  if not @presence.has(:connected) { @called_at = now }
   @presence[seat] = :connected
   @missed[seat] = none
   mail.announce(wording.back(@names[seat]))

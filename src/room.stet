@@ -14,6 +14,9 @@ const arrival_limit = rate_limit.BucketLimit { n: 10, per: 1s, burst: 20 }
 // The same goes for pauses. A resume needs no limit, since each has to follow a pause.
 const pause_limit = rate_limit.BucketLimit { n: 10, per: 1s, burst: 20 }
 
+// A group that has paused, perhaps to restart its router, has at least this long to come back.
+const paused_return_time = 10m
+
 pub type Refusal =
   | room_full
   | name_taken
@@ -228,7 +231,7 @@ pub fn Room.rejoin(edit self, edit mail: Mail, name: Name, key: Str, now: Monoto
   seat = current.seat_of(name) else fail Refusal.wrong_key
   if not current.keys[seat].matches(key) { fail Refusal.wrong_key }
   if not current.count_return(seat, now) { fail Refusal.too_busy }
-  current.welcome_back(edit mail, seat)
+  current.welcome_back(edit mail, seat, now)
 }
 
 pub fn Room.leave(edit self, edit mail: Mail, name: Name) {
@@ -433,10 +436,13 @@ pub fn Room.is_overdue(self, now: MonotonicTime, turn_time: Duration) -> Bool {
   }
 
   current = @performance else return false
-  if not current.is_paused { return now - current.called_at >= turn_time }
+  if current.presence.has(:connected) {
+    return not current.is_paused and now - current.called_at >= turn_time
+  }
 
   // Only a connected player can resume, so a pause that has none would hold the room for good.
-  not current.presence.has(:connected) and now - current.last_left_at >= turn_time
+  return_time = if current.is_paused { max(turn_time, paused_return_time) } else { turn_time }
+  now - current.last_left_at >= return_time
 }
 
 pub fn Room.stop_waiting(edit self, edit mail: Mail) {

@@ -35,13 +35,13 @@ test "nothing is kept of a room that everyone has left" {
 }
 
 test "a room whose players are all cut off is kept until time runs out, and no longer" {
-  is_paused = each(false, true)
+  (is_paused, allowed) = each((false, 60s), (true, 10m))
   var state = State {}, tx = Tx.for_test()
   sessions = state.start_piece(edit tx)
   if is_paused { state.act(edit tx, sessions[0], :pause) }
   for session in sessions { state.disconnect(edit tx, session) }
   for is_forgotten in [false, true] {
-    _ = tasks.sleep(30s)
+    _ = tasks.sleep(allowed / 2)
     state.enforce_turn_time(edit tx, "hall", 60s)
     expect state.is_empty() == is_forgotten
   }
