@@ -623,13 +623,20 @@ fn Client.catch_up(edit self) -> Text {
 }
 
 // Also returns when the first beat was called.
-fn start_timed_piece() -> (List<Client>, MonotonicTime) {
-  var clients = ["ann", "bob", "cy"].map(name => Client { name })
+fn start_timed_piece(player_count: Size = 3) -> (List<Client>, MonotonicTime) {
+  var clients = people[..player_count].map(name => Client { name })
   for client in clients { _ = join(client.name) }
   called_at = Clock.monotonic()
   _ = clients[0].say("start\n")
   for edit client in clients { _ = client.catch_up() }
   (clients, called_at)
+}
+
+fn finish_piece() -> List<Client> {
+  var clients = start_timed_piece().0
+  for _ in 0..30 { play_briskly(edit clients) }
+  expect clients[0].heard.ends_with(" Type start to play again.\n")
+  clients
 }
 
 // Whether a read that has just ended was told of a time-out 4 to 5 seconds after `called_at`.
@@ -888,9 +895,71 @@ test "a player who is cut off leaves when the piece ends, and their key ends too
 
     expect send("second", old_rejoin) == welcome + no_seat
     _ = join("cy")
+    expect send("second", old_rejoin) == no_seat
     _ = clients[2].say("start\n")
     expect clients[2].lines("key:").size == 2 and not old_rejoin.contains(clients[2].key())
     expect send("second", old_rejoin) == no_seat
+  })
+}
+
+test "a key takes its player's place back from a silent connection between pieces" with scenarios {
+  with_short_turns(() => {
+    var clients = start_timed_piece(5).0
+    for _ in 0..29 { play_briskly(edit clients) }
+    for seat in [0, 1, 3, 4] { _ = clients[seat].send_note() }
+    wait(5s)
+    for edit client in clients {
+      expect client.catch_up().ends_with(" Type start to play again.\n")
+    }
+
+    var second = Client { name: "second" }
+    expect second.say("rejoin hall cy {clients[2].key()}\n")
+      == welcome + back("cy") + "room: Here: bob, cy, di, ed, ann.\n"
+    first = write_bytes("cy", "", 1s)
+    expect first.bytes().utf8_lossy() == taken_back and first.is_closed()
+    drop("cy")
+    for seat in [0, 1, 3, 4] { expect clients[seat].catch_up() == back("cy") }
+
+    _ = clients[0].say("start\n")
+    expect second.catch_up().starts_with("piece: bob on kendang, cy on bonang, ")
+    expect second.lines("key:") == clients[2].lines("key:")
+  })
+}
+
+test "a player who is cut off as the next piece starts is back with the key that they had"
+    with scenarios {
+  with_short_turns(() => {
+    var clients = finish_piece()
+    _ = clients[0].say("start\n")
+    drop("bob")
+
+    expect send("bob", "rejoin hall bob {clients[0].key()}\n") == welcome + no_seat
+    expect clients[1].rejoin().starts_with("{back("bob")}cycle: 1 of 6")
+    expect clients[1].latest("look: kendang").ends_with("  bob\n")
+  })
+}
+
+test "a key ends when its player leaves between pieces, and their name then gets a new one"
+    with scenarios {
+  with_short_turns(() => {
+    var clients = finish_piece()
+    old_keys = clients.map(client => client.key())
+    both = "rejoin hall bob {old_keys[1]}\nrejoin hall cy {old_keys[2]}\n"
+    _ = send("bob", "quit\n")
+    for name in ["bob", "cy"] { drop(name) }
+    expect send("second", both) == welcome + no_seat.repeat(2)
+
+    for name in ["bob", "cy"] {
+      expect join(name).starts_with("{welcome}room: {name} joins.")
+    }
+
+    expect send("second", both) == no_seat.repeat(2)
+
+    _ = clients[0].say("start\n")
+    for edit client in clients { _ = client.catch_up() }
+    expect send("second", both) == no_seat.repeat(2)
+    expect clients.all(client => client.lines("key:").size == 2) and clients[0].key() == old_keys[0]
+    expect not old_keys.has(clients[1].key()) and not old_keys.has(clients[2].key())
   })
 }
 
@@ -1015,8 +1084,9 @@ test "newcomers who use up a room's joins don't keep a player from coming back" 
 }
 
 test "a player who uses up their returns keeps nobody else out" with scenarios {
+  is_between_pieces = each(false, true)
   with_server(() => {
-    clients = start_piece()
+    clients = if is_between_pieces { finish_piece() } else { start_piece() }
     lines = List.filled(30, "rejoin hall bob {clients[1].key()}\n")
       + ["rejoin hall cy {clients[2].key()}\n", "join hall di\n"]
     replies = tasks.map_index(lines.size, at => {
@@ -1026,6 +1096,7 @@ test "a player who uses up their returns keeps nobody else out" with scenarios {
 
     expect replies[..30].count(reply => reply == welcome + too_busy) == 10
     expect replies[30].contains(back("cy")) and replies[31].contains("room: di joins.")
+    expect not receive("ann").contains("bye:")
   })
 }
 
