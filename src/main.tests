@@ -1575,11 +1575,12 @@ test "each player is told just what the referee expects, through pieces at every
 fn Hall.any_move(self, edit rng: random.Rng) -> (Text, Move) {
   name = people[rng.below(people.size)]
   is_connected = @referee.connected().has(name)
-  if @referee.key_of(name) is some(key) and rng.chance(if is_connected { 0.02 } else { 0.4 }) {
+  return_chance = if not is_connected { 0.4 } else if @referee.is_playing() { 0.02 } else { 0.2 }
+  if @referee.key_of(name) is some(key) and rng.chance(return_chance) {
     return (name, :rejoin(key))
   }
 
-  // This may be anyone's key, from this piece or an earlier one.
+  // This may be anyone's key, even one that has ended.
   if rng.chance(0.03) and rng.choice(@referee.keys) is some(key) { return (name, :rejoin(key)) }
   if not is_connected { return (name, :join) }
   if not @referee.is_playing() and rng.chance(0.3) { return (name, :start) }
@@ -1655,6 +1656,30 @@ test "whenever a group drops, the piece stays as it was for the time allowed, an
       }
 
       hall.make("gus", :time_out)
+    }
+  })
+}
+
+test "a key works while its holder is in the room and never afterwards, from piece to piece" (
+  seed: u32,
+) with scenarios {
+  with_server(() => {
+    var rng = random.new(seed)
+    var hall = hall_of(3 + rng.below(3)), told = Map<Text, Text>()
+    for _ in 0..3 {
+      for name, key in hall.referee.member_keys { told[key] = name }
+
+      // The piece runs to its end, perhaps with someone cut off.
+      if rng.chance(0.5) { hall.make(hall.referee.connected_players()[0], :hang_up) }
+      while hall.referee.is_playing() { hall.make(hall.referee.connected()[0], :time_out) }
+
+      while not hall.referee.is_playing() {
+        (name, move) = hall.any_move(edit rng)
+        hall.make(name, move)
+        for key, holder in told {
+          if rng.chance(0.5) { hall.make(holder, :rejoin(key)) }
+        }
+      }
     }
   })
 }

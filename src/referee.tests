@@ -26,7 +26,6 @@ const unknown = 0  // The note of a player who isn't connected, until it's revea
 pub data Seat {
   name: Text,
   row: Row,
-  key: Text = "",
   has_quit: Bool = false,
   is_cut_off: Bool = false,
   has_had_wait: Bool = false,  // Time has run out on a turn of theirs since they were last cut off.
@@ -60,6 +59,7 @@ pub data Referee {
   members: List<Text> = [],
   game: Game = Game {},
   countdowns: Int = 0,    // how many times the time limit has started afresh
+  member_keys: Map<Text, Text> = Map(),  // for the members who have played
   keys: List<Text> = [],  // all that anyone has been told, in any piece
 }
 
@@ -69,7 +69,7 @@ pub fn Referee.awaited(self) -> List<Seat> { @game.seats.filter(seat => @game.aw
 
 pub fn Referee.connected(self) -> List<Text> { @members.filter(name => not @is_cut_off(name)) }
 
-pub fn Referee.key_of(self, name: Str) -> Text? { @game.seats[try @game.place_of(name)].key }
+pub fn Referee.key_of(self, name: Str) -> Text? { @member_keys.get(name) }
 
 pub fn Referee.is_cut_off(self, name: Str) -> Bool {
   @game.seats.any(seat => seat.name == name and seat.is_cut_off)
@@ -272,15 +272,18 @@ fn Referee.count_down_if_unattended(edit self) {
 
 fn Referee.leave(edit self, name: Str) {
   @members.retain(member => member != name)
+  @member_keys.swap_remove(name)
   @all_hear("room: {name} leaves. Here: {@members.join(", ")}.")
 }
 
 fn Referee.learn_key(edit self, at: Int) {
   name = @game.seats[at].name
-  key: Text = @next_line(name).last_bytes(8)
-  expect key.bytes.all(byte => byte is 'a'..='z' | '0'..='9') and not @keys.has(key)
+  key: Text = @key_of(name) else @next_line(name).last_bytes(8)
   @hears(name, "key: if you're cut off, connect again and type rejoin hall {name} {key}")
-  @game.seats[at].key = key
+  if @member_keys.has(name) { return }
+
+  expect key.bytes.all(byte => byte is 'a'..='z' | '0'..='9') and not @keys.has(key)
+  @member_keys[name] = key
   @keys.push(key)
 }
 

@@ -6,6 +6,7 @@ import ./performance { Performance }
 import ./piece { max_players, min_players }
 import ./rhythm { Beat, Signal }
 import ./score { Note }
+import ./seat_key { SeatKey }
 import ./wording
 
 // Everyone hears each arrival, so without a limit a stranger could flood a player out of the room.
@@ -49,6 +50,16 @@ pub type Room {
   // Nobody can join under the name of someone who has a seat.
   claim if @performance is some(current) {
     every seat, name in current.names { current.presence[seat] is :gone or @members.has(name) }
+  }
+  // Every player has a key, and nobody outside the room has one.
+  claim every name: Name {
+    if @key_held_by(name) is none { @performance?.seat_of(name) is none } else { @members.has(name) }
+  }
+  // Whatever happens, a key lasts for as long as its holder is in the room.
+  claim every pub method {
+    every name in @members {
+      if (old self).key_held_by(name) is not none { identical(@key_held_by(name), (old self).key_held_by(name)) }
+    }
   }
 
 // The piece of `before` has only moved on as far as this seat's next turn, and it hasn't been
@@ -145,11 +156,13 @@ spec fn Room.keeps_returns(self, before: Room, except: Name?) -> Bool {
   }
 }
 
-// This is the key of a seat in the piece that's under way, whose player hasn't quit.
+spec fn Room.key_held_by(self, name: Name) -> SeatKey? {
+  current = try @performance
+  current.keys[try current.seat_of(name)]
+}
+
 pub spec fn Room.is_key_of(self, name: Name, key: Str) -> Bool {
-  @performance is some(current)
-    and current.seat_of(name) is some(seat)
-    and current.keys[seat].is_spelled(key)
+  @key_held_by(name) is some(held) and held.is_spelled(key)
 }
 
 spec fn Room.has_return_left(self, name: Name, now: MonotonicTime) -> Bool {
