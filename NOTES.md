@@ -24,6 +24,7 @@ None. SPEC.md is a brief, so the instruments, cards and scoring in README.md are
 18. A pause or a resume moves no card, and changes nobody's turn.
 19. Nobody without my key can use up my returns.
 20. If we're all cut off, and one of us is back within the time allowed, the piece is as we left it. If nobody is, it ends.
+21. My key works for as long as I'm in the room, and never afterwards.
 
 ## Other rules
 - The server is for people who trust each other. Rooms don't lock, and a member is never dropped for being idle. So anyone who knows a room's name can take its free places, start a piece or use up its joins, and idle members can fill the server.
@@ -31,7 +32,8 @@ None. SPEC.md is a brief, so the instruments, cards and scoring in README.md are
 - Names of rooms and players are 1 to 16 letters, digits or `_`. Capitals in any command are read as lower case.
 - A room holds five people, counting listeners and players who are cut off, and is forgotten when the last one leaves. To change rooms, connect again.
 - A room admits 20 joins at once, and then 10 a second. Anyone beyond that is asked to try again.
-- Each seat's limit on returns begins afresh with each piece, as its key does. A `rejoin` that's refused changes nothing.
+- A `rejoin` that's refused changes nothing.
+- Someone who has yet to play in the room has no key, so they can't take their place back from a connection that has died.
 - Players first take the instruments in the order that they joined.
 - Each player has a shuffled deck of their own, with three of each note. A played card goes to its bottom.
 - A beat waits for its players, up to the time limit, and doesn't follow the clock. A beat on which nobody plays isn't called.

@@ -76,22 +76,22 @@ A pause has two limits:
 - A room takes 20 pauses at once and then 10 a second, and beyond that you're asked to try again in a moment. A `resume` has no such limit.
 
 ## If you're cut off
-When a piece starts, you alone are told a key of 8 random letters or digits:
+When your first piece in a room starts, you alone are told a key of 8 random letters or digits:
 
     key: if you're cut off, connect again and type rejoin hall bob 7k2mq9xd
 
-It works any number of times, until you quit or the piece ends. Whoever has your key has your seat, and a lost key can't be replaced.
+It works any number of times, during pieces and between them, until you leave the room. Each later `start` tells you the same key, and whoever next joins under your name gets a new one when they first play. Whoever has your key has your seat, and a lost key can't be replaced.
 
 If your connection ends during a piece, other than by `quit`, you're cut off and your seat is held:
 - You still count toward the room's five and keep your place in `Here:`, and nobody can join under your name.
 - A beat waits for you as for anyone. Once time runs out on a turn of yours while you're cut off, a stand-in plays your later turns at once, until you're back. Each new drop gets that one wait.
 - While no player is connected, time doesn't run out on any turn. The piece is abandoned one full time limit after the last one went, unless a player is back by then. If it's paused, that's 10 minutes, or one time limit if that's longer.
 - The piece is abandoned at once when every player has quit or is being played for at once.
-- If you're still cut off when the piece ends, you leave the room.
+- If you're still cut off when the piece ends, you leave the room. So you do if your connection ends between pieces.
 
 When you rejoin, everyone is told that you're back. You get what `look` shows, and none of the lines that you missed. You have the seat as it stands, with its cards, any face-down note and any signal, and no note of yours is refused as late for a turn before your return. If no player was connected, the current beat has its full time again, which isn't announced. No other return gives it more time, and neither a drop nor a return ends a pause.
 
-You can rejoin even if the server thinks that your old connection is alive. That one is told goodbye and closed. A wrong room, name or key gets `no: that key holds no seat.`, and you can try again. Each seat admits 20 returns at once and then 10 a second, and beyond that you're asked to try again in a moment. Joins and other seats' returns don't count against yours, nor yours against them. A wrong key doesn't count, and nothing limits how many someone may try.
+You can rejoin even if the server thinks that your old connection is alive, and between pieces too. You keep your place, and the old connection is told goodbye and closed. A wrong room, name or key gets `no: that key holds no seat.`, and you can try again. Each key admits 20 returns at once and then 10 a second, and beyond that you're asked to try again in a moment. A new piece doesn't renew them. Joins and other players' returns don't count against yours, nor yours against them. A wrong key doesn't count, and nothing limits how many someone may try.
 
 ## What's proved, and what's tested
 These are proved of the game's rules, for every deal and every order of moves:
@@ -114,9 +114,9 @@ These are proved of a room:
 - During a pause, no stand-in plays because time ran out. So long as a player is connected, a paused time limit never runs out.
 - A pause is accepted exactly when it's from a player, there's no pause already, and the room is within its limit on pauses. Any player's resume ends a pause. Neither changes a card, a turn, a signal or the refusal of a late note.
 - A piece begins with no pause. No note, signal, join, departure, drop or return begins one, or ends one while the piece goes on.
-- A rejoin succeeds exactly when it has the key of that name's seat, that player hasn't quit, and the seat has a return left. A wrong key changes nothing, and always gets the same refusal.
-- A seat's returns are only spent by a rejoin that succeeds with its key, and a rejoin spends none of the room's joins.
-- A key stays the same for the whole piece. It's only read to tell it to its own player, and to check a rejoin.
+- A rejoin succeeds exactly when it has the key that's held under that name, and the key has a return left. A wrong key changes nothing, and always gets the same refusal.
+- A key's returns are only spent by a rejoin that succeeds with it, and a new piece doesn't renew them. A rejoin spends none of the room's joins.
+- Every player has a key, which stays the same for as long as they're in the room. Nobody outside the room has one, and nor does someone who has just joined. A key is only read to tell it to its own player, and to check a rejoin.
 - When time runs out on a player's turn, their next note in that piece is refused as late, unless they've rejoined since. No other note is. The refusal names the latest beat that they missed, moves no card and is told to nobody else.
 - A hand is only read to show it to the player who holds it, and to choose their stand-in's card. Neither sends anyone else a line.
 - Only a note, a departure or the time limit can turn notes up.
@@ -137,7 +137,7 @@ These are only tested:
 - That the lines for a join, a drop, a departure, a start, a pause, a resume or the end of a beat give away no hidden card.
 - That a connection joins or rejoins under the name that it typed, that a lost connection cuts its player off and a replaced one is closed, and that each of its lines reaches it once and in order.
 - That the decks and targets are shuffled evenly, and afresh for each piece. Each deck and each pair of targets has 64 random bits of its own, so none says anything of another.
-- That each player is told their key, and that keys are random and fresh for each piece. Each has 64 random bits of its own too.
+- That each player is told their key, and that keys are random and fresh for each stay in a room. Each has 64 random bits of its own too.
 - The size of each hand, the card that a stand-in chooses, and that a stand-in plays only for someone who is late, gone or still cut off after their wait.
 - That the server remembers a late note's refusal from one line to the next, and that `help` or a line that isn't a command doesn't use it up.
 - The order in which those who are cut off leave, and that their room is then forgotten if it's empty.

@@ -24,15 +24,12 @@ claim never uses Piece.play except [Performance.play, Performance.lay_for]
 claim never uses Piece.reveal except [Room.play, Room.leave, Room.stop_waiting]
 
 // A key is only read to tell it to its player, and to check the one that comes with a rejoin.
-claim never uses SeatKey.expose except [Performance.tell_key]
+claim never uses SeatKey.expose except [Room.tell_key]
 claim never uses SeatKey.matches except [Room.rejoin]
 
 // There's no other way into a room, or back to a seat.
 claim never uses State.open_session except [State.join, State.rejoin]
 claim never uses Performance.welcome_back except [Room.rejoin]
-
-// A seat's returns are only spent by a rejoin, which has checked its key.
-claim never uses Performance.count_return except [Room.rejoin]
 
 // Nothing that anyone types makes time run out.
 claim never uses Performance.stop_waiting except [timekeeper.run]

@@ -939,6 +939,18 @@ test "a player who is cut off as the next piece starts is back with the key that
   })
 }
 
+test "a return that races the next start has the seat either way" with scenarios {
+  with_server(() => {
+    clients = finish_piece()
+    lines = [("ann", "start\n"), ("second", "rejoin hall bob {clients[1].key()}\n")]
+    _ = simulate(only: [], () => tasks.map(lines, ((name, line)) => send(name, line)))
+
+    expect receive("bob").ends_with(taken_back)
+    expect send("second", "slower\n").ends_with("the pace goes from medium to slow.\n")
+    expect receive("cy").lines().filter(line => line.starts_with("room:")) == back("bob").lines()
+  })
+}
+
 test "a key ends when its player leaves between pieces, and their name then gets a new one"
     with scenarios {
   with_short_turns(() => {

@@ -1,16 +1,11 @@
 // A piece with people in its seats. This calls their turns, and decides who is told what.
-import rate_limit
 import ./command { Name }
 import ./mail { Mail }
 import ./piece { Part, Piece }
 import ./rhythm { Beat, Signal, gong_beat }
 import ./score { Note }
-import ./seat_key { SeatKey }
 import ./stand_in
 import ./wording
-
-// Everyone hears each return, so without a limit one player could flood another out of the room.
-const return_limit = rate_limit.BucketLimit { n: 10, per: 1s, burst: 20 }
 
 // Where a seat's player is. If they aren't waited for, a stand-in plays their turns at once.
 pub table Presence | is_waited_for: Bool | is_held: Bool {
@@ -23,7 +18,6 @@ pub table Presence | is_waited_for: Bool | is_held: Bool {
 pub type Performance {
   pub readonly piece: Piece,
   pub readonly names: List<Name>,         // for each seat
-  pub readonly keys: List<SeatKey>,       // for each seat
   pub readonly presence: List<Presence>,  // for each seat
   pub readonly called_at: MonotonicTime,  // when the current beat last got its full time
   pub readonly is_paused: Bool = false,
@@ -31,14 +25,13 @@ pub type Performance {
   // For each seat, the latest beat on which its time ran out, until its player next sends a note
   // or rejoins.
   pub readonly missed: List<Beat?>,
-  pub readonly returns: List<rate_limit.Bucket>,  // for each seat
 }
   claim @names.size == @piece.parts.size and @missed.size == @names.size
-  claim @keys.size == @names.size and @presence.size == @names.size and @returns.size == @names.size
+  claim @presence.size == @names.size
   claim are_distinct(@names)
-  // A key lasts for the whole piece, and a player who has quit never gets the seat back.
+  // A player who has quit never gets the seat back.
   claim every pub method {
-    identical(@keys, old @keys) and every seat, presence in old @presence {
+    every seat, presence in old @presence {
       if presence is :gone { @presence.get(seat) is some(:gone) }
     }
   }
@@ -172,38 +165,34 @@ pub spec fn Performance.return_lines(self, seat: Size, hearer: Name) -> List<Tex
     + [@hand_line(seat, if @piece.awaits(seat) { :turn } else { :hand })]
 }
 
-pub spec fn Performance.has_return_left(self, seat: Size, now: MonotonicTime) -> Bool {
-  @returns[seat].remaining(return_limit, now) > 0
-}
-
 // Counts the beats from the start of the piece.
 pub spec fn Performance.position(self) -> Int { @piece.pulse.cycle * gong_beat + @piece.pulse.beat }
 
 // The players take the instruments in order, so the first is the drummer.
-pub fn begin(edit mail: Mail, room_name: Name, names: [Name]) -> Performance {
+pub fn new(names: [Name]) -> Performance {
   proved require are_distinct(names)
   claim result.names == names and result.waits_for_those_here()
   claim every presence in result.presence { presence is :connected }
   claim every beat in result.missed { beat is none }
   claim not result.is_paused
 
+  dealt = piece.deal(names.size)
+  prove dealt.awaits(1)  // The first beat is the bonang's.
+
   now = Clock.monotonic()
-  performance = Performance {
-    piece: piece.deal(names.size),
+  Performance {
+    piece: dealt,
     names,
-    keys: List.filled_by(names.size, _ => seat_key.new()),
     presence: List.filled(names.size, :connected),
     called_at: now,
     last_left_at: now,
     missed: List.filled(names.size, none),
-    returns: List.filled(names.size, rate_limit.Bucket.full(return_limit, now)),
   }
+}
 
-  mail.announce(wording.lineup(performance.piece, names))
-  for seat in 0..names.size { performance.tell_key(edit mail, room_name, seat) }
-  performance.open_cycle(edit mail)
-  performance.call_beat(edit mail)
-  performance
+pub fn Performance.call_first_beat(self, edit mail: Mail) {
+  @open_cycle(edit mail)
+  @call_beat(edit mail)
 }
 
 // A seat that was left stays empty, since whoever joins next under its name may be someone else.
@@ -301,29 +290,14 @@ pub fn Performance.hold_seat(edit self, edit mail: Mail, seat: Size) {
   mail.announce("room: {@names[seat]} is cut off. The seat is held.")
 }
 
-// Returns false, and changes nothing, if this seat has had too many returns of late.
-pub fn Performance.count_return(edit self, seat: Size, now: MonotonicTime) -> Bool {
-  proved require seat < @names.size
-
-  var returns = @returns[seat]
-  if returns.try_take(return_limit, now) is not :allowed { return false }
-  @returns[seat] = returns
-  true
-}
-
-// The player is shown where the piece stands, so their next note can't be meant for an earlier
-// beat.
-pub fn Performance.welcome_back(edit self, edit mail: Mail, seat: Size, now: MonotonicTime) {
+// The room then shows the player where the piece stands, so their next note can't be meant for an
+// earlier beat.
+pub fn Performance.welcome_back(edit self, seat: Size, now: MonotonicTime) {
   proved require seat < @names.size and @presence[seat] is not :gone
-  claim every hearer: Name {
-    mail.lines_for(hearer) == (old mail).lines_for(hearer) + @return_lines(seat, hearer)
-  }
 
   if not @presence.has(:connected) { @called_at = now }
   @presence[seat] = :connected
   @missed[seat] = none
-  mail.announce(wording.back(@names[seat]))
-  @look(edit mail, @names[seat])
 }
 
 pub fn Performance.signal(edit self, edit mail: Mail, seat: Size, signal: Signal) {
@@ -457,17 +431,6 @@ fn Performance.lay_for(edit self, seat: Size) fails nothing uses nothing {
   @piece.play(seat, note) catch _ {
     panic("a seat that's awaited can play any card that it holds")
   }
-}
-
-// Tells a key to its own player, and to nobody else. main.stet lets no other code send one.
-fn Performance.tell_key(self, edit mail: Mail, room_name: Name, seat: Size) fails nothing
-    uses nothing {
-  claim before SeatKey.expose(key) { identical(key, @keys[seat]) }
-  claim every name: Name {
-    if name != @names[seat] { mail.lines_for(name) == (old mail).lines_for(name) }
-  }
-
-  mail.whisper(@names[seat], wording.own_key(room_name, @names[seat], @keys[seat]))
 }
 
 fn Performance.open_cycle(self, edit mail: Mail) {

@@ -58,9 +58,9 @@ pub data Referee {
   unread: Map<Text, List<Text>> = Map(),
   members: List<Text> = [],
   game: Game = Game {},
-  countdowns: Int = 0,    // how many times the time limit has started afresh
+  countdowns: Int = 0,                   // how many times the time limit has started afresh
   member_keys: Map<Text, Text> = Map(),  // for the members who have played
-  keys: List<Text> = [],  // all that anyone has been told, in any piece
+  keys: List<Text> = [],                 // all that anyone has been told, in any piece
 }
 
 pub fn Referee.is_playing(self) -> Bool { not @game.seats.is_empty() }

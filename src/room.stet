@@ -12,7 +12,8 @@ import ./wording
 // Everyone hears each arrival, so without a limit a stranger could flood a player out of the room.
 const arrival_limit = rate_limit.BucketLimit { n: 10, per: 1s, burst: 20 }
 
-// The same goes for pauses. A resume needs no limit, since each has to follow a pause.
+// The same goes for returns and pauses. A resume needs no limit, since each has to follow a pause.
+const return_limit = rate_limit.BucketLimit { n: 10, per: 1s, burst: 20 }
 const pause_limit = rate_limit.BucketLimit { n: 10, per: 1s, burst: 20 }
 
 // A group that has paused, perhaps to restart its router, has at least this long to come back.
@@ -32,12 +33,16 @@ pub type Refusal =
   | not_paused
   | pausing_often
 
+// What a player needs to come back. They get it at their first piece, and keep it until they leave.
+pub data Pass { key: SeatKey, returns: rate_limit.Bucket }
+
 // `members` is in the order in which they'll take the instruments of the next piece. It includes
 // the players who are cut off.
 pub type Room {
   name: Name,
   pub readonly members: List<Name> = [],
   pub readonly performance: Performance? = none,
+  pub readonly passes: Map<Name, Pass> = Map(),
   arrivals: rate_limit.Bucket,  // by `join`
   pauses: rate_limit.Bucket,
 }
@@ -51,16 +56,21 @@ pub type Room {
   claim if @performance is some(current) {
     every seat, name in current.names { current.presence[seat] is :gone or @members.has(name) }
   }
-  // Every player has a key, and nobody outside the room has one.
-  claim every name: Name {
-    if @key_held_by(name) is none { @performance?.seat_of(name) is none } else { @members.has(name) }
+  // Nobody outside the room has a key. During a piece, just its players do.
+  claim all_belong_to(@passes, @members)
+  claim if @performance is some(current) {
+    every name: Name { @passes.has(name) == (current.seat_of(name) is not none) }
   }
   // Whatever happens, a key lasts for as long as its holder is in the room.
   claim every pub method {
     every name in @members {
-      if (old self).key_held_by(name) is not none { identical(@key_held_by(name), (old self).key_held_by(name)) }
+      if (old self).key_held_by(name) is not none {
+        identical(@key_held_by(name), (old self).key_held_by(name))
+      }
     }
   }
+  // Only a rejoin touches anyone's returns, so a new piece doesn't renew them.
+  claim every pub method except [rejoin] { @keeps_returns(old self, except: none) }
 
 // The piece of `before` has only moved on as far as this seat's next turn, and it hasn't been
 // dropped while the seat had one to come.
@@ -148,27 +158,29 @@ spec fn Room.only_changed_the_time_limit(self, before: Room) -> Bool {
     and current.only_changed_the_time_limit(earlier)
 }
 
-// Unless the piece has ended, every seat but that of `except` has the returns that it had.
+// Every member but `except` has the returns that they had.
 spec fn Room.keeps_returns(self, before: Room, except: Name?) -> Bool {
-  current = @performance else return true
-  before.performance is some(earlier) and every seat, name in earlier.names {
-    except == name or identical(current.returns.get(seat), earlier.returns.get(seat))
+  every name in @members {
+    if except != name and before.passes.get(name) is some(earlier) {
+      @passes.get(name) is some(pass) and identical(pass.returns, earlier.returns)
+    }
   }
 }
 
-spec fn Room.key_held_by(self, name: Name) -> SeatKey? {
-  current = try @performance
-  current.keys[try current.seat_of(name)]
+spec fn all_belong_to(passes: Map<Name, Pass>, members: [Name]) -> Bool {
+  every name: Name {
+    if passes.has(name) { members.has(name) }
+  }
 }
+
+spec fn Room.key_held_by(self, name: Name) -> SeatKey? { @passes.get(name)?.key }
 
 pub spec fn Room.is_key_of(self, name: Name, key: Str) -> Bool {
   @key_held_by(name) is some(held) and held.is_spelled(key)
 }
 
 spec fn Room.has_return_left(self, name: Name, now: MonotonicTime) -> Bool {
-  @performance is some(current)
-    and current.seat_of(name) is some(seat)
-    and current.has_return_left(seat, now)
+  @passes.get(name) is some(pass) and pass.returns.remaining(return_limit, now) > 0
 }
 
 pub fn new(name: Name) -> Room {
@@ -190,10 +202,12 @@ pub fn Room.join(edit self, edit mail: Mail, name: Name, now: MonotonicTime) fai
       and (old @members).size < 5
       and (old @arrivals).remaining(arrival_limit, now) > 0)
 
-  // A newcomer only listens, even under the name of a player who has left.
+  // A newcomer has no seat and no key, even under the name of a player who has left.
   claim identical(@performance, old @performance)
   claim if succeeds {
-    @members == old @members + [name] and @performance?.seat_of(name) is none
+    @members == old @members + [name]
+      and @performance?.seat_of(name) is none
+      and @key_held_by(name) is none
   }
 
   if @holds_seat_for(name) { fail Refusal.seat_held }
@@ -211,7 +225,7 @@ pub fn Room.join(edit self, edit mail: Mail, name: Name, now: MonotonicTime) fai
   }
 }
 
-// This works whether or not the player is known to be cut off.
+// This works whether or not the player is known to be cut off, and between pieces too.
 pub fn Room.rejoin(edit self, edit mail: Mail, name: Name, key: Str, now: MonotonicTime)
     fails Refusal {
   claim succeeds == ((old self).is_key_of(name, key) and (old self).has_return_left(name, now))
@@ -222,8 +236,10 @@ pub fn Room.rejoin(edit self, edit mail: Mail, name: Name, key: Str, now: Monoto
   claim if not (old self).is_key_of(name, key) { fails :wrong_key }
 
   // The player has the seat as it stands, and no note of theirs is late for an earlier turn.
-  claim if succeeds {
+  claim if succeeds and old @performance is not none {
     @only_moved(old self, name, to: :connected) and @missed_by(name) is none
+  } else {
+    identical((@members, @performance), (old @members, old @performance))
   }
 
   // The first player back finds the beat with its full time, and no other return buys any.
@@ -240,11 +256,17 @@ pub fn Room.rejoin(edit self, edit mail: Mail, name: Name, key: Str, now: Monoto
     }
   }
 
-  edit current = @performance else fail Refusal.wrong_key
-  seat = current.seat_of(name) else fail Refusal.wrong_key
-  if not current.keys[seat].matches(key) { fail Refusal.wrong_key }
-  if not current.count_return(seat, now) { fail Refusal.too_busy }
-  current.welcome_back(edit mail, seat, now)
+  var pass = @passes.get(name) else fail Refusal.wrong_key
+  if not pass.key.matches(key) { fail Refusal.wrong_key }
+  if pass.returns.try_take(return_limit, now) is not :allowed { fail Refusal.too_busy }
+  @passes[name] = pass
+
+  if edit @performance is some(current) {
+    current.welcome_back(current.seat_of(name) else panic("whoever has a key has a seat"), now)
+  }
+
+  mail.announce(wording.back(name))
+  @look(edit mail, name)
 }
 
 pub fn Room.leave(edit self, edit mail: Mail, name: Name) {
@@ -252,7 +274,7 @@ pub fn Room.leave(edit self, edit mail: Mail, name: Name) {
   claim if (old @performance)?.seat_of(name) is none { identical(@performance, old @performance) }
   claim @leaves_others_alone(old self, actor: name)
   claim @keeps_every_turn(old self, except: name) and @keeps_missed_beats(old self, except: name)
-  claim @keeps_pause(old self) and @keeps_returns(old self, except: none)
+  claim @keeps_pause(old self)
 
   // The time that a group has to come back counts from when its last player went.
   claim if (old @performance)?.seat_of(name) is not none and @performance is some(current) {
@@ -271,10 +293,10 @@ pub fn Room.leave(edit self, edit mail: Mail, name: Name) {
     }
   }
 
-  see_out(edit @members, edit mail, name)
+  see_out(edit @members, edit @passes, edit mail, name)
   edit current = @performance else return
   current.vacate(edit mail, current.seat_of(name) else return)
-  clear_if_finished(edit @performance, edit @members, edit mail)
+  clear_if_finished(edit @performance, edit @members, edit @passes, edit mail)
 }
 
 // This member's connection has ended, and they didn't quit.
@@ -287,7 +309,7 @@ pub fn Room.disconnect(edit self, edit mail: Mail, name: Name) {
   }
 
   claim @keeps_missed_beats(old self, except: none)
-  claim @keeps_pause(old self) and @keeps_returns(old self, except: none)
+  claim @keeps_pause(old self)
 
   // The time that a group has to come back counts from when its last player went.
   claim if (old @performance)?.seat_of(name) is not none and @performance is some(current) {
@@ -301,8 +323,14 @@ pub fn Room.disconnect(edit self, edit mail: Mail, name: Name) {
   }
 }
 
-fn see_out(edit members: List<Name>, edit mail: Mail, name: Name) {
+fn see_out(edit members: List<Name>, edit passes: Map<Name, Pass>, edit mail: Mail, name: Name) {
+  claim members == (old members).filter(member => member != name)
+  claim only_revoked(passes, old passes, [name])
+  claim if performance.are_distinct(old members) { performance.are_distinct(members) }
+  claim if all_belong_to(old passes, old members) { all_belong_to(passes, members) }
+
   members.retain(member => member != name)
+  passes.swap_remove(name)
   mail.announce("room: {name} leaves. {roll_call(members)}")
 }
 
@@ -326,10 +354,34 @@ pub fn Room.start(edit self, edit mail: Mail) fails Refusal {
 
   if @performance is not none { fail Refusal.under_way }
   if @members.size < min_players { fail Refusal.too_few }
-  @performance = performance.begin(edit mail, @name, @members)
+
+  current = performance.new(@members)
+  give_passes(edit @passes, @members)
+  @performance = current
+  mail.announce(wording.lineup(current.piece, @members))
+  for name in @members { @tell_key(edit mail, name) }
+  current.call_first_beat(edit mail)
 
   // Next time, everyone moves up an instrument, so that each has a turn at the drum.
   @members = @members[1..] + @members[..1]
+}
+
+// Gives one to each of these people who has none yet.
+fn give_passes(edit passes: Map<Name, Pass>, names: [Name]) {
+  returns = rate_limit.Bucket.full(return_limit, Clock.monotonic())
+  for name in names {
+    if not passes.has(name) { passes[name] = Pass { key: seat_key.new(), returns } }
+  }
+}
+
+// Tells a key to its own player, and to nobody else. main.stet lets no other code send one.
+fn Room.tell_key(self, edit mail: Mail, name: Name) fails nothing uses nothing {
+  claim before SeatKey.expose(key) { identical(@key_held_by(name), key) }
+  claim every other: Name {
+    if other != name { mail.lines_for(other) == (old mail).lines_for(other) }
+  }
+
+  mail.whisper(name, wording.own_key(@name, name, @passes[name].key))
 }
 
 pub fn Room.play(edit self, edit mail: Mail, name: Name, note: Note) {
@@ -342,7 +394,7 @@ pub fn Room.play(edit self, edit mail: Mail, name: Name, note: Note) {
   claim if succeeds and not is_late { Performance.play returned _ }
   claim @members == @remaining(old self, old @members)
   claim @keeps_every_turn(old self, except: none) and @keeps_missed_beats(old self, except: name)
-  claim @keeps_pause(old self) and @keeps_returns(old self, except: none)
+  claim @keeps_pause(old self)
   claim @leaves_others_alone(old self, actor: name)
   claim if fails { identical((self, mail), (old self, old mail)) }
 
@@ -383,7 +435,7 @@ pub fn Room.play(edit self, edit mail: Mail, name: Name, note: Note) {
   seat = current.seat_of(name) else fail Refusal.only_listening
   if current.missed[seat] is not none { return current.refuse_late_note(edit mail, seat) }
   current.play(edit mail, seat, note)
-  clear_if_finished(edit @performance, edit @members, edit mail)
+  clear_if_finished(edit @performance, edit @members, edit @passes, edit mail)
 }
 
 pub fn Room.signal(edit self, edit mail: Mail, name: Name, signal: Signal) {
@@ -394,7 +446,7 @@ pub fn Room.signal(edit self, edit mail: Mail, name: Name, signal: Signal) {
   claim if succeeds { Performance.signal returned _ }
   claim @members == old @members and @leaves_others_alone(old self, actor: none)
   claim @keeps_every_turn(old self, except: none) and @keeps_missed_beats(old self, except: none)
-  claim @keeps_pause(old self) and @keeps_returns(old self, except: none)
+  claim @keeps_pause(old self)
 
   edit current = @performance else fail Refusal.no_piece
   current.signal(edit mail, current.seat_of(name) else fail Refusal.only_listening, signal)
@@ -460,7 +512,7 @@ pub fn Room.is_overdue(self, now: MonotonicTime, turn_time: Duration) -> Bool {
 
 pub fn Room.stop_waiting(edit self, edit mail: Mail) {
   proved require not @is_on_a_break()
-  claim @keeps_pause(old self) and @keeps_returns(old self, except: none)
+  claim @keeps_pause(old self)
   claim @members == @remaining(old self, old @members)
 
   // So long as a player is connected, the only ones to lose later turns are those who were cut off
@@ -490,39 +542,67 @@ pub fn Room.stop_waiting(edit self, edit mail: Mail) {
   edit current = @performance else return
   if not current.presence.has(:connected) {
     mail.announce(wording.abandoned)
-    return clear(edit @performance, edit @members, edit mail)
+    return clear(edit @performance, edit @members, edit @passes, edit mail)
   }
 
   current.stop_waiting(edit mail)
-  clear_if_finished(edit @performance, edit @members, edit mail)
+  clear_if_finished(edit @performance, edit @members, edit @passes, edit mail)
 }
 
-fn clear_if_finished(edit playing: Performance?, edit members: List<Name>, edit mail: Mail) {
+fn clear_if_finished(
+  edit playing: Performance?,
+  edit members: List<Name>,
+  edit passes: Map<Name, Pass>,
+  edit mail: Mail,
+) {
   claim if old playing is some(ended) and (ended.piece.is_over() or ended.is_deserted()) {
-    playing is none and members == (old members).filter(name => not ended.holds_seat_for(name))
+    playing is none
+      and members == (old members).filter(name => not ended.holds_seat_for(name))
+      and only_revoked(passes, old passes, (old members).filter(name => ended.holds_seat_for(name)))
   } else {
-    identical((playing, members, mail), (old playing, old members, old mail))
+    identical((playing, members, passes, mail), (old playing, old members, old passes, old mail))
   }
+
+  claim if performance.are_distinct(old members) { performance.are_distinct(members) }
+  claim if all_belong_to(old passes, old members) { all_belong_to(passes, members) }
 
   if playing is some(current) and (current.piece.is_over() or current.is_deserted()) {
-    clear(edit playing, edit members, edit mail)
+    clear(edit playing, edit members, edit passes, edit mail)
   }
 }
 
-// The keys end with the piece, so those who are still cut off have no seat to come back to.
-fn clear(edit playing: Performance?, edit members: List<Name>, edit mail: Mail) {
+// A seat is only held during a piece, so those who are still cut off leave the room.
+fn clear(
+  edit playing: Performance?,
+  edit members: List<Name>,
+  edit passes: Map<Name, Pass>,
+  edit mail: Mail,
+) {
   claim playing is none
   claim if old playing is some(ended) {
     members == (old members).filter(name => not ended.holds_seat_for(name))
+      and only_revoked(passes, old passes, (old members).filter(name => ended.holds_seat_for(name)))
   }
 
   ended = playing.take() else return
   leaving = members.filter(name => ended.holds_seat_for(name))
   for at, name in leaving {
     invariant members == (old members).filter(member => not leaving[..at].has(member))
+    invariant only_revoked(passes, old passes, leaving[..at])
 
-    see_out(edit members, edit mail, name)
+    see_out(edit members, edit passes, edit mail, name)
     proof one_more_gone(old members, leaving, at)
+  }
+}
+
+// These people have no pass, and everyone else has the one that they had.
+spec fn only_revoked(passes: Map<Name, Pass>, before: Map<Name, Pass>, leaving: [Name]) -> Bool {
+  every name: Name {
+    if leaving.has(name) {
+      not passes.has(name)
+    } else {
+      identical(passes.get(name), before.get(name))
+    }
   }
 }
 

@@ -34,10 +34,7 @@ fn Room.hand_of(self, name: Name) -> List<Note>? {
   current.piece.parts[try current.seat_of(name)].hand()
 }
 
-fn Room.key_of(self, name: Name) -> Text? {
-  current = try @performance
-  current.keys[try current.seat_of(name)].expose()
-}
+fn Room.key_of(self, name: Name) -> Text? { @passes.get(name)?.key.expose() }
 
 // All that someone was just told, and all that they could find out by looking.
 fn Room.known_to(self, mail: Mail, name: Name) -> List<Text> {

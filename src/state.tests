@@ -102,8 +102,7 @@ test "a room takes 20 pauses at once and then 10 a second, and never refuses the
 }
 
 fn State.key_of(self, player: Player) -> Text? {
-  current = try @rooms.get(player.room)?.performance
-  current.keys[try current.seat_of(player.name)].expose()
+  @rooms.get(player.room)?.passes.get(player.name)?.key.expose()
 }
 
 test "a seat admits 20 returns at once and then 10 a second, and refusals don't count" {
@@ -124,6 +123,26 @@ test "a seat admits 20 returns at once and then 10 a second, and refusals don't 
     expect state.is_current(session) and not state.has_output(session)
     _ = tasks.sleep(rest)
   }
+}
+
+test "a player's limit on returns lasts as their key does" {
+  var state = State {}, tx = Tx.for_test()
+  _ = state.start_piece(edit tx)
+  key = state.key_of(bob) else panic("Bob has a seat")
+  for _ in 0..10 { _ = state.rejoin(edit tx, "hall", "bob", key) }
+  state.finish_piece(edit tx)
+  for _ in 0..10 { _ = state.rejoin(edit tx, "hall", "bob", key) }
+  expect state.rejoin(edit tx, "hall", "bob", key) fails :too_busy
+
+  state.act_as(edit tx, ann, :start)
+  expect state.rejoin(edit tx, "hall", "bob", key) fails :too_busy
+
+  state.finish_piece(edit tx)
+  state.leave(edit tx, state.session_of(bob) else panic("Bob is connected"))
+  _ = state.join(edit tx, bob)
+  state.act_as(edit tx, ann, :start)
+  new_key = state.key_of(bob) else panic("Bob has a seat")
+  for _ in 0..20 { _ = state.rejoin(edit tx, "hall", "bob", new_key) }
 }
 
 test "joins and each seat's returns don't count against each other" {
@@ -217,6 +236,14 @@ fn State.act_as(edit self, edit tx: Tx, player: Player, action: Action) {
   _ = @take_outbox(session)
 }
 
+fn State.finish_piece(edit self, edit tx: Tx) {
+  while @rooms.at("hall").performance is some(current) {
+    seat = current.awaited_seats()[0]
+    player = Player { room: "hall", name: current.names[seat] }
+    @act_as(edit tx, player, :play(current.piece.parts[seat].hand()[0]))
+  }
+}
+
 // Each of them pauses, resumes, drops and comes back more often than the limits allow.
 fn State.pester(edit self, edit tx: Tx, players: [Player]) {
   for player in players {
@@ -248,18 +275,15 @@ test "four who use up every limit around a whole slow piece don't overflow a lis
     state.leave(edit tx, state.session_of(player) else panic("they're connected"))
   }
 
-  while state.rooms.at("hall").performance is some(current) {
-    seat = current.awaited_seats()[0]
-    state.act_as(edit tx, gang[seat], :play(current.piece.parts[seat].hand()[0]))
-  }
-
+  state.finish_piece(edit tx)
   for player in gang {
     _ = state.join(edit tx, player) catch _ {}
   }
 
-  for _ in quitter_count..20 {
-    state.leave(edit tx, state.session_of(gang[0]) else panic("they're connected"))
-    _ = state.join(edit tx, gang[0])
+  // They take turns to leave, so that each gets a new key, with all of its returns.
+  for count in quitter_count..20 {
+    state.leave(edit tx, state.session_of(gang[count % 4]) else panic("they're connected"))
+    _ = state.join(edit tx, gang[count % 4])
   }
 
   state.act_as(edit tx, gang[0], :start)

@@ -12,7 +12,7 @@ pub fn lineup(piece: Piece, names: [Name]) -> Text {
   "piece: {players.join(", ")}."
 }
 
-// Only `Performance.tell_key` may use this.
+// Only `Room.tell_key` may use this.
 pub fn own_key(room_name: Name, name: Name, key: SeatKey) -> Text {
   "key: if you're cut off, connect again and type rejoin {room_name} {name} {key.expose()}"
 }
