@@ -35,6 +35,8 @@ pub type State {
   connected: Table<Player, Int> = Table(),  // the number of the session that each answers to
   session_count: Int = 0,
 }
+  // However many rooms people leave behind, there are never more than fit in a small server.
+  claim @rooms.size() <= 5000
   // Once a session has quit or been replaced, its player never answers to it again.
   claim every pub method {
     @session_count >= old @session_count and every session: Session {
@@ -81,6 +83,13 @@ pub fn State.rejoin(edit self, edit tx: Tx, room_name: Str, name: Str, key: Str)
       and result.player.name == name
       and (old @rooms).get(result.player.room) is some(before)
       and before.is_key_of(result.player.name, key)
+  }
+
+  // Whatever other rooms there are, only its own limit on returns can turn the right key away.
+  claim if Player.named(room_name, name) is some(holder)
+      and (old @rooms).get(holder.room) is some(before)
+      and before.is_key_of(holder.name, key) {
+    succeeds or fails :too_busy
   }
 
   claim if succeeds {
