@@ -25,9 +25,10 @@ None. SPEC.md is a brief, so the instruments, cards and scoring in README.md are
 19. Nobody without my key can use up my returns.
 20. If we're all cut off, and one of us is back within the time allowed, the piece is as we left it. If nobody is, it ends.
 21. My key works for as long as I'm in the room, and never afterwards.
+22. However many rooms strangers leave behind, the server keeps no more than its limit, and my key still gets me back.
 
 ## Other rules
-- The server is for people who trust each other. Rooms don't lock, and a member is never dropped for being idle. So anyone who knows a room's name can take its free places, start a piece or use up its joins, and idle members can fill the server.
+- The server is for people who trust each other. Rooms don't lock, and a member is never dropped for being idle. So anyone who knows a room's name can take its free places, start a piece or use up its joins, and idle members can fill the server, which keeps no spare connection for a return. One person's dropped pieces can take every free room.
 - There's no chat. A message passed in a name, such as `bob_has_5_5`, is the players' own affair.
 - Names of rooms and players are 1 to 16 letters, digits or `_`. Capitals in any command are read as lower case.
 - A room holds five people, counting listeners and players who are cut off, and is forgotten when the last one leaves. To change rooms, connect again.

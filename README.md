@@ -9,6 +9,8 @@ Each player then runs `nc 127.0.0.1 7878`, and types `join hall ann` with a name
 
 A beat waits a minute for its players, and then a stand-in plays for whoever is late. `--turn-time 20s` changes that, and any player can pause it. Anyone who can reach the port can join any room that has space. Nothing is encrypted or saved.
 
+The server keeps 5,000 rooms at most, counting those with nobody connected. A `join` that would open one more gets `no: the server has too many rooms. Try again later.`, and the connection stays open. Existing rooms work as usual, and none is closed to make space. With a piece for five in each of 5,000 rooms, the server needs about 20 MB, besides its connections. `STET_MEMORY=128M` is enough for those rooms, and admits 512 connections.
+
 ## How to play
 A piece is 6 cycles of 8 beats, and beat 8 is the gong. You hold a private hand of the notes 1, 2, 3, 5 and 6. On each of your beats, you play one face down and draw another. When all of the beat's notes are in, they're revealed together.
 
@@ -123,6 +125,8 @@ These are proved of a room:
 - What you're told by a look, a signal, a return or the refusal of your note doesn't depend on anyone else's deck or face-down note. Nor does what you're told when someone else plays a note that isn't the beat's last.
 
 These are proved of the server:
+- It never keeps more than 5,000 rooms. A join is refused for that exactly when it would open one more, and then changes nothing. No join changes or closes another room.
+- Only its own limit on returns gets a right key refused, however many rooms there are.
 - A room's lines are queued only for the people in that room whom they're addressed to. Once it's in a room, a connection takes lines from its own queue alone, and no reply skips the queue.
 - A connection plays, signals, pauses and resumes only under its own name.
 - A rejoin needs the key of that name in that room, and the seat then answers to the new connection alone. The old one gets no new lines from the room, and never gets the seat again. Its notes, signals, pauses, resumes, quitting and ending change nothing in any room.
@@ -140,6 +144,7 @@ These are only tested:
 - That each player is told their key, and that keys are random and fresh for each stay in a room. Each has 64 random bits of its own too.
 - The size of each hand, the card that a stand-in chooses, and that a stand-in plays only for someone who is late, gone or still cut off after their wait.
 - That the server remembers a late note's refusal from one line to the next, and that `help` or a line that isn't a command doesn't use it up.
+- That 5,000 rooms fit in 128 MB, with enough to spare for a join or a return.
 - The order in which those who are cut off leave, and that their room is then forgotten if it's empty.
 - The change of instruments between pieces, the limits on a connection, the sizes of the limits on joins, returns and pauses, that those keep a flood from disconnecting anyone, and players who act at the same moment.
 

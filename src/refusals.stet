@@ -4,6 +4,7 @@ import ./rhythm
 import ./room
 
 pub table of_room(refusal: room.Refusal) -> Str {
+  :too_many_rooms => "the server has too many rooms. Try again later"
   :room_full      => "that room is full"
   :name_taken     => "someone in that room has that name"
   :seat_held      => "that seat is held. Type rejoin ROOM NAME KEY"

@@ -20,6 +20,7 @@ const pause_limit = rate_limit.BucketLimit { n: 10, per: 1s, burst: 20 }
 const paused_return_time = 10m
 
 pub type Refusal =
+  | too_many_rooms
   | room_full
   | name_taken
   | seat_held

@@ -7,6 +7,7 @@ import ./mail { Mail }
 import ./room { Room }
 
 pub const max_outbox_size = 32 << 10  // A player who falls further behind is disconnected.
+const max_rooms = 5000  // A room outlives its connections, so their limit doesn't bound the rooms.
 const output_added = tasks.Notify.new()
 
 pub data Player { room: Name, name: Name }
@@ -27,8 +28,7 @@ pub type Outbox { pub readonly text: Text = "", pub readonly is_last: Bool = fal
 
 pub shared port Shared = SharedState<State>
 
-// The listener's limit on connections bounds the sessions. A room is removed with its last member,
-// which is at most one time limit after its last connection has ended, even during a pause.
+// The listener's limit on connections bounds the sessions. A room is removed with its last member.
 pub type State {
   rooms: Table<Name, Room> = Table(),
   outboxes: Table<Session, Outbox> = Table(),
@@ -63,6 +63,16 @@ pub fn new() -> SharedState<State> { shared_state.new(State {}, State.visit_tabl
 
 pub fn State.join(edit self, edit tx: Tx, player: Player) -> Session fails room.Refusal {
   claim before State.deliver(_, _, room_name, _) { room_name == player.room }
+
+  // Only a join that would open one room too many is refused for that, and none makes space.
+  claim (fails :too_many_rooms)
+    == ((old @rooms).size() == 5000 and not (old @rooms).has(player.room))
+  claim if fails :too_many_rooms { identical(self, old self) }
+  claim every other: Name {
+    other == player.room or identical(@rooms.get(other), (old @rooms).get(other))
+  }
+
+  if @rooms.size() >= max_rooms and not @rooms.has(player.room) { fail room.Refusal.too_many_rooms }
 
   var mail = Mail()
   edit room = @rooms.get_or_insert(player.room, room.new(player.room))

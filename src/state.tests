@@ -47,6 +47,23 @@ test "a room whose players are all cut off is kept until time runs out, and no l
   }
 }
 
+test "rooms with nobody connected count toward the 5,000 until they're forgotten" {
+  var state = State {}, tx = Tx.for_test()
+  for session in state.start_piece(edit tx) { state.disconnect(edit tx, session) }
+  for count in 0..4999 {
+    _ = state.join(edit tx, Player { room: "room{count}", name: "ann" })
+  }
+
+  di = Player { room: "yard", name: "di" }
+  expect state.join(edit tx, di) fails :too_many_rooms
+  state.visit(edit tx, Player { ..di, room: "hall" })
+
+  _ = tasks.sleep(60s)
+  state.enforce_turn_time(edit tx, "hall", 60s)
+  _ = state.join(edit tx, di)
+  expect state.join(edit tx, ann) fails :too_many_rooms
+}
+
 test "a connection that has quit can't act for a newcomer under its name, or take them out" {
   var state = State {}, tx = Tx.for_test()
   first = state.join(edit tx, ann)

@@ -50,7 +50,7 @@ fn drop_piece(port: net.Port, room: Str) -> List<Text> {
   var rejoins = List<Text>()
   for edit player in players { rejoins.push(player.read_rejoin()) }
 
-  // Closing with a line unread resets a connection, which frees its port at once.
+  // This leaves the others a line unread, so closing resets them and frees their ports at once.
   players[0].say("pause")
   _ = players[0].read_to("time:")
   rejoins
@@ -88,7 +88,18 @@ fn crowd(port: net.Port) {
     _ = player.read_to("bye:")
   }
 
-  _ = join(port, "yard", "ed")
+  // Of those who then ask for a new room at once, just one gets it.
+  var rivals = List.filled_by(10, _ => connect(port)), refusal_count = 0
+  for at, edit rival in rivals { rival.say("join yard{at} ed") }
+  for edit rival in rivals {
+    if rival.read_to("") == too_many_rooms {
+      refusal_count += 1
+    } else {
+      _ = rival.read_to("wait:")
+    }
+  }
+
+  if refusal_count != 9 { panic("{refusal_count} of 10 were refused the last room") }
 }
 
 fn main() {
