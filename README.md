@@ -89,7 +89,7 @@ If your connection ends during a piece, other than by `quit`, you're cut off and
 - A beat waits for you as for anyone. Once time runs out on a turn of yours while you're cut off, a stand-in plays your later turns at once, until you're back. Each new drop gets that one wait.
 - While no player is connected, time doesn't run out on any turn. The piece is abandoned one full time limit after the last one went, unless a player is back by then. If it's paused, that's 10 minutes, or one time limit if that's longer.
 - The piece is abandoned at once when every player has quit or is being played for at once.
-- If you're still cut off when the piece ends, you leave the room. So you do if your connection ends between pieces.
+- If you're still cut off when the piece ends, you leave the room. You also leave if your connection ends between pieces.
 
 When you rejoin, everyone is told that you're back. You get what `look` shows, and none of the lines that you missed. You have the seat as it stands, with its cards, any face-down note and any signal, and no note of yours is refused as late for a turn before your return. If no player was connected, the current beat has its full time again, which isn't announced. No other return gives it more time, and neither a drop nor a return ends a pause.
 
