@@ -365,10 +365,15 @@ pub fn Room.start(edit self, edit mail: Mail) fails Refusal {
 
   // Next time, everyone moves up an instrument, so that each has a turn at the drum.
   @members = @members[1..] + @members[..1]
+  prove every name in old @members { @members.has(name) }
 }
 
 // Gives one to each of these people who has none yet.
 fn give_passes(edit passes: Map<Name, Pass>, names: [Name]) {
+  claim every name: Name {
+    passes.has(name) == ((old passes).has(name) or names.has(name))
+  }
+
   returns = rate_limit.Bucket.full(return_limit, Clock.monotonic())
   for name in names {
     if not passes.has(name) { passes[name] = Pass { key: seat_key.new(), returns } }

@@ -100,6 +100,8 @@ pub fn a_return_shows_no_secret(
   var mail = Mail(), other_mail = Mail()
   one.rejoin(edit mail, name, key, now) catch _ { return proof_only(true) }
   other.rejoin(edit other_mail, name, other_key, now) catch _ { return proof_only(true) }
+  prove one.performance?.presence == other.performance?.presence
+  prove one.performance?.missed == other.performance?.missed
   proof seen_alike(one, other, viewer)
   proof_only(
     mail.lines_for(viewer) == other_mail.lines_for(viewer) and look_alike(one, other, viewer)
