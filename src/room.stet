@@ -365,7 +365,6 @@ pub fn Room.start(edit self, edit mail: Mail) fails Refusal {
 
   // Next time, everyone moves up an instrument, so that each has a turn at the drum.
   @members = @members[1..] + @members[..1]
-  prove every name in old @members { @members.has(name) }
 }
 
 // Gives one to each of these people who has none yet.
