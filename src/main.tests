@@ -9,8 +9,11 @@ const welcome = "welcome: Meeting at the Gong. Type help, or join ROOM NAME.\n"
 const too_few = "wait: a piece needs 3 to 5 players.\n"
 const too_busy = "no: too many have just joined that room. Try again in a moment.\n"
 
-fn with_server(scenario: fn()) {
-  scenarios.run(main, settings: ["--listen", "127.0.0.1:8090"], scenario)
+// With no `turn_time`, the server isn't given the option, so a beat waits its usual minute.
+fn with_server(turn_time: Duration? = none, scenario: fn()) {
+  var settings: List<Text> = ["--listen", "127.0.0.1:8090"]
+  if turn_time is some(limit) { settings += ["--turn-time", "{limit}"] }
+  scenarios.run(main, settings: settings.map(setting => setting[..]), scenario)
 }
 
 // Sends text on the named connection, which stays open, and returns what arrives within a second.
@@ -391,7 +394,7 @@ test "each beat waits a minute for a silent player, who can then play on" with s
 }
 
 test "a piece that nobody plays still ends, at the pace of --turn-time" with scenarios {
-  scenarios.run(main, settings: ["--listen", "127.0.0.1:8090", "--turn-time", "2s"], () => {
+  with_server(turn_time: 2s, () => {
     var clients = start_piece()
     wait(90s)
     listen(edit clients)
@@ -418,7 +421,7 @@ test "nothing that others do gives a silent player more time" with scenarios {
 }
 
 test "a note that races the time limit is played once" with scenarios {
-  scenarios.run(main, settings: ["--listen", "127.0.0.1:8090", "--turn-time", "10s"], () => {
+  with_server(turn_time: 10s, () => {
     var clients = start_piece()
     play = clients[1].next_play() else panic("the first beat is Bob's")
     simulate(only: [], () => {
@@ -551,7 +554,7 @@ test "each who missed a gong has a note refused in the next cycle, and nobody el
 }
 
 test "the refusal of a late note doesn't restart the time limit" with scenarios {
-  scenarios.run(main, settings: ["--listen", "127.0.0.1:8090", "--turn-time", "4s"], () => {
+  with_server(turn_time: 4s, () => {
     var clients = start_piece()
     for _ in 0..3 { play_beat(edit clients) }
     _ = clients[0].send_note()
@@ -611,10 +614,6 @@ const taken_back = "bye: your seat was taken back by another connection.\n"
 
 fn back(name: Str) -> Text { "room: {name} is back.\n" }
 
-fn with_short_turns(scenario: fn()) {
-  scenarios.run(main, settings: ["--listen", "127.0.0.1:8090", "--turn-time", "4s"], scenario)
-}
-
 // Returns what has arrived already, and doesn't spend a second on silence.
 fn Client.catch_up(edit self) -> Text {
   news = write_bytes(@name, "", transit).bytes().utf8_lossy()
@@ -649,7 +648,7 @@ fn Client.key(self) -> Text { @latest("key:").trim().last_bytes(8) }
 fn Client.rejoin(edit self) -> Text { @say("rejoin hall {@name} {@key()}\n") }
 
 test "a player who is cut off takes their seat back with their key" with scenarios {
-  with_short_turns(() => {
+  with_server(turn_time: 4s, () => {
     (started, _) = start_timed_piece()
     var clients = started
     expect Set.of(clients.map(client => client.key())).size == 3
@@ -675,7 +674,7 @@ test "a player who is cut off takes their seat back with their key" with scenari
 }
 
 test "a beat waits once for a player who is cut off, and again when they're back" with scenarios {
-  with_short_turns(() => {
+  with_server(turn_time: 4s, () => {
     (started, called_at) = start_timed_piece()
     var clients = started
     wait(2s)
@@ -703,7 +702,7 @@ test "a beat waits once for a player who is cut off, and again when they're back
 
 test "a second connection takes the seat from a silent one, and its first note isn't late"
     with scenarios {
-  with_short_turns(() => {
+  with_server(turn_time: 4s, () => {
     (started, _) = start_timed_piece()
     var clients = started
     _ = clients[0].wait_for_news()
@@ -723,7 +722,7 @@ test "a second connection takes the seat from a silent one, and its first note i
 }
 
 test "a held seat keeps its name and its place, and only its own key opens it" with scenarios {
-  with_short_turns(() => {
+  with_server(turn_time: 4s, () => {
     var clients = start_piece(5)
     drop("ed")
     for edit client in clients[..4] { expect client.catch_up() == cut_off("ed") }
@@ -750,7 +749,7 @@ test "a held seat keeps its name and its place, and only its own key opens it" w
 }
 
 test "a key ends when its player quits, even if they join again" with scenarios {
-  with_short_turns(() => {
+  with_server(turn_time: 4s, () => {
     var clients = start_piece()
     _ = send("bob", "quit\n")
     for name in ["ann", "cy"] {
@@ -769,7 +768,7 @@ test "a key ends when its player quits, even if they join again" with scenarios 
 }
 
 test "a signal and a face-down note outlast a drop" with scenarios {
-  with_short_turns(() => {
+  with_server(turn_time: 4s, () => {
     var clients = start_piece()
     for _ in 0..4 { play_beat(edit clients) }
     drum = clients[0].say("slower\n")
@@ -792,7 +791,7 @@ test "a signal and a face-down note outlast a drop" with scenarios {
 
 test "a piece goes on if one of a group that was cut off is back in time" with scenarios {
   has_listener = each(true, false)
-  with_short_turns(() => {
+  with_server(turn_time: 4s, () => {
     (started, called_at) = start_timed_piece()
     var clients = started
     if has_listener { _ = join("di") }
@@ -810,7 +809,7 @@ test "a piece goes on if one of a group that was cut off is back in time" with s
 
 test "a group that's cut off late in a beat has a full time limit to come back" with scenarios {
   (into_beat, away) = each((3500ms, 3s), (3800ms, 1500ms))
-  with_short_turns(() => {
+  with_server(turn_time: 4s, () => {
     (started, called_at) = start_timed_piece()
     var clients = started, di = Client { name: "di" }
     _ = join("di")
@@ -835,7 +834,7 @@ test "a group that's cut off late in a beat has a full time limit to come back" 
 test "a return gives the beat no more time while a player is connected" with scenarios {
   // If Bob isn't among them, it's his own old connection that's still there.
   dropped = each("bob", "ann cy")
-  with_short_turns(() => {
+  with_server(turn_time: 4s, () => {
     (clients, called_at) = start_timed_piece()
     for name in dropped.words() { drop(name) }
     wait(3s - (Clock.monotonic() - called_at))
@@ -849,7 +848,7 @@ test "a return gives the beat no more time while a player is connected" with sce
 
 test "a piece is abandoned one full time limit after its last player is cut off" with scenarios {
   into_beat = each(500ms, 3500ms)
-  with_short_turns(() => {
+  with_server(turn_time: 4s, () => {
     (clients, called_at) = start_timed_piece()
     _ = join("di")
     wait(into_beat - (Clock.monotonic() - called_at))
@@ -869,7 +868,7 @@ test "a piece is abandoned one full time limit after its last player is cut off"
 }
 
 test "a room is forgotten if nobody comes back in time" with scenarios {
-  with_short_turns(() => {
+  with_server(turn_time: 4s, () => {
     var clients = start_piece()
     for client in clients { drop(client.name) }
     wait(5s)
@@ -879,7 +878,7 @@ test "a room is forgotten if nobody comes back in time" with scenarios {
 }
 
 test "a player who is cut off leaves when the piece ends, and their key ends too" with scenarios {
-  with_short_turns(() => {
+  with_server(turn_time: 4s, () => {
     var clients = start_piece()
     for _ in 0..29 { play_beat(edit clients) }
     _ = clients[2].send_note()
@@ -903,7 +902,7 @@ test "a player who is cut off leaves when the piece ends, and their key ends too
 }
 
 test "a key takes its player's place back from a silent connection between pieces" with scenarios {
-  with_short_turns(() => {
+  with_server(turn_time: 4s, () => {
     var clients = start_timed_piece(5).0
     for _ in 0..29 { play_briskly(edit clients) }
     for seat in [0, 1, 3, 4] { _ = clients[seat].send_note() }
@@ -928,7 +927,7 @@ test "a key takes its player's place back from a silent connection between piece
 
 test "a player who is cut off as the next piece starts is back with the key that they had"
     with scenarios {
-  with_short_turns(() => {
+  with_server(turn_time: 4s, () => {
     var clients = finish_piece()
     _ = clients[0].say("start\n")
     drop("bob")
@@ -953,7 +952,7 @@ test "a return that races the next start has the seat either way" with scenarios
 
 test "a key ends when its player leaves between pieces, and their name then gets a new one"
     with scenarios {
-  with_short_turns(() => {
+  with_server(turn_time: 4s, () => {
     var clients = finish_piece()
     old_keys = clients.map(client => client.key())
     both = "rejoin hall bob {old_keys[1]}\nrejoin hall cy {old_keys[2]}\n"
@@ -1054,7 +1053,7 @@ test "what an old connection does as its seat is taken back counts before the re
 }
 
 test "a return that races the time limit keeps its turn, or finds it played" with scenarios {
-  with_short_turns(() => {
+  with_server(turn_time: 4s, () => {
     (started, called_at) = start_timed_piece()
     var clients = started
     drop("bob")
@@ -1150,10 +1149,6 @@ const paused = "time: paused. Any player can type resume.\n"
 const already_paused = "no: the time limit is already paused.\n"
 const not_paused = "no: the time limit isn't paused.\n"
 
-fn with_two_second_turns(scenario: fn()) {
-  scenarios.run(main, settings: ["--listen", "127.0.0.1:8090", "--turn-time", "2s"], scenario)
-}
-
 // Whether a read that has just ended was told of a time-out 2 to 3 seconds after `since`.
 fn is_two_second_limit(since: MonotonicTime) -> Bool {
   2s <= Clock.monotonic() - 100ms - since <= 3s + transit
@@ -1177,7 +1172,7 @@ fn expect_all_told(edit clients: List<Client>, seat: Size, line: Str, news: Str)
 }
 
 test "time doesn't run out during a pause, and a resume starts it afresh" with scenarios {
-  with_two_second_turns(() => {
+  with_server(turn_time: 2s, () => {
     (started, called_at) = start_timed_piece()
     var clients = started
     wait(1s - (Clock.monotonic() - called_at))
@@ -1192,7 +1187,7 @@ test "time doesn't run out during a pause, and a resume starts it afresh" with s
 }
 
 test "play goes on during a pause, which outlasts the gong and shows in a look" with scenarios {
-  with_two_second_turns(() => {
+  with_server(turn_time: 2s, () => {
     var clients = start_timed_piece().0
     drum = "drum: after the gong, the pace goes from medium to slow.\n"
     expect_all_told(edit clients, 2, "pause\n", pauses("cy"))
@@ -1215,7 +1210,7 @@ test "play goes on during a pause, which outlasts the gong and shows in a look" 
 }
 
 test "a pause gives a player who is cut off time to come back" with scenarios {
-  with_two_second_turns(() => {
+  with_server(turn_time: 2s, () => {
     var clients = start_timed_piece().0
     (cycle, board) = (clients[1].latest("cycle:"), send("bob", "look\n").cut('\n').1 else "")
     expect board.ends_with(clients[1].latest("turn:"))
@@ -1230,7 +1225,7 @@ test "a pause gives a player who is cut off time to come back" with scenarios {
 }
 
 test "only a player can pause or resume, and only its sender sees a refusal" with scenarios {
-  with_two_second_turns(() => {
+  with_server(turn_time: 2s, () => {
     both = "pause\nresume\n"
     expect send("ann", both) == welcome + "no: join a room first.\n".repeat(2)
     _ = join("ann")
@@ -1251,7 +1246,7 @@ test "only a player can pause or resume, and only its sender sees a refusal" wit
 }
 
 test "a pause and a resume don't use up the refusal of a late note" with scenarios {
-  with_two_second_turns(() => {
+  with_server(turn_time: 2s, () => {
     var clients = start_timed_piece().0
     for edit client in clients { _ = client.wait_for_news() }
     play_briskly(edit clients)
@@ -1264,7 +1259,7 @@ test "a pause and a resume don't use up the refusal of a late note" with scenari
 }
 
 test "during a pause, a stand-in still plays at once for a player who quits" with scenarios {
-  with_two_second_turns(() => {
+  with_server(turn_time: 2s, () => {
     var clients = start_timed_piece().0
     expect_all_told(edit clients, 0, "pause\n", pauses("ann"))
     _ = send("bob", "quit\n")
@@ -1282,7 +1277,7 @@ test "during a pause, a stand-in still plays at once for a player who quits" wit
 
 test "a paused piece is abandoned 10 minutes after its last connected player goes" with scenarios {
   last_one_quits = each(true, false)
-  with_two_second_turns(() => {
+  with_server(turn_time: 2s, () => {
     _ = start_timed_piece()
     _ = send("ann", "pause\n")
     _ = join("di")
@@ -1307,7 +1302,7 @@ test "a paused piece is abandoned 10 minutes after its last connected player goe
 }
 
 test "a pause goes on if one of a group that was cut off is back in time" with scenarios {
-  with_two_second_turns(() => {
+  with_server(turn_time: 2s, () => {
     var clients = start_timed_piece().0
     _ = send("ann", "pause\n")
     wait(1m)
@@ -1324,15 +1319,15 @@ test "a pause goes on if one of a group that was cut off is back in time" with s
 test "a paused piece waits 10 minutes for a group that's cut off, or a longer time limit"
     with scenarios {
   (turn_time, away, is_in_time) = each(
-    ("2s", 4s, true),
-    ("4s", 8s, true),
-    ("4s", 9m + 58s, true),
-    ("4s", 10m + 2s, false),
-    ("15m", 14m, true),
-    ("15m", 15m + 2s, false),
+    (2s, 4s, true),
+    (4s, 8s, true),
+    (4s, 9m + 58s, true),
+    (4s, 10m + 2s, false),
+    (15m, 14m, true),
+    (15m, 15m + 2s, false),
   )
 
-  scenarios.run(main, settings: ["--listen", "127.0.0.1:8090", "--turn-time", turn_time], () => {
+  with_server(turn_time, () => {
     var clients = start_timed_piece().0
     (cycle, board) = (clients[1].latest("cycle:"), send("bob", "look\n").cut('\n').1 else "")
     expect board.ends_with(clients[1].latest("turn:"))
@@ -1383,7 +1378,7 @@ test "of three who pause or resume at once, just one does" with scenarios {
 }
 
 test "a pause that races the time limit is never followed by a stand-in" with scenarios {
-  with_two_second_turns(() => {
+  with_server(turn_time: 2s, () => {
     (started, called_at) = start_timed_piece()
     var clients = started
     simulate(only: [], () => {
@@ -1398,7 +1393,7 @@ test "a pause that races the time limit is never followed by a stand-in" with sc
 }
 
 test "no pause carries into the next piece" with scenarios {
-  with_two_second_turns(() => {
+  with_server(turn_time: 2s, () => {
     var clients = start_timed_piece().0
     for _ in 0..29 { play_briskly(edit clients) }
     expect_all_told(edit clients, 2, "pause\n", pauses("cy"))
