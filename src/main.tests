@@ -16,9 +16,10 @@ fn with_server(turn_time: Duration? = none, scenario: fn()) {
   scenarios.run(main, settings: settings.map(setting => setting[..]), scenario)
 }
 
-// Sends text on the named connection, which stays open, and returns what arrives within a second.
-fn send(connection: Str, text: Str) -> Text {
-  write_bytes(connection, text, 1s).bytes().utf8_lossy()
+// Sends text on the named connection, which stays open, and returns the reply. That's empty if
+// nothing has arrived when its `patience` runs out.
+fn send(connection: Str, text: Str, patience: Duration = 1s) -> Text {
+  write_bytes(connection, text, patience).bytes().utf8_lossy()
 }
 
 fn receive(connection: Str) -> Text { send(connection, "") }
@@ -182,6 +183,14 @@ fn Client.say(edit self, text: Str) -> Text {
   reply
 }
 
+// Returns the news since this client last spoke or listened. It only waits for what's on its way
+// already, unless it's given more `patience`.
+fn Client.listen(edit self, patience: Duration = transit) -> Text {
+  news = send(@name, "", patience)
+  @heard.add(news)
+  news
+}
+
 fn Client.lines(self, tag: Str) -> List<Str> {
   @heard.lines().filter(line => line.starts_with(tag))
 }
@@ -194,17 +203,29 @@ fn Client.next_play(self) -> Text? {
   "play {cards[..1]}\n"
 }
 
-// Ann is the drummer, Bob has the bonang and Cy has the gong.
-fn start_piece(player_count: Size = 3) -> List<Client> {
-  var clients = ["ann", "bob", "cy", "di", "ed"][..player_count].map(name => Client { name })
-  for client in clients { _ = join(client.name) }
+// In their first piece, Ann is the drummer, Bob has the bonang and Cy has the gong.
+fn gather(player_count: Size = 3) -> List<Client> {
+  for name in people[..player_count] { _ = join(name) }
+  people[..player_count].map(name => Client { name })
+}
+
+// Returns when Ann typed it, which the first beat's time limit counts from.
+fn type_start(edit clients: List<Client>) -> MonotonicTime {
+  typed_at = Clock.monotonic()
   _ = clients[0].say("start\n")
   listen(edit clients)
+  typed_at
+}
+
+// Does both of those. The first beat is then waiting for Bob.
+fn start_piece(player_count: Size = 3) -> List<Client> {
+  var clients = gather(player_count)
+  _ = type_start(edit clients)
   clients
 }
 
-fn listen(edit clients: List<Client>) {
-  for edit client in clients { _ = client.say("") }
+fn listen(edit clients: List<Client>, patience: Duration = transit) {
+  for edit client in clients { _ = client.listen(patience) }
 }
 
 // Everyone whose turn it is plays at the same time.
@@ -247,6 +268,7 @@ test "notes that arrive together are revealed once" with scenarios {
     var clients = start_piece()
     for _ in 0..4 { play_beat(edit clients) }
     simulate(only: [], () => play_beat(edit clients))
+    listen(edit clients, patience: 1s)  // The simulation may have delayed a line.
 
     for client in clients {
       expect client.lines("gong:").size == 1 and client.lines("gong:") == clients[0].lines("gong:")
@@ -335,7 +357,7 @@ test "a signal that races the gong begins at the first gong after it's announced
       })
     })
 
-    listen(edit clients)
+    listen(edit clients, patience: 1s)  // The simulation may have delayed a line.
 
     (before_gong, _) = clients[1].heard.cut_text("gong:")
     pace = if before_gong.contains("drum:") { "slow" } else { "medium" }
@@ -379,11 +401,11 @@ test "each beat waits a minute for a silent player, who can then play on" with s
     var clients = start_piece()
     for _ in 0..3 { play_beat(edit clients) }
     _ = clients[0].say(clients[0].next_play() else panic("beat 6 is the drummer's and Bob's"))
-    wait(50s)
+    wait(55s)
     listen(edit clients)
     expect clients[0].lines("heard:").size == 3
 
-    wait(10s)
+    wait(6s)
     listen(edit clients)
     expect clients[0].lines("in: a stand-in") == ["in: a stand-in has played for bob."]
     expect clients[0].lines("heard:").size == 4
@@ -422,10 +444,11 @@ test "nothing that others do gives a silent player more time" with scenarios {
 
 test "a note that races the time limit is played once" with scenarios {
   with_server(turn_time: 10s, () => {
-    var clients = start_piece()
+    var clients = gather()
+    called_at = type_start(edit clients)
     play = clients[1].next_play() else panic("the first beat is Bob's")
     simulate(only: [], () => {
-      wait(Duration.from_ms(9000 + Sim.below(2000)))
+      wait(Duration.from_ms(9500 + Sim.below(2000)) - (Clock.monotonic() - called_at))
       _ = clients[1].say(play)
     })
 
@@ -454,12 +477,6 @@ fn miss_beat(edit clients: List<Client>, silent: [Text]) {
 
 // Sends a note that this client holds, whether or not it's their turn.
 fn Client.send_note(edit self) -> Text { @say("{@cards()[..1]}\n") }
-
-fn Client.wait_for_news(edit self) -> Text {
-  news = write_bytes(@name, "", 2m).bytes().utf8_lossy()
-  @heard.add(news)
-  news
-}
 
 // The cards on the latest line that showed them.
 fn Client.cards(self) -> Text {
@@ -558,19 +575,19 @@ test "the refusal of a late note doesn't restart the time limit" with scenarios 
     var clients = start_piece()
     for _ in 0..3 { play_beat(edit clients) }
     _ = clients[0].send_note()
-    _ = clients[1].say("")
-    expect clients[1].wait_for_news().contains("\nbeat: 8, the gong, ")
+    _ = clients[1].listen()
+    expect clients[1].listen(patience: 2m).contains("\nbeat: 8, the gong, ")
     called_at = Clock.monotonic()
 
     for seat in [0, 2] {
-      _ = clients[seat].say("")
+      _ = clients[seat].listen()
       _ = clients[seat].send_note()
     }
 
-    _ = clients[1].say("")
+    _ = clients[1].listen()
     wait(3s - (Clock.monotonic() - called_at))
     expect clients[1].send_note().starts_with(too_late(6))
-    expect clients[1].wait_for_news().starts_with("in: a stand-in has played for bob.\n")
+    expect clients[1].listen(patience: 2m).starts_with("in: a stand-in has played for bob.\n")
     expect 4s - transit <= Clock.monotonic() - called_at <= 5s + transit
     expect clients[1].send_note().starts_with(too_late(8))
   })
@@ -614,26 +631,9 @@ const taken_back = "bye: your seat was taken back by another connection.\n"
 
 fn back(name: Str) -> Text { "room: {name} is back.\n" }
 
-// Returns what has arrived already, and doesn't spend a second on silence.
-fn Client.catch_up(edit self) -> Text {
-  news = write_bytes(@name, "", transit).bytes().utf8_lossy()
-  @heard.add(news)
-  news
-}
-
-// Also returns when the first beat was called.
-fn start_timed_piece(player_count: Size = 3) -> (List<Client>, MonotonicTime) {
-  var clients = people[..player_count].map(name => Client { name })
-  for client in clients { _ = join(client.name) }
-  called_at = Clock.monotonic()
-  _ = clients[0].say("start\n")
-  for edit client in clients { _ = client.catch_up() }
-  (clients, called_at)
-}
-
 fn finish_piece() -> List<Client> {
-  var clients = start_timed_piece().0
-  for _ in 0..30 { play_briskly(edit clients) }
+  var clients = start_piece()
+  for _ in 0..30 { play_beat(edit clients) }
   expect clients[0].heard.ends_with(" Type start to play again.\n")
   clients
 }
@@ -649,8 +649,7 @@ fn Client.rejoin(edit self) -> Text { @say("rejoin hall {@name} {@key()}\n") }
 
 test "a player who is cut off takes their seat back with their key" with scenarios {
   with_server(turn_time: 4s, () => {
-    (started, _) = start_timed_piece()
-    var clients = started
+    var clients = start_piece()
     expect Set.of(clients.map(client => client.key())).size == 3
     for client in clients {
       key_line =
@@ -664,23 +663,23 @@ test "a player who is cut off takes their seat back with their key" with scenari
       and shown.ends_with(clients[1].latest("turn:"))
     drop("bob")
     wait(1s)
-    for seat in [0, 2] { expect clients[seat].catch_up() == cut_off("bob") }
+    for seat in [0, 2] { expect clients[seat].listen() == cut_off("bob") }
 
     expect clients[1].say("rejoin hall bob {clients[1].key()}\n".upper_ascii())
       == welcome + back("bob") + shown
-    for seat in [0, 2] { expect clients[seat].catch_up() == back("bob") }
+    for seat in [0, 2] { expect clients[seat].listen() == back("bob") }
     expect clients[1].send_note().contains("\nheard: bob ")
   })
 }
 
 test "a beat waits once for a player who is cut off, and again when they're back" with scenarios {
   with_server(turn_time: 4s, () => {
-    (started, called_at) = start_timed_piece()
-    var clients = started
+    var clients = gather()
+    called_at = type_start(edit clients)
     wait(2s)
     drop("bob")
-    expect clients[0].catch_up() == cut_off("bob")
-    expect clients[0].wait_for_news().starts_with("in: a stand-in has played for bob.\n")
+    expect clients[0].listen() == cut_off("bob")
+    expect clients[0].listen(patience: 2m).starts_with("in: a stand-in has played for bob.\n")
     expect is_time_limit(called_at)
 
     news = clients[0].send_note()
@@ -693,9 +692,9 @@ test "a beat waits once for a player who is cut off, and again when they're back
     expect shown.ends_with("  cy\nhand: {clients[1].cards()}\n")
     expect clients[1].send_note() == "no: your note for this beat is already in.\n"
 
-    _ = clients[0].catch_up()
+    _ = clients[0].listen()
     _ = clients[0].send_note()
-    expect clients[1].catch_up().contains("beat: 8, the gong, waits for ann, bob, cy.\nturn: ")
+    expect clients[1].listen().contains("beat: 8, the gong, waits for ann, bob, cy.\nturn: ")
     expect clients[1].send_note().ends_with("\nin: bob has played. Waiting for ann, cy.\n")
   })
 }
@@ -703,11 +702,10 @@ test "a beat waits once for a player who is cut off, and again when they're back
 test "a second connection takes the seat from a silent one, and its first note isn't late"
     with scenarios {
   with_server(turn_time: 4s, () => {
-    (started, _) = start_timed_piece()
-    var clients = started
-    _ = clients[0].wait_for_news()
+    var clients = start_piece()
+    _ = clients[0].listen(patience: 2m)
     _ = clients[0].send_note()
-    for edit client in clients { _ = client.catch_up() }
+    listen(edit clients)
 
     var second = Client { name: "second" }
     shown = second.say("rejoin hall bob {clients[1].key()}\n")
@@ -716,7 +714,7 @@ test "a second connection takes the seat from a silent one, and its first note i
     expect first.bytes().utf8_lossy() == taken_back and first.is_closed()
 
     drop("bob")
-    for seat in [0, 2] { expect clients[seat].catch_up() == back("bob") }
+    for seat in [0, 2] { expect clients[seat].listen() == back("bob") }
     expect second.send_note().contains("\nheard: bob ")
   })
 }
@@ -725,7 +723,7 @@ test "a held seat keeps its name and its place, and only its own key opens it" w
   with_server(turn_time: 4s, () => {
     var clients = start_piece(5)
     drop("ed")
-    for edit client in clients[..4] { expect client.catch_up() == cut_off("ed") }
+    for edit client in clients[..4] { expect client.listen() == cut_off("ed") }
 
     key = clients[4].key()
     expect join("ed") == "{welcome}no: that seat is held. Type rejoin ROOM NAME KEY.\n"
@@ -743,7 +741,7 @@ test "a held seat keeps its name and its place, and only its own key opens it" w
 
     expect send("ed", "rejoin hall ed\n") == "no: type rejoin ROOM NAME KEY.\n"
     expect send("di", "rejoin hall ed {key}\n") == "no: you're in a room already.\n"
-    for edit client in clients[..4] { expect client.catch_up() == "" }
+    for edit client in clients[..4] { expect client.listen() == "" }
     expect clients[4].rejoin().starts_with(back("ed"))
   })
 }
@@ -792,15 +790,15 @@ test "a signal and a face-down note outlast a drop" with scenarios {
 test "a piece goes on if one of a group that was cut off is back in time" with scenarios {
   has_listener = each(true, false)
   with_server(turn_time: 4s, () => {
-    (started, called_at) = start_timed_piece()
-    var clients = started
+    var clients = gather()
+    called_at = type_start(edit clients)
     if has_listener { _ = join("di") }
     for client in clients { drop(client.name) }
 
     wait(3s - (Clock.monotonic() - called_at))
     back_at = Clock.monotonic()
     expect clients[2].rejoin().starts_with(welcome + back("cy"))
-    news = clients[2].wait_for_news()
+    news = clients[2].listen(patience: 2m)
     expect is_time_limit(back_at)
     expect news.starts_with("in: a stand-in has played for bob.\n")
       and news.ends_with("\nbeat: 3 waits for ann.\n")
@@ -810,8 +808,8 @@ test "a piece goes on if one of a group that was cut off is back in time" with s
 test "a group that's cut off late in a beat has a full time limit to come back" with scenarios {
   (into_beat, away) = each((3500ms, 3s), (3800ms, 1500ms))
   with_server(turn_time: 4s, () => {
-    (started, called_at) = start_timed_piece()
-    var clients = started, di = Client { name: "di" }
+    var clients = gather(), di = Client { name: "di" }
+    called_at = type_start(edit clients)
     _ = join("di")
     shown = send("bob", "look\n").trim_prefix("room: di joins. Here: bob, cy, ann, di.\n")
     wait(into_beat - (Clock.monotonic() - called_at))
@@ -822,11 +820,11 @@ test "a group that's cut off late in a beat has a full time limit to come back" 
     expect clients[1].rejoin() == welcome + back("bob") + shown
     wait(2s)
     _ = clients[0].rejoin()
-    expect di.catch_up()
+    expect di.listen()
       == cut_off("ann") + cut_off("bob") + cut_off("cy") + back("bob") + back("ann")
 
     // Only the first return gives the beat its time again.
-    expect di.wait_for_news().starts_with("in: a stand-in has played for bob.\n")
+    expect di.listen(patience: 2m).starts_with("in: a stand-in has played for bob.\n")
     expect is_time_limit(back_at)
   })
 }
@@ -835,13 +833,14 @@ test "a return gives the beat no more time while a player is connected" with sce
   // If Bob isn't among them, it's his own old connection that's still there.
   dropped = each("bob", "ann cy")
   with_server(turn_time: 4s, () => {
-    (clients, called_at) = start_timed_piece()
+    var clients = gather()
+    called_at = type_start(edit clients)
     for name in dropped.words() { drop(name) }
     wait(3s - (Clock.monotonic() - called_at))
 
     var second = Client { name: "second" }
     expect second.say("rejoin hall bob {clients[1].key()}\n").starts_with(welcome + back("bob"))
-    expect second.wait_for_news().starts_with("in: a stand-in has played for bob.\n")
+    expect second.listen(patience: 2m).starts_with("in: a stand-in has played for bob.\n")
     expect is_time_limit(called_at)
   })
 }
@@ -849,15 +848,16 @@ test "a return gives the beat no more time while a player is connected" with sce
 test "a piece is abandoned one full time limit after its last player is cut off" with scenarios {
   into_beat = each(500ms, 3500ms)
   with_server(turn_time: 4s, () => {
-    (clients, called_at) = start_timed_piece()
+    var clients = gather()
+    called_at = type_start(edit clients)
     _ = join("di")
     wait(into_beat - (Clock.monotonic() - called_at))
     for client in clients { drop(client.name) }
     left_at = Clock.monotonic() - transit
     var di = Client { name: "di" }
-    expect di.catch_up() == cut_off("ann") + cut_off("bob") + cut_off("cy")
+    expect di.listen() == cut_off("ann") + cut_off("bob") + cut_off("cy")
 
-    expect di.wait_for_news().lines() == [
+    expect di.listen(patience: 2m).lines() == [
       "end: the piece is abandoned.",
       "room: bob leaves. Here: cy, ann, di.",
       "room: cy leaves. Here: ann, di.",
@@ -886,7 +886,7 @@ test "a player who is cut off leaves when the piece ends, and their key ends too
     drop("cy")
     for seat in [0, 1] { _ = clients[seat].send_note() }
     for edit client in clients[..2] {
-      _ = client.catch_up()
+      _ = client.listen()
       expect client.heard.ends_with(
         client.latest("gong:") + client.latest("end:") + "room: cy leaves. Here: bob, ann.\n"
       )
@@ -903,12 +903,12 @@ test "a player who is cut off leaves when the piece ends, and their key ends too
 
 test "a key takes its player's place back from a silent connection between pieces" with scenarios {
   with_server(turn_time: 4s, () => {
-    var clients = start_timed_piece(5).0
-    for _ in 0..29 { play_briskly(edit clients) }
+    var clients = start_piece(5)
+    for _ in 0..29 { play_beat(edit clients) }
     for seat in [0, 1, 3, 4] { _ = clients[seat].send_note() }
     wait(5s)
     for edit client in clients {
-      expect client.catch_up().ends_with(" Type start to play again.\n")
+      expect client.listen().ends_with(" Type start to play again.\n")
     }
 
     var second = Client { name: "second" }
@@ -917,10 +917,10 @@ test "a key takes its player's place back from a silent connection between piece
     first = write_bytes("cy", "", 1s)
     expect first.bytes().utf8_lossy() == taken_back and first.is_closed()
     drop("cy")
-    for seat in [0, 1, 3, 4] { expect clients[seat].catch_up() == back("cy") }
+    for seat in [0, 1, 3, 4] { expect clients[seat].listen() == back("cy") }
 
     _ = clients[0].say("start\n")
-    expect second.catch_up().starts_with("piece: bob on kendang, cy on bonang, ")
+    expect second.listen().starts_with("piece: bob on kendang, cy on bonang, ")
     expect second.lines("key:") == clients[2].lines("key:")
   })
 }
@@ -967,7 +967,7 @@ test "a key ends when its player leaves between pieces, and their name then gets
     expect send("second", both) == no_seat.repeat(2)
 
     _ = clients[0].say("start\n")
-    for edit client in clients { _ = client.catch_up() }
+    listen(edit clients)
     expect send("second", both) == no_seat.repeat(2)
     expect clients.all(client => client.lines("key:").size == 2) and clients[0].key() == old_keys[0]
     expect not old_keys.has(clients[1].key()) and not old_keys.has(clients[2].key())
@@ -982,13 +982,13 @@ test "each new drop gets one wait, and a turn that runs out after a return is la
     wait(61s)
     _ = clients[1].rejoin()
     if drops_again { drop("bob") }
-    _ = clients[0].catch_up()
+    _ = clients[0].listen()
     expect clients[0].send_note().ends_with("\nbeat: 4 waits for bob.\n")
 
     wait(55s)
     if drops_again { _ = clients[1].rejoin() }
     wait(6s)
-    expect clients[1].catch_up().contains("in: a stand-in has played for bob.\n")
+    expect clients[1].listen().contains("in: a stand-in has played for bob.\n")
     expect clients[1].send_note().starts_with(too_late(4))
   })
 }
@@ -1054,15 +1054,15 @@ test "what an old connection does as its seat is taken back counts before the re
 
 test "a return that races the time limit keeps its turn, or finds it played" with scenarios {
   with_server(turn_time: 4s, () => {
-    (started, called_at) = start_timed_piece()
-    var clients = started
+    var clients = gather()
+    called_at = type_start(edit clients)
     drop("bob")
     simulate(only: [], () => {
       wait(Duration.from_ms(3500 + Sim.below(2000)) - (Clock.monotonic() - called_at))
       _ = clients[1].say("rejoin hall bob {clients[1].key()}\n{clients[1].cards()[..1]}\n")
     })
 
-    _ = clients[0].catch_up()
+    _ = clients[0].listen()
     (before_stand_in, rest) = clients[0].heard.cut_text("in: a stand-in")
     expect clients[1].lines("no:")
       == if rest is none {
@@ -1154,48 +1154,39 @@ fn is_two_second_limit(since: MonotonicTime) -> Bool {
   2s <= Clock.monotonic() - 100ms - since <= 3s + transit
 }
 
-// Like `play_beat`, but it doesn't spend a second on anyone's silence.
-fn play_briskly(edit clients: List<Client>) {
-  for edit client in clients {
-    if client.next_play() is some(play) { _ = client.say(play) }
-  }
-
-  for edit client in clients { _ = client.catch_up() }
-}
-
 // One of them types a line, and all of them have to be told just `news`.
 fn expect_all_told(edit clients: List<Client>, seat: Size, line: Str, news: Str) {
   expect clients[seat].say(line) == news
   for at in 0..clients.size {
-    if at != seat { expect clients[at].catch_up() == news }
+    if at != seat { expect clients[at].listen() == news }
   }
 }
 
 test "time doesn't run out during a pause, and a resume starts it afresh" with scenarios {
   with_server(turn_time: 2s, () => {
-    (started, called_at) = start_timed_piece()
-    var clients = started
+    var clients = gather()
+    called_at = type_start(edit clients)
     wait(1s - (Clock.monotonic() - called_at))
     expect_all_told(edit clients, 2, "pause\n", pauses("cy"))
     wait(4s)
 
     resumed_at = Clock.monotonic()
     expect_all_told(edit clients, 0, "resume\n", resumes("ann"))
-    expect clients[1].wait_for_news().starts_with("in: a stand-in has played for bob.\n")
+    expect clients[1].listen(patience: 2m).starts_with("in: a stand-in has played for bob.\n")
     expect is_two_second_limit(resumed_at)
   })
 }
 
 test "play goes on during a pause, which outlasts the gong and shows in a look" with scenarios {
   with_server(turn_time: 2s, () => {
-    var clients = start_timed_piece().0
+    var clients = start_piece()
     drum = "drum: after the gong, the pace goes from medium to slow.\n"
     expect_all_told(edit clients, 2, "pause\n", pauses("cy"))
     expect_all_told(edit clients, 0, "slower\n", drum)
-    for _ in 0..4 { play_briskly(edit clients) }
+    for _ in 0..4 { play_beat(edit clients) }
     for seat in [0, 1] { _ = clients[seat].send_note() }
     wait(4s)
-    expect clients[2].catch_up().ends_with("\nin: bob has played. Waiting for cy.\n")
+    expect clients[2].listen().ends_with("\nin: bob has played. Waiting for cy.\n")
 
     shown = send("cy", "look\n")
     expect shown.starts_with("{clients[2].latest("cycle:")}{drum}{paused}look: beat ")
@@ -1211,11 +1202,11 @@ test "play goes on during a pause, which outlasts the gong and shows in a look" 
 
 test "a pause gives a player who is cut off time to come back" with scenarios {
   with_server(turn_time: 2s, () => {
-    var clients = start_timed_piece().0
+    var clients = start_piece()
     (cycle, board) = (clients[1].latest("cycle:"), send("bob", "look\n").cut('\n').1 else "")
     expect board.ends_with(clients[1].latest("turn:"))
     drop("bob")
-    expect clients[0].catch_up() == cut_off("bob") and clients[0].say("pause\n") == pauses("ann")
+    expect clients[0].listen() == cut_off("bob") and clients[0].say("pause\n") == pauses("ann")
     wait(4s)
 
     expect clients[1].rejoin() == welcome + back("bob") + cycle + paused + board
@@ -1231,9 +1222,9 @@ test "only a player can pause or resume, and only its sender sees a refusal" wit
     _ = join("ann")
     expect send("ann", both) == "no: no piece is under way.\n".repeat(2)
 
-    var clients = start_timed_piece().0 + [Client { name: "di" }]
+    var clients = start_piece() + [Client { name: "di" }]
     _ = join("di")
-    for edit client in clients { _ = client.catch_up() }
+    listen(edit clients)
     only_listening = "no: you're only listening to this piece.\n"
     expect send("di", both) == only_listening.repeat(2)
     expect send("bob", "resume\n") == not_paused
@@ -1247,9 +1238,9 @@ test "only a player can pause or resume, and only its sender sees a refusal" wit
 
 test "a pause and a resume don't use up the refusal of a late note" with scenarios {
   with_server(turn_time: 2s, () => {
-    var clients = start_timed_piece().0
-    for edit client in clients { _ = client.wait_for_news() }
-    play_briskly(edit clients)
+    var clients = start_piece()
+    for edit client in clients { _ = client.listen(patience: 2m) }
+    play_beat(edit clients)
 
     expect clients[1].say("pause\nresume\n") == pauses("bob") + resumes("bob")
     turn = clients[1].latest("turn:")
@@ -1260,17 +1251,17 @@ test "a pause and a resume don't use up the refusal of a late note" with scenari
 
 test "during a pause, a stand-in still plays at once for a player who quits" with scenarios {
   with_server(turn_time: 2s, () => {
-    var clients = start_timed_piece().0
+    var clients = start_piece()
     expect_all_told(edit clients, 0, "pause\n", pauses("ann"))
     _ = send("bob", "quit\n")
-    news = clients[0].catch_up()
+    news = clients[0].listen()
     expect news.starts_with(
       "room: bob leaves. Here: cy, ann.\nin: a stand-in has played for bob.\n"
     )
     expect news.contains("\nbeat: 3 waits for ann.\n")
 
     wait(4s)
-    expect clients[0].catch_up() == ""
+    expect clients[0].listen() == ""
     expect clients[0].send_note().contains("\nheard: ann ")
   })
 }
@@ -1278,24 +1269,24 @@ test "during a pause, a stand-in still plays at once for a player who quits" wit
 test "a paused piece is abandoned 10 minutes after its last connected player goes" with scenarios {
   last_one_quits = each(true, false)
   with_server(turn_time: 2s, () => {
-    _ = start_timed_piece()
+    _ = start_piece()
     _ = send("ann", "pause\n")
     _ = join("di")
     for name in ["ann", "bob"] { drop(name) }
     wait(1h)
 
     var di = Client { name: "di" }
-    expect di.catch_up() == cut_off("ann") + cut_off("bob")
+    expect di.listen() == cut_off("ann") + cut_off("bob")
     left_at = Clock.monotonic()
     if last_one_quits { _ = send("cy", "quit\n") } else { drop("cy") }
-    _ = di.catch_up()
+    _ = di.listen()
 
     // A listener who comes and goes buys it no time.
     wait(9m)
     _ = send("ed", "join hall ed\nquit\n")
-    _ = di.catch_up()
+    _ = di.listen()
 
-    news = di.wait_for_news()
+    news = di.listen(patience: 2m)
     expect 10m <= Clock.monotonic() - 100ms - left_at <= 10m + 1s + transit
     expect news.starts_with("end: the piece is abandoned.\n") and news.ends_with("Here: di.\n")
   })
@@ -1303,14 +1294,14 @@ test "a paused piece is abandoned 10 minutes after its last connected player goe
 
 test "a pause goes on if one of a group that was cut off is back in time" with scenarios {
   with_server(turn_time: 2s, () => {
-    var clients = start_timed_piece().0
+    var clients = start_piece()
     _ = send("ann", "pause\n")
     wait(1m)
     for client in clients { drop(client.name) }
     wait(1900ms)
 
     expect clients[2].rejoin().contains(paused)
-    expect clients[2].wait_for_news() == ""
+    expect clients[2].listen(patience: 2m) == ""
     turn = clients[1].latest("turn:")
     expect clients[1].rejoin().ends_with(turn)
   })
@@ -1328,7 +1319,7 @@ test "a paused piece waits 10 minutes for a group that's cut off, or a longer ti
   )
 
   with_server(turn_time, () => {
-    var clients = start_timed_piece().0
+    var clients = start_piece()
     (cycle, board) = (clients[1].latest("cycle:"), send("bob", "look\n").cut('\n').1 else "")
     expect board.ends_with(clients[1].latest("turn:"))
     expect_all_told(edit clients, 0, "pause\n", pauses("ann"))
@@ -1379,34 +1370,33 @@ test "of three who pause or resume at once, just one does" with scenarios {
 
 test "a pause that races the time limit is never followed by a stand-in" with scenarios {
   with_server(turn_time: 2s, () => {
-    (started, called_at) = start_timed_piece()
-    var clients = started
+    var clients = gather()
+    called_at = type_start(edit clients)
     simulate(only: [], () => {
       wait(Duration.from_ms(1500 + Sim.below(2000)) - (Clock.monotonic() - called_at))
       _ = clients[2].say("pause\n")
     })
 
     wait(1m)
-    _ = clients[2].catch_up()
+    _ = clients[2].listen()
     expect clients[2].heard.ends_with(pauses("cy"))
   })
 }
 
 test "no pause carries into the next piece" with scenarios {
   with_server(turn_time: 2s, () => {
-    var clients = start_timed_piece().0
-    for _ in 0..29 { play_briskly(edit clients) }
+    var clients = start_piece()
+    for _ in 0..29 { play_beat(edit clients) }
     expect_all_told(edit clients, 2, "pause\n", pauses("cy"))
-    play_briskly(edit clients)
+    play_beat(edit clients)
     expect clients[0].heard.ends_with(" Type start to play again.\n")
     expect clients[0].lines("in: a stand-in").is_empty()
 
-    called_at = Clock.monotonic()
-    _ = clients[0].say("start\n")
+    called_at = type_start(edit clients)
     shown = send("ann", "look\n")
     expect shown.starts_with("cycle: 1 of 6") and not shown.contains("time:")
     expect send("ann", "resume\n") == not_paused
-    expect clients[0].wait_for_news().starts_with("in: a stand-in has played for cy.\n")
+    expect clients[0].listen(patience: 2m).starts_with("in: a stand-in has played for cy.\n")
     expect is_two_second_limit(called_at)
   })
 }
@@ -1545,7 +1535,7 @@ fn Hall.send_rejoin(edit self, name: Str, key: Str) {
 }
 
 fn Hall.receive(edit self, name: Str, text: Str, patience: Duration = transit) {
-  reply = write_bytes(@connection_of(name), text, patience).bytes().utf8_lossy()
+  reply = send(@connection_of(name), text, patience)
   for line in reply.lines() { @referee.unread.get_or_insert(name, []).push(line) }
 }
 
