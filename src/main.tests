@@ -448,7 +448,7 @@ test "a note that races the time limit is played once" with scenarios {
     called_at = type_start(edit clients)
     play = clients[1].next_play() else panic("the first beat is Bob's")
     simulate(only: [], () => {
-      wait(Duration.from_ms(9500 + Sim.below(2000)) - (Clock.monotonic() - called_at))
+      wait_until(Duration.from_ms(9500 + Sim.below(2000)), since: called_at)
       _ = clients[1].say(play)
     })
 
@@ -577,7 +577,7 @@ test "the refusal of a late note doesn't restart the time limit" with scenarios 
     _ = clients[0].send_note()
     _ = clients[1].listen()
     expect clients[1].listen(patience: 2m).contains("\nbeat: 8, the gong, ")
-    called_at = Clock.monotonic()
+    called_at = news_sent_at()
 
     for seat in [0, 2] {
       _ = clients[seat].listen()
@@ -585,10 +585,10 @@ test "the refusal of a late note doesn't restart the time limit" with scenarios 
     }
 
     _ = clients[1].listen()
-    wait(3s - (Clock.monotonic() - called_at))
+    wait_until(3s, since: called_at)
     expect clients[1].send_note().starts_with(too_late(6))
     expect clients[1].listen(patience: 2m).starts_with("in: a stand-in has played for bob.\n")
-    expect 4s - transit <= Clock.monotonic() - called_at <= 5s + transit
+    expect ran_out_after(4s, since: called_at)
     expect clients[1].send_note().starts_with(too_late(8))
   })
 }
@@ -638,10 +638,17 @@ fn finish_piece() -> List<Client> {
   clients
 }
 
-// Whether a read that has just ended was told of a time-out 4 to 5 seconds after `called_at`.
-fn is_time_limit(called_at: MonotonicTime) -> Bool {
-  4s - transit <= Clock.monotonic() - 100ms - called_at <= 5s + transit
+// Whether the read that has just ended was told of a time-out in the second after `limit` ran out.
+// `since` must be no later than when the server began to count.
+fn ran_out_after(limit: Duration, since: MonotonicTime) -> Bool {
+  limit <= Clock.monotonic() - read_lag - since <= limit + 1s + transit
 }
+
+// A time just before the server sent the news that has just been read.
+fn news_sent_at() -> MonotonicTime { Clock.monotonic() - read_lag - transit }
+
+// Waits until `time` has passed since `since`.
+fn wait_until(time: Duration, since: MonotonicTime) { wait(time - (Clock.monotonic() - since)) }
 
 fn Client.key(self) -> Text { @latest("key:").trim().last_bytes(8) }
 
@@ -680,7 +687,7 @@ test "a beat waits once for a player who is cut off, and again when they're back
     drop("bob")
     expect clients[0].listen() == cut_off("bob")
     expect clients[0].listen(patience: 2m).starts_with("in: a stand-in has played for bob.\n")
-    expect is_time_limit(called_at)
+    expect ran_out_after(4s, since: called_at)
 
     news = clients[0].send_note()
     expect news.contains("beat: 4 waits for bob.\nin: a stand-in has played for bob.\nheard: bob ")
@@ -795,11 +802,11 @@ test "a piece goes on if one of a group that was cut off is back in time" with s
     if has_listener { _ = join("di") }
     for client in clients { drop(client.name) }
 
-    wait(3s - (Clock.monotonic() - called_at))
+    wait_until(3s, since: called_at)
     back_at = Clock.monotonic()
     expect clients[2].rejoin().starts_with(welcome + back("cy"))
     news = clients[2].listen(patience: 2m)
-    expect is_time_limit(back_at)
+    expect ran_out_after(4s, since: back_at)
     expect news.starts_with("in: a stand-in has played for bob.\n")
       and news.ends_with("\nbeat: 3 waits for ann.\n")
   })
@@ -812,7 +819,7 @@ test "a group that's cut off late in a beat has a full time limit to come back" 
     called_at = type_start(edit clients)
     _ = join("di")
     shown = send("bob", "look\n").trim_prefix("room: di joins. Here: bob, cy, ann, di.\n")
-    wait(into_beat - (Clock.monotonic() - called_at))
+    wait_until(into_beat, since: called_at)
     for client in clients { drop(client.name) }
     wait(away)
 
@@ -825,7 +832,7 @@ test "a group that's cut off late in a beat has a full time limit to come back" 
 
     // Only the first return gives the beat its time again.
     expect di.listen(patience: 2m).starts_with("in: a stand-in has played for bob.\n")
-    expect is_time_limit(back_at)
+    expect ran_out_after(4s, since: back_at)
   })
 }
 
@@ -836,12 +843,12 @@ test "a return gives the beat no more time while a player is connected" with sce
     var clients = gather()
     called_at = type_start(edit clients)
     for name in dropped.words() { drop(name) }
-    wait(3s - (Clock.monotonic() - called_at))
+    wait_until(3s, since: called_at)
 
     var second = Client { name: "second" }
     expect second.say("rejoin hall bob {clients[1].key()}\n").starts_with(welcome + back("bob"))
     expect second.listen(patience: 2m).starts_with("in: a stand-in has played for bob.\n")
-    expect is_time_limit(called_at)
+    expect ran_out_after(4s, since: called_at)
   })
 }
 
@@ -851,7 +858,7 @@ test "a piece is abandoned one full time limit after its last player is cut off"
     var clients = gather()
     called_at = type_start(edit clients)
     _ = join("di")
-    wait(into_beat - (Clock.monotonic() - called_at))
+    wait_until(into_beat, since: called_at)
     for client in clients { drop(client.name) }
     left_at = Clock.monotonic() - transit
     var di = Client { name: "di" }
@@ -863,7 +870,7 @@ test "a piece is abandoned one full time limit after its last player is cut off"
       "room: cy leaves. Here: ann, di.",
       "room: ann leaves. Here: di.",
     ]
-    expect is_time_limit(left_at)
+    expect ran_out_after(4s, since: left_at)
   })
 }
 
@@ -1058,7 +1065,7 @@ test "a return that races the time limit keeps its turn, or finds it played" wit
     called_at = type_start(edit clients)
     drop("bob")
     simulate(only: [], () => {
-      wait(Duration.from_ms(3500 + Sim.below(2000)) - (Clock.monotonic() - called_at))
+      wait_until(Duration.from_ms(3500 + Sim.below(2000)), since: called_at)
       _ = clients[1].say("rejoin hall bob {clients[1].key()}\n{clients[1].cards()[..1]}\n")
     })
 
@@ -1149,11 +1156,6 @@ const paused = "time: paused. Any player can type resume.\n"
 const already_paused = "no: the time limit is already paused.\n"
 const not_paused = "no: the time limit isn't paused.\n"
 
-// Whether a read that has just ended was told of a time-out 2 to 3 seconds after `since`.
-fn is_two_second_limit(since: MonotonicTime) -> Bool {
-  2s <= Clock.monotonic() - 100ms - since <= 3s + transit
-}
-
 // One of them types a line, and all of them have to be told just `news`.
 fn expect_all_told(edit clients: List<Client>, seat: Size, line: Str, news: Str) {
   expect clients[seat].say(line) == news
@@ -1166,14 +1168,14 @@ test "time doesn't run out during a pause, and a resume starts it afresh" with s
   with_server(turn_time: 2s, () => {
     var clients = gather()
     called_at = type_start(edit clients)
-    wait(1s - (Clock.monotonic() - called_at))
+    wait_until(1s, since: called_at)
     expect_all_told(edit clients, 2, "pause\n", pauses("cy"))
     wait(4s)
 
     resumed_at = Clock.monotonic()
     expect_all_told(edit clients, 0, "resume\n", resumes("ann"))
     expect clients[1].listen(patience: 2m).starts_with("in: a stand-in has played for bob.\n")
-    expect is_two_second_limit(resumed_at)
+    expect ran_out_after(2s, since: resumed_at)
   })
 }
 
@@ -1287,7 +1289,7 @@ test "a paused piece is abandoned 10 minutes after its last connected player goe
     _ = di.listen()
 
     news = di.listen(patience: 2m)
-    expect 10m <= Clock.monotonic() - 100ms - left_at <= 10m + 1s + transit
+    expect ran_out_after(10m, since: left_at)
     expect news.starts_with("end: the piece is abandoned.\n") and news.ends_with("Here: di.\n")
   })
 }
@@ -1373,7 +1375,7 @@ test "a pause that races the time limit is never followed by a stand-in" with sc
     var clients = gather()
     called_at = type_start(edit clients)
     simulate(only: [], () => {
-      wait(Duration.from_ms(1500 + Sim.below(2000)) - (Clock.monotonic() - called_at))
+      wait_until(Duration.from_ms(1500 + Sim.below(2000)), since: called_at)
       _ = clients[2].say("pause\n")
     })
 
@@ -1397,7 +1399,7 @@ test "no pause carries into the next piece" with scenarios {
     expect shown.starts_with("cycle: 1 of 6") and not shown.contains("time:")
     expect send("ann", "resume\n") == not_paused
     expect clients[0].listen(patience: 2m).starts_with("in: a stand-in has played for cy.\n")
-    expect is_two_second_limit(called_at)
+    expect ran_out_after(2s, since: called_at)
   })
 }
 
@@ -1459,7 +1461,8 @@ type Move =
   | look
   | time_out
 
-const transit = 10ms  // The simulated network takes a few milliseconds, and not always the same.
+const transit = 10ms    // The simulated network takes a few milliseconds, and not always the same.
+const read_lag = 100ms  // A read ends this long after its last line.
 
 // A room on the real server, in which the referee judges every line that anyone is sent.
 type Hall {
@@ -1488,10 +1491,10 @@ fn Hall.make(edit self, name: Str, move: Move) {
     :time_out => {
       allowed = @referee.time_allowed()
       @receive(name, "", patience: allowed * 2)
-      moved_at = Clock.monotonic() - 100ms  // A read ends that long after its last line.
+      moved_at = news_sent_at()
 
       // Nothing else that was done in the meantime has moved the limit.
-      expect allowed - transit <= moved_at - @called_at <= allowed + 1s + transit
+      expect ran_out_after(allowed, since: @called_at)
     }
   }
 
