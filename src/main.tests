@@ -4,27 +4,22 @@ import sim
 import tasks
 import server/scenarios { checkpoint, close, send_sigterm, wait, write_bytes }
 import ./referee { Referee, spare }
-
-const welcome = "welcome: Meeting at the Gong. Type help, or join ROOM NAME.\n"
-const too_few = "wait: a piece needs 3 to 5 players.\n"
-const too_busy = "no: too many have just joined that room. Try again in a moment.\n"
+import ./scenes/clients {
+  Client, drop, expect_all_told, finish_piece, gather, join, listen, miss_beat, people, play_beat,
+  play_to_gong, receive, send, start_piece, type_start,
+}
+import ./scenes/lines {
+  already_paused, back, cut_off, no_seat, not_paused, paused, pauses, resumes, taken_back, too_busy,
+  too_few, too_late, welcome,
+}
+import ./scenes/timing { news_sent_at, ran_out_after, transit, wait_until }
 
 // With no `turn_time`, the server isn't given the option, so a beat waits its usual minute.
-fn with_server(turn_time: Duration? = none, scenario: fn()) {
+pub fn with_server(turn_time: Duration? = none, scenario: fn()) {
   var settings: List<Text> = ["--listen", "127.0.0.1:8090"]
   if turn_time is some(limit) { settings += ["--turn-time", "{limit}"] }
   scenarios.run(main, settings: settings.map(setting => setting[..]), scenario)
 }
-
-// Sends text on the named connection, which stays open, and returns the reply. That's empty if
-// nothing has arrived when its `patience` runs out.
-fn send(connection: Str, text: Str, patience: Duration = 1s) -> Text {
-  write_bytes(connection, text, patience).bytes().utf8_lossy()
-}
-
-fn receive(connection: Str) -> Text { send(connection, "") }
-
-fn join(name: Str) -> Text { send(name, "join hall {name}\n") }
 
 test "a room hears who comes and goes, and other rooms don't" with scenarios {
   with_server(() => {
@@ -172,77 +167,6 @@ test "a shutdown says goodbye, and doesn't wait for an idle player" with scenari
     expect since.exit_codes() == [0]
     expect receive("ann") == "bye: the server is shutting down.\n"
   })
-}
-
-// A client that remembers all that it has been told.
-type Client { name: Text, heard: Text = "" }
-
-fn Client.say(edit self, text: Str) -> Text {
-  reply = send(@name, text)
-  @heard.add(reply)
-  reply
-}
-
-// Returns the news since this client last spoke or listened. It only waits for what's on its way
-// already, unless it's given more `patience`.
-fn Client.listen(edit self, patience: Duration = transit) -> Text {
-  news = send(@name, "", patience)
-  @heard.add(news)
-  news
-}
-
-fn Client.lines(self, tag: Str) -> List<Str> {
-  @heard.lines().filter(line => line.starts_with(tag))
-}
-
-// The command that plays the first card on offer, if it's this client's turn.
-fn Client.next_play(self) -> Text? {
-  latest =
-    try @heard.lines().last_where(line => line.starts_with("turn:") or line.starts_with("hand:"))
-  cards = try latest.strip_prefix("turn: play one of ")
-  "play {cards[..1]}\n"
-}
-
-// In their first piece, Ann is the drummer, Bob has the bonang and Cy has the gong.
-fn gather(player_count: Size = 3) -> List<Client> {
-  for name in people[..player_count] { _ = join(name) }
-  people[..player_count].map(name => Client { name })
-}
-
-// Returns when Ann typed it, which the first beat's time limit counts from.
-fn type_start(edit clients: List<Client>) -> MonotonicTime {
-  typed_at = Clock.monotonic()
-  _ = clients[0].say("start\n")
-  listen(edit clients)
-  typed_at
-}
-
-// Does both of those. The first beat is then waiting for Bob.
-fn start_piece(player_count: Size = 3) -> List<Client> {
-  var clients = gather(player_count)
-  _ = type_start(edit clients)
-  clients
-}
-
-fn listen(edit clients: List<Client>, patience: Duration = transit) {
-  for edit client in clients { _ = client.listen(patience) }
-}
-
-// Everyone whose turn it is plays at the same time.
-fn play_beat(edit clients: List<Client>) {
-  tasks.each(edit clients, (_, client) => {
-    if client.next_play() is some(play) { _ = client.say(play) }
-  })
-
-  listen(edit clients)
-}
-
-fn play_to_gong(edit clients: List<Client>, cycle: Int) {
-  for _ in 0..8 * cycle {
-    if clients[0].lines("gong:").size < cycle { play_beat(edit clients) }
-  }
-
-  expect clients[0].lines("gong:").size == cycle
 }
 
 test "a whole piece calls each player's turns, and the next has a new drummer" with scenarios {
@@ -465,36 +389,6 @@ test "a note that races the time limit is played once" with scenarios {
   })
 }
 
-// Plays a beat on which time runs out for those who are `silent`.
-fn miss_beat(edit clients: List<Client>, silent: [Text]) {
-  for edit client in clients {
-    if not silent.has(client.name) and client.next_play() is some(play) { _ = client.say(play) }
-  }
-
-  wait(61s)
-  listen(edit clients)
-}
-
-// Sends a note that this client holds, whether or not it's their turn.
-fn Client.send_note(edit self) -> Text { @say("{@cards()[..1]}\n") }
-
-// The cards on the latest line that showed them.
-fn Client.cards(self) -> Text {
-  for line in reverse @heard.lines() {
-    for lead in ["hand: ", "turn: play one of ", "You hold "] {
-      if line.cut_text(lead).1 is some(rest) { return rest.cut('.').0 }
-    }
-  }
-
-  panic("a player has been shown their hand")
-}
-
-fn Client.latest(self, tag: Str) -> Text { "{@lines(tag).last() else "(silence)"}\n" }
-
-fn too_late(beat: Int) -> Text {
-  "no: too late for beat {beat}, which a stand-in played for you. That note wasn't played.\n"
-}
-
 test "a note that's too late for beat 6 isn't spent at the gong" with scenarios {
   with_server(() => {
     var clients = start_piece()
@@ -618,41 +512,6 @@ test "a listener who takes a late player's name isn't told of their beat or hand
     expect send("newcomer", "1\n") == "no: you're only listening to this piece.\n"
   })
 }
-
-fn cut_off(name: Str) -> Text { "room: {name} is cut off. The seat is held.\n" }
-
-fn drop(name: Str) {
-  close(name)
-  wait(transit)
-}
-
-const no_seat = "no: that key holds no seat.\n"
-const taken_back = "bye: your seat was taken back by another connection.\n"
-
-fn back(name: Str) -> Text { "room: {name} is back.\n" }
-
-fn finish_piece() -> List<Client> {
-  var clients = start_piece()
-  for _ in 0..30 { play_beat(edit clients) }
-  expect clients[0].heard.ends_with(" Type start to play again.\n")
-  clients
-}
-
-// Whether the read that has just ended was told of a time-out in the second after `limit` ran out.
-// `since` must be no later than when the server began to count.
-fn ran_out_after(limit: Duration, since: MonotonicTime) -> Bool {
-  limit <= Clock.monotonic() - read_lag - since <= limit + 1s + transit
-}
-
-// A time just before the server sent the news that has just been read.
-fn news_sent_at() -> MonotonicTime { Clock.monotonic() - read_lag - transit }
-
-// Waits until `time` has passed since `since`.
-fn wait_until(time: Duration, since: MonotonicTime) { wait(time - (Clock.monotonic() - since)) }
-
-fn Client.key(self) -> Text { @latest("key:").trim().last_bytes(8) }
-
-fn Client.rejoin(edit self) -> Text { @say("rejoin hall {@name} {@key()}\n") }
 
 test "a player who is cut off takes their seat back with their key" with scenarios {
   with_server(turn_time: 4s, () => {
@@ -1146,24 +1005,6 @@ test "a piece is abandoned when its last player quits, unless another has a wait
   })
 }
 
-fn pauses(name: Str) -> Text {
-  "time: {name} pauses the time limit. Any player can type resume.\n"
-}
-
-fn resumes(name: Str) -> Text { "time: {name} resumes. This beat has its full time again.\n" }
-
-const paused = "time: paused. Any player can type resume.\n"
-const already_paused = "no: the time limit is already paused.\n"
-const not_paused = "no: the time limit isn't paused.\n"
-
-// One of them types a line, and all of them have to be told just `news`.
-fn expect_all_told(edit clients: List<Client>, seat: Size, line: Str, news: Str) {
-  expect clients[seat].say(line) == news
-  for at in 0..clients.size {
-    if at != seat { expect clients[at].listen() == news }
-  }
-}
-
 test "time doesn't run out during a pause, and a resume starts it afresh" with scenarios {
   with_server(turn_time: 2s, () => {
     var clients = gather()
@@ -1461,9 +1302,6 @@ type Move =
   | look
   | time_out
 
-const transit = 10ms    // The simulated network takes a few milliseconds, and not always the same.
-const read_lag = 100ms  // A read ends this long after its last line.
-
 // A room on the real server, in which the referee judges every line that anyone is sent.
 type Hall {
   referee: Referee = Referee {},
@@ -1541,8 +1379,6 @@ fn Hall.receive(edit self, name: Str, text: Str, patience: Duration = transit) {
   reply = send(@connection_of(name), text, patience)
   for line in reply.lines() { @referee.unread.get_or_insert(name, []).push(line) }
 }
-
-const people: List<Text> = ["ann", "bob", "cy", "di", "ed", "flo"]
 
 fn hall_of(player_count: Size) -> Hall {
   var hall = Hall { called_at: Clock.monotonic() }
