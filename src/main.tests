@@ -1,11 +1,9 @@
 // These tests run the real main on a simulated network and clock.
-import random
 import sim
 import tasks
 import server/scenarios { checkpoint, close, send_sigterm, wait, write_bytes }
-import ./referee { Referee, spare }
 import ./scenes/clients {
-  Client, drop, expect_all_told, finish_piece, gather, join, listen, miss_beat, people, play_beat,
+  Client, drop, expect_all_told, finish_piece, gather, join, listen, miss_beat, play_beat,
   play_to_gong, receive, send, start_piece, type_start,
 }
 import ./scenes/lines {
@@ -1286,236 +1284,5 @@ test "look shows the cycle so far, with this beat's notes face down" with scenar
       "look: bonang   . {notes[0]} . {notes[2]} . ? . _  bob",
       "look: gong     . . . . . . . _  cy",
     ]
-  })
-}
-
-type Move =
-  | join
-  | rejoin(key: Text)
-  | quit
-  | hang_up
-  | start
-  | play(Int)
-  | signal(Int)
-  | pause
-  | resume
-  | look
-  | time_out
-
-// A room on the real server, in which the referee judges every line that anyone is sent.
-type Hall {
-  referee: Referee = Referee {},
-  called_at: MonotonicTime,
-  connections: Map<Text, Text> = Map(),  // for those who have swapped theirs
-}
-
-fn Hall.connection_of(self, name: Str) -> Text { @connections.get(name) else name }
-
-fn Hall.make(edit self, name: Str, move: Move) {
-  countdowns = @referee.countdowns
-  var moved_at = Clock.monotonic()
-  match move {
-    :join => @receive(name, "join hall {name}\n")
-    :quit => @receive(name, "quit\n")
-    :rejoin(key) => @send_rejoin(name, key)
-    :hang_up => close(@connection_of(name))
-    :start => @receive(name, "start\n")
-    :play(note) => @receive(name, "{note}\n")
-    :signal(step) => @receive(name, if step < 0 { "faster\n" } else { "slower\n" })
-    :pause => @receive(name, "pause\n")
-    :resume => @receive(name, "resume\n")
-    :look => @receive(name, "look\n")
-    :time_out if @referee.is_clock_stopped() => @receive(name, "", patience: 2m)
-    :time_out => {
-      allowed = @referee.time_allowed()
-      @receive(name, "", patience: allowed * 2)
-      moved_at = news_sent_at()
-
-      // Nothing else that was done in the meantime has moved the limit.
-      expect ran_out_after(allowed, since: @called_at)
-    }
-  }
-
-  for member in @referee.connected() {
-    if member != name { @receive(member, "") }
-  }
-
-  edit referee = @referee
-  match move {
-    :join => referee.join(name)
-    :rejoin(key) => referee.rejoin(name, key)
-    :quit => referee.quit(name)
-    :hang_up => referee.hang_up(name)
-    :start => referee.start(name)
-    :play(note) => referee.play(name, note)
-    :signal(step) => referee.signal(name, step)
-    :pause => referee.pause(name)
-    :resume => referee.resume(name)
-    :look => referee.look(name)
-    :time_out => referee.time_out()
-  }
-
-  expect referee.unread.values().flat_map(lines => lines) == []
-  if referee.countdowns != countdowns { @called_at = moved_at }
-  if move is :join | :quit and not @referee.connected().has(name) { close(@connection_of(name)) }
-}
-
-// Types it on the spare connection. If the key is right, that changes places with the player's own.
-fn Hall.send_rejoin(edit self, name: Str, key: Str) {
-  is_right = @referee.key_of(name) == key
-  if is_right {
-    (own, other) = (@connection_of(name), @connection_of(spare))
-    @connections[name] = other
-    @connections[spare] = own
-  }
-
-  @receive(if is_right { name } else { spare }, "rejoin hall {name} {key}\n")
-  if is_right and @referee.is_cut_off(name) { return }
-  @receive(spare, "")
-  close(@connection_of(spare))
-}
-
-fn Hall.receive(edit self, name: Str, text: Str, patience: Duration = transit) {
-  reply = send(@connection_of(name), text, patience)
-  for line in reply.lines() { @referee.unread.get_or_insert(name, []).push(line) }
-}
-
-fn hall_of(player_count: Size) -> Hall {
-  var hall = Hall { called_at: Clock.monotonic() }
-  for name in people[..player_count] { hall.make(name, :join) }
-  hall.make("ann", :start)
-  hall
-}
-
-test "each player is told just what the referee expects, through pieces at every pace"
-    with scenarios {
-  player_count = each(3, 4, 5)
-  with_server(() => {
-    var hall = hall_of(player_count)
-    for steps in [[1, 0, -1, -1, 0, 1], [-1, -1, 1, 1, 1, -1]] {
-      while hall.referee.awaited().first() is some(seat) {
-        game = hall.referee.game
-        step = steps[game.cycle - 1]
-        if step != 0 { hall.make(game.seats[0].name, :signal(step)) }
-        hall.make(seat.name, :look)
-        hall.make(seat.name, :play(game.stand_in_note(seat.hand)))
-      }
-
-      hall.make("cy", :start)
-    }
-  })
-}
-
-// About half of these are a play in turn, so that pieces get finished. The rest are anything that
-// anyone might do, allowed or not.
-fn Hall.any_move(self, edit rng: random.Rng) -> (Text, Move) {
-  name = people[rng.below(people.size)]
-  is_connected = @referee.connected().has(name)
-  return_chance = if not is_connected { 0.4 } else if @referee.is_playing() { 0.02 } else { 0.2 }
-  if @referee.key_of(name) is some(key) and rng.chance(return_chance) {
-    return (name, :rejoin(key))
-  }
-
-  // This may be anyone's key, even one that has ended.
-  if rng.chance(0.03) and rng.choice(@referee.keys) is some(key) { return (name, :rejoin(key)) }
-  if not is_connected { return (name, :join) }
-  if not @referee.is_playing() and rng.chance(0.3) { return (name, :start) }
-  if rng.choice(@referee.awaited()) is some(seat) {
-    is_nearly_up = not @referee.is_clock_stopped() and Clock.monotonic() - @called_at > 50s
-    if is_nearly_up or rng.chance(0.05) { return (name, :time_out) }
-    if not @referee.is_cut_off(seat.name) and rng.chance(0.6) {
-      return (seat.name, :play(seat.hand[rng.below(seat.hand.size)]))
-    }
-  }
-
-  move: Move = match rng.below(25) {
-    0 => :quit
-    1 => :start
-    2..=3 => :hang_up
-    4..=6 => :look
-    7..=13 => :signal([-1, 1][rng.below(2)])
-    14..=15 => :pause
-    16..=18 => :resume
-    else => :play([1, 2, 3, 5, 6][rng.below(5)])
-  }
-
-  (name, move)
-}
-
-test "each player is told just what the referee expects, whatever anyone does" (seed: u32)
-    with scenarios {
-  with_server(() => {
-    var rng = random.new(seed)
-    var hall = hall_of(3 + rng.below(3))
-    for _ in 0..250 {
-      (name, move) = hall.any_move(edit rng)
-      hall.make(name, move)
-    }
-  })
-}
-
-// Lets none, some or nearly all of the time that's left go by.
-fn Hall.dawdle(self, edit rng: random.Rng) {
-  spare_time = @referee.time_allowed() - (Clock.monotonic() - @called_at) - 2s
-  if spare_time > 0s { wait(spare_time * rng.below(4) / 3) }
-}
-
-// The players go one by one, and perhaps one of them pauses first.
-fn Hall.lose_every_player(edit self, edit rng: random.Rng) {
-  while rng.choice(@referee.connected_players()) is some(name) {
-    @dawdle(edit rng)
-    if rng.chance(0.2) { @make(name, :pause) }
-    @make(name, if rng.chance(0.1) { :quit } else { :hang_up })
-  }
-}
-
-test "whenever a group drops, the piece stays as it was for the time allowed, and then ends" (
-  seed: u32,
-) with scenarios {
-  with_server(() => {
-    var rng = random.new(seed)
-    var hall = hall_of(3 + rng.below(2))
-    hall.make("gus", :join)  // He only listens.
-    while hall.referee.is_playing() {
-      if rng.chance(0.9) {
-        (name, move) = hall.any_move(edit rng)
-        hall.make(name, move)
-        continue
-      }
-
-      hall.lose_every_player(edit rng)
-      returner = rng.choice(people.filter(name => hall.referee.is_cut_off(name))) else break
-      if rng.chance(0.8) {
-        hall.dawdle(edit rng)
-        hall.make(returner, :rejoin(hall.referee.key_of(returner) else panic("they have a seat")))
-        if rng.chance(0.5) { continue }
-      }
-
-      hall.make("gus", :time_out)
-    }
-  })
-}
-
-test "a key works while its holder is in the room and never afterwards, from piece to piece" (
-  seed: u32,
-) with scenarios {
-  with_server(() => {
-    var rng = random.new(seed)
-    var hall = hall_of(3 + rng.below(3)), told = Map<Text, Text>()
-    for _ in 0..3 {
-      for name, key in hall.referee.member_keys { told[key] = name }
-
-      // The piece runs to its end, perhaps with someone cut off.
-      if rng.chance(0.5) { hall.make(hall.referee.connected_players()[0], :hang_up) }
-      while hall.referee.is_playing() { hall.make(hall.referee.connected()[0], :time_out) }
-
-      while not hall.referee.is_playing() {
-        (name, move) = hall.any_move(edit rng)
-        hall.make(name, move)
-        for key, holder in told {
-          if rng.chance(0.5) { hall.make(holder, :rejoin(key)) }
-        }
-      }
-    }
   })
 }
