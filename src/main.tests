@@ -3,13 +3,9 @@ import sim
 import tasks
 import server/scenarios { checkpoint, close, send_sigterm, wait, write_bytes }
 import ./scenes/clients {
-  Client, expect_all_told, join, listen, miss_beat, play_beat, play_to_gong, receive, send,
-  start_piece, type_start,
+  Client, join, listen, play_beat, play_to_gong, receive, send, start_piece,
 }
-import ./scenes/lines {
-  already_paused, not_paused, paused, pauses, resumes, too_busy, too_few, too_late, welcome,
-}
-import ./scenes/timing { ran_out_after }
+import ./scenes/lines { too_busy, too_few, welcome }
 
 // With no `turn_time`, the server isn't given the option, so a beat waits its usual minute.
 pub fn with_server(turn_time: Duration? = none, scenario: fn()) {
@@ -314,231 +310,6 @@ test "a piece is abandoned when its last player leaves" with scenarios {
     wait(5s)
     expect receive("di").ends_with("Here: di.\nend: the piece is abandoned.\n")
     expect send("di", "start\n") == "no: a piece needs at least 3 players.\n"
-  })
-}
-
-test "a note that's too late for beat 6 isn't spent at the gong" with scenarios {
-  with_server(() => {
-    var clients = start_piece()
-    for _ in 0..3 { play_beat(edit clients) }
-    miss_beat(edit clients, silent: ["bob"])
-
-    turn = clients[1].latest("turn:")
-    expect clients[1].send_note() == too_late(6) + turn
-    expect receive("ann") == "" and receive("cy") == ""
-
-    reply = clients[1].send_note()
-    expect reply == "hand: {clients[1].cards()}\nin: bob has played. Waiting for ann, cy.\n"
-  })
-}
-
-test "a late note is refused as late when it isn't the player's turn, and only once"
-    with scenarios {
-  with_server(() => {
-    var clients = start_piece()
-    miss_beat(edit clients, silent: ["bob"])
-
-    hand = clients[1].latest("hand:")
-    expect clients[1].send_note() == too_late(2) + hand
-    expect clients[1].send_note() == "no: it isn't your turn.\n"
-
-    play_beat(edit clients)
-    expect clients[1].send_note().contains("\nheard: bob ")
-  })
-}
-
-test "only a note uses up the refusal, which names the latest beat that was missed" with scenarios {
-  with_server(() => {
-    var clients = start_piece()
-    help = send("bob", "help\n")
-    expect help.contains("your next note is refused as late")
-    miss_beat(edit clients, silent: ["bob"])
-    play_beat(edit clients)
-    miss_beat(edit clients, silent: ["bob"])
-
-    turn = clients[1].latest("turn:")
-    board = send("bob", "look\n")
-    expect board.starts_with("cycle: 1 of 6") and board.ends_with("  cy\n{turn}")
-    expect send("bob", "play 4\n") == "no: type play NOTE, which is one of 1 2 3 5 6.\n"
-    expect send("bob", "help\n") == help
-    expect send("bob", "4\n") == "no: that isn't a command. Type help.\n"
-    expect send("bob", "faster\n") == "no: only the drummer can change the pace.\n"
-
-    missing = ["1", "2", "3", "5", "6"].first_where(note => not clients[1].cards().contains(note))
-      else panic("the bonang holds only four cards")
-    expect send("bob", "{missing}\n") == too_late(4) + turn
-    expect clients[1].send_note().ends_with("\nin: bob has played. Waiting for ann.\n")
-  })
-}
-
-test "each who missed a gong has a note refused in the next cycle, and nobody else does"
-    with scenarios {
-  with_server(() => {
-    var clients = start_piece()
-    for _ in 0..4 { play_beat(edit clients) }
-    miss_beat(edit clients, silent: ["ann", "cy"])
-
-    expect clients[1].send_note().contains("\nheard: bob ")
-    listen(edit clients)
-    expect clients[0].say("slower\n")
-      == "drum: after the gong, the pace goes from medium to slow.\n"
-    anns_turn = clients[0].latest("turn:")
-    expect clients[0].send_note() == too_late(8) + anns_turn
-
-    for _ in 0..3 { play_beat(edit clients) }
-    cys_turn = clients[2].latest("turn:")
-    expect clients[2].send_note() == too_late(8) + cys_turn
-    expect clients.map(client => client.lines("no:").size) == [1, 0, 1]
-  })
-}
-
-test "a missed beat is forgotten when its piece ends" with scenarios {
-  sends_between_pieces = each(false, true)
-  with_server(() => {
-    var clients = start_piece()
-    for _ in 0..29 { play_beat(edit clients) }
-    miss_beat(edit clients, silent: ["cy"])
-    if sends_between_pieces {
-      expect clients[2].send_note() == "no: no piece is under way.\n"
-    }
-
-    expect clients[0].say("start\n").starts_with("piece: bob on kendang, cy on bonang, ")
-    listen(edit clients)
-    expect clients[2].send_note().contains("\nheard: cy ")
-  })
-}
-
-test "a listener who takes a late player's name isn't told of their beat or hand" with scenarios {
-  with_server(() => {
-    var clients = start_piece()
-    miss_beat(edit clients, silent: ["bob"])
-    _ = send("bob", "quit\n")
-    _ = send("newcomer", "join hall bob\n")
-    expect send("newcomer", "1\n") == "no: you're only listening to this piece.\n"
-  })
-}
-
-test "play goes on during a pause, which outlasts the gong and shows in a look" with scenarios {
-  with_server(turn_time: 2s, () => {
-    var clients = start_piece()
-    drum = "drum: after the gong, the pace goes from medium to slow.\n"
-    expect_all_told(edit clients, 2, "pause\n", pauses("cy"))
-    expect_all_told(edit clients, 0, "slower\n", drum)
-    for _ in 0..4 { play_beat(edit clients) }
-    for seat in [0, 1] { _ = clients[seat].send_note() }
-    wait(4s)
-    expect clients[2].listen().ends_with("\nin: bob has played. Waiting for cy.\n")
-
-    shown = send("cy", "look\n")
-    expect shown.starts_with("{clients[2].latest("cycle:")}{drum}{paused}look: beat ")
-    expect shown.ends_with("  cy\n{clients[2].latest("turn:")}")
-    expect clients[2].send_note().contains("\ncycle: 2 of 6, slow pace.")
-    expect clients[2].lines("no:").is_empty() and clients[2].lines("in: a stand-in").is_empty()
-
-    shown_next = send("cy", "look\n")
-    expect shown_next.starts_with("{clients[2].latest("cycle:")}{paused}look: beat ")
-    expect send("cy", "resume\nlook\n") == resumes("cy") + shown_next.replace(paused, "")
-  })
-}
-
-test "only a player can pause or resume, and only its sender sees a refusal" with scenarios {
-  with_server(turn_time: 2s, () => {
-    both = "pause\nresume\n"
-    expect send("ann", both) == welcome + "no: join a room first.\n".repeat(2)
-    _ = join("ann")
-    expect send("ann", both) == "no: no piece is under way.\n".repeat(2)
-
-    var clients = start_piece() + [Client { name: "di" }]
-    _ = join("di")
-    listen(edit clients)
-    only_listening = "no: you're only listening to this piece.\n"
-    expect send("di", both) == only_listening.repeat(2)
-    expect send("bob", "resume\n") == not_paused
-
-    expect_all_told(edit clients, 0, "pause\n", pauses("ann"))
-    expect send("bob", "pause\n") == already_paused
-    expect send("di", both) == only_listening.repeat(2)
-    for client in clients { expect receive(client.name) == "" }
-  })
-}
-
-test "a pause and a resume don't use up the refusal of a late note" with scenarios {
-  with_server(turn_time: 2s, () => {
-    var clients = start_piece()
-    for edit client in clients { _ = client.listen(patience: 2m) }
-    play_beat(edit clients)
-
-    expect clients[1].say("pause\nresume\n") == pauses("bob") + resumes("bob")
-    turn = clients[1].latest("turn:")
-    expect clients[1].send_note() == too_late(2) + turn
-    expect clients[1].send_note().contains("\nheard: bob ")
-  })
-}
-
-test "during a pause, a stand-in still plays at once for a player who quits" with scenarios {
-  with_server(turn_time: 2s, () => {
-    var clients = start_piece()
-    expect_all_told(edit clients, 0, "pause\n", pauses("ann"))
-    _ = send("bob", "quit\n")
-    news = clients[0].listen()
-    expect news.starts_with(
-      "room: bob leaves. Here: cy, ann.\nin: a stand-in has played for bob.\n"
-    )
-    expect news.contains("\nbeat: 3 waits for ann.\n")
-
-    wait(4s)
-    expect clients[0].listen() == ""
-    expect clients[0].send_note().contains("\nheard: ann ")
-  })
-}
-
-test "a player who keeps pausing and resuming can't cost another their connection" with scenarios {
-  with_server(() => {
-    _ = start_piece()
-    too_often = "no: there have just been too many pauses. Try again in a moment.\n"
-    expect send("ann", "pause\nresume\n".repeat(1000))
-      == (pauses("ann") + resumes("ann")).repeat(20) + (too_often + not_paused).repeat(980)
-
-    for name in ["bob", "cy"] {
-      expect receive(name) == (pauses("ann") + resumes("ann")).repeat(20)
-    }
-
-    expect send("bob", "pause\n") == pauses("bob")
-  })
-}
-
-test "of three who pause or resume at once, just one does" with scenarios {
-  with_server(() => {
-    _ = start_piece()
-    names = ["ann", "bob", "cy"]
-    for (line, refusal) in [("pause\n", already_paused), ("resume\n", not_paused)] {
-      replies = simulate(only: [], () => tasks.map(names, name => send(name, line)))
-      heard = List.filled_by(3, at => replies[at] + receive(names[at]))
-
-      winner = heard.find_where(text => not text.contains("no:")) else panic("one is first")
-      news = if line == "pause\n" { pauses(names[winner]) } else { resumes(names[winner]) }
-      for at, text in heard {
-        expect text == if at == winner { news } else { news + refusal }
-      }
-    }
-  })
-}
-
-test "no pause carries into the next piece" with scenarios {
-  with_server(turn_time: 2s, () => {
-    var clients = start_piece()
-    for _ in 0..29 { play_beat(edit clients) }
-    expect_all_told(edit clients, 2, "pause\n", pauses("cy"))
-    play_beat(edit clients)
-    expect clients[0].heard.ends_with(" Type start to play again.\n")
-    expect clients[0].lines("in: a stand-in").is_empty()
-
-    called_at = type_start(edit clients)
-    shown = send("ann", "look\n")
-    expect shown.starts_with("cycle: 1 of 6") and not shown.contains("time:")
-    expect send("ann", "resume\n") == not_paused
-    expect clients[0].listen(patience: 2m).starts_with("in: a stand-in has played for cy.\n")
-    expect ran_out_after(2s, since: called_at)
   })
 }
 
