@@ -6,6 +6,14 @@ import ./seat_key
 const ann = Player { room: "hall", name: "ann" }
 const bob = Player { room: "hall", name: "bob" }
 
+fn State.is_empty(self) -> Bool {
+  @rooms.is_empty() and @outboxes.is_empty() and @connected.is_empty()
+}
+
+fn State.key_of(self, player: Player) -> Text? {
+  @rooms.get(player.room)?.passes.get(player.name)?.key.expose()
+}
+
 // Quits, and then closes the connection.
 fn State.leave(edit self, edit tx: Tx, session: Session) {
   @quit(edit tx, session)
@@ -17,15 +25,71 @@ fn State.visit(edit self, edit tx: Tx, player: Player) {
   @leave(edit tx, session)
 }
 
+// Ignores a refusal, and reads all that the player has been sent.
+fn State.act_as(edit self, edit tx: Tx, player: Player, action: Action) {
+  session = @session_of(player) else return
+  @act(edit tx, session, action) catch _ {}
+  _ = @take_outbox(session)
+}
+
 fn State.start_piece(edit self, edit tx: Tx) -> List<Session> {
   sessions = [ann, bob, Player { room: "hall", name: "cy" }].map(player => @join(edit tx, player))
   @act(edit tx, sessions[0], :start)
   sessions
 }
 
-fn State.is_empty(self) -> Bool {
-  @rooms.is_empty() and @outboxes.is_empty() and @connected.is_empty()
+fn State.finish_piece(edit self, edit tx: Tx) {
+  while @rooms.at("hall").performance is some(current) {
+    seat = current.awaited_seats()[0]
+    player = Player { room: "hall", name: current.names[seat] }
+    @act_as(edit tx, player, :play(current.piece.parts[seat].hand()[0]))
+  }
 }
+
+// Starts a piece for five, and returns the targets and the hands that they're told.
+fn State.new_deal(edit self, edit tx: Tx) -> List<Text> {
+  players = List.filled_by(5, seat => Player { room: "hall", name: "p{seat}" })
+  sessions = players.map(player => @join(edit tx, player))
+  @act(edit tx, sessions[0], :start)
+
+  var told = List<Text>()
+  for session in sessions {
+    for line in @take_outbox(session).text.lines() {
+      if line.starts_with("cycle:") or line.starts_with("part:") { told.push(line) }
+    }
+  }
+
+  for session in sessions { @leave(edit tx, session) }
+  told
+}
+
+// Each of them pauses, resumes, drops and comes back more often than the limits allow.
+fn State.pester(edit self, edit tx: Tx, players: [Player]) {
+  for player in players {
+    for action in [Action.pause, :resume].repeat(100) { @act_as(edit tx, player, action) }
+
+    key = @key_of(player) else panic("they have a seat")
+    for _ in 0..20 {
+      @disconnect(edit tx, @session_of(player) else panic("they're connected"))
+      _ = @rejoin(edit tx, "hall", player.name, key)
+    }
+
+    expect @rejoin(edit tx, "hall", player.name, key) fails :too_busy
+  }
+}
+
+fn any_action(edit rng: random.Rng) -> Action {
+  match rng.below(12) {
+    0 => :start
+    1 => :look
+    2 => :signal(rhythm.Signal.all[rng.below(2)])
+    3 => :pause
+    4 => :resume
+    else => :play(score.scale[rng.below(5)])
+  }
+}
+
+fn bits_drawn() -> Int { 8 * Random.bytes.calls.sum(call => call.args.n) }
 
 test "nothing is kept of a room that everyone has left" {
   var state = State {}, tx = Tx.for_test()
@@ -118,10 +182,6 @@ test "a room takes 20 pauses at once and then 10 a second, and never refuses the
   }
 }
 
-fn State.key_of(self, player: Player) -> Text? {
-  @rooms.get(player.room)?.passes.get(player.name)?.key.expose()
-}
-
 test "a seat admits 20 returns at once and then 10 a second, and refusals don't count" {
   var state = State {}, tx = Tx.for_test()
   var session = state.start_piece(edit tx)[1]
@@ -207,17 +267,6 @@ test "a replaced connection gets what was waiting for it and a goodbye, and can 
   expect state.is_current(second) and not state.has_output(second)
 }
 
-fn any_action(edit rng: random.Rng) -> Action {
-  match rng.below(12) {
-    0 => :start
-    1 => :look
-    2 => :signal(rhythm.Signal.all[rng.below(2)])
-    3 => :pause
-    4 => :resume
-    else => :play(score.scale[rng.below(5)])
-  }
-}
-
 test "nothing that others do at one moment overflows an outbox" (seed: u32) {
   var state = State {}, tx = Tx.for_test(), rng = random.new(seed)
   restlessness = [0.0, 0.01, 0.5][rng.below(3)]
@@ -245,35 +294,6 @@ test "nothing that others do at one moment overflows an outbox" (seed: u32) {
   }
 
   expect not state.take_outbox(state.session_of(ann) else panic("Ann is still here")).is_last
-}
-
-fn State.act_as(edit self, edit tx: Tx, player: Player, action: Action) {
-  session = @session_of(player) else return
-  @act(edit tx, session, action) catch _ {}
-  _ = @take_outbox(session)
-}
-
-fn State.finish_piece(edit self, edit tx: Tx) {
-  while @rooms.at("hall").performance is some(current) {
-    seat = current.awaited_seats()[0]
-    player = Player { room: "hall", name: current.names[seat] }
-    @act_as(edit tx, player, :play(current.piece.parts[seat].hand()[0]))
-  }
-}
-
-// Each of them pauses, resumes, drops and comes back more often than the limits allow.
-fn State.pester(edit self, edit tx: Tx, players: [Player]) {
-  for player in players {
-    for action in [Action.pause, :resume].repeat(100) { @act_as(edit tx, player, action) }
-
-    key = @key_of(player) else panic("they have a seat")
-    for _ in 0..20 {
-      @disconnect(edit tx, @session_of(player) else panic("they're connected"))
-      _ = @rejoin(edit tx, "hall", player.name, key)
-    }
-
-    expect @rejoin(edit tx, "hall", player.name, key) fails :too_busy
-  }
 }
 
 // The next piece waits for the listener, so one moment can't hold more than this.
@@ -338,23 +358,6 @@ test "the time limit leaves alone a room that has been paused or resumed since i
   expect not state.has_output(ann_session)
 }
 
-// Starts a piece for five, and returns the targets and the hands that they're told.
-fn State.new_deal(edit self, edit tx: Tx) -> List<Text> {
-  players = List.filled_by(5, seat => Player { room: "hall", name: "p{seat}" })
-  sessions = players.map(player => @join(edit tx, player))
-  @act(edit tx, sessions[0], :start)
-
-  var told = List<Text>()
-  for session in sessions {
-    for line in @take_outbox(session).text.lines() {
-      if line.starts_with("cycle:") or line.starts_with("part:") { told.push(line) }
-    }
-  }
-
-  for session in sessions { @leave(edit tx, session) }
-  told
-}
-
 // There are enough pieces that a seed of 16 bits would repeat. The clock stands still, so a seed
 // that came from it would too.
 test "each piece has a deal of its own, even if the server has just started" {
@@ -379,5 +382,3 @@ test "a deal takes enough chance for any decks to go with any targets" {
   _ = state.new_deal(edit tx)
   expect bits_drawn() - (1 + 5) * bits_in_a_key >= 5 * 27 + 19
 }
-
-fn bits_drawn() -> Int { 8 * Random.bytes.calls.sum(call => call.args.n) }

@@ -2,7 +2,7 @@
 import random
 import server/scenarios { close, wait }
 import ./referee { Referee, spare }
-import ./clients { join, people, send }
+import ./clients { people, send }
 import ./timing { news_sent_at, ran_out_after, transit }
 
 pub type Move =
