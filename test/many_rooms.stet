@@ -1,46 +1,9 @@
 // Fills the built server with a stranger's dropped pieces, each as large as a piece can be, while
 // it has a small container's memory. A player in another room has to get back all the same.
-import exec
 import net
-import settings
-import server/listener
+import ./harness { Client, connect, join }
 
 const too_many_rooms = "no: the server has too many rooms. Try again later."
-
-type Client { socket: net.Conn, connection: listener.Connection }
-
-fn connect(port: net.Port) -> Client {
-  socket = net.connect("127.0.0.1", port)
-  connection = listener.wrap_outgoing(socket.id(), 30s)
-  var client = Client { socket, connection }
-  _ = client.read_to("welcome:")
-  client
-}
-
-// Returns the next line that begins with `lead`.
-fn Client.read_to(edit self, lead: Str) -> Text {
-  loop {
-    line: Text = @connection.read_line(256).utf8_lossy()
-    if line.starts_with(lead) { return line }
-  }
-}
-
-fn Client.say(edit self, line: Str) {
-  @connection.send("{line}\n")
-  @connection.flush()
-}
-
-fn Client.expect_reply(edit self, line: Str, lead: Str) {
-  @say(line)
-  reply = @read_to("")
-  if not reply.starts_with(lead) { panic("{line} got {reply}") }
-}
-
-fn join(port: net.Port, room: Str, name: Str) -> Client {
-  var client = connect(port)
-  client.expect_reply("join {room} {name}", "room: {name} joins.")
-  client
-}
 
 // Starts a piece and drops its players. Returns the line that brings each of them back.
 fn drop_piece(port: net.Port, room: Str) -> List<Text> {
@@ -48,7 +11,7 @@ fn drop_piece(port: net.Port, room: Str) -> List<Text> {
   players[0].say("start")
 
   var rejoins = List<Text>()
-  for edit player in players { rejoins.push(player.read_rejoin()) }
+  for edit player in players { rejoins.push(read_rejoin(edit player)) }
 
   // This leaves the others a line unread, so closing resets them and frees their ports at once.
   players[0].say("pause")
@@ -56,15 +19,15 @@ fn drop_piece(port: net.Port, room: Str) -> List<Text> {
   rejoins
 }
 
-fn Client.read_rejoin(edit self) -> Text {
-  line = @read_to("key:")
+fn read_rejoin(edit player: Client) -> Text {
+  line = player.read_to("key:")
   line.cut_text("type ").1 else panic("a key comes with what to type")
 }
 
 fn crowd(port: net.Port) {
   var hall = ["ann", "bob", "cy"].map(name => join(port, "hall", name))
   hall[0].say("start")
-  bobs_rejoin = hall[1].read_rejoin()
+  bobs_rejoin = read_rejoin(edit hall[1])
   bobs_turn = hall[1].read_to("turn:")
 
   var strangers_rejoins = List<Text>()
@@ -103,20 +66,8 @@ fn crowd(port: net.Port) {
 }
 
 fn main() {
-  program = Env.get("PROGRAM") else panic("PROGRAM isn't set")
-  port = settings.port("PORT") else panic("PORT isn't set")
-
   // No time limit runs out, however slow the machine is.
-  command = exec.any_program(program, ["--listen", "127.0.0.1:{port}", "--turn-time", "1h"])
-  memory = exec.EnvVar { name: "STET_MEMORY", value: "128M" }
-  :started(server) = exec.start(command, exec.Start {
-    output: :pipe,
-    error: :inherit,
-    settings: [memory],
-  }) else panic("the server didn't start")
-
-  if Exec.stream(server, :output)?.next() is none { panic("the server didn't start") }
-
-  crowd(port)
-  _ = exec.stop(server, :term, 10s)
+  server = harness.start_server(["--turn-time", "1h"], memory: "128M")
+  crowd(server.port)
+  _ = server.stop()
 }

@@ -1,12 +1,11 @@
 // Plays whole pieces on the built server, over real sockets, in many full rooms at once. The
 // drummers slow down, which makes for the most turns. Partway through, every player moves to a new
 // connection.
-import exec
 import net
-import settings
 import tasks
 import unix
 import server/listener
+import ./harness
 
 const room_count = 40
 const room_size = 5
@@ -56,14 +55,9 @@ fn read_to_goodbye(edit connection: listener.Connection) {
 }
 
 fn main() {
-  program = Env.get("PROGRAM") else panic("PROGRAM isn't set")
-  port = settings.port("PORT") else panic("PORT isn't set")
-  command = exec.any_program(program, ["--listen", "127.0.0.1:{port}"])
-  :started(server) = exec.start(command, exec.Start { output: :pipe, error: :inherit })
-    else panic("the server didn't start")
-  if Exec.stream(server, :output)?.next() is none { panic("the server didn't start") }
-
-  results = tasks.map_index(room_count * room_size, i => play_piece(port, i / room_size, "p{i}"))
+  server = harness.start_server()
+  results =
+    tasks.map_index(room_count * room_size, i => play_piece(server.port, i / room_size, "p{i}"))
 
   // One cycle at the medium pace, and five at the slow.
   expected: List<(Text, Int)> = [
@@ -78,7 +72,7 @@ fn main() {
   }
 
   // On Windows, :term is a kill.
-  stopped = exec.stop(server, :term, 10s)
+  stopped = server.stop()
   if stopped is not :exited(0) and Process.system() is not :windows {
     panic("the server didn't stop cleanly")
   }
