@@ -1,7 +1,7 @@
 // A scene runs the real main on a simulated network and clock. The ones here are about the server
 // and its connections. Those about the game are in scenes/, with the helpers that all of them use.
 import tasks
-import server/scenarios { checkpoint, close, send_sigterm, wait, write_bytes }
+import server/scenarios { checkpoint, close, run_command, send_sigterm, wait, write_bytes }
 import ./scenes/clients { join, receive, send, start_piece }
 import ./scenes/lines { too_busy, too_few, welcome }
 
@@ -10,6 +10,18 @@ pub fn with_server(turn_time: Duration? = none, scenario: fn()) {
   var settings: List<Text> = ["--listen", "127.0.0.1:8090"]
   if turn_time is some(limit) { settings += ["--turn-time", "{limit}"] }
   scenarios.run(main, settings: settings.map(setting => setting[..]), scenario)
+}
+
+test "a bad option exits with 2, and a port that's in use with 1" with scenarios {
+  with_server(turn_time: 1s, () => {
+    expect receive("ann") == welcome
+
+    bare = run_command("")
+    expect bare.exit_code == 2 and bare.stderr.contains("--listen is needed")
+    hasty = run_command("--listen 127.0.0.1:8091 --turn-time 999ms")
+    expect hasty.exit_code == 2 and hasty.stderr.contains("has to be at least 1s")
+    expect run_command("--listen 127.0.0.1:8090").exit_code == 1
+  })
 }
 
 test "a room hears who comes and goes, and other rooms don't" with scenarios {
@@ -57,6 +69,17 @@ test "a command that's misused is explained, in a room or outside one" with scen
 
     farewell = write_bytes("ann", "quit\n", 1s)
     expect farewell.bytes().utf8_lossy() == "bye: thanks for playing.\n" and farewell.is_closed()
+  })
+}
+
+test "a name may look like a command, and only help takes words that it doesn't need"
+    with scenarios {
+  with_server(() => {
+    expect send("ann", "join 5 quit\n") == "{welcome}room: quit joins. Here: quit.\n{too_few}"
+    expect send("ann", "quit now\n") == "no: that isn't a command. Type help.\n"
+    expect send("ann", "5\n") == "no: no piece is under way.\n"
+    help = send("ann", "help\n")
+    expect help.starts_with("help: ") and send("ann", "help me\n") == help
   })
 }
 

@@ -27,10 +27,15 @@ pub fn Server.stop(self) -> exec.StopResult { exec.stop(@child, :term, 10s) }
 
 pub type Client { socket: net.Conn, connection: listener.Connection }
 
-pub fn connect(port: net.Port) -> Client {
+pub fn dial(port: net.Port) -> Client {
   socket = net.connect("127.0.0.1", port)
   connection = listener.wrap_outgoing(socket.id(), 30s)
-  var client = Client { socket, connection }
+  Client { socket, connection }
+}
+
+// Dials, and reads the welcome.
+pub fn connect(port: net.Port) -> Client {
+  var client = dial(port)
   _ = client.read_to("welcome:")
   client
 }
@@ -58,4 +63,12 @@ pub fn Client.expect_reply(edit self, line: Str, lead: Str) {
   @say(line)
   reply = @read_to("")
   if not reply.starts_with(lead) { panic("{line} got {reply}") }
+}
+
+// The server has to send just this, and then close the connection.
+pub fn Client.expect_last_line(edit self, expected: Str) {
+  line = @read_to("")
+  if line != expected { panic("expected {expected}, and got {line}") }
+  extra = @read_to("") catch :closed { return }
+  panic("{expected} was followed by {extra}")
 }

@@ -2,6 +2,7 @@
 
 pub const welcome = "welcome: Meeting at the Gong. Type help, or join ROOM NAME.\n"
 pub const too_few = "wait: a piece needs 3 to 5 players.\n"
+pub const listen_for_now = "wait: a piece is under way. You can listen, and play in the next.\n"
 pub const too_busy = "no: too many have just joined that room. Try again in a moment.\n"
 pub const no_seat = "no: that key holds no seat.\n"
 pub const taken_back = "bye: your seat was taken back by another connection.\n"

@@ -5,7 +5,7 @@ import /src/main { with_server }
 import ./clients {
   Client, expect_all_told, join, listen, play_beat, receive, send, start_piece, type_start,
 }
-import ./lines { already_paused, not_paused, paused, pauses, resumes, welcome }
+import ./lines { already_paused, listen_for_now, not_paused, paused, pauses, resumes, welcome }
 import ./timing { ran_out_after }
 
 test "only a player can pause or resume, and only its sender sees a refusal" with scenarios {
@@ -66,6 +66,22 @@ test "during a pause, a stand-in still plays at once for a player who quits" wit
     wait(4s)
     expect clients[0].listen() == ""
     expect clients[0].send_note().contains("\nheard: ann ")
+  })
+}
+
+test "a pause outlasts a player who quits, and a newcomer only learns of it by a look"
+    with scenarios {
+  with_server(() => {
+    var clients = start_piece()
+    _ = send("cy", "pause\nquit\n")
+    expect join("di") == "{welcome}room: di joins. Here: bob, ann, di.\n{listen_for_now}"
+
+    shown = send("di", "look\n")
+    expect shown.starts_with("{clients[0].latest("cycle:")}{paused}look: beat ")
+    expect shown.ends_with("  cy\n")
+
+    _ = clients[1].listen()
+    expect clients[1].say("resume\n") == resumes("bob")
   })
 }
 

@@ -3,8 +3,8 @@ import sim
 import tasks
 import server/scenarios { wait }
 import /src/main { with_server }
-import ./clients { Client, join, listen, play_beat, play_to_gong, receive, send, start_piece }
-import ./lines { welcome }
+import ./clients { Client, drop, join, listen, play_beat, play_to_gong, receive, send, start_piece }
+import ./lines { listen_for_now, welcome }
 
 test "a whole piece calls each player's turns, and the next has a new drummer" with scenarios {
   player_count = each(3, 4, 5)
@@ -32,8 +32,7 @@ test "commands out of place are refused" with scenarios {
     _ = start_piece()
     expect send("cy", "start\n") == "no: a piece is under way.\n"
     expect send("cy", "play 1\n") == "no: it isn't your turn.\n"
-    expect join("di")
-      .ends_with("wait: a piece is under way. You can listen, and play in the next.\n")
+    expect join("di").ends_with(listen_for_now)
     expect send("di", "play 1\n") == "no: you're only listening to this piece.\n"
   })
 }
@@ -170,6 +169,21 @@ test "a stand-in plays every turn of a player who left, and their name opens no 
     expect clients[0].lines("turn:").size == 18
     expect clients[1].lines("gong:").size == 6
     for tag in ["part:", "turn:", "hand:"] { expect clients[1].lines(tag).is_empty() }
+  })
+}
+
+test "a player who quits and joins again only listens, and has no seat to be held" with scenarios {
+  with_server(() => {
+    var clients = start_piece()
+    _ = send("cy", "quit\n")
+    drop("cy")
+    expect join("cy").ends_with(listen_for_now)
+    expect send("cy", "look\n").ends_with("\nlook: gong     . . . . . . . _  cy\n")
+    expect send("cy", "pause\n") == "no: you're only listening to this piece.\n"
+
+    for seat in [0, 1] { _ = clients[seat].listen() }
+    drop("cy")
+    for name in ["ann", "bob"] { expect receive(name) == "room: cy leaves. Here: bob, ann.\n" }
   })
 }
 

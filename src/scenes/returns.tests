@@ -176,6 +176,24 @@ test "a key takes its player's place back from a silent connection between piece
   })
 }
 
+test "a player who rejoins a room that's short of players keeps their place and their key"
+    with scenarios {
+  with_server(() => {
+    clients = finish_piece()
+    _ = send("cy", "quit\n")
+
+    var second = Client { name: "second" }
+    expect second.say("rejoin hall bob {clients[1].key()}\n")
+      == welcome + back("bob") + "room: Here: bob, ann.\n"
+    expect second.say("start\n") == "no: a piece needs at least 3 players.\n"
+
+    _ = join("di")
+    _ = second.listen()
+    expect second.say("start\n")
+      .starts_with("piece: bob on kendang, ann on bonang, di on gong.\n{clients[1].latest("key:")}")
+  })
+}
+
 test "a player who is cut off as the next piece starts is back with the key that they had"
     with scenarios {
   with_server(turn_time: 4s, () => {

@@ -251,6 +251,23 @@ test "a group that's cut off late in a beat has a full time limit to come back" 
   })
 }
 
+test "a group's time to come back counts from when its last player quits" with scenarios {
+  with_server(turn_time: 4s, () => {
+    var clients = start_piece()
+    for name in ["ann", "bob"] { drop(name) }
+    wait(3s)
+    _ = send("cy", "quit\n")
+    wait(3s)
+
+    back_at = Clock.monotonic()
+    shown = clients[0].rejoin()
+    expect shown.starts_with(welcome + back("ann"))
+    expect shown.contains("\nlook: bonang   . ? . _ . _ . _  bob\n")
+    expect clients[0].listen(patience: 2m).starts_with("in: a stand-in has played for bob.\n")
+    expect ran_out_after(4s, since: back_at)
+  })
+}
+
 test "a piece is abandoned one full time limit after its last player is cut off" with scenarios {
   into_beat = each(500ms, 3500ms)
   with_server(turn_time: 4s, () => {
