@@ -149,4 +149,4 @@ These are only tested:
 - The change of instruments between pieces, the limits on a connection, the sizes of the limits on joins, returns and pauses, that those keep a flood from disconnecting anyone, and players who act at the same moment.
 
 ## The code
-In src/, `rhythm`, `score` and `piece` are the rules. `performance` and `room` seat people and decide who is told what, in the words of `wording` and `refusals`. `seat_key` makes and checks keys. `state`, `talk` and `timekeeper` are the server around them. `secrecy` and the claims at the top of `main` keep the cards and keys hidden, `lateness` proves that a late note costs nothing, and referee.tests is the plain model.
+In src/, `rhythm`, `score` and `piece` are the rules. `performance` and `room` seat people and decide who is told what, in the words of `wording` and `refusals`. `rejoin_key` makes and checks keys. `state`, `talk` and `timekeeper` are the server around them. `secrecy` and the claims at the top of `main` keep the cards and keys hidden, `lateness` proves that a late note costs nothing, and referee.tests is the plain model.

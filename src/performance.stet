@@ -43,7 +43,7 @@ pub spec fn are_distinct(names: [Name]) -> Bool {
 }
 
 // The beat is waiting for someone, and for nobody whom a stand-in plays for at once.
-pub spec fn Performance.waits_for_those_here(self) -> Bool {
+pub spec fn Performance.waits_only_for_players(self) -> Bool {
   (any seat in 0..@names.size { @piece.awaits(seat) }) and every seat in 0..@names.size {
     if @piece.awaits(seat) { @presence[seat].is_waited_for }
   }
@@ -51,7 +51,8 @@ pub spec fn Performance.waits_for_those_here(self) -> Bool {
 
 // A note from this seat won't be the beat's last.
 pub spec fn Performance.waits_for_another(self, seat: Size) -> Bool {
-  @waits_for_those_here() and any other in 0..@names.size { other != seat and @piece.awaits(other) }
+  @waits_only_for_players()
+    and any other in 0..@names.size { other != seat and @piece.awaits(other) }
 }
 
 // All that has happened since `before` is that this seat has laid a card face down.
@@ -171,7 +172,7 @@ pub spec fn Performance.position(self) -> Int { @piece.pulse.cycle * gong_beat +
 // The players take the instruments in order, so the first is the drummer.
 pub fn new(names: [Name]) -> Performance {
   proved require are_distinct(names)
-  claim result.names == names and result.waits_for_those_here()
+  claim result.names == names and result.waits_only_for_players()
   claim every presence in result.presence { presence is :connected }
   claim every beat in result.missed { beat is none }
   claim not result.is_paused
@@ -215,7 +216,8 @@ pub fn Performance.holds_seat_for(self, name: Name) -> Bool {
   @seat_of(name) is some(seat) and @presence[seat].is_held
 }
 
-pub fn Performance.is_deserted(self) -> Bool {
+// Every player has quit or is being played for at once, so no beat would wait for anyone.
+pub fn Performance.has_only_stand_ins(self) -> Bool {
   claim result == every presence in @presence { presence is :gone | :played_for }
 
   not @presence.any(presence => presence.is_waited_for)
@@ -226,7 +228,12 @@ pub fn Performance.play(edit self, edit mail: Mail, seat: Size, note: Note)
   require seat < @names.size
   proved require @missed[seat] is none  // No caller can play a note that may be late.
   claim @names == old @names and @presence == old @presence and @missed == old @missed
-  claim if fails { identical(self, old self) } else { @piece.is_over() or @waits_for_those_here() }
+  claim if fails {
+    identical(self, old self)
+  } else {
+    @piece.is_over() or @waits_only_for_players()
+  }
+
   claim @passed_no_turn(old self) and @left_others_alone(old self, except: seat)
   claim if succeeds { @position() > old @position() or not @piece.awaits(seat) }
 
@@ -272,13 +279,13 @@ pub fn Performance.refuse_late_note(edit self, edit mail: Mail, seat: Size) {
 pub fn Performance.vacate(edit self, edit mail: Mail, seat: Size) {
   require seat < @names.size
   claim @names == old @names and @only_moved(old self, seat, to: :gone) and @missed == old @missed
-  claim @is_deserted() or @piece.is_over() or @waits_for_those_here()
+  claim @has_only_stand_ins() or @piece.is_over() or @waits_only_for_players()
   claim @passed_no_turn(old self) and @still_awaits_those_here(old self)
   claim @left_others_alone(old self, except: none)
 
   @presence[seat] = :gone
   @last_left_at = Clock.monotonic()
-  if @is_deserted() { return mail.announce(wording.abandoned) }
+  if @has_only_stand_ins() { return mail.announce(wording.abandoned) }
   @carry_on(edit mail, Clock.monotonic())
 }
 
@@ -339,7 +346,7 @@ pub fn Performance.look(self, edit mail: Mail, name: Name) {
 pub fn Performance.stop_waiting(edit self, edit mail: Mail) {
   proved require not @is_paused  // No caller can take a turn from anyone during a pause.
   claim @gave_up_on_the_cut_off(old self, seats: @names.size)
-  claim @piece.is_over() or (@waits_for_those_here() and @position() > old @position())
+  claim @piece.is_over() or (@waits_only_for_players() and @position() > old @position())
   claim @passed_no_turn(old self)
   claim @missed_just_this_beat(old self, seats: @names.size)
 
@@ -362,13 +369,13 @@ fn Performance.carry_on(edit self, edit mail: Mail, now: MonotonicTime) {
   claim terminates
   claim never uses Piece.play except [Performance.lay_for]
   claim @names == old @names and @presence == old @presence and @missed == old @missed
-  claim @piece.is_over() or @waits_for_those_here()
+  claim @piece.is_over() or @waits_only_for_players()
   claim @position() >= old @position()
   claim @piece.is_over()
     or @called_at == if @position() == old @position() { old @called_at } else { now }
   claim @passed_no_turn(old self) and @still_awaits_those_here(old self)
   claim @left_others_alone(old self, except: none)
-  claim if (old self).waits_for_those_here() { identical((self, mail), (old self, old mail)) }
+  claim if (old self).waits_only_for_players() { identical((self, mail), (old self, old mail)) }
   claim if not (old @piece).is_over()
       and every seat in 0..@names.size { not (old @piece).awaits(seat) } {
     @position() > old @position()

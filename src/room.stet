@@ -6,7 +6,7 @@ import ./performance { Performance }
 import ./piece { max_players, min_players }
 import ./rhythm { Beat, Signal }
 import ./score { Note }
-import ./seat_key { SeatKey }
+import ./rejoin_key { RejoinKey }
 import ./wording
 
 // Everyone hears each arrival, so without a limit a stranger could flood a player out of the room.
@@ -35,7 +35,7 @@ pub type Refusal =
   | pausing_often
 
 // What a player needs to come back. They get it at their first piece, and keep it until they leave.
-pub data Pass { key: SeatKey, returns: rate_limit.Bucket }
+pub data Pass { key: RejoinKey, returns: rate_limit.Bucket }
 
 // `members` is in the order in which they'll take the instruments of the next piece. It includes
 // the players who are cut off.
@@ -51,7 +51,7 @@ pub type Room {
   // A piece that's under way is always waiting for someone who is connected, or who was cut off and
   // hasn't yet had their one wait.
   claim if @performance is some(current) {
-    current.waits_for_those_here() and not current.is_deserted()
+    current.waits_only_for_players() and not current.has_only_stand_ins()
   }
   // Nobody can join under the name of someone who has a seat.
   claim if @performance is some(current) {
@@ -174,7 +174,7 @@ spec fn all_belong_to(passes: Map<Name, Pass>, members: [Name]) -> Bool {
   }
 }
 
-spec fn Room.key_held_by(self, name: Name) -> SeatKey? { @passes.get(name)?.key }
+spec fn Room.key_held_by(self, name: Name) -> RejoinKey? { @passes.get(name)?.key }
 
 pub spec fn Room.is_key_of(self, name: Name, key: Str) -> Bool {
   @key_held_by(name) is some(held) and held.is_spelled(key)
@@ -375,13 +375,13 @@ fn give_passes(edit passes: Map<Name, Pass>, names: [Name]) {
 
   returns = rate_limit.Bucket.full(return_limit, Clock.monotonic())
   for name in names {
-    if not passes.has(name) { passes[name] = Pass { key: seat_key.new(), returns } }
+    if not passes.has(name) { passes[name] = Pass { key: rejoin_key.new(), returns } }
   }
 }
 
 // Tells a key to its own player, and to nobody else. main.stet lets no other code send one.
 fn Room.tell_key(self, edit mail: Mail, name: Name) fails nothing uses nothing {
-  claim before SeatKey.expose(key) { identical(@key_held_by(name), key) }
+  claim before RejoinKey.expose(key) { identical(@key_held_by(name), key) }
   claim every other: Name {
     if other != name { mail.lines_for(other) == (old mail).lines_for(other) }
   }
@@ -560,7 +560,7 @@ fn clear_if_finished(
   edit passes: Map<Name, Pass>,
   edit mail: Mail,
 ) {
-  claim if old playing is some(ended) and (ended.piece.is_over() or ended.is_deserted()) {
+  claim if old playing is some(ended) and (ended.piece.is_over() or ended.has_only_stand_ins()) {
     playing is none
       and members == (old members).filter(name => not ended.holds_seat_for(name))
       and only_revoked(passes, old passes, (old members).filter(name => ended.holds_seat_for(name)))
@@ -571,7 +571,7 @@ fn clear_if_finished(
   claim if performance.are_distinct(old members) { performance.are_distinct(members) }
   claim if all_belong_to(old passes, old members) { all_belong_to(passes, members) }
 
-  if playing is some(current) and (current.piece.is_over() or current.is_deserted()) {
+  if playing is some(current) and (current.piece.is_over() or current.has_only_stand_ins()) {
     clear(edit playing, edit members, edit passes, edit mail)
   }
 }

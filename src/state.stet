@@ -1,4 +1,4 @@
-// The state that all connections share: the rooms, and what each player has yet to be sent. A
+// The state that all connections share: the rooms, and what each member has yet to be sent. A
 // change runs on a draft, so if it fails or panics, the state stays as it was.
 import shared_state { SharedState, Table, Tx, Visitor }
 import tasks
@@ -6,19 +6,20 @@ import ./command { Action, Name }
 import ./mail { Mail }
 import ./room { Room }
 
-pub const max_outbox_size = 32 << 10  // A player who falls further behind is disconnected.
+pub const max_outbox_size = 32 << 10  // A member who falls further behind is disconnected.
 const max_rooms = 5000  // A room outlives its connections, so their limit doesn't bound the rooms.
 const output_added = tasks.Notify.new()
 
-pub data Player { room: Name, name: Name }
+// Someone in a room, whether they play or only listen.
+pub data Member { room: Name, name: Name }
 
-fn Player.named(room_name: Str, name: Str) -> Player? {
-  Player { room: try Name.of(room_name), name: try Name.of(name) }
+fn Member.named(room_name: Str, name: Str) -> Member? {
+  Member { room: try Name.of(room_name), name: try Name.of(name) }
 }
 
 // One connection's stay in a room. No two have the same number, so a connection that has yet to
 // close can't be taken for a later one under the same name.
-pub data Session { player: Player, number: Int }
+pub data Session { member: Member, number: Int }
 
 // This is woken when the session's outbox grows.
 pub fn Session.doorbell(self) -> tasks.Notify { output_added.derive(@number) }
@@ -32,12 +33,12 @@ pub shared port Shared = SharedState<State>
 pub type State {
   rooms: Table<Name, Room> = Table(),
   outboxes: Table<Session, Outbox> = Table(),
-  connected: Table<Player, Int> = Table(),  // the number of the session that each answers to
+  connected: Table<Member, Int> = Table(),  // the number of the session that each answers to
   session_count: Int = 0,
 }
   // However many rooms people leave behind, there are never more than fit in a small server.
   claim @rooms.size() <= 5000
-  // Once a session has quit or been replaced, its player never answers to it again.
+  // Once a session has quit or been replaced, its member never answers to it again.
   claim every pub method {
     @session_count >= old @session_count and every session: Session {
       if session.number <= old @session_count and not (old self).is_current(session) {
@@ -61,24 +62,24 @@ fn State.visit_tables(edit self, edit visitor: Visitor) {
 
 pub fn new() -> SharedState<State> { shared_state.new(State {}, State.visit_tables) }
 
-pub fn State.join(edit self, edit tx: Tx, player: Player) -> Session fails room.Refusal {
-  claim before State.deliver(_, _, room_name, _) { room_name == player.room }
+pub fn State.join(edit self, edit tx: Tx, member: Member) -> Session fails room.Refusal {
+  claim before State.deliver(_, _, room_name, _) { room_name == member.room }
 
   // Only a join that would open one room too many is refused for that, and none makes space.
   claim (fails :too_many_rooms)
-    == ((old @rooms).size() == 5000 and not (old @rooms).has(player.room))
+    == ((old @rooms).size() == 5000 and not (old @rooms).has(member.room))
   claim if fails :too_many_rooms { identical(self, old self) }
   claim every other: Name {
-    other == player.room or identical(@rooms.get(other), (old @rooms).get(other))
+    other == member.room or identical(@rooms.get(other), (old @rooms).get(other))
   }
 
-  if @rooms.size() >= max_rooms and not @rooms.has(player.room) { fail room.Refusal.too_many_rooms }
+  if @rooms.size() >= max_rooms and not @rooms.has(member.room) { fail room.Refusal.too_many_rooms }
 
   var mail = Mail()
-  edit room = @rooms.get_or_insert(player.room, room.new(player.room))
-  room.join(edit mail, player.name, Clock.monotonic())
-  session = @open_session(player)
-  @deliver(edit tx, player.room, mail)
+  edit room = @rooms.get_or_insert(member.room, room.new(member.room))
+  room.join(edit mail, member.name, Clock.monotonic())
+  session = @open_session(member)
+  @deliver(edit tx, member.room, mail)
   session
 }
 
@@ -87,16 +88,16 @@ pub fn State.rejoin(edit self, edit tx: Tx, room_name: Str, name: Str, key: Str)
   // The old session isn't sent even the lines of the return.
   claim before State.deliver(_, _, told, _) { told == room_name and State.open_session returned _ }
 
-  // It takes the key of that name in that room, and then the seat answers to this session alone.
+  // It takes the key of that name in that room, and then the member answers to this session alone.
   claim if succeeds {
-    result.player.room == room_name
-      and result.player.name == name
-      and (old @rooms).get(result.player.room) is some(before)
-      and before.is_key_of(result.player.name, key)
+    result.member.room == room_name
+      and result.member.name == name
+      and (old @rooms).get(result.member.room) is some(before)
+      and before.is_key_of(result.member.name, key)
   }
 
   // Whatever other rooms there are, only its own limit on returns can turn the right key away.
-  claim if Player.named(room_name, name) is some(holder)
+  claim if Member.named(room_name, name) is some(holder)
       and (old @rooms).get(holder.room) is some(before)
       and before.is_key_of(holder.name, key) {
     succeeds or fails :too_busy
@@ -104,71 +105,71 @@ pub fn State.rejoin(edit self, edit tx: Tx, room_name: Str, name: Str, key: Str)
 
   claim if succeeds {
     result.number > old @session_count and every session: Session {
-      if session.player == result.player { @is_current(session) == (session == result) }
+      if session.member == result.member { @is_current(session) == (session == result) }
     }
   }
 
   var mail = Mail()
-  player = Player.named(room_name, name) else fail room.Refusal.wrong_key
-  edit hall = @rooms.get_to_edit(player.room) else fail room.Refusal.wrong_key
-  hall.rejoin(edit mail, player.name, key, Clock.monotonic())
+  member = Member.named(room_name, name) else fail room.Refusal.wrong_key
+  edit hall = @rooms.get_to_edit(member.room) else fail room.Refusal.wrong_key
+  hall.rejoin(edit mail, member.name, key, Clock.monotonic())
 
-  if @session_of(player) is some(replaced) {
+  if @session_of(member) is some(replaced) {
     @reply(replaced, "bye: your seat was taken back by another connection.", is_last: true)
     tx.wake_all(replaced.doorbell())
   }
 
-  session = @open_session(player)
-  @deliver(edit tx, player.room, mail)
+  session = @open_session(member)
+  @deliver(edit tx, member.room, mail)
   session
 }
 
-fn State.open_session(edit self, player: Player) -> Session {
+fn State.open_session(edit self, member: Member) -> Session {
   @session_count += 1
-  session = Session { player, number: @session_count }
-  @connected.put(player, session.number)
+  session = Session { member, number: @session_count }
+  @connected.put(member, session.number)
   @outboxes.put(session, Outbox {})
   session
 }
 
-fn State.session_of(self, player: Player) -> Session? {
-  Session { player, number: try @connected.get(player) }
+fn State.session_of(self, member: Member) -> Session? {
+  Session { member, number: try @connected.get(member) }
 }
 
-// Whether its player still answers to this session.
+// Whether its member still answers to this session.
 fn State.is_current(self, session: Session) -> Bool {
-  @connected.get(session.player) == session.number
+  @connected.get(session.member) == session.number
 }
 
 // The session keeps its outbox, so that it can be sent what it was told before this.
 pub fn State.quit(edit self, edit tx: Tx, session: Session) {
-  claim before State.deliver(_, _, room_name, _) { room_name == session.player.room }
+  claim before State.deliver(_, _, room_name, _) { room_name == session.member.room }
   claim if not (old self).is_current(session) { @has_ignored(old self, session) }
 
   if not @is_current(session) { return }
 
   var mail = Mail()
-  player = session.player
-  @connected.remove(player)
-  @rooms.at_to_edit(player.room).leave(edit mail, player.name)
-  @deliver(edit tx, player.room, mail)
-  @forget_if_empty(player.room)
+  member = session.member
+  @connected.remove(member)
+  @rooms.at_to_edit(member.room).leave(edit mail, member.name)
+  @deliver(edit tx, member.room, mail)
+  @forget_if_empty(member.room)
 }
 
 // The session's connection has ended. It's safe to repeat this, as an interrupted cleanup does.
 pub fn State.disconnect(edit self, edit tx: Tx, session: Session) {
-  claim before State.deliver(_, _, room_name, _) { room_name == session.player.room }
+  claim before State.deliver(_, _, room_name, _) { room_name == session.member.room }
   claim if not (old self).is_current(session) { @has_ignored(old self, session) }
 
   @outboxes.remove(session)
   if not @is_current(session) { return }
 
   var mail = Mail()
-  player = session.player
-  @connected.remove(player)
-  @rooms.at_to_edit(player.room).disconnect(edit mail, player.name)
-  @deliver(edit tx, player.room, mail)
-  @forget_if_empty(player.room)
+  member = session.member
+  @connected.remove(member)
+  @rooms.at_to_edit(member.room).disconnect(edit mail, member.name)
+  @deliver(edit tx, member.room, mail)
+  @forget_if_empty(member.room)
 }
 
 fn State.forget_if_empty(edit self, room_name: Name) {
@@ -176,32 +177,32 @@ fn State.forget_if_empty(edit self, room_name: Name) {
 }
 
 pub fn State.act(edit self, edit tx: Tx, session: Session, action: Action) {
-  claim before Room.play(_, _, name, note) { name == session.player.name and action == :play(note) }
+  claim before Room.play(_, _, name, note) { name == session.member.name and action == :play(note) }
   claim before Room.signal(_, _, name, signal) {
-    name == session.player.name and action == :signal(signal)
+    name == session.member.name and action == :signal(signal)
   }
 
-  claim before Room.pause(_, _, name, _) { name == session.player.name and action == :pause }
-  claim before Room.resume(_, _, name, _) { name == session.player.name and action == :resume }
+  claim before Room.pause(_, _, name, _) { name == session.member.name and action == :pause }
+  claim before Room.resume(_, _, name, _) { name == session.member.name and action == :resume }
 
-  claim before State.deliver(_, _, room_name, _) { room_name == session.player.room }
+  claim before State.deliver(_, _, room_name, _) { room_name == session.member.room }
   claim if not (old self).is_current(session) { @has_ignored(old self, session) }
 
   if not @is_current(session) { return }
 
-  player = session.player
+  member = session.member
   var mail = Mail()
-  edit room = @rooms.at_to_edit(player.room)
+  edit room = @rooms.at_to_edit(member.room)
   match action {
     :start => room.start(edit mail)
-    :play(note) => room.play(edit mail, player.name, note)
-    :signal(signal) => room.signal(edit mail, player.name, signal)
-    :pause => room.pause(edit mail, player.name, Clock.monotonic())
-    :resume => room.resume(edit mail, player.name, Clock.monotonic())
-    :look => room.look(edit mail, player.name)
+    :play(note) => room.play(edit mail, member.name, note)
+    :signal(signal) => room.signal(edit mail, member.name, signal)
+    :pause => room.pause(edit mail, member.name, Clock.monotonic())
+    :resume => room.resume(edit mail, member.name, Clock.monotonic())
+    :look => room.look(edit mail, member.name)
   }
 
-  @deliver(edit tx, player.room, mail)
+  @deliver(edit tx, member.room, mail)
 }
 
 pub fn State.overdue_rooms(self, now: MonotonicTime, turn_time: Duration) -> List<Name> {
@@ -240,14 +241,14 @@ pub fn State.take_outbox(edit self, session: Session) -> Outbox {
 fn State.deliver(edit self, edit tx: Tx, room_name: Name, mail: Mail) {
   // A line only goes to the outbox of someone in this room whom it's addressed to.
   claim before State.post(_, session, lines) {
-    session.player.room == room_name and lines == mail.lines_for(session.player.name)
+    session.member.room == room_name and lines == mail.lines_for(session.member.name)
   }
 
   claim never uses Outbox.add except [State.post]
 
   for name in copy @rooms.at(room_name).members {
     // Nothing is kept for a player who is cut off.
-    session = @session_of(Player { room: room_name, name }) else continue
+    session = @session_of(Member { room: room_name, name }) else continue
     @post(session, mail.lines_for(name))
     tx.wake_all(session.doorbell())
   }

@@ -1,17 +1,17 @@
 import random
 import ./rhythm
 import ./score
-import ./seat_key
+import ./rejoin_key
 
-const ann = Player { room: "hall", name: "ann" }
-const bob = Player { room: "hall", name: "bob" }
+const ann = Member { room: "hall", name: "ann" }
+const bob = Member { room: "hall", name: "bob" }
 
 fn State.is_empty(self) -> Bool {
   @rooms.is_empty() and @outboxes.is_empty() and @connected.is_empty()
 }
 
-fn State.key_of(self, player: Player) -> Text? {
-  @rooms.get(player.room)?.passes.get(player.name)?.key.expose()
+fn State.key_of(self, member: Member) -> Text? {
+  @rooms.get(member.room)?.passes.get(member.name)?.key.expose()
 }
 
 // Quits, and then closes the connection.
@@ -20,20 +20,20 @@ fn State.leave(edit self, edit tx: Tx, session: Session) {
   @disconnect(edit tx, session)
 }
 
-fn State.visit(edit self, edit tx: Tx, player: Player) {
-  session = @join(edit tx, player)
+fn State.visit(edit self, edit tx: Tx, member: Member) {
+  session = @join(edit tx, member)
   @leave(edit tx, session)
 }
 
-// Ignores a refusal, and reads all that the player has been sent.
-fn State.act_as(edit self, edit tx: Tx, player: Player, action: Action) {
-  session = @session_of(player) else return
+// Ignores a refusal, and reads all that the member has been sent.
+fn State.act_as(edit self, edit tx: Tx, member: Member, action: Action) {
+  session = @session_of(member) else return
   @act(edit tx, session, action) catch _ {}
   _ = @take_outbox(session)
 }
 
 fn State.start_piece(edit self, edit tx: Tx) -> List<Session> {
-  sessions = [ann, bob, Player { room: "hall", name: "cy" }].map(player => @join(edit tx, player))
+  sessions = [ann, bob, Member { room: "hall", name: "cy" }].map(member => @join(edit tx, member))
   @act(edit tx, sessions[0], :start)
   sessions
 }
@@ -41,15 +41,15 @@ fn State.start_piece(edit self, edit tx: Tx) -> List<Session> {
 fn State.finish_piece(edit self, edit tx: Tx) {
   while @rooms.at("hall").performance is some(current) {
     seat = current.awaited_seats()[0]
-    player = Player { room: "hall", name: current.names[seat] }
-    @act_as(edit tx, player, :play(current.piece.parts[seat].hand()[0]))
+    member = Member { room: "hall", name: current.names[seat] }
+    @act_as(edit tx, member, :play(current.piece.parts[seat].hand()[0]))
   }
 }
 
 // Starts a piece for five, and returns the targets and the hands that they're told.
 fn State.new_deal(edit self, edit tx: Tx) -> List<Text> {
-  players = List.filled_by(5, seat => Player { room: "hall", name: "p{seat}" })
-  sessions = players.map(player => @join(edit tx, player))
+  members = List.filled_by(5, seat => Member { room: "hall", name: "p{seat}" })
+  sessions = members.map(member => @join(edit tx, member))
   @act(edit tx, sessions[0], :start)
 
   var told = List<Text>()
@@ -64,17 +64,17 @@ fn State.new_deal(edit self, edit tx: Tx) -> List<Text> {
 }
 
 // Each of them pauses, resumes, drops and comes back more often than the limits allow.
-fn State.pester(edit self, edit tx: Tx, players: [Player]) {
-  for player in players {
-    for action in [Action.pause, :resume].repeat(100) { @act_as(edit tx, player, action) }
+fn State.pester(edit self, edit tx: Tx, members: [Member]) {
+  for member in members {
+    for action in [Action.pause, :resume].repeat(100) { @act_as(edit tx, member, action) }
 
-    key = @key_of(player) else panic("they have a seat")
+    key = @key_of(member) else panic("they have a key")
     for _ in 0..20 {
-      @disconnect(edit tx, @session_of(player) else panic("they're connected"))
-      _ = @rejoin(edit tx, "hall", player.name, key)
+      @disconnect(edit tx, @session_of(member) else panic("they're connected"))
+      _ = @rejoin(edit tx, "hall", member.name, key)
     }
 
-    expect @rejoin(edit tx, "hall", player.name, key) fails :too_busy
+    expect @rejoin(edit tx, "hall", member.name, key) fails :too_busy
   }
 }
 
@@ -93,7 +93,7 @@ fn bits_drawn() -> Int { 8 * Random.bytes.calls.sum(call => call.args.n) }
 
 test "nothing is kept of a room that everyone has left" {
   var state = State {}, tx = Tx.for_test()
-  sessions = [ann, bob].map(player => state.join(edit tx, player))
+  sessions = [ann, bob].map(member => state.join(edit tx, member))
   for at in [0, 0, 1] { state.disconnect(edit tx, sessions[at]) }
   expect state.is_empty()
 }
@@ -115,12 +115,12 @@ test "rooms with nobody connected count toward the 5,000 until they're forgotten
   var state = State {}, tx = Tx.for_test()
   for session in state.start_piece(edit tx) { state.disconnect(edit tx, session) }
   for count in 0..4999 {
-    _ = state.join(edit tx, Player { room: "room{count}", name: "ann" })
+    _ = state.join(edit tx, Member { room: "room{count}", name: "ann" })
   }
 
-  di = Player { room: "yard", name: "di" }
+  di = Member { room: "yard", name: "di" }
   expect state.join(edit tx, di) fails :too_many_rooms
-  state.visit(edit tx, Player { ..di, room: "hall" })
+  state.visit(edit tx, Member { ..di, room: "hall" })
 
   _ = tasks.sleep(60s)
   state.enforce_turn_time(edit tx, "hall", 60s)
@@ -167,7 +167,7 @@ test "a room admits 20 arrivals at once and then 10 a second, and refusals don't
 test "a room takes 20 pauses at once and then 10 a second, and never refuses their resumes" {
   var state = State {}, tx = Tx.for_test()
   sessions = state.start_piece(edit tx)
-  listener = state.join(edit tx, Player { room: "hall", name: "di" })
+  listener = state.join(edit tx, Member { room: "hall", name: "di" })
   for allowed in [20, 10, 10] {
     for count in 0..allowed {
       expect state.act(edit tx, listener, :pause) fails room.Refusal(:only_listening)
@@ -182,11 +182,11 @@ test "a room takes 20 pauses at once and then 10 a second, and never refuses the
   }
 }
 
-test "a seat admits 20 returns at once and then 10 a second, and refusals don't count" {
+test "a key admits 20 returns at once and then 10 a second, and refusals don't count" {
   var state = State {}, tx = Tx.for_test()
   var session = state.start_piece(edit tx)[1]
-  key = state.key_of(bob) else panic("Bob has a seat")
-  anns_key = state.key_of(ann) else panic("Ann has a seat")
+  key = state.key_of(bob) else panic("Bob has a key")
+  anns_key = state.key_of(ann) else panic("Ann has a key")
   for (allowed, rest) in [(20, 1s), (10, 100ms), (1, 1m), (20, 0s)] {
     for _ in 0..30 {
       expect state.rejoin(edit tx, "hall", "bob", anns_key) fails :wrong_key
@@ -205,7 +205,7 @@ test "a seat admits 20 returns at once and then 10 a second, and refusals don't 
 test "a player's limit on returns lasts as their key does" {
   var state = State {}, tx = Tx.for_test()
   _ = state.start_piece(edit tx)
-  key = state.key_of(bob) else panic("Bob has a seat")
+  key = state.key_of(bob) else panic("Bob has a key")
   for _ in 0..10 { _ = state.rejoin(edit tx, "hall", "bob", key) }
   state.finish_piece(edit tx)
   for _ in 0..10 { _ = state.rejoin(edit tx, "hall", "bob", key) }
@@ -218,15 +218,15 @@ test "a player's limit on returns lasts as their key does" {
   state.leave(edit tx, state.session_of(bob) else panic("Bob is connected"))
   _ = state.join(edit tx, bob)
   state.act_as(edit tx, ann, :start)
-  new_key = state.key_of(bob) else panic("Bob has a seat")
+  new_key = state.key_of(bob) else panic("Bob has a key")
   for _ in 0..20 { _ = state.rejoin(edit tx, "hall", "bob", new_key) }
 }
 
-test "joins and each seat's returns don't count against each other" {
+test "joins and each key's returns don't count against each other" {
   joins_first = each(true, false)
   var state = State {}, tx = Tx.for_test()
   _ = state.start_piece(edit tx)
-  di = Player { room: "hall", name: "di" }
+  di = Member { room: "hall", name: "di" }
   for is_joining in [joins_first, not joins_first] {
     if is_joining {
       for _ in 0..17 { state.visit(edit tx, di) }
@@ -234,10 +234,10 @@ test "joins and each seat's returns don't count against each other" {
       continue
     }
 
-    for player in [ann, bob] {
-      key = state.key_of(player) else panic("they have a seat")
-      for _ in 0..20 { _ = state.rejoin(edit tx, "hall", player.name, key) }
-      expect state.rejoin(edit tx, "hall", player.name, key) fails :too_busy
+    for member in [ann, bob] {
+      key = state.key_of(member) else panic("they have a key")
+      for _ in 0..20 { _ = state.rejoin(edit tx, "hall", member.name, key) }
+      expect state.rejoin(edit tx, "hall", member.name, key) fails :too_busy
     }
   }
 }
@@ -247,7 +247,7 @@ test "a replaced connection gets what was waiting for it and a goodbye, and can 
   var state = State {}, tx = Tx.for_test()
   sessions = state.start_piece(edit tx)
   waiting = copy state.outboxes.at(sessions[0]).text
-  second = state.rejoin(edit tx, "hall", "ann", state.key_of(ann) else panic("Ann has a seat"))
+  second = state.rejoin(edit tx, "hall", "ann", state.key_of(ann) else panic("Ann has a key"))
   _ = state.take_outbox(second)
 
   for action in [Action.signal(:slower), :play(1), :pause, :resume, :look, :start] {
@@ -278,7 +278,7 @@ test "nothing that others do at one moment overflows an outbox" (seed: u32) {
       _ = state.join(edit tx, ann)
     }
 
-    other = Player { room: "hall", name: "sixteen_letters{rng.below(4)}" }
+    other = Member { room: "hall", name: "sixteen_letters{rng.below(4)}" }
     session = state.session_of(other) else {
       _ = state.rejoin(edit tx, "hall", other.name, state.key_of(other) else "") catch _ {}
       _ = state.join(edit tx, other) catch _ {}
@@ -300,21 +300,21 @@ test "nothing that others do at one moment overflows an outbox" (seed: u32) {
 test "four who use up every limit around a whole slow piece don't overflow a listener's outbox" {
   quitter_count = each(0..4)
   var state = State {}, tx = Tx.for_test()
-  people = List.filled_by(5, at => Player { room: "hall", name: "sixteen_letters{at}" })
+  people = List.filled_by(5, at => Member { room: "hall", name: "sixteen_letters{at}" })
   gang = people[..4]
-  for player in gang { _ = state.join(edit tx, player) }
+  for member in gang { _ = state.join(edit tx, member) }
   for action in [Action.start, :signal(:slower)] { state.act_as(edit tx, gang[0], action) }
   listener = state.join(edit tx, people[4])
   _ = tasks.sleep(3s)
 
   state.pester(edit tx, gang)
-  for player in [gang[1], gang[0], gang[3]][..quitter_count] {
-    state.leave(edit tx, state.session_of(player) else panic("they're connected"))
+  for member in [gang[1], gang[0], gang[3]][..quitter_count] {
+    state.leave(edit tx, state.session_of(member) else panic("they're connected"))
   }
 
   state.finish_piece(edit tx)
-  for player in gang {
-    _ = state.join(edit tx, player) catch _ {}
+  for member in gang {
+    _ = state.join(edit tx, member) catch _ {}
   }
 
   // They take turns to leave, so that each gets a new key, with all of its returns.
@@ -374,7 +374,7 @@ test "each piece has a deal of its own, even if the server has just started" {
 // those add up to, what a player sees would rule out most of the decks that the others could have.
 // The five keys have bits of their own besides.
 test "a deal takes enough chance for any decks to go with any targets" {
-  _ = seat_key.new()
+  _ = rejoin_key.new()
   bits_in_a_key = bits_drawn()
   expect bits_in_a_key >= 42  // There are over 2^41 keys.
 

@@ -8,7 +8,7 @@ import ./piece
 import ./refusals
 import ./rhythm
 import ./room
-import ./state { Outbox, Player, Session, Shared, State }
+import ./state { Outbox, Member, Session, Shared, State }
 
 const max_line_size = 256
 const typing_timeout = 10m  // A person has this long to join a room, or to finish a line.
@@ -58,8 +58,8 @@ fn admit(edit connection: listener.Connection) -> Membership? {
 
     match request {
       :join(room_name, name) => {
-        player = Player { room: room_name, name }
-        return enter(edit connection, (state, tx) => state.join(edit tx, player)) else continue
+        member = Member { room: room_name, name }
+        return enter(edit connection, (state, tx) => state.join(edit tx, member)) else continue
       }
       :rejoin(room_name, name, key) => {
         return enter(edit connection, (state, tx) => state.rejoin(edit tx, room_name, name, key))

@@ -4,7 +4,7 @@ import ./command { Name }
 import ./piece { Face, Part, Piece, Reveal, cycle_count }
 import ./rhythm { Beat, Pace, Pulse, gong_beat }
 import ./score { Targets }
-import ./seat_key { SeatKey }
+import ./rejoin_key { RejoinKey }
 
 pub fn lineup(piece: Piece, names: [Name]) -> Text {
   players =
@@ -13,7 +13,7 @@ pub fn lineup(piece: Piece, names: [Name]) -> Text {
 }
 
 // Only `Room.tell_key` may use this.
-pub fn own_key(room_name: Name, name: Name, key: SeatKey) -> Text {
+pub fn own_key(room_name: Name, name: Name, key: RejoinKey) -> Text {
   "key: if you're cut off, connect again and type rejoin {room_name} {name} {key.expose()}"
 }
 

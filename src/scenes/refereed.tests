@@ -54,7 +54,7 @@ test "whenever a group drops, the piece stays as it was for the time allowed, an
       returner = rng.choice(people.filter(name => hall.referee.is_cut_off(name))) else break
       if rng.chance(0.8) {
         hall.dawdle(edit rng)
-        hall.make(returner, :rejoin(hall.referee.key_of(returner) else panic("they have a seat")))
+        hall.make(returner, :rejoin(hall.referee.key_of(returner) else panic("they have a key")))
         if rng.chance(0.5) { continue }
       }
 
