@@ -2,7 +2,7 @@
 import ./rhythm { Signal }
 import ./score { Note }
 
-const max_name_size = 16
+pub const max_name_size = 16
 
 // Other players see a name, so it has no spaces, punctuation or control characters with which to
 // pass for a line of the server's.
@@ -25,21 +25,22 @@ pub type Command =
   | quit
   | blank
 
-pub type BadLine = unknown | misused(usage: Text)
+// The commands that are followed by other words, and so can be misused.
+pub type Verb = join | rejoin | play
+
+pub type BadLine = unknown | misused(Verb)
 
 pub fn parse(line: [u8]) -> Command fails BadLine {
   text = line.utf8_lossy().lower_ascii()
   match text.words().list() {
     [] => :blank
     ["join", room, name] if is_name(room) and is_name(name) => :join(room, name)
-    ["join", ..] => {
-      fail BadLine.misused("join ROOM NAME, each of 1 to {max_name_size} letters, digits or _")
-    }
+    ["join", ..] => fail BadLine.misused(:join)
     ["rejoin", room, name, key] => :rejoin(room, name, key)
-    ["rejoin", ..] => fail BadLine.misused("rejoin ROOM NAME KEY")
+    ["rejoin", ..] => fail BadLine.misused(:rejoin)
     ["start"] => :act(:start)
     ["play", word] | [word] if parse_note(word) is some(note) => :act(:play(note))
-    ["play", ..] => fail BadLine.misused("play NOTE, which is one of 1 2 3 5 6")
+    ["play", ..] => fail BadLine.misused(:play)
     ["faster"] => :act(:signal(:faster))
     ["slower"] => :act(:signal(:slower))
     ["pause"] => :act(:pause)

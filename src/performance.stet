@@ -2,6 +2,7 @@
 import ./command { Name }
 import ./mail { Mail }
 import ./piece { Part, Piece }
+import ./refusals
 import ./rhythm { Beat, Signal, gong_beat }
 import ./score { Note }
 import ./stand_in
@@ -144,7 +145,7 @@ pub spec fn Performance.gave_up_on_the_cut_off(self, before: Performance, seats:
 pub spec fn Performance.late_lines(self, seat: Size, hearer: Name) -> List<Text> {
   if @seat_of(hearer) != seat { return [] }
   beat = @missed[seat] else return []
-  [wording.too_late(beat), @hand_line(seat, if @piece.awaits(seat) { :turn } else { :hand })]
+  [refusals.too_late(beat), @hand_line(seat, if @piece.awaits(seat) { :turn } else { :hand })]
 }
 
 // What someone is told when this seat's player comes back.
@@ -272,7 +273,7 @@ pub fn Performance.refuse_late_note(edit self, edit mail: Mail, seat: Size) {
   }
 
   beat = @missed[seat].take() else panic("only a note that follows a time-out is late")
-  mail.whisper(@names[seat], wording.too_late(beat))
+  mail.whisper(@names[seat], refusals.too_late(beat))
   @show_turn_or_hand(edit mail, seat)
 }
 

@@ -4,6 +4,7 @@ import ./command { Name }
 import ./mail { Mail }
 import ./performance { Performance }
 import ./piece { max_players, min_players }
+import ./refusals { Refusal }
 import ./rhythm { Beat, Signal }
 import ./score { Note }
 import ./rejoin_key { RejoinKey }
@@ -18,21 +19,6 @@ const pause_limit = rate_limit.BucketLimit { n: 10, per: 1s, burst: 20 }
 
 // A group that has paused, perhaps to restart its router, has at least this long to come back.
 const paused_return_time = 10m
-
-pub type Refusal =
-  | too_many_rooms
-  | room_full
-  | name_taken
-  | seat_held
-  | wrong_key
-  | too_busy
-  | too_few
-  | under_way
-  | no_piece
-  | only_listening
-  | already_paused
-  | not_paused
-  | pausing_often
 
 // What a player needs to come back. They get it at their first piece, and keep it until they leave.
 pub data Pass { key: RejoinKey, returns: rate_limit.Bucket }

@@ -3,6 +3,7 @@
 import ./command { Name }
 import ./mail { Mail }
 import ./piece
+import ./refusals
 import ./rhythm { Signal }
 import ./room { Room }
 import ./score { Note }
@@ -31,7 +32,7 @@ spec fn look_alike(one: Room, other: Room, viewer: Name) -> Bool {
 }
 
 type Refusal =
-  | room(room.Refusal)
+  | room(refusals.Refusal)
   | play(piece.PlayRefusal)
   | signal(piece.SignalRefusal)
   | pace(rhythm.PaceRefusal)
@@ -55,7 +56,7 @@ pub fn a_look_shows_no_secret(one: Room, other: Room, looker: Name, viewer: Name
 fn try_signal(edit hall: Room, edit mail: Mail, name: Name, signal: Signal) -> Refusal? {
   hall.signal(edit mail, name, signal) catch e {
     return match e {
-      room.Refusal(why) => :room(why)
+      refusals.Refusal(why) => :room(why)
       piece.SignalRefusal(why) => :signal(why)
       rhythm.PaceRefusal(why) => :pace(why)
     }
@@ -111,7 +112,7 @@ pub fn a_return_shows_no_secret(
 fn try_play(edit hall: Room, edit mail: Mail, name: Name, note: Note) -> Refusal? {
   hall.play(edit mail, name, note) catch e {
     return match e {
-      room.Refusal(why) => :room(why)
+      refusals.Refusal(why) => :room(why)
       piece.PlayRefusal(why) => :play(why)
     }
   }

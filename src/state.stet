@@ -4,6 +4,7 @@ import shared_state { SharedState, Table, Tx, Visitor }
 import tasks
 import ./command { Action, Name }
 import ./mail { Mail }
+import ./refusals { Refusal }
 import ./room { Room }
 
 pub const max_outbox_size = 32 << 10  // A member who falls further behind is disconnected.
@@ -62,7 +63,7 @@ fn State.visit_tables(edit self, edit visitor: Visitor) {
 
 pub fn new() -> SharedState<State> { shared_state.new(State {}, State.visit_tables) }
 
-pub fn State.join(edit self, edit tx: Tx, member: Member) -> Session fails room.Refusal {
+pub fn State.join(edit self, edit tx: Tx, member: Member) -> Session fails Refusal {
   claim before State.deliver(_, _, room_name, _) { room_name == member.room }
 
   // Only a join that would open one room too many is refused for that, and none makes space.
@@ -73,7 +74,7 @@ pub fn State.join(edit self, edit tx: Tx, member: Member) -> Session fails room.
     other == member.room or identical(@rooms.get(other), (old @rooms).get(other))
   }
 
-  if @rooms.size() >= max_rooms and not @rooms.has(member.room) { fail room.Refusal.too_many_rooms }
+  if @rooms.size() >= max_rooms and not @rooms.has(member.room) { fail Refusal.too_many_rooms }
 
   var mail = Mail()
   edit room = @rooms.get_or_insert(member.room, room.new(member.room))
@@ -84,7 +85,7 @@ pub fn State.join(edit self, edit tx: Tx, member: Member) -> Session fails room.
 }
 
 pub fn State.rejoin(edit self, edit tx: Tx, room_name: Str, name: Str, key: Str) -> Session
-    fails room.Refusal {
+    fails Refusal {
   // The old session isn't sent even the lines of the return.
   claim before State.deliver(_, _, told, _) { told == room_name and State.open_session returned _ }
 
@@ -110,8 +111,8 @@ pub fn State.rejoin(edit self, edit tx: Tx, room_name: Str, name: Str, key: Str)
   }
 
   var mail = Mail()
-  member = Member.named(room_name, name) else fail room.Refusal.wrong_key
-  edit hall = @rooms.get_to_edit(member.room) else fail room.Refusal.wrong_key
+  member = Member.named(room_name, name) else fail Refusal.wrong_key
+  edit hall = @rooms.get_to_edit(member.room) else fail Refusal.wrong_key
   hall.rejoin(edit mail, member.name, key, Clock.monotonic())
 
   if @session_of(member) is some(replaced) {

@@ -170,14 +170,14 @@ test "a room takes 20 pauses at once and then 10 a second, and never refuses the
   listener = state.join(edit tx, Member { room: "hall", name: "di" })
   for allowed in [20, 10, 10] {
     for count in 0..allowed {
-      expect state.act(edit tx, listener, :pause) fails room.Refusal(:only_listening)
+      expect state.act(edit tx, listener, :pause) fails Refusal(:only_listening)
       state.act(edit tx, sessions[count % 3], :pause)
-      expect state.act(edit tx, sessions[0], :pause) fails room.Refusal(:already_paused)
+      expect state.act(edit tx, sessions[0], :pause) fails Refusal(:already_paused)
       state.act(edit tx, sessions[0], :resume)
     }
 
-    expect state.act(edit tx, sessions[0], :pause) fails room.Refusal(:pausing_often)
-    expect state.act(edit tx, sessions[0], :resume) fails room.Refusal(:not_paused)
+    expect state.act(edit tx, sessions[0], :pause) fails Refusal(:pausing_often)
+    expect state.act(edit tx, sessions[0], :resume) fails Refusal(:not_paused)
     _ = tasks.sleep(1s)
   }
 }

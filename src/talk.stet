@@ -5,9 +5,8 @@ import tasks
 import server/listener
 import ./command { Action }
 import ./piece
-import ./refusals
+import ./refusals { Refusal }
 import ./rhythm
-import ./room
 import ./state { Outbox, Member, Session, Shared, State }
 
 const max_line_size = 256
@@ -47,12 +46,12 @@ fn admit(edit connection: listener.Connection) -> Membership? {
     line = connection.read_line(max_line_size)
     request = command.parse(line) catch e {
       // A stranger whose line isn't a command may be speaking some other protocol.
-      :misused(usage) = e else {
+      if e is :unknown {
         connection.send("bye: that isn't a command. Connect again, and type help.\n")
         return none
       }
 
-      connection.send("no: type {usage}.\n")
+      send_line(edit connection, refusals.of_line(e))
       continue
     }
 
@@ -65,7 +64,7 @@ fn admit(edit connection: listener.Connection) -> Membership? {
         return enter(edit connection, (state, tx) => state.rejoin(edit tx, room_name, name, key))
           else continue
       }
-      :act(_) => connection.send("no: join a room first.\n")
+      :act(_) => send_line(edit connection, refusals.outside_a_room)
       :quit => {
         connection.send(farewell)
         return none
@@ -79,10 +78,10 @@ fn admit(edit connection: listener.Connection) -> Membership? {
 // Returns none, and tells the client why, if the room refuses them.
 fn enter(
   edit connection: listener.Connection,
-  arrive: fn(edit State, edit shared_state.Tx) -> Session fails room.Refusal,
+  arrive: fn(edit State, edit shared_state.Tx) -> Session fails Refusal,
 ) -> Membership? {
   session = shared_state.change(Shared, arrive) catch refusal {
-    connection.send("no: {refusals.of_room(refusal)}.\n")
+    send_line(edit connection, refusals.of_room(refusal))
     return none
   }
 
@@ -116,20 +115,17 @@ fn serve_member(edit connection: listener.Connection, take membership: Membershi
   }
 }
 
+fn send_line(edit connection: listener.Connection, line: Str) { connection.send("{line}\n") }
+
 fn send_outbox(edit connection: listener.Connection, outbox: Outbox) {
   connection.send(outbox.text)
 }
 
 fn answer(session: Session, line: [u8]) {
-  request = command.parse(line) catch e {
-    return reply(session, match e {
-      :unknown => "no: that isn't a command. Type help.\n"
-      :misused(usage) => "no: type {usage}.\n"
-    })
-  }
+  request = command.parse(line) catch e { return reply(session, refusals.of_line(e)) }
 
   match request {
-    :join(_, _) | :rejoin(_, _, _) => reply(session, "no: you're in a room already.\n")
+    :join(_, _) | :rejoin(_, _, _) => reply(session, refusals.inside_a_room)
     :act(action) => act(session, action)
     :quit => quit(session)
     :help => reply(session, help)
@@ -139,14 +135,14 @@ fn answer(session: Session, line: [u8]) {
 
 fn act(session: Session, action: Action) {
   shared_state.change(Shared, (state, tx) => state.act(edit tx, session, action)) catch e {
-    reason = match e {
-      room.Refusal(refusal) => refusals.of_room(refusal)
+    line = match e {
+      Refusal(refusal) => refusals.of_room(refusal)
       piece.PlayRefusal(refusal) => refusals.of_play(refusal)
       piece.SignalRefusal(refusal) => refusals.of_signal(refusal)
       rhythm.PaceRefusal(refusal) => refusals.of_pace(refusal)
     }
 
-    reply(session, "no: {reason}.\n")
+    reply(session, line)
   }
 }
 

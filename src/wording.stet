@@ -47,10 +47,6 @@ pub fn resumes(name: Name) -> Text { "time: {name} resumes. This beat has its fu
 
 pub const paused = "time: paused. Any player can type resume."
 
-pub fn too_late(beat: Beat) -> Text {
-  "no: too late for beat {beat}, which a stand-in played for you. That note wasn't played."
-}
-
 pub fn signal(pulse: Pulse) -> Text {
   "drum: after the gong, the pace goes from {pulse.pace.name} to {pulse.next_pace.name}."
 }
