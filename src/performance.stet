@@ -295,7 +295,7 @@ pub fn Performance.hold_seat(edit self, edit mail: Mail, seat: Size) {
 
   @presence[seat] = :cut_off
   @last_left_at = Clock.monotonic()
-  mail.announce("room: {@names[seat]} is cut off. The seat is held.")
+  mail.announce(wording.cut_off(@names[seat]))
 }
 
 // The room then shows the player where the piece stands, so their next note can't be meant for an
@@ -416,7 +416,7 @@ fn Performance.carry_on(edit self, edit mail: Mail, now: MonotonicTime) {
 
 fn Performance.stand_in_for(edit self, edit mail: Mail, seat: Size) {
   @lay_for(seat)
-  mail.announce("in: a stand-in has played for {@names[seat]}.")
+  mail.announce(wording.stood_in_for(@names[seat]))
   @show_hand(edit mail, seat, :hand)
 }
 

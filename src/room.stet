@@ -202,13 +202,13 @@ pub fn Room.join(edit self, edit mail: Mail, name: Name, now: MonotonicTime) fai
   if @members.size >= max_players { fail Refusal.room_full }
   if @arrivals.try_take(arrival_limit, now) is not :allowed { fail Refusal.too_busy }
   @members.push(name)
-  mail.announce("room: {name} joins. {roll_call(@members)}")
+  mail.announce(wording.joins(name, @members))
   if @performance is not none {
-    mail.whisper(name, "wait: a piece is under way. You can listen, and play in the next.")
+    mail.whisper(name, wording.wait_for_next_piece)
   } else if @members.size >= min_players {
-    mail.announce("ready: type start when everyone is here.")
+    mail.announce(wording.ready)
   } else {
-    mail.whisper(name, "wait: a piece needs {min_players} to {max_players} players.")
+    mail.whisper(name, wording.wait_for_players)
   }
 }
 
@@ -318,10 +318,8 @@ fn see_out(edit members: List<Name>, edit passes: Map<Name, Pass>, edit mail: Ma
 
   members.retain(member => member != name)
   passes.swap_remove(name)
-  mail.announce("room: {name} leaves. {roll_call(members)}")
+  mail.announce(wording.leaves(name, members))
 }
-
-fn roll_call(members: [Name]) -> Text { "Here: {members.join(", ")}." }
 
 pub fn Room.start(edit self, edit mail: Mail) fails Refusal {
   claim succeeds == (old @performance is none and (old @members).size >= 3)
@@ -477,7 +475,7 @@ pub fn Room.resume(edit self, edit mail: Mail, name: Name, now: MonotonicTime) f
 }
 
 pub fn Room.look(self, edit mail: Mail, name: Name) {
-  current = @performance else return mail.whisper(name, "room: {roll_call(@members)}")
+  current = @performance else return mail.whisper(name, wording.here(@members))
   current.look(edit mail, name)
 }
 

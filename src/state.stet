@@ -6,6 +6,7 @@ import ./command { Action, Name }
 import ./mail { Mail }
 import ./refusals { Refusal }
 import ./room { Room }
+import ./wording
 
 pub const max_outbox_size = 32 << 10  // A member who falls further behind is disconnected.
 const max_rooms = 5000  // A room outlives its connections, so their limit doesn't bound the rooms.
@@ -116,7 +117,7 @@ pub fn State.rejoin(edit self, edit tx: Tx, room_name: Str, name: Str, key: Str)
   hall.rejoin(edit mail, member.name, key, Clock.monotonic())
 
   if @session_of(member) is some(replaced) {
-    @reply(replaced, "bye: your seat was taken back by another connection.", is_last: true)
+    @reply(replaced, wording.taken_back, is_last: true)
     tx.wake_all(replaced.doorbell())
   }
 
@@ -268,5 +269,6 @@ fn State.post(edit self, session: Session, lines: [Text]) {
 fn Outbox.add(edit self, line: Str) {
   if @is_last { return }
   @is_last = @text.size + line.size >= max_outbox_size
-  @text.add(if @is_last { "bye: you fell too far behind.\n" } else { "{line}\n" })
+  @text.add(if @is_last { wording.fell_behind } else { line })
+  @text.push('\n')
 }

@@ -8,12 +8,12 @@ import ./piece
 import ./refusals { Refusal }
 import ./rhythm
 import ./state { Outbox, Member, Session, Shared, State }
+import ./wording
 
 const max_line_size = 256
 const typing_timeout = 10m  // A person has this long to join a room, or to finish a line.
 
 const help: Str = embed "help.txt"
-const farewell = "bye: thanks for playing.\n"
 
 pub const options: listener.Options = listener.Options {
   idle_timeout: typing_timeout,
@@ -32,7 +32,7 @@ fn disconnect(session: Session) {
 }
 
 pub fn handle_connection(edit connection: listener.Connection) {
-  connection.send("welcome: Meeting at the Gong. Type help, or join ROOM NAME.\n")
+  send_line(edit connection, wording.welcome)
   membership = admit(edit connection) else return
   connection.idle_timeout = forever  // A member may only listen. TCP keepalive drops a dead one.
   last_outbox = serve_member(edit connection, take membership)
@@ -47,7 +47,7 @@ fn admit(edit connection: listener.Connection) -> Membership? {
     request = command.parse(line) catch e {
       // A stranger whose line isn't a command may be speaking some other protocol.
       if e is :unknown {
-        connection.send("bye: that isn't a command. Connect again, and type help.\n")
+        send_line(edit connection, wording.not_a_command)
         return none
       }
 
@@ -66,7 +66,7 @@ fn admit(edit connection: listener.Connection) -> Membership? {
       }
       :act(_) => send_line(edit connection, refusals.outside_a_room)
       :quit => {
-        connection.send(farewell)
+        send_line(edit connection, wording.farewell)
         return none
       }
       :help => connection.send(help)
@@ -148,7 +148,7 @@ fn act(session: Session, action: Action) {
 
 fn quit(session: Session) {
   shared_state.change(Shared, (state, tx) => state.quit(edit tx, session))
-  reply(session, farewell, is_last: true)
+  reply(session, wording.farewell, is_last: true)
 }
 
 fn reply(session: Session, text: Str, is_last: Bool = false) {
@@ -157,13 +157,13 @@ fn reply(session: Session, text: Str, is_last: Bool = false) {
 
 // The listener calls this whenever a connection ends, unless handle_connection returned normally.
 pub fn send_goodbye(socket: net.Conn, reason: listener.EndReason) {
-  why = match reason {
-    :full => "the server is full"
-    :draining => "the server is shutting down"
-    :idle => "you were silent for too long"
-    :too_long => "that line is too long"
+  line = match reason {
+    :full => wording.server_full
+    :draining => wording.shutting_down
+    :idle => wording.silent_too_long
+    :too_long => wording.line_too_long
     :stopped(_) | :closed | :aborted => return
   }
 
-  _ = Net.write(socket, "bye: {why}.\n")
+  _ = Net.write(socket, "{line}\n")
 }

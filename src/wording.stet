@@ -1,10 +1,43 @@
-// The lines that tell of a piece. Each begins with a word and a colon, which a bot can go by.
-// `names` has the name in each seat.
+// Every line that the server sends, apart from the `no:` lines in refusals.stet and the `help:`
+// lines in help.txt. Other modules only decide who is told which line. Each begins with a word and
+// a colon, which a bot can go by, and has no newline.
 import ./command { Name }
-import ./piece { Face, Part, Piece, Reveal, cycle_count }
+import ./piece { Face, Part, Piece, Reveal, cycle_count, max_players, min_players }
 import ./rhythm { Beat, Pace, Pulse, gong_beat }
 import ./score { Targets }
 import ./rejoin_key { RejoinKey }
+
+// These open and close a connection.
+
+pub const welcome = "welcome: Meeting at the Gong. Type help, or join ROOM NAME."
+pub const farewell = "bye: thanks for playing."
+pub const not_a_command = "bye: that isn't a command. Connect again, and type help."
+pub const taken_back = "bye: your seat was taken back by another connection."
+pub const fell_behind = "bye: you fell too far behind."
+pub const line_too_long = "bye: that line is too long."
+pub const silent_too_long = "bye: you were silent for too long."
+pub const server_full = "bye: the server is full."
+pub const shutting_down = "bye: the server is shutting down."
+
+// These tell of a room.
+
+pub fn joins(name: Name, members: [Name]) -> Text { "room: {name} joins. {roll_call(members)}" }
+
+pub fn leaves(name: Name, members: [Name]) -> Text { "room: {name} leaves. {roll_call(members)}" }
+
+pub fn cut_off(name: Name) -> Text { "room: {name} is cut off. The seat is held." }
+
+pub fn back(name: Name) -> Text { "room: {name} is back." }
+
+pub fn here(members: [Name]) -> Text { "room: {roll_call(members)}" }
+
+fn roll_call(members: [Name]) -> Text { "Here: {members.join(", ")}." }
+
+pub const wait_for_players: Text = "wait: a piece needs {min_players} to {max_players} players."
+pub const wait_for_next_piece = "wait: a piece is under way. You can listen, and play in the next."
+pub const ready = "ready: type start when everyone is here."
+
+// The rest tell of a piece. `names` has the name in each seat.
 
 pub fn lineup(piece: Piece, names: [Name]) -> Text {
   players =
@@ -37,7 +70,7 @@ pub fn played(name: Name, awaited: [Name]) -> Text {
   "in: {name} has played. Waiting for {awaited.join(", ")}."
 }
 
-pub fn back(name: Name) -> Text { "room: {name} is back." }
+pub fn stood_in_for(name: Name) -> Text { "in: a stand-in has played for {name}." }
 
 pub fn pauses(name: Name) -> Text {
   "time: {name} pauses the time limit. Any player can type resume."
