@@ -16,9 +16,9 @@ spec fn holds(hall: Room, name: Name, note: Note) -> Bool {
     and current.piece.parts[seat].holds(note)
 }
 
-fn send(edit hall: Room, name: Name, note: Note) {
+fn send(edit hall: Room, name: Name, note: Note, now: MonotonicTime) {
   var mail = Mail()
-  hall.play(edit mail, name, note) catch _ {}
+  hall.play(edit mail, name, note, now) catch _ {}
 }
 
 // The note that follows a time-out moves no card, on any beat and at any pace. If it's the player's
@@ -28,16 +28,17 @@ pub fn a_late_note_costs_nothing(
   name: Name,
   late_note: Note,
   next_note: Note,
+  times: [MonotonicTime; 3],
 ) -> ProofOnly<Bool> fails nothing {
   proved require is_awaited(hall, name) and not hall.is_on_a_break()
   claim result
 
   var mail = Mail()
-  hall.stop_waiting(edit mail)
+  hall.stop_waiting(edit mail, times[0])
   spec timed_out = hall
-  send(edit hall, name, late_note)
+  send(edit hall, name, late_note, times[1])
   spec refused = hall
-  send(edit hall, name, next_note)
+  send(edit hall, name, next_note, times[2])
 
   proof_only(
     identical(refused.performance?.piece, timed_out.performance?.piece)

@@ -171,7 +171,7 @@ pub spec fn Performance.return_lines(self, seat: Size, hearer: Name) -> List<Tex
 pub spec fn Performance.position(self) -> Int { @piece.pulse.cycle * gong_beat + @piece.pulse.beat }
 
 // The players take the instruments in order, so the first is the drummer.
-pub fn new(names: [Name]) -> Performance {
+pub fn new(names: [Name], now: MonotonicTime) -> Performance {
   proved require are_distinct(names)
   claim result.names == names and result.waits_only_for_players()
   claim every presence in result.presence { presence is :connected }
@@ -181,7 +181,6 @@ pub fn new(names: [Name]) -> Performance {
   dealt = piece.deal(names.size)
   prove dealt.awaits(1)  // The first beat is the bonang's.
 
-  now = Clock.monotonic()
   Performance {
     piece: dealt,
     names,
@@ -224,7 +223,7 @@ pub fn Performance.has_only_stand_ins(self) -> Bool {
   not @presence.any(presence => presence.is_waited_for)
 }
 
-pub fn Performance.play(edit self, edit mail: Mail, seat: Size, note: Note)
+pub fn Performance.play(edit self, edit mail: Mail, seat: Size, note: Note, now: MonotonicTime)
     fails piece.PlayRefusal {
   require seat < @names.size
   proved require @missed[seat] is none  // No caller can play a note that may be late.
@@ -259,7 +258,7 @@ pub fn Performance.play(edit self, edit mail: Mail, seat: Size, note: Note)
     mail.announce(wording.played(@names[seat], @awaited_names()))
   }
 
-  @carry_on(edit mail, Clock.monotonic())
+  @carry_on(edit mail, now)
 }
 
 // Answers the first note that a player sends after their time ran out, which may have been meant
@@ -277,7 +276,7 @@ pub fn Performance.refuse_late_note(edit self, edit mail: Mail, seat: Size) {
   @show_turn_or_hand(edit mail, seat)
 }
 
-pub fn Performance.vacate(edit self, edit mail: Mail, seat: Size) {
+pub fn Performance.vacate(edit self, edit mail: Mail, seat: Size, now: MonotonicTime) {
   require seat < @names.size
   claim @names == old @names and @only_moved(old self, seat, to: :gone) and @missed == old @missed
   claim @has_only_stand_ins() or @piece.is_over() or @waits_only_for_players()
@@ -285,16 +284,16 @@ pub fn Performance.vacate(edit self, edit mail: Mail, seat: Size) {
   claim @left_others_alone(old self, except: none)
 
   @presence[seat] = :gone
-  @last_left_at = Clock.monotonic()
+  @last_left_at = now
   if @has_only_stand_ins() { return mail.announce(wording.abandoned) }
-  @carry_on(edit mail, Clock.monotonic())
+  @carry_on(edit mail, now)
 }
 
-pub fn Performance.hold_seat(edit self, edit mail: Mail, seat: Size) {
+pub fn Performance.hold_seat(edit self, edit mail: Mail, seat: Size, now: MonotonicTime) {
   proved require seat < @names.size and @presence[seat] is not :gone
 
   @presence[seat] = :cut_off
-  @last_left_at = Clock.monotonic()
+  @last_left_at = now
   mail.announce(wording.cut_off(@names[seat]))
 }
 
@@ -344,7 +343,7 @@ pub fn Performance.look(self, edit mail: Mail, name: Name) {
 }
 
 // Plays for everyone whom the beat is still waiting for.
-pub fn Performance.stop_waiting(edit self, edit mail: Mail) {
+pub fn Performance.stop_waiting(edit self, edit mail: Mail, now: MonotonicTime) {
   proved require not @is_paused  // No caller can take a turn from anyone during a pause.
   claim @gave_up_on_the_cut_off(old self, seats: @names.size)
   claim @piece.is_over() or (@waits_only_for_players() and @position() > old @position())
@@ -362,7 +361,7 @@ pub fn Performance.stop_waiting(edit self, edit mail: Mail) {
     }
   }
 
-  @carry_on(edit mail, Clock.monotonic())
+  @carry_on(edit mail, now)
 }
 
 // Plays on until the piece is over, or gets to someone who is waited for.

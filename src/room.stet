@@ -137,6 +137,13 @@ spec fn Room.keeps_pause(self, before: Room) -> Bool {
   @performance is none or @is_paused() == before.is_paused()
 }
 
+// If this was a player and the piece goes on, a group's time to come back counts from `now`.
+spec fn Room.has_noted_departure(self, before: Room, name: Name, now: MonotonicTime) -> Bool {
+  if before.performance?.seat_of(name) is not none and @performance is some(current) {
+    current.last_left_at == now
+  }
+}
+
 // The members, the cards, the turns, the missed beats and the returns are all as they were.
 spec fn Room.only_changed_the_time_limit(self, before: Room) -> Bool {
   @members == before.members
@@ -170,8 +177,7 @@ spec fn Room.has_return_left(self, name: Name, now: MonotonicTime) -> Bool {
   @passes.get(name) is some(pass) and pass.returns.remaining(return_limit, now) > 0
 }
 
-pub fn new(name: Name) -> Room {
-  now = Clock.monotonic()
+pub fn new(name: Name, now: MonotonicTime) -> Room {
   Room {
     name,
     arrivals: rate_limit.Bucket.full(arrival_limit, now),
@@ -256,17 +262,13 @@ pub fn Room.rejoin(edit self, edit mail: Mail, name: Name, key: Str, now: Monoto
   @look(edit mail, name)
 }
 
-pub fn Room.leave(edit self, edit mail: Mail, name: Name) {
+pub fn Room.leave(edit self, edit mail: Mail, name: Name, now: MonotonicTime) {
   claim @members == @remaining(old self, (old @members).filter(member => member != name))
   claim if (old @performance)?.seat_of(name) is none { identical(@performance, old @performance) }
   claim @leaves_others_alone(old self, actor: name)
   claim @keeps_every_turn(old self, except: name) and @keeps_missed_beats(old self, except: name)
   claim @keeps_pause(old self)
-
-  // The time that a group has to come back counts from when its last player went.
-  claim if (old @performance)?.seat_of(name) is not none and @performance is some(current) {
-    any Clock.monotonic() returned now { current.last_left_at == now }
-  }
+  claim @has_noted_departure(old self, name, now)
 
   // Anyone else whom the beat was waiting for still has their turn.
   claim every other: Name {
@@ -282,12 +284,12 @@ pub fn Room.leave(edit self, edit mail: Mail, name: Name) {
 
   see_out(edit @members, edit @passes, edit mail, name)
   edit current = @performance else return
-  current.vacate(edit mail, current.seat_of(name) else return)
+  current.vacate(edit mail, current.seat_of(name) else return, now)
   clear_if_finished(edit @performance, edit @members, edit @passes, edit mail)
 }
 
 // This member's connection has ended, and they didn't quit.
-pub fn Room.disconnect(edit self, edit mail: Mail, name: Name) {
+pub fn Room.disconnect(edit self, edit mail: Mail, name: Name, now: MonotonicTime) {
   claim if old @performance is some(before) and before.seat_of(name) is not none {
     @only_moved(old self, name, to: :cut_off) and @performance?.called_at == before.called_at
   } else {
@@ -297,16 +299,12 @@ pub fn Room.disconnect(edit self, edit mail: Mail, name: Name) {
 
   claim @keeps_missed_beats(old self, except: none)
   claim @keeps_pause(old self)
-
-  // The time that a group has to come back counts from when its last player went.
-  claim if (old @performance)?.seat_of(name) is not none and @performance is some(current) {
-    any Clock.monotonic() returned now { current.last_left_at == now }
-  }
+  claim @has_noted_departure(old self, name, now)
 
   if edit @performance is some(current) and current.seat_of(name) is some(seat) {
-    current.hold_seat(edit mail, seat)
+    current.hold_seat(edit mail, seat, now)
   } else {
-    @leave(edit mail, name)
+    @leave(edit mail, name, now)
   }
 }
 
@@ -321,7 +319,7 @@ fn see_out(edit members: List<Name>, edit passes: Map<Name, Pass>, edit mail: Ma
   mail.announce(wording.leaves(name, members))
 }
 
-pub fn Room.start(edit self, edit mail: Mail) fails Refusal {
+pub fn Room.start(edit self, edit mail: Mail, now: MonotonicTime) fails Refusal {
   claim succeeds == (old @performance is none and (old @members).size >= 3)
   claim if fails { identical(self, old self) }
   claim if succeeds {
@@ -340,8 +338,8 @@ pub fn Room.start(edit self, edit mail: Mail) fails Refusal {
   if @performance is not none { fail Refusal.under_way }
   if @members.size < min_players { fail Refusal.too_few }
 
-  current = performance.new(@members)
-  give_passes(edit @passes, @members)
+  current = performance.new(@members, now)
+  give_passes(edit @passes, @members, now)
   @performance = current
   mail.announce(wording.lineup(current.piece, @members))
   for name in @members { @tell_key(edit mail, name) }
@@ -352,12 +350,12 @@ pub fn Room.start(edit self, edit mail: Mail) fails Refusal {
 }
 
 // Gives one to each of these people who has none yet.
-fn give_passes(edit passes: Map<Name, Pass>, names: [Name]) {
+fn give_passes(edit passes: Map<Name, Pass>, names: [Name], now: MonotonicTime) {
   claim every name: Name {
     passes.has(name) == ((old passes).has(name) or names.has(name))
   }
 
-  returns = rate_limit.Bucket.full(return_limit, Clock.monotonic())
+  returns = rate_limit.Bucket.full(return_limit, now)
   for name in names {
     if not passes.has(name) { passes[name] = Pass { key: rejoin_key.new(), returns } }
   }
@@ -373,9 +371,9 @@ fn Room.tell_key(self, edit mail: Mail, name: Name) fails nothing uses nothing {
   mail.whisper(name, wording.own_key(@name, name, @passes[name].key))
 }
 
-pub fn Room.play(edit self, edit mail: Mail, name: Name, note: Note) {
+pub fn Room.play(edit self, edit mail: Mail, name: Name, note: Note, now: MonotonicTime) {
   // A player acts only for their own seat.
-  claim before Performance.play(current, _, seat, played) {
+  claim before Performance.play(current, _, seat, played, _) {
     current.seat_of(name) == seat and played == note
   }
 
@@ -423,7 +421,7 @@ pub fn Room.play(edit self, edit mail: Mail, name: Name, note: Note) {
   edit current = @performance else fail Refusal.no_piece
   seat = current.seat_of(name) else fail Refusal.only_listening
   if current.missed[seat] is not none { return current.refuse_late_note(edit mail, seat) }
-  current.play(edit mail, seat, note)
+  current.play(edit mail, seat, note, now)
   clear_if_finished(edit @performance, edit @members, edit @passes, edit mail)
 }
 
@@ -499,7 +497,7 @@ pub fn Room.is_overdue(self, now: MonotonicTime, turn_time: Duration) -> Bool {
   now - current.last_left_at >= return_time
 }
 
-pub fn Room.stop_waiting(edit self, edit mail: Mail) {
+pub fn Room.stop_waiting(edit self, edit mail: Mail, now: MonotonicTime) {
   proved require not @is_on_a_break()
   claim @keeps_pause(old self)
   claim @members == @remaining(old self, old @members)
@@ -534,7 +532,7 @@ pub fn Room.stop_waiting(edit self, edit mail: Mail) {
     return clear(edit @performance, edit @members, edit @passes, edit mail)
   }
 
-  current.stop_waiting(edit mail)
+  current.stop_waiting(edit mail, now)
   clear_if_finished(edit @performance, edit @members, edit @passes, edit mail)
 }
 

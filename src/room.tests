@@ -21,9 +21,9 @@ type Step =
   | time_out
 
 fn started(player_count: Size) -> Room {
-  var room = new("hall"), mail = Mail()
+  var room = new("hall", Clock.monotonic()), mail = Mail()
   for name in people[..player_count] { room.join(edit mail, name, Clock.monotonic()) }
-  room.start(edit mail)
+  room.start(edit mail, Clock.monotonic())
   room
 }
 
@@ -54,8 +54,8 @@ test "until a beat is revealed, the others can't tell which card was played" (se
     hand = room.hand_of(player) else panic("the player has a seat")
 
     var twin = copy room, mail = Mail(), twin_mail = Mail()
-    room.play(edit mail, player, hand[0])
-    twin.play(edit twin_mail, player, hand[hand.size - 1])
+    room.play(edit mail, player, hand[0], Clock.monotonic())
+    twin.play(edit twin_mail, player, hand[hand.size - 1], Clock.monotonic())
     if awaited.size == 1 { continue }
     for name in people.filter(name => name != player) {
       expect room.known_to(mail, name) == twin.known_to(twin_mail, name)
@@ -66,9 +66,9 @@ test "until a beat is revealed, the others can't tell which card was played" (se
 test "what the whole room hears doesn't depend on anyone's hand" {
   var first_with_targets = Map<Text, List<Text>>(), repeats = 0
   for _ in 0..300 {
-    var room = new("hall"), mail = Mail()
+    var room = new("hall", Clock.monotonic()), mail = Mail()
     for name in people[..3] { room.join(edit mail, name, Clock.monotonic()) }
-    room.start(edit mail)
+    room.start(edit mail, Clock.monotonic())
     known = room.known_to(mail, "flo")
 
     targets = "{room.piece().targets[..2]}"
@@ -81,25 +81,21 @@ test "what the whole room hears doesn't depend on anyone's hand" {
 
 // Refusals are expected here, and only the rules that follow are judged.
 fn Room.take_step(edit self, edit mail: Mail, step: Step) {
+  now = Clock.monotonic()
   match step {
-    :join(who) => @join(edit mail, people[who], Clock.monotonic()) catch _ {}
-    :leave(who) => if @members.has(people[who]) { @leave(edit mail, people[who]) }
-    :disconnect(who) => if @members.has(people[who]) { @disconnect(edit mail, people[who]) }
-    :rejoin(who) => @rejoin(
-      edit mail,
-      people[who],
-      @key_of(people[who]) else "",
-      Clock.monotonic(),
-    ) catch _ {}
-    :start => @start(edit mail) catch _ {}
+    :join(who) => @join(edit mail, people[who], now) catch _ {}
+    :leave(who) => if @members.has(people[who]) { @leave(edit mail, people[who], now) }
+    :disconnect(who) => if @members.has(people[who]) { @disconnect(edit mail, people[who], now) }
+    :rejoin(who) => @rejoin(edit mail, people[who], @key_of(people[who]) else "", now) catch _ {}
+    :start => @start(edit mail, now) catch _ {}
     :signal(who, signal) => @signal(edit mail, people[who], signal) catch _ {}
     :play(who, card) => {
       note = if @hand_of(people[who]) is some(hand) { hand[card] } else { 1 }
-      @play(edit mail, people[who], note) catch _ {}
+      @play(edit mail, people[who], note, now) catch _ {}
     }
-    :pause(who) => @pause(edit mail, people[who], Clock.monotonic()) catch _ {}
-    :resume(who) => @resume(edit mail, people[who], Clock.monotonic()) catch _ {}
-    :time_out => if @is_overdue(Clock.monotonic(), 1s) { @stop_waiting(edit mail) }
+    :pause(who) => @pause(edit mail, people[who], now) catch _ {}
+    :resume(who) => @resume(edit mail, people[who], now) catch _ {}
+    :time_out => if @is_overdue(now, 1s) { @stop_waiting(edit mail, now) }
   }
 }
 
@@ -132,7 +128,7 @@ test "whatever people do, each sees only their own hand, and the piece can end" 
 
   _ = tasks.sleep(if room.performance?.is_paused == true { 10m } else { 1s })
   expect room.performance is none or room.is_overdue(Clock.monotonic(), 1s)
-  for _ in 0..6 * 8 { room.stop_waiting(edit mail) }
+  for _ in 0..6 * 8 { room.stop_waiting(edit mail, Clock.monotonic()) }
   expect room.performance is none
 }
 

@@ -109,8 +109,14 @@ pub fn a_return_shows_no_secret(
   )
 }
 
-fn try_play(edit hall: Room, edit mail: Mail, name: Name, note: Note) -> Refusal? {
-  hall.play(edit mail, name, note) catch e {
+fn try_play(
+  edit hall: Room,
+  edit mail: Mail,
+  name: Name,
+  note: Note,
+  now: MonotonicTime,
+) -> Refusal? {
+  hall.play(edit mail, name, note, now) catch e {
     return match e {
       refusals.Refusal(why) => :room(why)
       piece.PlayRefusal(why) => :play(why)
@@ -133,6 +139,8 @@ pub fn a_refusal_shows_no_secret(
   edit other: Room,
   viewer: Name,
   note: Note,
+  now: MonotonicTime,
+  other_now: MonotonicTime,
 ) -> ProofOnly<Bool> fails nothing {
   proved require look_alike(one, other, viewer)
   claim result
@@ -149,8 +157,8 @@ pub fn a_refusal_shows_no_secret(
       }
   }
 
-  refusal = try_play(edit one, edit mail, viewer, note)
-  other_refusal = try_play(edit other, edit other_mail, viewer, note)
+  refusal = try_play(edit one, edit mail, viewer, note, now)
+  other_refusal = try_play(edit other, edit other_mail, viewer, note, other_now)
   proof_only(
     refusal == other_refusal
       and (not is_late or mail.lines_for(viewer) == other_mail.lines_for(viewer))
@@ -164,6 +172,8 @@ pub fn a_note_stays_hidden(
   player: Name,
   note: Note,
   other_note: Note,
+  now: MonotonicTime,
+  other_now: MonotonicTime,
   viewer: Name,
 ) -> ProofOnly<Bool> fails nothing {
   proved require look_alike(one, other, viewer)
@@ -173,8 +183,8 @@ pub fn a_note_stays_hidden(
 
   var mail = Mail(), other_mail = Mail()
   proof seen_alike(one, other, viewer)
-  one.play(edit mail, player, note) catch _ { return proof_only(true) }
-  other.play(edit other_mail, player, other_note) catch _ { return proof_only(true) }
+  one.play(edit mail, player, note, now) catch _ { return proof_only(true) }
+  other.play(edit other_mail, player, other_note, other_now) catch _ { return proof_only(true) }
   proof seen_alike(one, other, viewer)
   proof_only(
     mail.lines_for(viewer) == other_mail.lines_for(viewer) and look_alike(one, other, viewer)

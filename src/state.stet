@@ -78,8 +78,9 @@ pub fn State.join(edit self, edit tx: Tx, member: Member) -> Session fails Refus
   if @rooms.size() >= max_rooms and not @rooms.has(member.room) { fail Refusal.too_many_rooms }
 
   var mail = Mail()
-  edit room = @rooms.get_or_insert(member.room, room.new(member.room))
-  room.join(edit mail, member.name, Clock.monotonic())
+  now = Clock.monotonic()
+  edit room = @rooms.get_or_insert(member.room, room.new(member.room, now))
+  room.join(edit mail, member.name, now)
   session = @open_session(member)
   @deliver(edit tx, member.room, mail)
   session
@@ -145,6 +146,7 @@ fn State.is_current(self, session: Session) -> Bool {
 
 // The session keeps its outbox, so that it can be sent what it was told before this.
 pub fn State.quit(edit self, edit tx: Tx, session: Session) {
+  claim before Room.leave(_, _, _, now) { Clock.monotonic() returned now }
   claim before State.deliver(_, _, room_name, _) { room_name == session.member.room }
   claim if not (old self).is_current(session) { @has_ignored(old self, session) }
 
@@ -153,13 +155,14 @@ pub fn State.quit(edit self, edit tx: Tx, session: Session) {
   var mail = Mail()
   member = session.member
   @connected.remove(member)
-  @rooms.at_to_edit(member.room).leave(edit mail, member.name)
+  @rooms.at_to_edit(member.room).leave(edit mail, member.name, Clock.monotonic())
   @deliver(edit tx, member.room, mail)
   @forget_if_empty(member.room)
 }
 
 // The session's connection has ended. It's safe to repeat this, as an interrupted cleanup does.
 pub fn State.disconnect(edit self, edit tx: Tx, session: Session) {
+  claim before Room.disconnect(_, _, _, now) { Clock.monotonic() returned now }
   claim before State.deliver(_, _, room_name, _) { room_name == session.member.room }
   claim if not (old self).is_current(session) { @has_ignored(old self, session) }
 
@@ -169,7 +172,7 @@ pub fn State.disconnect(edit self, edit tx: Tx, session: Session) {
   var mail = Mail()
   member = session.member
   @connected.remove(member)
-  @rooms.at_to_edit(member.room).disconnect(edit mail, member.name)
+  @rooms.at_to_edit(member.room).disconnect(edit mail, member.name, Clock.monotonic())
   @deliver(edit tx, member.room, mail)
   @forget_if_empty(member.room)
 }
@@ -179,7 +182,10 @@ fn State.forget_if_empty(edit self, room_name: Name) {
 }
 
 pub fn State.act(edit self, edit tx: Tx, session: Session, action: Action) {
-  claim before Room.play(_, _, name, note) { name == session.member.name and action == :play(note) }
+  claim before Room.play(_, _, name, note, _) {
+    name == session.member.name and action == :play(note)
+  }
+
   claim before Room.signal(_, _, name, signal) {
     name == session.member.name and action == :signal(signal)
   }
@@ -196,8 +202,8 @@ pub fn State.act(edit self, edit tx: Tx, session: Session, action: Action) {
   var mail = Mail()
   edit room = @rooms.at_to_edit(member.room)
   match action {
-    :start => room.start(edit mail)
-    :play(note) => room.play(edit mail, member.name, note)
+    :start => room.start(edit mail, Clock.monotonic())
+    :play(note) => room.play(edit mail, member.name, note, Clock.monotonic())
     :signal(signal) => room.signal(edit mail, member.name, signal)
     :pause => room.pause(edit mail, member.name, Clock.monotonic())
     :resume => room.resume(edit mail, member.name, Clock.monotonic())
@@ -213,14 +219,17 @@ pub fn State.overdue_rooms(self, now: MonotonicTime, turn_time: Duration) -> Lis
 
 pub fn State.enforce_turn_time(edit self, edit tx: Tx, room_name: Name, turn_time: Duration) {
   claim before State.deliver(_, _, told, _) { told == room_name }
-  claim before Room.stop_waiting(hall, _) { last Room.is_overdue(hall, _, turn_time) returned true }
+  claim before Room.stop_waiting(hall, _, _) {
+    last Room.is_overdue(hall, _, turn_time) returned true
+  }
 
   // Since the room was found, its players may have finished the beat, or left.
   edit room = @rooms.get_to_edit(room_name) else return
-  if not room.is_overdue(Clock.monotonic(), turn_time) { return }
+  now = Clock.monotonic()
+  if not room.is_overdue(now, turn_time) { return }
 
   var mail = Mail()
-  room.stop_waiting(edit mail)
+  room.stop_waiting(edit mail, now)
   @deliver(edit tx, room_name, mail)
   @forget_if_empty(room_name)
 }
