@@ -6,6 +6,7 @@ import ./refusals
 import ./rhythm { Beat, Signal, gong_beat }
 import ./score { Note }
 import ./stand_in
+import ./time_limit { TimeLimit }
 import ./wording
 
 // Where a seat's player is. If they aren't waited for, a stand-in plays their turns at once.
@@ -20,9 +21,7 @@ pub type Performance {
   pub readonly piece: Piece,
   pub readonly names: List<Name>,         // for each seat
   pub readonly presence: List<Presence>,  // for each seat
-  pub readonly called_at: MonotonicTime,  // when the current beat last got its full time
-  pub readonly is_paused: Bool = false,
-  pub readonly last_left_at: MonotonicTime,  // when a player last quit or was cut off
+  pub readonly time_limit: TimeLimit,
   // For each seat, the latest beat on which its time ran out, until its player next sends a note
   // or rejoins.
   pub readonly missed: List<Beat?>,
@@ -60,7 +59,7 @@ pub spec fn Performance.waits_for_another(self, seat: Size) -> Bool {
 pub spec fn Performance.only_laid(self, before: Performance, seat: Size) -> Bool {
   @names == before.names
     and @presence == before.presence
-    and @called_at == before.called_at
+    and @time_limit.restarted_at == before.time_limit.restarted_at
     and @missed == before.missed
     and @piece.only_laid(before.piece, seat)
 }
@@ -73,7 +72,8 @@ pub spec fn Performance.only_refused(self, before: Performance, seat: Size) -> B
 }
 
 pub spec fn Performance.only_changed_the_time_limit(self, before: Performance) -> Bool {
-  identical(self, Performance { ..before, is_paused: @is_paused, called_at: @called_at })
+  identical(self, Performance { ..before, time_limit: @time_limit })
+    and @time_limit.last_left_at == before.time_limit.last_left_at
 }
 
 // No player who is waited for has lost a turn that comes after the beat that `before` was on.
@@ -158,7 +158,7 @@ pub spec fn Performance.return_lines(self, seat: Size, hearer: Name) -> List<Tex
     []
   }
 
-  pause: List<Text> = if @is_paused { [wording.paused] } else { [] }
+  pause: List<Text> = if @time_limit.is_paused { [wording.paused] } else { [] }
   news
     + [wording.cycle(@piece)]
     + signal
@@ -176,7 +176,7 @@ pub fn new(names: [Name], now: MonotonicTime) -> Performance {
   claim result.names == names and result.waits_only_for_players()
   claim every presence in result.presence { presence is :connected }
   claim every beat in result.missed { beat is none }
-  claim not result.is_paused
+  claim not result.time_limit.is_paused
 
   dealt = piece.deal(names.size)
   prove dealt.awaits(1)  // The first beat is the bonang's.
@@ -185,8 +185,7 @@ pub fn new(names: [Name], now: MonotonicTime) -> Performance {
     piece: dealt,
     names,
     presence: List.filled(names.size, :connected),
-    called_at: now,
-    last_left_at: now,
+    time_limit: time_limit.new(now),
     missed: List.filled(names.size, none),
   }
 }
@@ -215,6 +214,8 @@ pub fn Performance.holds_seat_for(self, name: Name) -> Bool {
 
   @seat_of(name) is some(seat) and @presence[seat].is_held
 }
+
+pub fn Performance.has_connected_player(self) -> Bool { @presence.has(:connected) }
 
 // Every player has quit or is being played for at once, so no beat would wait for anyone.
 pub fn Performance.has_only_stand_ins(self) -> Bool {
@@ -284,7 +285,7 @@ pub fn Performance.vacate(edit self, edit mail: Mail, seat: Size, now: Monotonic
   claim @left_others_alone(old self, except: none)
 
   @presence[seat] = :gone
-  @last_left_at = now
+  @time_limit.note_departure(now)
   if @has_only_stand_ins() { return mail.announce(wording.abandoned) }
   @carry_on(edit mail, now)
 }
@@ -293,7 +294,7 @@ pub fn Performance.hold_seat(edit self, edit mail: Mail, seat: Size, now: Monoto
   proved require seat < @names.size and @presence[seat] is not :gone
 
   @presence[seat] = :cut_off
-  @last_left_at = now
+  @time_limit.note_departure(now)
   mail.announce(wording.cut_off(@names[seat]))
 }
 
@@ -302,7 +303,7 @@ pub fn Performance.hold_seat(edit self, edit mail: Mail, seat: Size, now: Monoto
 pub fn Performance.welcome_back(edit self, seat: Size, now: MonotonicTime) {
   proved require seat < @names.size and @presence[seat] is not :gone
 
-  if not @presence.has(:connected) { @called_at = now }
+  if not @has_connected_player() { @time_limit.restart(now) }
   @presence[seat] = :connected
   @missed[seat] = none
 }
@@ -320,13 +321,12 @@ pub fn Performance.signal(edit self, edit mail: Mail, seat: Size, signal: Signal
 }
 
 pub fn Performance.pause(edit self, edit mail: Mail, seat: Size) {
-  @is_paused = true
+  @time_limit.pause()
   mail.announce(wording.pauses(@names[seat]))
 }
 
 pub fn Performance.resume(edit self, edit mail: Mail, seat: Size, now: MonotonicTime) {
-  @is_paused = false
-  @called_at = now
+  @time_limit.resume(now)
   mail.announce(wording.resumes(@names[seat]))
 }
 
@@ -336,7 +336,7 @@ pub fn Performance.look(self, edit mail: Mail, name: Name) {
     mail.whisper(name, wording.signal(@piece.pulse))
   }
 
-  if @is_paused { mail.whisper(name, wording.paused) }
+  if @time_limit.is_paused { mail.whisper(name, wording.paused) }
   mail.whisper_all(name, wording.board(@piece.faces(), @piece.pulse, @piece.score, @names))
 
   @show_turn_or_hand(edit mail, @seat_of(name) else return)
@@ -344,7 +344,7 @@ pub fn Performance.look(self, edit mail: Mail, name: Name) {
 
 // Plays for everyone whom the beat is still waiting for.
 pub fn Performance.stop_waiting(edit self, edit mail: Mail, now: MonotonicTime) {
-  proved require not @is_paused  // No caller can take a turn from anyone during a pause.
+  proved require not @time_limit.is_paused  // No caller can take a turn from anyone during a pause.
   claim @gave_up_on_the_cut_off(old self, seats: @names.size)
   claim @piece.is_over() or (@waits_only_for_players() and @position() > old @position())
   claim @passed_no_turn(old self)
@@ -372,7 +372,8 @@ fn Performance.carry_on(edit self, edit mail: Mail, now: MonotonicTime) {
   claim @piece.is_over() or @waits_only_for_players()
   claim @position() >= old @position()
   claim @piece.is_over()
-    or @called_at == if @position() == old @position() { old @called_at } else { now }
+    or @time_limit.restarted_at
+      == if @position() == old @position() { old @time_limit.restarted_at } else { now }
   claim @passed_no_turn(old self) and @still_awaits_those_here(old self)
   claim @left_others_alone(old self, except: none)
   claim if (old self).waits_only_for_players() { identical((self, mail), (old self, old mail)) }
@@ -385,7 +386,8 @@ fn Performance.carry_on(edit self, edit mail: Mail, now: MonotonicTime) {
     decreases (piece.cycle_count + 1) * gong_beat - @position()
     invariant @passed_no_turn(old self) and @still_awaits_those_here(old self)
     invariant @left_others_alone(old self, except: none)
-    invariant @called_at == if @position() == old @position() { old @called_at } else { now }
+    invariant @time_limit.restarted_at
+      == if @position() == old @position() { old @time_limit.restarted_at } else { now }
     invariant @position() > old @position() or identical(@piece, old @piece)
 
     spec waiting = @piece
@@ -409,7 +411,7 @@ fn Performance.carry_on(edit self, edit mail: Mail, now: MonotonicTime) {
     if @piece.is_over() { return mail.announce(wording.ending(@piece)) }
     if shown.pulse.beat == gong_beat { @open_cycle(edit mail) }
     @call_beat(edit mail)
-    @called_at = now
+    @time_limit.restart(now)
   }
 }
 

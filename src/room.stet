@@ -17,9 +17,6 @@ const arrival_limit = rate_limit.BucketLimit { n: 10, per: 1s, burst: 20 }
 const return_limit = rate_limit.BucketLimit { n: 10, per: 1s, burst: 20 }
 const pause_limit = rate_limit.BucketLimit { n: 10, per: 1s, burst: 20 }
 
-// A group that has paused, perhaps to restart its router, has at least this long to come back.
-const paused_return_time = 10m
-
 // What a player needs to come back. They get it at their first piece, and keep it until they leave.
 pub data Pass { key: RejoinKey, returns: rate_limit.Bucket }
 
@@ -120,15 +117,19 @@ spec fn Room.keeps_missed_beats(self, before: Room, except: Name?) -> Bool {
     or every name: Name { except == name or @missed_by(name) == before.missed_by(name) }
 }
 
-pub spec fn Room.is_paused(self) -> Bool { @performance is some(current) and current.is_paused }
+pub spec fn Room.is_paused(self) -> Bool {
+  @performance is some(current) and current.time_limit.is_paused
+}
 
 // The time limit is paused, and there's a player who could resume it.
 pub spec fn Room.is_on_a_break(self) -> Bool {
-  @performance is some(current) and current.is_paused and current.presence.has(:connected)
+  @performance is some(current)
+    and current.time_limit.is_paused
+    and current.presence.has(:connected)
 }
 
-// A piece is under way, and no player is connected.
-spec fn Room.is_unattended(self) -> Bool {
+// A piece is under way, and all of its players are cut off or have quit.
+spec fn Room.has_no_player_connected(self) -> Bool {
   @performance is some(current) and not current.presence.has(:connected)
 }
 
@@ -140,7 +141,7 @@ spec fn Room.keeps_pause(self, before: Room) -> Bool {
 // If this was a player and the piece goes on, a group's time to come back counts from `now`.
 spec fn Room.has_noted_departure(self, before: Room, name: Name, now: MonotonicTime) -> Bool {
   if before.performance?.seat_of(name) is not none and @performance is some(current) {
-    current.last_left_at == now
+    current.time_limit.last_left_at == now
   }
 }
 
@@ -237,8 +238,12 @@ pub fn Room.rejoin(edit self, edit mail: Mail, name: Name, key: Str, now: Monoto
 
   // The first player back finds the beat with its full time, and no other return buys any.
   claim if succeeds {
-    @performance?.called_at
-      == if (old self).is_unattended() { now } else { (old @performance)?.called_at }
+    @performance?.time_limit.restarted_at
+      == if (old self).has_no_player_connected() {
+        now
+      } else {
+        (old @performance)?.time_limit.restarted_at
+      }
   }
 
   claim @keeps_missed_beats(old self, except: name)
@@ -291,7 +296,8 @@ pub fn Room.leave(edit self, edit mail: Mail, name: Name, now: MonotonicTime) {
 // This member's connection has ended, and they didn't quit.
 pub fn Room.disconnect(edit self, edit mail: Mail, name: Name, now: MonotonicTime) {
   claim if old @performance is some(before) and before.seat_of(name) is not none {
-    @only_moved(old self, name, to: :cut_off) and @performance?.called_at == before.called_at
+    @only_moved(old self, name, to: :cut_off)
+      and @performance?.time_limit.restarted_at == before.time_limit.restarted_at
   } else {
     identical(@performance, old @performance)
       and @members == (old @members).filter(member => member != name)
@@ -325,7 +331,7 @@ pub fn Room.start(edit self, edit mail: Mail, now: MonotonicTime) fails Refusal 
   claim if succeeds {
     @performance is some(current)
       and current.names == old @members
-      and not current.is_paused
+      and not current.time_limit.is_paused
       and every presence in current.presence { presence is :connected }
   }
 
@@ -452,7 +458,7 @@ pub fn Room.pause(edit self, edit mail: Mail, name: Name, now: MonotonicTime) fa
 
   edit current = @performance else fail Refusal.no_piece
   seat = current.seat_of(name) else fail Refusal.only_listening
-  if current.is_paused { fail Refusal.already_paused }
+  if current.time_limit.is_paused { fail Refusal.already_paused }
   if @pauses.try_take(pause_limit, now) is not :allowed { fail Refusal.pausing_often }
   current.pause(edit mail, seat)
 }
@@ -463,12 +469,14 @@ pub fn Room.resume(edit self, edit mail: Mail, name: Name, now: MonotonicTime) f
   claim if fails {
     identical((self, mail), (old self, old mail))
   } else {
-    not @is_paused() and @performance?.called_at == now and @only_changed_the_time_limit(old self)
+    not @is_paused()
+      and @performance?.time_limit.restarted_at == now
+      and @only_changed_the_time_limit(old self)
   }
 
   edit current = @performance else fail Refusal.no_piece
   seat = current.seat_of(name) else fail Refusal.only_listening
-  if not current.is_paused { fail Refusal.not_paused }
+  if not current.time_limit.is_paused { fail Refusal.not_paused }
   current.resume(edit mail, seat, now)
 }
 
@@ -482,19 +490,13 @@ pub fn Room.is_overdue(self, now: MonotonicTime, turn_time: Duration) -> Bool {
 
   // However long the beat had waited, a group has a whole time limit to come back, and at least 10
   // minutes during a pause. It has no longer than that.
-  claim if @is_unattended() and @performance is some(current) {
-    away = now - current.last_left_at
-    result == (away >= turn_time and (away >= 10m or not current.is_paused))
+  claim if @has_no_player_connected() and @performance is some(current) {
+    away = now - current.time_limit.last_left_at
+    result == (away >= turn_time and (away >= 10m or not current.time_limit.is_paused))
   }
 
   current = @performance else return false
-  if current.presence.has(:connected) {
-    return not current.is_paused and now - current.called_at >= turn_time
-  }
-
-  // Only a connected player can resume, so a pause that has none would hold the room for good.
-  return_time = if current.is_paused { max(turn_time, paused_return_time) } else { turn_time }
-  now - current.last_left_at >= return_time
+  current.time_limit.is_up(now, turn_time, current.has_connected_player())
 }
 
 pub fn Room.stop_waiting(edit self, edit mail: Mail, now: MonotonicTime) {
@@ -527,7 +529,7 @@ pub fn Room.stop_waiting(edit self, edit mail: Mail, now: MonotonicTime) {
   }
 
   edit current = @performance else return
-  if not current.presence.has(:connected) {
+  if not current.has_connected_player() {
     mail.announce(wording.abandoned)
     return clear(edit @performance, edit @members, edit @passes, edit mail)
   }

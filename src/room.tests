@@ -126,7 +126,7 @@ test "whatever people do, each sees only their own hand, and the piece can end" 
     room.resume(edit mail, name, Clock.monotonic()) catch _ {}
   }
 
-  _ = tasks.sleep(if room.performance?.is_paused == true { 10m } else { 1s })
+  _ = tasks.sleep(if room.performance?.time_limit.is_paused == true { 10m } else { 1s })
   expect room.performance is none or room.is_overdue(Clock.monotonic(), 1s)
   for _ in 0..6 * 8 { room.stop_waiting(edit mail, Clock.monotonic()) }
   expect room.performance is none

@@ -17,7 +17,7 @@ spec fn look_alike(one: Room, other: Room, viewer: Name) -> Bool {
     and a.names == b.names
     and a.presence == b.presence
     and a.missed == b.missed
-    and a.is_paused == b.is_paused
+    and a.time_limit.is_paused == b.time_limit.is_paused
     and a.piece.pulse == b.piece.pulse
     and a.piece.targets == b.piece.targets
     and a.piece.score == b.piece.score
