@@ -1,5 +1,4 @@
 // A room of up to five people, who play one piece after another.
-import rate_limit
 import ./command { Name }
 import ./mail { Mail }
 import ./performance { Performance }
@@ -8,17 +7,11 @@ import ./refusals { Refusal }
 import ./rhythm { Beat, Signal }
 import ./score { Note }
 import ./rejoin_key { RejoinKey }
+import ./throttle { Throttle }
 import ./wording
 
-// Everyone hears each arrival, so without a limit a stranger could flood a player out of the room.
-const arrival_limit = rate_limit.BucketLimit { n: 10, per: 1s, burst: 20 }
-
-// The same goes for returns and pauses. A resume needs no limit, since each has to follow a pause.
-const return_limit = rate_limit.BucketLimit { n: 10, per: 1s, burst: 20 }
-const pause_limit = rate_limit.BucketLimit { n: 10, per: 1s, burst: 20 }
-
 // What a player needs to come back. They get it at their first piece, and keep it until they leave.
-pub data Pass { key: RejoinKey, returns: rate_limit.Bucket }
+pub data Pass { key: RejoinKey, returns: Throttle }
 
 // `members` is in the order in which they'll take the instruments of the next piece. It includes
 // the players who are cut off.
@@ -27,8 +20,8 @@ pub type Room {
   pub readonly members: List<Name> = [],
   pub readonly performance: Performance? = none,
   pub readonly passes: Map<Name, Pass> = Map(),
-  arrivals: rate_limit.Bucket,  // by `join`
-  pauses: rate_limit.Bucket,
+  joins: Throttle,
+  pauses: Throttle,
 }
   claim @members.size <= max_players and performance.are_distinct(@members)
   // A piece that's under way is always waiting for someone who is connected, or who was cut off and
@@ -175,15 +168,11 @@ pub spec fn Room.is_key_of(self, name: Name, key: Str) -> Bool {
 }
 
 spec fn Room.has_return_left(self, name: Name, now: MonotonicTime) -> Bool {
-  @passes.get(name) is some(pass) and pass.returns.remaining(return_limit, now) > 0
+  @passes.get(name) is some(pass) and pass.returns.has_any_left(now)
 }
 
 pub fn new(name: Name, now: MonotonicTime) -> Room {
-  Room {
-    name,
-    arrivals: rate_limit.Bucket.full(arrival_limit, now),
-    pauses: rate_limit.Bucket.full(pause_limit, now),
-  }
+  Room { name, joins: throttle.new(now), pauses: throttle.new(now) }
 }
 
 pub fn Room.holds_seat_for(self, name: Name) -> Bool {
@@ -192,9 +181,7 @@ pub fn Room.holds_seat_for(self, name: Name) -> Bool {
 
 pub fn Room.join(edit self, edit mail: Mail, name: Name, now: MonotonicTime) fails Refusal {
   claim succeeds
-    == (not (old @members).has(name)
-      and (old @members).size < 5
-      and (old @arrivals).remaining(arrival_limit, now) > 0)
+    == (not (old @members).has(name) and (old @members).size < 5 and (old @joins).has_any_left(now))
 
   // A newcomer has no seat and no key, even under the name of a player who has left.
   claim identical(@performance, old @performance)
@@ -207,7 +194,7 @@ pub fn Room.join(edit self, edit mail: Mail, name: Name, now: MonotonicTime) fai
   if @holds_seat_for(name) { fail Refusal.seat_held }
   if @members.has(name) { fail Refusal.name_taken }
   if @members.size >= max_players { fail Refusal.room_full }
-  if @arrivals.try_take(arrival_limit, now) is not :allowed { fail Refusal.too_busy }
+  if not @joins.try_take(now) { fail Refusal.too_busy }
   @members.push(name)
   mail.announce(wording.joins(name, @members))
   if @performance is not none {
@@ -224,7 +211,7 @@ pub fn Room.rejoin(edit self, edit mail: Mail, name: Name, key: Str, now: Monoto
     fails Refusal {
   claim succeeds == ((old self).is_key_of(name, key) and (old self).has_return_left(name, now))
   claim if fails { identical((self, mail), (old self, old mail)) }
-  claim identical(@arrivals, old @arrivals)
+  claim identical(@joins, old @joins)
 
   // Every wrong key gets the same answer.
   claim if not (old self).is_key_of(name, key) { fails :wrong_key }
@@ -256,7 +243,7 @@ pub fn Room.rejoin(edit self, edit mail: Mail, name: Name, key: Str, now: Monoto
 
   var pass = @passes.get(name) else fail Refusal.wrong_key
   if not pass.key.matches(key) { fail Refusal.wrong_key }
-  if pass.returns.try_take(return_limit, now) is not :allowed { fail Refusal.too_busy }
+  if not pass.returns.try_take(now) { fail Refusal.too_busy }
   @passes[name] = pass
 
   if edit @performance is some(current) {
@@ -361,7 +348,7 @@ fn give_passes(edit passes: Map<Name, Pass>, names: [Name], now: MonotonicTime) 
     passes.has(name) == ((old passes).has(name) or names.has(name))
   }
 
-  returns = rate_limit.Bucket.full(return_limit, now)
+  returns = throttle.new(now)
   for name in names {
     if not passes.has(name) { passes[name] = Pass { key: rejoin_key.new(), returns } }
   }
@@ -449,7 +436,7 @@ pub fn Room.pause(edit self, edit mail: Mail, name: Name, now: MonotonicTime) fa
   claim succeeds
     == ((old @performance)?.seat_of(name) is not none
       and not (old self).is_paused()
-      and (old @pauses).remaining(pause_limit, now) > 0)
+      and (old @pauses).has_any_left(now))
   claim if fails {
     identical((@members, @performance, mail), (old @members, old @performance, old mail))
   } else {
@@ -459,7 +446,7 @@ pub fn Room.pause(edit self, edit mail: Mail, name: Name, now: MonotonicTime) fa
   edit current = @performance else fail Refusal.no_piece
   seat = current.seat_of(name) else fail Refusal.only_listening
   if current.time_limit.is_paused { fail Refusal.already_paused }
-  if @pauses.try_take(pause_limit, now) is not :allowed { fail Refusal.pausing_often }
+  if not @pauses.try_take(now) { fail Refusal.pausing_often }
   current.pause(edit mail, seat)
 }
 
