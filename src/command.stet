@@ -12,6 +12,12 @@ fn is_name(word: Str) -> Bool {
   1 <= word.size <= max_name_size and word.bytes.all(byte => byte is 'a'..='z' | '0'..='9' | '_')
 }
 
+pub spec fn are_distinct(names: [Name]) -> Bool {
+  every at, name in names {
+    every earlier in 0..at { names[earlier] != name }
+  }
+}
+
 // What a member of a room can do there.
 pub type Action = start | play(Note) | signal(Signal) | pause | resume | look
 

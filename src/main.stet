@@ -8,6 +8,7 @@ import ./lateness  // so that it's proved
 import ./performance { Performance }
 import ./piece { Part, Piece }
 import ./room { Room }
+import ./roster { Roster }
 import ./rejoin_key { RejoinKey }
 import ./secrecy  // so that it's proved
 import ./state { Shared, State }
@@ -24,7 +25,7 @@ claim never uses Piece.play except [Performance.play, Performance.lay_for]
 claim never uses Piece.reveal except [Room.play, Room.leave, Room.stop_waiting]
 
 // A key is only read to tell it to its player, and to check the one that comes with a rejoin.
-claim never uses RejoinKey.expose except [Room.tell_key]
+claim never uses RejoinKey.expose except [Roster.tell_key]
 claim never uses RejoinKey.matches except [Room.rejoin]
 
 // There's no other way into a room, or back to one.

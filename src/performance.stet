@@ -1,5 +1,5 @@
 // A piece with people in its seats. This calls their turns, and decides who is told what.
-import ./command { Name }
+import ./command { Name, are_distinct }
 import ./mail { Mail }
 import ./piece { Part, Piece }
 import ./refusals
@@ -35,12 +35,6 @@ pub type Performance {
       if presence is :gone { @presence.get(seat) is some(:gone) }
     }
   }
-
-pub spec fn are_distinct(names: [Name]) -> Bool {
-  every at, name in names {
-    every earlier in 0..at { names[earlier] != name }
-  }
-}
 
 // The beat is waiting for someone, and for nobody whom a stand-in plays for at once.
 pub spec fn Performance.waits_only_for_players(self) -> Bool {

@@ -5,25 +5,18 @@ import ./performance { Performance }
 import ./piece { max_players, min_players }
 import ./refusals { Refusal }
 import ./rhythm { Beat, Signal }
+import ./roster { Roster }
 import ./score { Note }
-import ./rejoin_key { RejoinKey }
 import ./throttle { Throttle }
 import ./wording
 
-// What a player needs to come back. They get it at their first piece, and keep it until they leave.
-pub data Pass { key: RejoinKey, returns: Throttle }
-
-// `members` is in the order in which they'll take the instruments of the next piece. It includes
-// the players who are cut off.
 pub type Room {
   name: Name,
-  pub readonly members: List<Name> = [],
+  pub readonly roster: Roster = Roster(),
   pub readonly performance: Performance? = none,
-  pub readonly passes: Map<Name, Pass> = Map(),
   joins: Throttle,
   pauses: Throttle,
 }
-  claim @members.size <= max_players and performance.are_distinct(@members)
   // A piece that's under way is always waiting for someone who is connected, or who was cut off and
   // hasn't yet had their one wait.
   claim if @performance is some(current) {
@@ -31,23 +24,20 @@ pub type Room {
   }
   // Nobody can join under the name of someone who has a seat.
   claim if @performance is some(current) {
-    every seat, name in current.names { current.presence[seat] is :gone or @members.has(name) }
-  }
-  // Nobody outside the room has a key. During a piece, just its players do.
-  claim all_belong_to(@passes, @members)
-  claim if @performance is some(current) {
-    every name: Name { @passes.has(name) == (current.seat_of(name) is not none) }
-  }
-  // Whatever happens, a key lasts for as long as its holder is in the room.
-  claim every pub method {
-    every name in @members {
-      if (old self).key_held_by(name) is not none {
-        identical(@key_held_by(name), (old self).key_held_by(name))
-      }
+    every seat, name in current.names {
+      current.presence[seat] is :gone or @roster.members.has(name)
     }
   }
+  // During a piece, just its players have keys.
+  claim if @performance is some(current) {
+    every name: Name {
+      @roster.passes.has(name) == (current.seat_of(name) is not none)
+    }
+  }
+  // Whatever happens, a key lasts for as long as its holder is in the room.
+  claim every pub method { @roster.keeps_keys(old @roster) }
   // Only a rejoin touches anyone's returns, so a new piece doesn't renew them.
-  claim every pub method except [rejoin] { @keeps_returns(old self, except: none) }
+  claim every pub method except [rejoin] { @roster.keeps_returns(old @roster, except: none) }
 
 // The piece of `before` has only moved on as far as this seat's next turn, and it hasn't been
 // dropped while the seat had one to come.
@@ -85,7 +75,7 @@ spec fn Room.leaves_others_alone(self, before: Room, actor: Name?) -> Bool {
 
 // The members and the piece are as they were, and just this player is now `to`.
 spec fn Room.only_moved(self, before: Room, name: Name, to: performance.Presence) -> Bool {
-  @members == before.members
+  @roster.members == before.roster.members
     and @performance is some(current)
     and before.performance is some(earlier)
     and earlier.seat_of(name) is some(seat)
@@ -140,35 +130,10 @@ spec fn Room.has_noted_departure(self, before: Room, name: Name, now: MonotonicT
 
 // The members, the cards, the turns, the missed beats and the returns are all as they were.
 spec fn Room.only_changed_the_time_limit(self, before: Room) -> Bool {
-  @members == before.members
+  @roster.members == before.roster.members
     and @performance is some(current)
     and before.performance is some(earlier)
     and current.only_changed_the_time_limit(earlier)
-}
-
-// Every member but `except` has the returns that they had.
-spec fn Room.keeps_returns(self, before: Room, except: Name?) -> Bool {
-  every name in @members {
-    if except != name and before.passes.get(name) is some(earlier) {
-      @passes.get(name) is some(pass) and identical(pass.returns, earlier.returns)
-    }
-  }
-}
-
-spec fn all_belong_to(passes: Map<Name, Pass>, members: [Name]) -> Bool {
-  every name: Name {
-    if passes.has(name) { members.has(name) }
-  }
-}
-
-spec fn Room.key_held_by(self, name: Name) -> RejoinKey? { @passes.get(name)?.key }
-
-pub spec fn Room.is_key_of(self, name: Name, key: Str) -> Bool {
-  @key_held_by(name) is some(held) and held.is_spelled(key)
-}
-
-spec fn Room.has_return_left(self, name: Name, now: MonotonicTime) -> Bool {
-  @passes.get(name) is some(pass) and pass.returns.has_any_left(now)
 }
 
 pub fn new(name: Name, now: MonotonicTime) -> Room {
@@ -181,25 +146,26 @@ pub fn Room.holds_seat_for(self, name: Name) -> Bool {
 
 pub fn Room.join(edit self, edit mail: Mail, name: Name, now: MonotonicTime) fails Refusal {
   claim succeeds
-    == (not (old @members).has(name) and (old @members).size < 5 and (old @joins).has_any_left(now))
+    == (not (old @roster.members).has(name)
+      and (old @roster.members).size < 5
+      and (old @joins).has_any_left(now))
 
   // A newcomer has no seat and no key, even under the name of a player who has left.
   claim identical(@performance, old @performance)
   claim if succeeds {
-    @members == old @members + [name]
+    @roster.members == old @roster.members + [name]
       and @performance?.seat_of(name) is none
-      and @key_held_by(name) is none
+      and @roster.key_held_by(name) is none
   }
 
   if @holds_seat_for(name) { fail Refusal.seat_held }
-  if @members.has(name) { fail Refusal.name_taken }
-  if @members.size >= max_players { fail Refusal.room_full }
+  if @roster.members.has(name) { fail Refusal.name_taken }
+  if @roster.members.size >= max_players { fail Refusal.room_full }
   if not @joins.try_take(now) { fail Refusal.too_busy }
-  @members.push(name)
-  mail.announce(wording.joins(name, @members))
+  @roster.add(edit mail, name)
   if @performance is not none {
     mail.whisper(name, wording.wait_for_next_piece)
-  } else if @members.size >= min_players {
+  } else if @roster.members.size >= min_players {
     mail.announce(wording.ready)
   } else {
     mail.whisper(name, wording.wait_for_players)
@@ -209,18 +175,19 @@ pub fn Room.join(edit self, edit mail: Mail, name: Name, now: MonotonicTime) fai
 // This works whether or not the player is known to be cut off, and between pieces too.
 pub fn Room.rejoin(edit self, edit mail: Mail, name: Name, key: Str, now: MonotonicTime)
     fails Refusal {
-  claim succeeds == ((old self).is_key_of(name, key) and (old self).has_return_left(name, now))
+  claim succeeds
+    == ((old @roster).is_key_of(name, key) and (old @roster).has_return_left(name, now))
   claim if fails { identical((self, mail), (old self, old mail)) }
   claim identical(@joins, old @joins)
 
   // Every wrong key gets the same answer.
-  claim if not (old self).is_key_of(name, key) { fails :wrong_key }
+  claim if not (old @roster).is_key_of(name, key) { fails :wrong_key }
 
   // The player has the seat as it stands, and no note of theirs is late for an earlier turn.
   claim if succeeds and old @performance is not none {
     @only_moved(old self, name, to: :connected) and @missed_by(name) is none
   } else {
-    identical((@members, @performance), (old @members, old @performance))
+    identical((@roster.members, @performance), (old @roster.members, old @performance))
   }
 
   // The first player back finds the beat with its full time, and no other return buys any.
@@ -234,18 +201,14 @@ pub fn Room.rejoin(edit self, edit mail: Mail, name: Name, key: Str, now: Monoto
   }
 
   claim @keeps_missed_beats(old self, except: name)
-  claim @keeps_pause(old self) and @keeps_returns(old self, except: name)
+  claim @keeps_pause(old self) and @roster.keeps_returns(old @roster, except: name)
   claim if succeeds and @performance is some(current) and current.seat_of(name) is some(seat) {
     every hearer: Name {
       mail.lines_for(hearer) == (old mail).lines_for(hearer) + current.return_lines(seat, hearer)
     }
   }
 
-  var pass = @passes.get(name) else fail Refusal.wrong_key
-  if not pass.key.matches(key) { fail Refusal.wrong_key }
-  if not pass.returns.try_take(now) { fail Refusal.too_busy }
-  @passes[name] = pass
-
+  @roster.spend_return(name, key, now)
   if edit @performance is some(current) {
     current.welcome_back(current.seat_of(name) else panic("whoever has a key has a seat"), now)
   }
@@ -255,7 +218,8 @@ pub fn Room.rejoin(edit self, edit mail: Mail, name: Name, key: Str, now: Monoto
 }
 
 pub fn Room.leave(edit self, edit mail: Mail, name: Name, now: MonotonicTime) {
-  claim @members == @remaining(old self, (old @members).filter(member => member != name))
+  claim @roster.members
+    == @remaining(old self, (old @roster.members).filter(member => member != name))
   claim if (old @performance)?.seat_of(name) is none { identical(@performance, old @performance) }
   claim @leaves_others_alone(old self, actor: name)
   claim @keeps_every_turn(old self, except: name) and @keeps_missed_beats(old self, except: name)
@@ -274,10 +238,10 @@ pub fn Room.leave(edit self, edit mail: Mail, name: Name, now: MonotonicTime) {
     }
   }
 
-  see_out(edit @members, edit @passes, edit mail, name)
+  @roster.see_out(edit mail, name)
   edit current = @performance else return
   current.vacate(edit mail, current.seat_of(name) else return, now)
-  clear_if_finished(edit @performance, edit @members, edit @passes, edit mail)
+  clear_if_finished(edit @performance, edit @roster, edit mail)
 }
 
 // This member's connection has ended, and they didn't quit.
@@ -287,7 +251,7 @@ pub fn Room.disconnect(edit self, edit mail: Mail, name: Name, now: MonotonicTim
       and @performance?.time_limit.restarted_at == before.time_limit.restarted_at
   } else {
     identical(@performance, old @performance)
-      and @members == (old @members).filter(member => member != name)
+      and @roster.members == (old @roster.members).filter(member => member != name)
   }
 
   claim @keeps_missed_beats(old self, except: none)
@@ -301,23 +265,12 @@ pub fn Room.disconnect(edit self, edit mail: Mail, name: Name, now: MonotonicTim
   }
 }
 
-fn see_out(edit members: List<Name>, edit passes: Map<Name, Pass>, edit mail: Mail, name: Name) {
-  claim members == (old members).filter(member => member != name)
-  claim only_revoked(passes, old passes, [name])
-  claim if performance.are_distinct(old members) { performance.are_distinct(members) }
-  claim if all_belong_to(old passes, old members) { all_belong_to(passes, members) }
-
-  members.retain(member => member != name)
-  passes.swap_remove(name)
-  mail.announce(wording.leaves(name, members))
-}
-
 pub fn Room.start(edit self, edit mail: Mail, now: MonotonicTime) fails Refusal {
-  claim succeeds == (old @performance is none and (old @members).size >= 3)
+  claim succeeds == (old @performance is none and (old @roster.members).size >= 3)
   claim if fails { identical(self, old self) }
   claim if succeeds {
     @performance is some(current)
-      and current.names == old @members
+      and current.names == old @roster.members
       and not current.time_limit.is_paused
       and every presence in current.presence { presence is :connected }
   }
@@ -326,42 +279,18 @@ pub fn Room.start(edit self, edit mail: Mail, now: MonotonicTime) fails Refusal 
     every name: Name { @missed_by(name) is none }
   }
 
-  claim is_permutation(@members, old @members)
+  claim is_permutation(@roster.members, old @roster.members)
 
   if @performance is not none { fail Refusal.under_way }
-  if @members.size < min_players { fail Refusal.too_few }
+  if @roster.members.size < min_players { fail Refusal.too_few }
 
-  current = performance.new(@members, now)
-  give_passes(edit @passes, @members, now)
+  current = performance.new(@roster.members, now)
+  @roster.give_passes(now)
   @performance = current
-  mail.announce(wording.lineup(current.piece, @members))
-  for name in @members { @tell_key(edit mail, name) }
+  mail.announce(wording.lineup(current.piece, @roster.members))
+  for name in @roster.members { @roster.tell_key(edit mail, @name, name) }
   current.call_first_beat(edit mail)
-
-  // Next time, everyone moves up an instrument, so that each has a turn at the drum.
-  @members = @members[1..] + @members[..1]
-}
-
-// Gives one to each of these people who has none yet.
-fn give_passes(edit passes: Map<Name, Pass>, names: [Name], now: MonotonicTime) {
-  claim every name: Name {
-    passes.has(name) == ((old passes).has(name) or names.has(name))
-  }
-
-  returns = throttle.new(now)
-  for name in names {
-    if not passes.has(name) { passes[name] = Pass { key: rejoin_key.new(), returns } }
-  }
-}
-
-// Tells a key to its own player, and to nobody else. main.stet lets no other code send one.
-fn Room.tell_key(self, edit mail: Mail, name: Name) fails nothing uses nothing {
-  claim before RejoinKey.expose(key) { identical(@key_held_by(name), key) }
-  claim every other: Name {
-    if other != name { mail.lines_for(other) == (old mail).lines_for(other) }
-  }
-
-  mail.whisper(name, wording.own_key(@name, name, @passes[name].key))
+  @roster.rotate()
 }
 
 pub fn Room.play(edit self, edit mail: Mail, name: Name, note: Note, now: MonotonicTime) {
@@ -372,7 +301,7 @@ pub fn Room.play(edit self, edit mail: Mail, name: Name, note: Note, now: Monoto
 
   spec is_late = (old self).missed_by(name) is not none
   claim if succeeds and not is_late { Performance.play returned _ }
-  claim @members == @remaining(old self, old @members)
+  claim @roster.members == @remaining(old self, old @roster.members)
   claim @keeps_every_turn(old self, except: none) and @keeps_missed_beats(old self, except: name)
   claim @keeps_pause(old self)
   claim @leaves_others_alone(old self, actor: name)
@@ -415,7 +344,7 @@ pub fn Room.play(edit self, edit mail: Mail, name: Name, note: Note, now: Monoto
   seat = current.seat_of(name) else fail Refusal.only_listening
   if current.missed[seat] is not none { return current.refuse_late_note(edit mail, seat) }
   current.play(edit mail, seat, note, now)
-  clear_if_finished(edit @performance, edit @members, edit @passes, edit mail)
+  clear_if_finished(edit @performance, edit @roster, edit mail)
 }
 
 pub fn Room.signal(edit self, edit mail: Mail, name: Name, signal: Signal) {
@@ -424,7 +353,7 @@ pub fn Room.signal(edit self, edit mail: Mail, name: Name, signal: Signal) {
   }
 
   claim if succeeds { Performance.signal returned _ }
-  claim @members == old @members and @leaves_others_alone(old self, actor: none)
+  claim @roster.members == old @roster.members and @leaves_others_alone(old self, actor: none)
   claim @keeps_every_turn(old self, except: none) and @keeps_missed_beats(old self, except: none)
   claim @keeps_pause(old self)
 
@@ -438,7 +367,10 @@ pub fn Room.pause(edit self, edit mail: Mail, name: Name, now: MonotonicTime) fa
       and not (old self).is_paused()
       and (old @pauses).has_any_left(now))
   claim if fails {
-    identical((@members, @performance, mail), (old @members, old @performance, old mail))
+    identical(
+      (@roster.members, @performance, mail),
+      (old @roster.members, old @performance, old mail),
+    )
   } else {
     @is_paused() and @only_changed_the_time_limit(old self)
   }
@@ -468,7 +400,7 @@ pub fn Room.resume(edit self, edit mail: Mail, name: Name, now: MonotonicTime) f
 }
 
 pub fn Room.look(self, edit mail: Mail, name: Name) {
-  current = @performance else return mail.whisper(name, wording.here(@members))
+  current = @performance else return mail.whisper(name, wording.here(@roster.members))
   current.look(edit mail, name)
 }
 
@@ -489,7 +421,7 @@ pub fn Room.is_overdue(self, now: MonotonicTime, turn_time: Duration) -> Bool {
 pub fn Room.stop_waiting(edit self, edit mail: Mail, now: MonotonicTime) {
   proved require not @is_on_a_break()
   claim @keeps_pause(old self)
-  claim @members == @remaining(old self, old @members)
+  claim @roster.members == @remaining(old self, old @roster.members)
 
   // So long as a player is connected, the only ones to lose later turns are those who were cut off
   // when time ran out on their own.
@@ -518,67 +450,49 @@ pub fn Room.stop_waiting(edit self, edit mail: Mail, now: MonotonicTime) {
   edit current = @performance else return
   if not current.has_connected_player() {
     mail.announce(wording.abandoned)
-    return clear(edit @performance, edit @members, edit @passes, edit mail)
+    return clear(edit @performance, edit @roster, edit mail)
   }
 
   current.stop_waiting(edit mail, now)
-  clear_if_finished(edit @performance, edit @members, edit @passes, edit mail)
+  clear_if_finished(edit @performance, edit @roster, edit mail)
 }
 
-fn clear_if_finished(
-  edit playing: Performance?,
-  edit members: List<Name>,
-  edit passes: Map<Name, Pass>,
-  edit mail: Mail,
-) {
+fn clear_if_finished(edit playing: Performance?, edit roster: Roster, edit mail: Mail) {
   claim if old playing is some(ended) and (ended.piece.is_over() or ended.has_only_stand_ins()) {
     playing is none
-      and members == (old members).filter(name => not ended.holds_seat_for(name))
-      and only_revoked(passes, old passes, (old members).filter(name => ended.holds_seat_for(name)))
+      and roster.members == (old roster.members).filter(name => not ended.holds_seat_for(name))
+      and roster.only_revoked(
+        old roster,
+        (old roster.members).filter(name => ended.holds_seat_for(name)),
+      )
   } else {
-    identical((playing, members, passes, mail), (old playing, old members, old passes, old mail))
+    identical((playing, roster, mail), (old playing, old roster, old mail))
   }
 
-  claim if performance.are_distinct(old members) { performance.are_distinct(members) }
-  claim if all_belong_to(old passes, old members) { all_belong_to(passes, members) }
-
   if playing is some(current) and (current.piece.is_over() or current.has_only_stand_ins()) {
-    clear(edit playing, edit members, edit passes, edit mail)
+    clear(edit playing, edit roster, edit mail)
   }
 }
 
 // A seat is only held during a piece, so those who are still cut off leave the room.
-fn clear(
-  edit playing: Performance?,
-  edit members: List<Name>,
-  edit passes: Map<Name, Pass>,
-  edit mail: Mail,
-) {
+fn clear(edit playing: Performance?, edit roster: Roster, edit mail: Mail) {
   claim playing is none
   claim if old playing is some(ended) {
-    members == (old members).filter(name => not ended.holds_seat_for(name))
-      and only_revoked(passes, old passes, (old members).filter(name => ended.holds_seat_for(name)))
+    roster.members == (old roster.members).filter(name => not ended.holds_seat_for(name))
+      and roster.only_revoked(
+        old roster,
+        (old roster.members).filter(name => ended.holds_seat_for(name)),
+      )
   }
 
   ended = playing.take() else return
-  leaving = members.filter(name => ended.holds_seat_for(name))
+  leaving = roster.members.filter(name => ended.holds_seat_for(name))
   for at, name in leaving {
-    invariant members == (old members).filter(member => not leaving[..at].has(member))
-    invariant only_revoked(passes, old passes, leaving[..at])
+    invariant roster.members == (old roster.members).filter(member => not leaving[..at].has(member))
+    invariant roster.only_revoked(old roster, leaving[..at])
 
-    see_out(edit members, edit passes, edit mail, name)
-    proof one_more_gone(old members, leaving, at)
-  }
-}
-
-// These people have no pass, and everyone else has the one that they had.
-spec fn only_revoked(passes: Map<Name, Pass>, before: Map<Name, Pass>, leaving: [Name]) -> Bool {
-  every name: Name {
-    if leaving.has(name) {
-      not passes.has(name)
-    } else {
-      identical(passes.get(name), before.get(name))
-    }
+    roster.see_out(edit mail, name)
+    proof one_more_gone(old roster.members, leaving, at)
   }
 }
 

@@ -34,7 +34,7 @@ fn Room.hand_of(self, name: Name) -> List<Note>? {
   current.piece.parts[try current.seat_of(name)].hand()
 }
 
-fn Room.key_of(self, name: Name) -> Text? { @passes.get(name)?.key.expose() }
+fn Room.key_of(self, name: Name) -> Text? { @roster.passes.get(name)?.key.expose() }
 
 // All that someone was just told, and all that they could find out by looking.
 fn Room.known_to(self, mail: Mail, name: Name) -> List<Text> {
@@ -84,8 +84,10 @@ fn Room.take_step(edit self, edit mail: Mail, step: Step) {
   now = Clock.monotonic()
   match step {
     :join(who) => @join(edit mail, people[who], now) catch _ {}
-    :leave(who) => if @members.has(people[who]) { @leave(edit mail, people[who], now) }
-    :disconnect(who) => if @members.has(people[who]) { @disconnect(edit mail, people[who], now) }
+    :leave(who) => if @roster.members.has(people[who]) { @leave(edit mail, people[who], now) }
+    :disconnect(who) => if @roster.members.has(people[who]) {
+      @disconnect(edit mail, people[who], now)
+    }
     :rejoin(who) => @rejoin(edit mail, people[who], @key_of(people[who]) else "", now) catch _ {}
     :start => @start(edit mail, now) catch _ {}
     :signal(who, signal) => @signal(edit mail, people[who], signal) catch _ {}

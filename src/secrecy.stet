@@ -11,7 +11,7 @@ import ./wording
 
 // The rooms may differ in any key, and in any deck and any face-down note but the viewer's own.
 spec fn look_alike(one: Room, other: Room, viewer: Name) -> Bool {
-  one.members == other.members
+  one.roster.members == other.roster.members
     and one.performance is some(a)
     and other.performance is some(b)
     and a.names == b.names

@@ -96,13 +96,13 @@ pub fn State.rejoin(edit self, edit tx: Tx, room_name: Str, name: Str, key: Str)
     result.member.room == room_name
       and result.member.name == name
       and (old @rooms).get(result.member.room) is some(before)
-      and before.is_key_of(result.member.name, key)
+      and before.roster.is_key_of(result.member.name, key)
   }
 
   // Whatever other rooms there are, only its own limit on returns can turn the right key away.
   claim if Member.named(room_name, name) is some(holder)
       and (old @rooms).get(holder.room) is some(before)
-      and before.is_key_of(holder.name, key) {
+      and before.roster.is_key_of(holder.name, key) {
     succeeds or fails :too_busy
   }
 
@@ -178,7 +178,7 @@ pub fn State.disconnect(edit self, edit tx: Tx, session: Session) {
 }
 
 fn State.forget_if_empty(edit self, room_name: Name) {
-  if @rooms.at(room_name).members.is_empty() { @rooms.remove(room_name) }
+  if @rooms.at(room_name).roster.members.is_empty() { @rooms.remove(room_name) }
 }
 
 pub fn State.act(edit self, edit tx: Tx, session: Session, action: Action) {
@@ -257,7 +257,7 @@ fn State.deliver(edit self, edit tx: Tx, room_name: Name, mail: Mail) {
 
   claim never uses Outbox.add except [State.post]
 
-  for name in copy @rooms.at(room_name).members {
+  for name in copy @rooms.at(room_name).roster.members {
     // Nothing is kept for a player who is cut off.
     session = @session_of(Member { room: room_name, name }) else continue
     @post(session, mail.lines_for(name))

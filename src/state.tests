@@ -11,7 +11,7 @@ fn State.is_empty(self) -> Bool {
 }
 
 fn State.key_of(self, member: Member) -> Text? {
-  @rooms.get(member.room)?.passes.get(member.name)?.key.expose()
+  @rooms.get(member.room)?.roster.passes.get(member.name)?.key.expose()
 }
 
 // Quits, and then closes the connection.
@@ -137,7 +137,7 @@ test "a connection that has quit can't act for a newcomer under its name, or tak
 
   state.act(edit tx, first, :look)
   state.leave(edit tx, first)
-  expect not state.has_output(second) and state.rooms.at("hall").members == ["ann"]
+  expect not state.has_output(second) and state.rooms.at("hall").roster.members == ["ann"]
 }
 
 test "an outbox that nobody empties stops growing, and ends its connection" {

@@ -45,7 +45,7 @@ pub fn lineup(piece: Piece, names: [Name]) -> Text {
   "piece: {players.join(", ")}."
 }
 
-// Only `Room.tell_key` may use this.
+// Only `Roster.tell_key` may use this.
 pub fn own_key(room_name: Name, name: Name, key: RejoinKey) -> Text {
   "key: if you're cut off, connect again and type rejoin {room_name} {name} {key.expose()}"
 }
