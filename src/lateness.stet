@@ -34,7 +34,7 @@ pub fn a_late_note_costs_nothing(
   claim result
 
   var mail = Mail()
-  hall.stop_waiting(edit mail, times[0])
+  hall.time_out(edit mail, times[0])
   spec timed_out = hall
   send(edit hall, name, late_note, times[1])
   spec refused = hall

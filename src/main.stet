@@ -22,7 +22,7 @@ claim never uses Part.hand except [Performance.show_hand, Performance.lay_for]
 claim never uses Piece.play except [Performance.play, Performance.lay_for]
 
 // Notes are only turned up by a note, a departure or the time limit, even in a copy of a piece.
-claim never uses Piece.reveal except [Room.play, Room.leave, Room.stop_waiting]
+claim never uses Piece.reveal except [Room.play, Room.leave, Room.time_out]
 
 // A key is only read to tell it to its player, and to check the one that comes with a rejoin.
 claim never uses RejoinKey.expose except [Roster.tell_key]
@@ -36,7 +36,7 @@ claim never uses Performance.welcome_back except [Room.rejoin]
 claim never uses Performance.stop_waiting except [timekeeper.run]
 
 // A room's time only runs out where it's first checked to be overdue.
-claim never uses Room.stop_waiting except [State.enforce_turn_time]
+claim never uses Room.time_out except [State.enforce_turn_time]
 
 type TurnTime = Duration where it >= timekeeper.tick, "has to be at least 1s"
 

@@ -280,8 +280,9 @@ pub fn Performance.vacate(edit self, edit mail: Mail, seat: Size, now: Monotonic
 
   @presence[seat] = :gone
   @time_limit.note_departure(now)
-  if @has_only_stand_ins() { return mail.announce(wording.abandoned) }
-  @carry_on(edit mail, now)
+
+  // Stand-ins don't play on by themselves. The room ends such a piece.
+  if not @has_only_stand_ins() { @carry_on(edit mail, now) }
 }
 
 pub fn Performance.hold_seat(edit self, edit mail: Mail, seat: Size, now: MonotonicTime) {

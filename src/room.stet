@@ -241,7 +241,9 @@ pub fn Room.leave(edit self, edit mail: Mail, name: Name, now: MonotonicTime) {
   @roster.see_out(edit mail, name)
   edit current = @performance else return
   current.vacate(edit mail, current.seat_of(name) else return, now)
-  clear_if_finished(edit @performance, edit @roster, edit mail)
+  if current.piece.is_over() or current.has_only_stand_ins() {
+    end_piece(edit @performance, edit @roster, edit mail)
+  }
 }
 
 // This member's connection has ended, and they didn't quit.
@@ -344,7 +346,7 @@ pub fn Room.play(edit self, edit mail: Mail, name: Name, note: Note, now: Monoto
   seat = current.seat_of(name) else fail Refusal.only_listening
   if current.missed[seat] is not none { return current.refuse_late_note(edit mail, seat) }
   current.play(edit mail, seat, note, now)
-  clear_if_finished(edit @performance, edit @roster, edit mail)
+  if current.piece.is_over() { end_piece(edit @performance, edit @roster, edit mail) }
 }
 
 pub fn Room.signal(edit self, edit mail: Mail, name: Name, signal: Signal) {
@@ -418,7 +420,9 @@ pub fn Room.is_overdue(self, now: MonotonicTime, turn_time: Duration) -> Bool {
   current.time_limit.is_up(now, turn_time, current.has_connected_player())
 }
 
-pub fn Room.stop_waiting(edit self, edit mail: Mail, now: MonotonicTime) {
+// Stand-ins play for those whom the beat is waiting for. If no player is connected, it's their time
+// to come back that has run out, and the piece ends.
+pub fn Room.time_out(edit self, edit mail: Mail, now: MonotonicTime) {
   proved require not @is_on_a_break()
   claim @keeps_pause(old self)
   claim @roster.members == @remaining(old self, old @roster.members)
@@ -449,33 +453,19 @@ pub fn Room.stop_waiting(edit self, edit mail: Mail, now: MonotonicTime) {
 
   edit current = @performance else return
   if not current.has_connected_player() {
-    mail.announce(wording.abandoned)
-    return clear(edit @performance, edit @roster, edit mail)
+    return end_piece(edit @performance, edit @roster, edit mail)
   }
 
   current.stop_waiting(edit mail, now)
-  clear_if_finished(edit @performance, edit @roster, edit mail)
+  if current.piece.is_over() { end_piece(edit @performance, edit @roster, edit mail) }
 }
 
-fn clear_if_finished(edit playing: Performance?, edit roster: Roster, edit mail: Mail) {
-  claim if old playing is some(ended) and (ended.piece.is_over() or ended.has_only_stand_ins()) {
-    playing is none
-      and roster.members == (old roster.members).filter(name => not ended.holds_seat_for(name))
-      and roster.only_revoked(
-        old roster,
-        (old roster.members).filter(name => ended.holds_seat_for(name)),
-      )
-  } else {
-    identical((playing, roster, mail), (old playing, old roster, old mail))
-  }
-
-  if playing is some(current) and (current.piece.is_over() or current.has_only_stand_ins()) {
-    clear(edit playing, edit roster, edit mail)
-  }
-}
-
-// A seat is only held during a piece, so those who are still cut off leave the room.
-fn clear(edit playing: Performance?, edit roster: Roster, edit mail: Mail) {
+// Ends the piece, which is abandoned if it hasn't reached its last gong. A seat is only held during
+// a piece, so those who are still cut off leave the room.
+//
+// This can't be a method. A Room's claims have to hold whenever it's passed to a call, and by now
+// its piece may be waiting for nobody.
+fn end_piece(edit playing: Performance?, edit roster: Roster, edit mail: Mail) {
   claim playing is none
   claim if old playing is some(ended) {
     roster.members == (old roster.members).filter(name => not ended.holds_seat_for(name))
@@ -486,6 +476,8 @@ fn clear(edit playing: Performance?, edit roster: Roster, edit mail: Mail) {
   }
 
   ended = playing.take() else return
+  if not ended.piece.is_over() { mail.announce(wording.abandoned) }
+
   leaving = roster.members.filter(name => ended.holds_seat_for(name))
   for at, name in leaving {
     invariant roster.members == (old roster.members).filter(member => not leaving[..at].has(member))

@@ -97,7 +97,7 @@ fn Room.take_step(edit self, edit mail: Mail, step: Step) {
     }
     :pause(who) => @pause(edit mail, people[who], now) catch _ {}
     :resume(who) => @resume(edit mail, people[who], now) catch _ {}
-    :time_out => if @is_overdue(now, 1s) { @stop_waiting(edit mail, now) }
+    :time_out => if @is_overdue(now, 1s) { @time_out(edit mail, now) }
   }
 }
 
@@ -130,7 +130,7 @@ test "whatever people do, each sees only their own hand, and the piece can end" 
 
   _ = tasks.sleep(if room.performance?.time_limit.is_paused == true { 10m } else { 1s })
   expect room.performance is none or room.is_overdue(Clock.monotonic(), 1s)
-  for _ in 0..6 * 8 { room.stop_waiting(edit mail, Clock.monotonic()) }
+  for _ in 0..6 * 8 { room.time_out(edit mail, Clock.monotonic()) }
   expect room.performance is none
 }
 

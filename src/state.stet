@@ -219,9 +219,7 @@ pub fn State.overdue_rooms(self, now: MonotonicTime, turn_time: Duration) -> Lis
 
 pub fn State.enforce_turn_time(edit self, edit tx: Tx, room_name: Name, turn_time: Duration) {
   claim before State.deliver(_, _, told, _) { told == room_name }
-  claim before Room.stop_waiting(hall, _, _) {
-    last Room.is_overdue(hall, _, turn_time) returned true
-  }
+  claim before Room.time_out(hall, _, _) { last Room.is_overdue(hall, _, turn_time) returned true }
 
   // Since the room was found, its players may have finished the beat, or left.
   edit room = @rooms.get_to_edit(room_name) else return
@@ -229,7 +227,7 @@ pub fn State.enforce_turn_time(edit self, edit tx: Tx, room_name: Name, turn_tim
   if not room.is_overdue(now, turn_time) { return }
 
   var mail = Mail()
-  room.stop_waiting(edit mail, now)
+  room.time_out(edit mail, now)
   @deliver(edit tx, room_name, mail)
   @forget_if_empty(room_name)
 }
