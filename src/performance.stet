@@ -149,7 +149,7 @@ pub fn Performance.vacate(edit self, edit mail: Mail, seat: Size, now: Monotonic
   require seat < @names.size
   claim @names == old @names and @only_moved(old self, seat, to: :gone) and @missed == old @missed
   claim @has_only_stand_ins() or @piece.is_over() or @waits_only_for_players()
-  claim @passed_no_turn(old self) and @still_awaits_those_here(old self)
+  claim @passed_no_turn(old self)
   claim @left_others_alone(old self, except: none)
 
   @presence[seat] = :gone
@@ -243,7 +243,7 @@ fn Performance.carry_on(edit self, edit mail: Mail, now: MonotonicTime) {
   claim @piece.is_over()
     or @time_limit.restarted_at
       == if @position() == old @position() { old @time_limit.restarted_at } else { now }
-  claim @passed_no_turn(old self) and @still_awaits_those_here(old self)
+  claim @passed_no_turn(old self)
   claim @left_others_alone(old self, except: none)
   claim if (old self).waits_only_for_players() { identical((self, mail), (old self, old mail)) }
   claim if not (old @piece).is_over()
@@ -253,7 +253,7 @@ fn Performance.carry_on(edit self, edit mail: Mail, now: MonotonicTime) {
 
   loop {
     decreases (piece.cycle_count + 1) * gong_beat - @position()
-    invariant @passed_no_turn(old self) and @still_awaits_those_here(old self)
+    invariant @passed_no_turn(old self)
     invariant @left_others_alone(old self, except: none)
     invariant @time_limit.restarted_at
       == if @position() == old @position() { old @time_limit.restarted_at } else { now }

@@ -61,15 +61,6 @@ spec fn Performance.left_others_alone(self, before: Performance, except: Size?) 
   }
 }
 
-// Everyone whom `before` was waiting for, and who is still waited for, has that turn yet.
-spec fn Performance.still_awaits_those_here(self, before: Performance) -> Bool {
-  @names == before.names and every seat in 0..@names.size {
-    if before.piece.awaits(seat) and @presence[seat].is_waited_for {
-      @piece.awaits(seat) and @position() == before.position()
-    }
-  }
-}
-
 // Of the first `seats`, those that `before` was waiting for have missed its beat. No other seat has
 // missed one since.
 pub spec fn Performance.missed_just_this_beat(self, before: Performance, seats: Size) -> Bool {

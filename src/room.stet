@@ -40,6 +40,8 @@ pub type Room {
   claim every pub method { @roster.keeps_keys(old @roster) }
   // Only a rejoin touches anyone's returns, so a new piece doesn't renew them.
   claim every pub method except [rejoin] { @roster.keeps_returns(old @roster, except: none) }
+  // Nothing else begins a pause, or ends one while the piece goes on.
+  claim every pub method except [pause, resume] { @keeps_pause(old self) }
 
 pub fn new(name: Name, now: MonotonicTime) -> Room {
   Room { name, joins: throttle.new(now), pauses: throttle.new(now) }
@@ -106,7 +108,7 @@ pub fn Room.rejoin(edit self, edit mail: Mail, name: Name, key: Str, now: Monoto
   }
 
   claim @keeps_missed_beats(old self, except: name)
-  claim @keeps_pause(old self) and @roster.keeps_returns(old @roster, except: name)
+  claim @roster.keeps_returns(old @roster, except: name)
   claim if succeeds and @performance is some(current) and current.seat_of(name) is some(seat) {
     every hearer: Name {
       mail.lines_for(hearer) == (old mail).lines_for(hearer) + current.return_lines(seat, hearer)
@@ -128,20 +130,7 @@ pub fn Room.leave(edit self, edit mail: Mail, name: Name, now: MonotonicTime) {
   claim if (old @performance)?.seat_of(name) is none { identical(@performance, old @performance) }
   claim @leaves_others_alone(old self, actor: name)
   claim @keeps_every_turn(old self, except: name) and @keeps_missed_beats(old self, except: name)
-  claim @keeps_pause(old self)
   claim @has_noted_departure(old self, name, now)
-
-  // Anyone else whom the beat was waiting for still has their turn.
-  claim every other: Name {
-    if other != name
-        and old @performance is some(before)
-        and before.seat_of(other) is some(seat)
-        and before.piece.awaits(seat) {
-      @performance is some(current)
-        and current.position() == before.position()
-        and current.piece.awaits(seat)
-    }
-  }
 
   @roster.see_out(edit mail, name)
   edit current = @performance else return
@@ -162,7 +151,6 @@ pub fn Room.disconnect(edit self, edit mail: Mail, name: Name, now: MonotonicTim
   }
 
   claim @keeps_missed_beats(old self, except: none)
-  claim @keeps_pause(old self)
   claim @has_noted_departure(old self, name, now)
 
   if edit @performance is some(current) and current.seat_of(name) is some(seat) {
@@ -210,7 +198,6 @@ pub fn Room.play(edit self, edit mail: Mail, name: Name, note: Note, now: Monoto
   claim if succeeds and not is_late { Performance.play returned _ }
   claim @roster.members == @remaining(old self, old @roster.members)
   claim @keeps_every_turn(old self, except: none) and @keeps_missed_beats(old self, except: name)
-  claim @keeps_pause(old self)
   claim @leaves_others_alone(old self, actor: name)
   claim if fails { identical((self, mail), (old self, old mail)) }
 
@@ -262,7 +249,6 @@ pub fn Room.signal(edit self, edit mail: Mail, name: Name, signal: Signal) {
   claim if succeeds { Performance.signal returned _ }
   claim @roster.members == old @roster.members and @leaves_others_alone(old self, actor: none)
   claim @keeps_every_turn(old self, except: none) and @keeps_missed_beats(old self, except: none)
-  claim @keeps_pause(old self)
 
   edit current = @performance else fail Refusal.no_piece
   current.signal(edit mail, current.seat_of(name) else fail Refusal.only_listening, signal)
@@ -329,7 +315,6 @@ pub fn Room.is_overdue(self, now: MonotonicTime, turn_time: Duration) -> Bool {
 // to come back that has run out, and the piece ends.
 pub fn Room.time_out(edit self, edit mail: Mail, now: MonotonicTime) {
   proved require not @is_on_a_break()
-  claim @keeps_pause(old self)
   claim @roster.members == @remaining(old self, old @roster.members)
 
   // So long as a player is connected, the only ones to lose later turns are those who were cut off

@@ -91,7 +91,7 @@ spec fn Room.has_noted_departure(self, before: Room, name: Name, now: MonotonicT
   }
 }
 
-// The members, the cards, the turns, the missed beats and the returns are all as they were.
+// The members, the cards, the turns and the missed beats are all as they were.
 spec fn Room.only_changed_the_time_limit(self, before: Room) -> Bool {
   @roster.members == before.roster.members
     and @performance is some(current)
