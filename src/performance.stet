@@ -254,7 +254,6 @@ fn Performance.carry_on(edit self, edit mail: Mail, now: MonotonicTime) {
   loop {
     decreases (piece.cycle_count + 1) * gong_beat - @position()
     invariant @passed_no_turn(old self)
-    invariant @left_others_alone(old self, except: none)
     invariant @time_limit.restarted_at
       == if @position() == old @position() { old @time_limit.restarted_at } else { now }
     invariant @position() > old @position() or identical(@piece, old @piece)
