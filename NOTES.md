@@ -20,7 +20,6 @@
 ### Rooms
 - Names of rooms and players are 1 to 16 letters, digits or `_`. Capitals in any command are read as lower case.
 - A room holds five people, counting listeners, and is forgotten when the last one leaves. To change rooms, connect again.
-- A room admits 20 joins at once, and then 10 a second. Anyone beyond that is asked to try again.
 - Players first take the instruments in the order that they joined.
 - A player who quits and joins again listens until the next piece, because a name alone doesn't show whose hand it was.
 
